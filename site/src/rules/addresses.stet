@@ -1,0 +1,48 @@
+// What's written on each envelope, and the clues that each line of it gives.
+import ./clues { Clue }
+import ./letters { Letter }
+import ./people { Person }
+
+pub data Line { words: Literal, clues: List<Clue> }
+
+fn line(words: Literal, clues: List<Clue>) -> Line { Line { words, clues } }
+
+pub fn Line.describes(self, person: Person) -> Bool { @clues.all(clue => clue.is_true_of(person)) }
+
+pub fn matches(letter: Letter, person: Person) -> Bool {
+  address(letter).all(part => part.describes(person))
+}
+
+// Every letter's intended recipient matches all of its clues, and nobody else does.
+claim every letter: Letter {
+  every person: Person { matches(letter, person) == (person == letter.intended) }
+}
+
+pub table address(letter: Letter) -> List<Line> {
+  :room                              => [line("The widow", [:widow]), line("near the mill", [:near(:mill)]), at_sallow]
+  :apology                           => [mr_thrupp, line("the red door", [:door(:red)]), at_sallow]
+  :bone                              => [line("The man who digs", [:man, :trade(:sexton)]), line("by the church", [:near(:church)])]
+  :umbrella or :weather or :proposal => [line("To the Tall", [:mark(:tall)]), miss_ward, at_wendmouth]
+  :complaint                         => [line("The Captain", [:title(:captain)]), line("with the parrot", [:mark(:parrot)]), at_wendmouth]
+  :socks                             => [line("Mother", [:woman, :family_in(:portsmouth)]), at_sallow]
+  :gate                              => [mr_thrupp, line("NOT the one who whistles", [:lacks(:whistles)])]
+  :insomnia                          => [line("The lady", [:woman]), line("with the motor-car", [:mark(:motor_car)]), at_ambry]
+  :runaway                           => [line("My Aunt", [:woman, :family_in(:leeds)]), miss_ward]
+  :likeness                          => [line("The gentleman", [:man]), line("who took our likeness", [:trade(:photographer)]), line("at the seaside", [:village(:wendmouth)])]
+  :queen                             => [line("The widow", [:widow]), line("with the green door", [:door(:green)])]
+  :rejection                         => [line("The old soldier", [:trade(:soldier)]), line("under the big tree", [:near(:oak)])]
+  :bats                              => [line("The bicyclist", [:mark(:bicycle)]), line("behind the black door", [:door(:black)])]
+  :overdue                           => [miss_ward, line("below the light", [:near(:lighthouse)])]
+  :vacancy                           => [line("Him that whistles", [:man, :mark(:whistles)]), line("down by the ducks", [:near(:pond)])]
+  :catalogue                         => [line("The grower of THE marrow", [:mark(:marrow)]), at_sallow]
+  :mixture                           => [line("My sister", [:woman, :family_in(:cardiff)]), at_ambry]
+  :regatta                           => [line("The lady", [:woman]), line("who stamps the books", [:trade(:librarian)])]
+  :hat                               => [line("The young lady", [:woman]), line("on the bicycle", [:mark(:bicycle)])]
+  :birthday                          => [line("My granddaughter", [:woman, :family_in(:dublin)]), line("the blue door", [:door(:blue)]), at_ambry]
+}
+
+const mr_thrupp = line("Mr. Thrupp", [:title(:mr), :surname("Thrupp")])
+const miss_ward = line("Miss Ward", [:title(:miss), :surname("Ward")])
+const at_sallow = line("Nether Sallow", [:village(:sallow)])
+const at_ambry = line("Cold Ambry", [:village(:ambry)])
+const at_wendmouth = line("Wendmouth", [:village(:wendmouth)])

@@ -1,0 +1,14 @@
+fn described_by(part: Line) -> List<Person> { Person.all.filter(person => part.describes(person)) }
+
+test "each line of an address leaves several people to choose from" {
+  [tall, ward, _] = address(:umbrella) else panic("the address has three lines")
+  expect described_by(tall) == [:constance, :fell]
+  expect described_by(ward) == [:dora, :edith, :constance]
+}
+
+test "a letter to a relation is postmarked where that relation has family" {
+  letter = each(Letter.all)
+  for clue in address(letter).flat_map(part => part.clues) {
+    if clue is :family_in(town) { expect town == letter.postmark }
+  }
+}

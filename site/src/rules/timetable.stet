@@ -1,0 +1,24 @@
+// The train runs down the line once a day, from Monday to Friday. A leg is its run to one station,
+// and ends when that station's bag is flung out.
+import ./valley { Station }
+
+pub const days: [Str; _] = ["Monday", "Tuesday", "Wednesday", "Thursday", "Friday"]
+pub const legs_a_day = 3
+pub const leg_count = 15
+
+// How many bags have been flung. The week is over when that reaches `leg_count`.
+pub type Leg = Int where 0 <= it <= leg_count
+
+// When the week is over, the train stays where its last leg ended.
+fn latest_run(leg: Leg) -> Int { min(leg, leg_count - 1) }
+
+pub fn station_on(leg: Leg) -> Station { Station.all[latest_run(leg) % legs_a_day] }
+
+pub fn day_on(leg: Leg) -> Str { days[latest_run(leg) / legs_a_day] }
+
+// The day of October 1908, in which the twelfth was a Monday.
+pub fn date_on(leg: Leg) -> Int { 12 + latest_run(leg) / legs_a_day }
+
+expect (day_on(0), date_on(0), station_on(0).label) == ("Monday", 12, "Nether Sallow")
+expect (day_on(4), date_on(4), station_on(4).label) == ("Tuesday", 13, "Cold Ambry")
+expect (day_on(15), date_on(15), station_on(15).label) == ("Friday", 16, "Wendmouth")
