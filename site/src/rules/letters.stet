@@ -1,30 +1,31 @@
 // The letters of the week, and the leg on which each comes aboard.
+import ./affairs { Affair }
 import ./people { Person }
 import ./timetable { Leg }
 import ./valley { Postmark }
 
-pub table Letter | leg: Leg | postmark: Postmark | intended: Person {
-  room           | 0        | :bath              | :pike
-  apology        | 0        | :york              | :josiah
-  bone           | 1        | :oxford            | :mudd
-  umbrella       | 2        | :sallow            | :constance
-  complaint      | 2        | :reading           | :rudd
-  socks          | 3        | :portsmouth        | :pike
-  gate           | 3        | :leeds             | :samuel
-  insomnia       | 4        | :bath              | :crake
-  runaway        | 5        | :leeds             | :edith
-  likeness       | 5        | :york              | :bellini
-  queen          | 6        | :london            | :loam
-  rejection      | 7        | :london            | :blount
-  bats           | 7        | :oxford            | :gale
-  overdue        | 8        | :sallow            | :constance
-  vacancy        | 9        | :cardiff           | :finch
-  catalogue      | 9        | :reading           | :samuel
-  mixture        | 10       | :cardiff           | :bunce
-  regatta        | 11       | :sallow            | :constance
-  hat            | 12       | :london            | :dora
-  birthday       | 13       | :dublin            | :winnie
+pub table Letter | leg: Leg | postmark: Postmark | intended: Person | subject: Affair {
+  room           | 0        | :bath              | :pike            | :spare_room
+  apology        | 0        | :york              | :josiah          | :quarrel
+  bone           | 1        | :oxford            | :mudd            | :bones
+  umbrella       | 2        | :sallow            | :constance       | :umbrella
+  complaint      | 2        | :reading           | :rudd            | :language
+  socks          | 3        | :portsmouth        | :pike            | :knitting
+  gate           | 3        | :leeds             | :samuel          | :ironwork
+  insomnia       | 4        | :bath              | :crake           | :sleep
+  runaway        | 5        | :leeds             | :edith           | :going_to_sea
+  likeness       | 5        | :york              | :bellini         | :lost_head
+  queen          | 6        | :london            | :loam            | :queen
+  rejection      | 7        | :london            | :blount          | :manuscript
+  bats           | 7        | :oxford            | :gale            | :bats
+  overdue        | 8        | :sallow            | :constance       | :debt
+  vacancy        | 9        | :cardiff           | :finch           | :promotion
+  catalogue      | 9        | :reading           | :samuel          | :specimen
+  mixture        | 10       | :cardiff           | :bunce           | :mixture
+  regatta        | 11       | :sallow            | :constance       | :photograph
+  hat            | 12       | :london            | :dora            | :accident
+  birthday       | 13       | :dublin            | :winnie          | :birthday
   // Mr. Finch posts only one of these two, depending on the week that he's had.
-  weather        | 14       | :sallow            | :constance
-  proposal       | 14       | :sallow            | :constance
+  weather        | 14       | :sallow            | :constance       | :mr_finch
+  proposal       | 14       | :sallow            | :constance       | :mr_finch
 }
