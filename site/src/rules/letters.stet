@@ -1,4 +1,5 @@
 // The letters of the week, and the leg on which each comes aboard.
+import json { Json }
 import ./affairs { Affair }
 import ./people { Person }
 import ./timetable { Leg }
@@ -29,3 +30,5 @@ pub table Letter | leg: Leg | postmark: Postmark | intended: Person | subject: A
   weather        | 14       | :sallow            | :constance       | :mr_finch
   proposal       | 14       | :sallow            | :constance       | :mr_finch
 }
+
+pub Letter is Json

@@ -1,4 +1,5 @@
 // Everyone who lives along the line, and all that an address might say of them.
+import json { Json }
 import ./valley { Landmark, Plot, Postmark, Station }
 
 pub table Title | label: Str {
@@ -55,6 +56,8 @@ pub table Person | title: Title | forename: Str | surname: Str | trade: Trade | 
   constance | :miss     | "Constance" | "Ward"    | :librarian    | :wendmouth | 4 | :blue
   fell      | :captain  | "Noah"      | "Fell"    | :pilot        | :wendmouth | 5 | :red
 }
+
+pub Person is Json
 
 // Nobody shares a house, so a letter's house can be named by who lives there.
 claim every a: Person {
