@@ -1,0 +1,48 @@
+// What people write to the clerk when they've been given somebody else's letter.
+import ../rules/people { Person }
+
+pub table on_returning(person: Person) -> Literal {
+  :pike      => "Not mine. It went through the wash before I saw that, so I have ironed it."
+  :josiah    => "Not mine. The white is only flour."
+  :dora      => "This is not for me. I have corrected the spelling. Four out of ten, and see me about your sorting."
+  :samuel    => "No."
+  :loam      => "I read it to the bees, and none of us could make anything of it. Sorry it is sticky."
+  :finch     => "This has come down the wrong line. I hardly like to mention it. I hardly like to mention anything."
+  :gale      => "We have all erred and strayed like lost sheep, but seldom so far as this letter."
+  :mudd      => "Not for me, nor for anybody I have put away."
+  :bunce     => "Not ours, dear. The baby has had a corner of it."
+  :crake     => "I have examined this thoroughly, and there is nothing the matter with it but the recipient."
+  :blount    => "Wrong target. Correct your range and fire again."
+  :winnie    => "This is not for me and is very dull. May I have the stamp when you have finished?"
+  :edith     => "Wrong note. Go back to the beginning and take it more slowly."
+  :rudd      => "Not mine. The parrot has said what he thinks, but it can't go on a postcard."
+  :sprat     => "Not mine. It has only been round the one haddock."
+  :bellini   => "I have looked at it in every light, and it is not a likeness of me."
+  :constance => "This has been put on the wrong shelf. There is no fine on this occasion."
+  :fell      => "You are well off your course. Go about, and try again on the next tide."
+}
+
+pub fn on_passing(person: Person, to: Person) -> Text {
+  name = to.full_name()
+  match person {
+    :pike =>
+      "Not mine, but you learn a lot from washing. It has gone to {name} with the pillowcases."
+    :josiah => "Not mine, though I know the sort of thing. The cart is taking it to {name}."
+    :dora => "Not for me, but a near miss. I have sent a reliable child with it to {name}."
+    :samuel => "Gave it to {name}."
+    :loam => "Not mine, but one hears things. I have left it with {name}, and a jar of honey."
+    :finch => "I have switched this over to {name}. I trust that was not forward of me."
+    :gale => "I cannot say how I know, but I felt moved to carry this to {name}."
+    :mudd => "Took it round to {name}, who was not pleased to see me. They never are."
+    :bunce => "Not ours, dear, but everyone talks in a bakery. It has gone to {name} under a loaf."
+    :crake => "Not my case, though I know the symptoms. I have referred it to {name}."
+    :blount => "Intercepted in error. On good intelligence, have forwarded it to {name}."
+    :winnie => "I read it all and DEDUCED it is for {name}. I took it myself and was given a bun."
+    :edith => "Not mine, but I know everybody's business, and this is for {name}."
+    :rudd => "Ferried it over to {name}. No charge, this once."
+    :sprat => "I can see where this plot is going. I have slipped it to {name} with the kippers."
+    :bellini => "Not for me, but I never forget a face, and this has the face of {name}."
+    :constance => "Misfiled, but in the right section. I have reshelved it with {name}."
+    :fell => "Found this adrift, and have piloted it in to {name}."
+  }
+}
