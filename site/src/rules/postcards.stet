@@ -1,0 +1,71 @@
+// The postcards that each delivery sets going, and when they come through the van.
+import ../words/contents
+import ../words/exchanges { exchange }
+import ../words/remarks
+import ./deliveries { Delivery }
+import ./letters { Letter }
+import ./people { Person }
+import ./stories { Story, story_begun_by }
+import ./timetable { leg_count }
+import ./week { Week }
+
+pub type Writer = resident(Person) | sender
+
+// `leg` is the leg at whose start the card comes aboard.
+pub data Postcard { writer: Writer, words: Text, leg: Int }
+
+// All that has come of one letter so far.
+pub data Thread {
+  key letter: Letter,
+  latest: Delivery,
+  cards: List<Postcard>,
+  has_more_to_come: Bool,
+}
+
+pub fn Thread.story(self) -> Story? { story_begun_by(@latest) }
+
+fn cards_from(delivery: Delivery) -> List<Postcard> {
+  reader = delivery.reader
+  leg = delivery.leg + 1
+  answerer = delivery.answerer()
+    else return [Postcard { writer: :resident(reader), words: remarks.on_returning(reader), leg }]
+
+  if answerer == reader { return answers(delivery, answerer) }
+  words = remarks.on_passing(reader, answerer)
+  [Postcard { writer: :resident(reader), words, leg }] + answers(delivery, answerer)
+}
+
+// A story's cards come one to a leg, and the last pouch of the week has any that are left.
+fn answers(delivery: Delivery, answerer: Person) -> List<Postcard> {
+  var lines: List<Literal> = [contents.proper_reply(delivery.letter)]
+  if story_begun_by(delivery) is some(story) { lines = exchange(story) }
+  List.filled_by(lines.size, turn => Postcard {
+    writer: if turn % 2 == 0 { :resident(answerer) } else { :sender },
+    words: lines[turn],
+    leg: min(delivery.leg + 1 + turn, leg_count),
+  })
+}
+
+fn thread_of(week: Week, letter: Letter) -> Thread? {
+  deliveries = week.deliveries.filter(delivery => delivery.letter == letter)
+  latest = try deliveries.last()
+  cards = deliveries.flat_map(cards_from)
+  Thread {
+    letter,
+    latest,
+    cards: cards.filter(card => card.leg <= week.leg),
+    has_more_to_come: cards.any(card => card.leg > week.leg),
+  }
+}
+
+// Every letter that has been through a door, with the latest first.
+pub fn threads(week: Week) -> List<Thread> {
+  Letter.all.filter_map(letter => thread_of(week, letter)).sorted_by(thread => -thread.latest.leg)
+}
+
+// The threads that have just had news, with only their new cards.
+pub fn pouch(week: Week) -> List<Thread> {
+  threads(week)
+    .map(thread => Thread { ..thread, cards: thread.cards.filter(card => card.leg == week.leg) })
+    .filter(thread => not thread.cards.is_empty())
+}

@@ -1,0 +1,49 @@
+import ./clerk { moves_for, week_after }
+import ./moves { Move, replay }
+
+fn writers(found: [Thread], letter: Letter) -> List<Writer> {
+  found.filter(it => it.letter == letter).flat_map(it => it.cards.map(card => card.writer))
+}
+
+test "the right recipient answers once, and that's the end of it" {
+  thread = thread_of(week_after(2), :bone) else panic("the letter was delivered")
+  expect thread.cards == [Postcard { writer: :resident(:mudd), words: "It was a cow.", leg: 2 }]
+  expect not thread.has_more_to_come and thread.story() is none
+}
+
+test "a story comes a card at a time, with its two writers taking turns" {
+  news = [1, 2, 3, 4].map(legs => writers(pouch(week_after(legs, [(:room, :loam)])), :room))
+  expect news == [[:resident(:loam)], [:sender], [:resident(:loam)], []]
+}
+
+test "a letter that's passed on brings a card from both houses, and may begin a story" {
+  week = week_after(3, [(:umbrella, :rudd)])
+  expect writers(pouch(week), :umbrella) == [:resident(:rudd), :resident(:edith)]
+  expect thread_of(week, :umbrella)?.story() == :wrong_umbrella
+}
+
+test "a returned letter keeps one thread through its second delivery" {
+  week = week_after(4, [(:room, :samuel)])
+  expect writers(threads(week), :room) == [:resident(:samuel), :resident(:pike)]
+  expect writers(pouch(week), :room) == [:resident(:pike)]
+}
+
+test "a story that begins with the last bag is told to its end" {
+  week = replay(List.filled(14, Move.fling) + [:bag(:runaway, :rudd), :fling])
+  [thread] = pouch(week) else panic("one letter was delivered")
+  expect thread.cards.size == 4 and not thread.has_more_to_come
+}
+
+test "all sixteen stories fit in one week, and each card comes in just one pouch" {
+  mistakes = Story.all.map(story => (story.letter, story.stranger))
+  var carried = 0
+  for legs in 0..=leg_count {
+    carried += pouch(week_after(legs, mistakes)).sum(thread => thread.cards.size)
+  }
+
+  told = threads(week_after(leg_count, mistakes))
+  expect told.count(thread => thread.story() is not none) == 16
+
+  // Five stories have four cards and eleven have three, and five letters get a proper reply.
+  expect carried == 58 and told.sum(thread => thread.cards.size) == 58
+}

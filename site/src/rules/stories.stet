@@ -1,0 +1,49 @@
+// The correspondences that begin when the wrong person answers a letter.
+import json { Json }
+import ./deliveries { Delivery }
+import ./letters { Letter }
+import ./people { Person }
+
+pub type Kind = friendship | muddle | courtship
+
+pub table Story   | letter: Letter | stranger: Person | kind: Kind  | title: Str {
+  quiet_room      | :room          | :loam            | :friendship | "A Room That Does Not Tick"
+  brothers        | :apology       | :samuel          | :friendship | "The Brothers Thrupp"
+  colleague       | :bone          | :winnie          | :friendship | "My Learned Colleague"
+  wrong_umbrella  | :umbrella      | :edith           | :courtship  | "The Short Miss Ward"
+  cloth           | :complaint     | :fell            | :muddle     | "Father Under a Cloth"
+  fleet           | :socks         | :blount          | :friendship | "Socks for the Fleet"
+  sermons         | :insomnia      | :gale            | :friendship | "Sermons by Post"
+  navigation      | :runaway       | :rudd            | :friendship | "Navigation for Beginners"
+  head            | :likeness      | :mudd            | :muddle     | "My Husband's Head"
+  royal_visit     | :queen         | :dora            | :muddle     | "The Royal Visit"
+  elephant        | :rejection     | :sprat           | :friendship | "The Other Elephant"
+  fourpence       | :overdue       | :rudd            | :courtship  | "Fourpence Owing"
+  heaviest        | :catalogue     | :bunce           | :muddle     | "The Heaviest in the County"
+  second_opinion  | :mixture       | :crake           | :muddle     | "The Mixture as Before"
+  gentleman_moved | :regatta       | :bellini         | :courtship  | "The Gentleman Moved"
+  millstone       | :hat           | :josiah          | :muddle     | "The Hat in Mill Lane"
+}
+
+pub Story is Json
+
+pub fn story_begun_by(delivery: Delivery) -> Story? {
+  answerer = try delivery.answerer()
+  story_between(delivery.letter, answerer)
+}
+
+fn story_between(letter: Letter, person: Person) -> Story? {
+  Story.all.first_where(story => story.letter == letter and story.stranger == person)
+}
+
+// Every stranger who would answer a letter has a story, and every story can be begun.
+claim every letter: Letter {
+  every person: Person {
+    (story_between(letter, person) is not none)
+      == (person != letter.intended and letter.subject.concerns(person))
+  }
+}
+
+claim every story: Story {
+  story_begun_by(Delivery { letter: story.letter, reader: story.stranger, leg: 0 }) == story
+}
