@@ -1,0 +1,34 @@
+// How a line of an address compares with a person, going only by what the clerk knows so far.
+import ./addresses { Line }
+import ./clues { Clue }
+import ./notes { is_noted }
+import ./people { Person }
+import ./timetable { Leg }
+
+pub table Verdict | label: Str {
+  fits            | "fits"
+  unknown         | "not known"
+  ruled_out       | "doesn't fit"
+}
+
+pub fn verdict(line: Line, person: Person, leg: Leg) -> Verdict {
+  // The clerk may be left in doubt, but is never told what isn't so.
+  claim if result == :fits { line.describes(person) }
+  claim if result == :ruled_out { not line.describes(person) }
+
+  if line.clues.any(clue => is_known(clue, person, leg) and not clue.is_true_of(person)) {
+    return :ruled_out
+  }
+
+  if line.clues.all(clue => is_known(clue, person, leg)) { :fits } else { :unknown }
+}
+
+fn is_known(clue: Clue, person: Person, leg: Leg) -> Bool {
+  match clue {
+    // These are in the directory, or can be seen from the window.
+    :surname(_) | :title(_) | :man | :woman | :widow | :trade(_) => true
+    :village(_) | :near(_) | :door(_) => true
+    :mark(mark) | :lacks(mark) => is_noted(leg, person, :clue(:mark(mark)))
+    :family_in(_) => is_noted(leg, person, :clue(clue))
+  }
+}
