@@ -95,6 +95,24 @@ pub fn Person.landmark(self) -> Landmark? { @station.landmark_by(@plot) }
 
 pub fn Person.full_name(self) -> Text { "{@title.label} {@forename} {@surname}" }
 
+// A name that's shared needs an initial.
+pub fn Person.short_name(self) -> Text {
+  is_shared = Person.all.any(other => other != self and other.surname == @surname)
+  initial = if is_shared { "{@forename.first_bytes(1)}. " } else { "" }
+  "{@title.label} {initial}{@surname}"
+}
+
+// What can be seen of a house from the train.
+pub fn Person.whereabouts(self) -> Text {
+  place = if @landmark() is some(landmark) {
+    "near the {landmark.name}"
+  } else {
+    "in the High Street"
+  }
+
+  "{@door.name} door, {place}"
+}
+
 // What the directory prints after a name.
 pub fn Person.occupation(self) -> Text {
   if @is_widow() { "widow, {@trade.label}" } else { @trade.label }

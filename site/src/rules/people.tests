@@ -1,4 +1,6 @@
 expect Person.constance.full_name() == "Miss Constance Ward"
+expect Person.constance.short_name() == "Miss C. Ward"
+expect Person.pike.short_name() == "Mrs. Pike"
 expect Person.pike.occupation() == "widow, laundress"
 expect Person.bunce.occupation() == "baker"
 

@@ -1,0 +1,67 @@
+.frame {
+  overflow: auto hidden;
+  border: 7px solid var(--wood);
+  border-radius: 18px 18px 0 0;
+  box-shadow: 0 0 0 1px var(--dark-wood), var(--shadow);
+}
+
+/* On a phone the village keeps a size that can be read, and scrolls sideways in its frame. */
+.scene {
+  position: relative;
+  min-width: 660px;
+  aspect-ratio: 10 / 3;
+  overflow: clip;
+  container-type: inline-size;
+  background: linear-gradient(var(--sky), var(--horizon) 55%);
+}
+
+/* The train passes Nether Sallow in the morning, Cold Ambry after lunch and Wendmouth at dusk. */
+.scene-sallow {
+  --sky: #a5cbd6; --horizon: #fbe8bf; --cloud: #fffaf0c0; --sun: #fff6d6; --sun-at: 372px 78px;
+  --far: #b4c6ae; --near: #9db77f; --grass: #8aa65c; --glass: #55707e;
+}
+
+.scene-ambry {
+  --sky: #6ba6d1; --horizon: #dcebe6; --cloud: #ffffffe0; --sun: #fffbe6; --sun-at: 560px 44px;
+  --far: #9fb0b8; --near: #b9b26f; --grass: #9aa053; --glass: #4c6578;
+}
+
+.scene-wendmouth {
+  --sky: #4b4a80; --horizon: #f7ab76; --cloud: #f3b3a080; --sun: #ffdf9e; --sun-at: 500px 140px;
+  --far: #5d6b96; --grass: #8b8468; --glass: #f5b84f;
+}
+
+.village { position: absolute; inset: 0; animation: arrive 0.7s ease-out; }
+
+@keyframes arrive { from { translate: 12% 0; opacity: 0; } }
+
+.landmark { position: absolute; bottom: 21.5%; width: 14%; translate: -50% 0; pointer-events: none; }
+.west { left: 18%; }
+.east { left: 82%; }
+
+.house {
+  position: absolute;
+  top: 25%;
+  display: flex;
+  flex-direction: column;
+  align-items: center;
+  gap: 1.4cqw;
+  width: 11.2%;
+  padding: 0;
+  translate: -50% 0;
+  background: none;
+  cursor: pointer;
+}
+
+.house > :global(svg) { transform-origin: bottom; transition: scale 0.15s, filter 0.15s; }
+.house:hover > :global(svg) { scale: 1.05; }
+
+.nameplate {
+  padding: 0.1em 0.5em;
+  border-radius: 3px;
+  color: var(--ink);
+  background: var(--paper);
+  box-shadow: 0 1px 3px #0007;
+  font-size: max(12px, 1.6cqw);
+  white-space: nowrap;
+}
