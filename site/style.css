@@ -25,12 +25,18 @@
 }
 
 body {
+  min-height: 100dvh;
   color: var(--paper);
   background:
     radial-gradient(ellipse at 35% 55%, #f0c06a22, transparent 60%),
     repeating-linear-gradient(90deg, transparent 0 78px, #0004 78px 80px),
     var(--van);
 }
+
+:focus-visible { outline: 2px solid #e58a1f; outline-offset: 2px; }
+
+button.brass { border: 1px solid var(--brass); color: var(--brass); background: #0005; }
+button.brass:hover { color: var(--ink); background: var(--brass); }
 
 .caption {
   margin: 0;

@@ -1,21 +1,13 @@
-import widgets/tabs
-import ./rules/valley { Station }
-import ./views/window { VanWindow }
-
-var station = Station.sallow
+// To the Tall Miss Ward: a week of sorting vaguely addressed letters on a mail train.
+import ./views/desk { Desk }
+import ./views/line { LineAndWindow }
 
 view Page() {
-  <main class="light">
-    <h1>"To the Tall Miss Ward"</h1>
-    <tabs.Tabs
-      id="line"
-      aria-label="Villages"
-      items={Station.all}
-      selected={@station}
-      on.select={@station = value}
-    >
-      view label(stop) { {stop.label} }
-    </tabs.Tabs>
-    <tabs.Panel id="line"><VanWindow station={@station}/></tabs.Panel>
-  </main>
+  <div class="van light">
+    <header><h1>"To the Tall Miss Ward"</h1></header>
+    <main>
+      <LineAndWindow/>
+      <Desk/>
+    </main>
+  </div>
 }

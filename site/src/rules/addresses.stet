@@ -9,6 +9,9 @@ fn line(words: Literal, clues: List<Clue>) -> Line { Line { words, clues } }
 
 pub fn Line.describes(self, person: Person) -> Bool { @clues.all(clue => clue.is_true_of(person)) }
 
+// The whole address on one line.
+pub fn written(letter: Letter) -> Text { address(letter).map(part => "{part.words}").join(", ") }
+
 pub fn matches(letter: Letter, person: Person) -> Bool {
   address(letter).all(part => part.describes(person))
 }

@@ -2,7 +2,6 @@
 import ./letters { Letter }
 import ./moves { Move, replay }
 import ./people { Person }
-import ./timetable { leg_count }
 import ./week { Week }
 
 // Works the first few legs, and sends every letter to the right person but for the `mistakes`.

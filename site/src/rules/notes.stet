@@ -1,6 +1,6 @@
 // What the clerk has found out about people, by looking, listening and making mistakes.
 import ../words/sightings { sightings }
-import ./addresses { address }
+import ./addresses { written }
 import ./affairs { Affair }
 import ./clues { Clue }
 import ./deliveries { Delivery }
@@ -36,7 +36,10 @@ pub fn notes(week: Week) -> List<Note> {
 }
 
 fn lesson_of(delivery: Delivery) -> Note {
-  written = address(delivery.letter).map(line => "{line.words}").join(", ")
   verb = if delivery.reader == delivery.letter.intended { "Answers to" } else { "Is not" }
-  Note { person: delivery.reader, words: "{verb} “{written}”.", leg: delivery.leg + 1 }
+  Note {
+    person: delivery.reader,
+    words: "{verb} “{written(delivery.letter)}”.",
+    leg: delivery.leg + 1,
+  }
 }

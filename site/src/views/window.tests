@@ -22,7 +22,7 @@ test "the doors are painted blue, red, green, black, green and yellow" {
 test "a house is drawn beside a landmark just when an address would call it near" {
   tab = open_tab("/")
   for station in Station.all {
-    tab.click(role(:tab, station.label))
+    tab.click(css("[role=tab]", text: station.label))
     wait(1s)
     for landmark in [station.west_end, station.east_end] {
       drawn = tab.bounding_box(role(:img, "The {landmark.name}"))
