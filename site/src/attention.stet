@@ -1,10 +1,12 @@
 // What the clerk is holding and looking at. None of this is saved.
 import ./game
 import ./rules/letters { Letter }
+import ./rules/people { Person }
 import ./rules/valley { Station }
 
 var picked_letter: Letter? = none
 var picked_village: Station? = none
+pub var person: Person? = none
 
 pub live rack = game.week.letters_in(:rack)
 
@@ -17,4 +19,13 @@ pub live village = @picked_village else game.week.station()
 
 pub fn pick_up(letter: Letter) { @picked_letter = letter }
 
-pub fn look_at(station: Station) { @picked_village = station }
+pub fn look_at(station: Station) {
+  @picked_village = station
+  if @person?.station != station { @person = none }
+}
+
+pub fn consider(resident: Person) {
+  @person = resident
+  @picked_village = resident.station
+  Window.focus("person-card")
+}

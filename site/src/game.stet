@@ -2,6 +2,8 @@
 import json { Json }
 import storage
 import ./rules/moves { Move, replay }
+import ./rules/notes { notes_so_far }
+import ./rules/people { Person }
 
 data Progress { moves: List<Move> = [] }
 Progress is Json
@@ -9,5 +11,13 @@ Progress is Json
 live progress = storage.slot("progress", Progress {})
 
 pub live week = replay(@progress.value.moves)
+pub live notebook = notes_so_far(@week)
 
 pub fn play(move: Move) { @progress.change(saved => saved.moves.push(move)) }
+
+// What the player has written on people's cards. It's kept from one week to the next.
+live jottings = storage.slot("jottings", Map<Person, Text>())
+
+pub fn jotting_on(person: Person) -> Text { @jottings.value.get(person) else "" }
+
+pub fn jot(person: Person, words: Str) { @jottings.change(saved => saved[person] = words) }

@@ -27,8 +27,8 @@ pub fn is_noted(leg: Leg, person: Person, fact: Fact) -> Bool {
 
 pub data Note { person: Person, words: Text, leg: Int }
 
-// The clerk's notes so far, with the oldest first.
-pub fn notes(week: Week) -> List<Note> {
+// The oldest note comes first.
+pub fn notes_so_far(week: Week) -> List<Note> {
   seen = sightings
     .filter(sighting => sighting.leg <= week.leg)
     .map(sighting => Note { person: sighting.person, words: sighting.words, leg: sighting.leg })

@@ -2,7 +2,7 @@ import ./clerk { week_after }
 import ./stories { Story }
 
 fn about(week: Week, person: Person) -> List<Text> {
-  notes(week).filter(note => note.person == person).map(note => note.words)
+  notes_so_far(week).filter(note => note.person == person).map(note => note.words)
 }
 
 test "the notes grow with each station and each delivery" {

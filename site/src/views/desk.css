@@ -18,7 +18,7 @@
 
 @keyframes slide-out { from { translate: -60px 0; scale: 0.7; opacity: 0; } }
 
-.all-sorted {
+.vacant {
   align-content: center;
   margin: 18px 0;
   padding: 16px;

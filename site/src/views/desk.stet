@@ -4,6 +4,7 @@ import ../attention
 import ../game
 import ../rules/letters { Letter }
 import ./envelope { Envelope }
+import ./person_card { PersonCard }
 import ./rack { Rack }
 
 pub view Desk() {
@@ -12,7 +13,12 @@ pub view Desk() {
     if attention.letter is some(letter) {
       <LetterInHand key={letter} letter={letter}/>
     } else {
-      <p class="all-sorted">"Everything is sorted." <br/> "Fling the bag when you're ready."</p>
+      <p class="vacant">"Everything is sorted." <br/> "Fling the bag when you're ready."</p>
+    }
+    if attention.person is some(person) {
+      <PersonCard key={person} person={person}/>
+    } else {
+      <p class="vacant">"Choose a house to see who lives there."</p>
     }
   </div>
 }

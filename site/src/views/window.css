@@ -65,3 +65,6 @@
   font-size: max(12px, 1.6cqw);
   white-space: nowrap;
 }
+
+.house[aria-pressed="true"] > :global(svg) { scale: 1.05; filter: drop-shadow(0 0 2px #fff) drop-shadow(0 0 7px #fff2b8); }
+.house[aria-pressed="true"] .nameplate { color: #fff; background: var(--post-red); }

@@ -1,4 +1,5 @@
 // The view from the van's door, in which each house is a button.
+import ../attention
 import ../pictures/houses { HousePicture }
 import ../pictures/landmarks { LandmarkPicture }
 import ../pictures/landscape { Distance, Lineside }
@@ -28,6 +29,8 @@ view House(person: Person) {
     class="plain house"
     style.left="{plot_positions[person.plot]}%"
     aria-label="{person.full_name()}, {person.whereabouts()}"
+    aria-pressed={attention.person == person}
+    on.click={attention.consider(person)}
   >
     <HousePicture person={person}/>
     <span class="nameplate">{person.short_name()}</span>

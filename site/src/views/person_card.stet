@@ -1,0 +1,63 @@
+// The index card of whoever the clerk is considering.
+import icons { Icon }
+import ../attention
+import ../game
+import ../pictures/portraits { Portrait }
+import ../rules/addresses { address }
+import ../rules/evidence { Verdict, verdict }
+import ../rules/letters { Letter }
+import ../rules/people { Person }
+
+pub view PersonCard(person: Person) {
+  <section id="person-card" class="person-card" aria-label="Index card" tabindex="-1">
+    <header>
+      <Portrait person={person}/>
+      <div>
+        <h2>{person.full_name()}</h2>
+        <p><em>{person.occupation()}</em></p>
+        <p>{person.whereabouts()}</p>
+      </div>
+    </header>
+    <div class="known">
+      <ul class="notes">
+        for i, note in game.notebook key i {
+          if note.person == person { <li>{note.words}</li> }
+        }
+      </ul>
+      <input
+        aria-label="Your own note"
+        placeholder="Pencil a note of your own…"
+        maxlength="200"
+        value={game.jotting_on(person)}
+        on.input={game.jot(person, value)}
+      />
+      if attention.letter is some(letter) {
+        <Comparison key={letter} letter={letter} person={person}/>
+      }
+    </div>
+  </section>
+}
+
+// This is folded away, so that someone who likes the puzzle isn't given the answer.
+view Comparison(letter: Letter, person: Person) {
+  <details>
+    <summary>"Check against the address"</summary>
+    <ul class="comparison">
+      for i, line in address(letter) key i {
+        found = verdict(line, person, game.week.leg)
+        <li class="verdict-{found.name}">
+          <VerdictIcon found={found}/>
+          <span>"“{line.words}” {found.label}"</span>
+        </li>
+      }
+    </ul>
+  </details>
+}
+
+view VerdictIcon(found: Verdict) {
+  match found {
+    :fits => <Icon name={icons.check}/>
+    :unknown => <Icon name={icons.circle_question_mark}/>
+    :ruled_out => <Icon name={icons.x}/>
+  }
+}
