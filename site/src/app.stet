@@ -1,13 +1,22 @@
 // To the Tall Miss Ward: a week of sorting vaguely addressed letters on a mail train.
+import widgets/dialog
+import widgets/toasts
+import widgets/tooltips
+import ./duties
+import ./views/bags { Bags }
 import ./views/desk { Desk }
 import ./views/line { LineAndWindow }
 
 view Page() {
   <div class="van light">
     <header><h1>"To the Tall Miss Ward"</h1></header>
-    <main>
+    <main inert={duties.is_flinging}>
       <LineAndWindow/>
       <Desk/>
+      <Bags/>
     </main>
+    <dialog.ConfirmDialog/>
+    <toasts.ToastList/>
+    <tooltips.Tooltips/>
   </div>
 }

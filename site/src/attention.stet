@@ -29,3 +29,10 @@ pub fn consider(resident: Person) {
   @picked_village = resident.station
   Window.focus("person-card")
 }
+
+// Turns back to the coming station, with nothing chosen.
+pub fn clear() {
+  @picked_letter = none
+  @picked_village = none
+  @person = none
+}

@@ -19,6 +19,23 @@ pub fn day_on(leg: Leg) -> Str { days[latest_run(leg) / legs_a_day] }
 // The day of October 1908, in which the twelfth was a Monday.
 pub fn date_on(leg: Leg) -> Int { 12 + latest_run(leg) / legs_a_day }
 
+// When a station's bag will next be flung.
+pub table Call | label: Str {
+  next         | "goes next"
+  later_today  | "goes later today"
+  tomorrow     | "goes tomorrow"
+  no_more      | "no more calls"
+}
+
+pub fn next_call(leg: Leg, station: Station) -> Call {
+  today = leg - leg % legs_a_day + Int(station)
+  due = if today < leg { today + legs_a_day } else { today }
+  if due >= leg_count { return :no_more }
+  if due == leg { :next } else if due == today { :later_today } else { :tomorrow }
+}
+
+expect Station.all.map(station => next_call(10, station)) == [:tomorrow, :next, :later_today]
+expect Station.all.map(station => next_call(13, station)) == [:no_more, :next, :later_today]
 expect (day_on(0), date_on(0), station_on(0).label) == ("Monday", 12, "Nether Sallow")
 expect (day_on(4), date_on(4), station_on(4).label) == ("Tuesday", 13, "Cold Ambry")
 expect (day_on(15), date_on(15), station_on(15).label) == ("Friday", 16, "Wendmouth")

@@ -3,7 +3,7 @@ import ./deliveries { Delivery }
 import ./letters { Letter }
 import ./people { Person }
 import ./reactions { reaction }
-import ./timetable { Leg, leg_count, station_on }
+import ./timetable { Leg, leg_count, next_call, station_on }
 import ./valley { Station }
 
 // A letter in a bag is labelled with a name, which also says whose station's bag that is.
@@ -65,7 +65,9 @@ pub fn Week.is_in_van(self, letter: Letter) -> Bool {
 }
 
 pub fn Week.can_bag(self, letter: Letter, person: Person) -> Bool {
-  not @is_over() and @is_in_van(letter) and not @returners(letter).has(person)
+  @is_in_van(letter)
+    and next_call(@leg, person.station) != :no_more
+    and not @returners(letter).has(person)
 }
 
 // Labels a letter for someone and puts it in their station's bag, if it can be.

@@ -1,6 +1,7 @@
 // The index card of whoever the clerk is considering.
 import icons { Icon }
 import ../attention
+import ../duties
 import ../game
 import ../pictures/portraits { Portrait }
 import ../rules/addresses { address }
@@ -35,7 +36,24 @@ pub view PersonCard(person: Person) {
         <Comparison key={letter} letter={letter} person={person}/>
       }
     </div>
+    if attention.letter is some(letter) { <BagButton letter={letter} person={person}/> }
   </section>
+}
+
+view BagButton(letter: Letter, person: Person) {
+  <button
+    class="primary"
+    disabled={not game.week.can_bag(letter, person)}
+    on.click={duties.bag(letter, person)}
+  >
+    if game.week.can_bag(letter, person) {
+      "Bag it for {person.short_name()}"
+    } else if game.week.returners(letter).has(person) {
+      "Has sent this back once"
+    } else {
+      "No more bags this week"
+    }
+  </button>
 }
 
 // This is folded away, so that someone who likes the puzzle isn't given the answer.

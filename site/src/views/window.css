@@ -68,3 +68,27 @@
 
 .house[aria-pressed="true"] > :global(svg) { scale: 1.05; filter: drop-shadow(0 0 2px #fff) drop-shadow(0 0 7px #fff2b8); }
 .house[aria-pressed="true"] .nameplate { color: #fff; background: var(--post-red); }
+
+/* The letters that a house has kept are stacked by its doorstep. */
+.kept { position: absolute; top: 14.4cqw; left: 62%; display: flex; }
+
+.kept-letter {
+  width: 2cqw;
+  height: 1.4cqw;
+  margin-right: -1.1cqw;
+  background: conic-gradient(from -55deg at 50% 60%, #dccba0 110deg, #fffaeb 0);
+  box-shadow: 0 0 0 1px #5b3a25;
+  rotate: -10deg;
+}
+
+.flinging .village { animation: leave 0.4s 0.7s ease-in forwards; }
+.flying { position: absolute; top: 48%; left: 46%; width: 8%; animation: fly 1.1s forwards; }
+
+@keyframes leave { to { translate: -30% 0; opacity: 0; } }
+
+@keyframes fly {
+  from { translate: 26cqw 22cqw; scale: 3; rotate: 40deg; animation-timing-function: ease-out; }
+  35% { translate: 8cqw -9cqw; scale: 1.1; rotate: -200deg; animation-timing-function: ease-in; }
+  64% { translate: 0 3cqw; scale: 0.45; rotate: -360deg; opacity: 1; animation-timing-function: ease-in; }
+  to { translate: -30cqw 3cqw; scale: 0.45; rotate: -360deg; opacity: 0; }
+}

@@ -1,8 +1,11 @@
 // The view from the van's door, in which each house is a button.
 import ../attention
+import ../duties
+import ../game
 import ../pictures/houses { HousePicture }
 import ../pictures/landmarks { LandmarkPicture }
 import ../pictures/landscape { Distance, Lineside }
+import ../pictures/sack { Sack }
 import ../rules/people { Person, residents }
 import ../rules/valley { Station }
 
@@ -10,8 +13,8 @@ import ../rules/valley { Station }
 const plot_positions = [6.8, 29.2, 43.4, 56.6, 70.8, 93.2]
 
 pub view VanWindow(station: Station) {
-  <div class="frame">
-    <div class="scene scene-{station.name}">
+  <div id="window" class="frame">
+    <div class="scene scene-{station.name}" class.flinging={duties.is_flinging}>
       <Distance station={station}/>
       <div class="village" key={station}>
         <div class="landmark west"><LandmarkPicture landmark={station.west_end}/></div>
@@ -19,20 +22,31 @@ pub view VanWindow(station: Station) {
         for person in residents(station) { <House person={person}/> }
       </div>
       <Lineside/>
+      if duties.is_flinging {
+        <div class="flying">
+          <Sack is_full={not game.week.letters_in(:bag(station)).is_empty()}/>
+        </div>
+      }
     </div>
   </div>
 }
 
 view House(person: Person) {
+  live kept = game.week.letters_in(:house(person)).size
+
   <button
     id="house-{person.name}"
     class="plain house"
     style.left="{plot_positions[person.plot]}%"
     aria-label="{person.full_name()}, {person.whereabouts()}"
+    aria-description="Has kept {@kept.with_noun("letter", "letters")}"
     aria-pressed={attention.person == person}
     on.click={attention.consider(person)}
   >
     <HousePicture person={person}/>
     <span class="nameplate">{person.short_name()}</span>
+    <span class="kept">
+      for _letter in 0..@kept { <span class="kept-letter"></span> }
+    </span>
   </button>
 }

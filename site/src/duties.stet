@@ -1,0 +1,55 @@
+// What the clerk does: each makes a move, and turns the clerk's attention to whatever comes next.
+import widgets/dialog
+import widgets/toasts
+import ./attention
+import ./game
+import ./rules/letters { Letter }
+import ./rules/people { Person }
+import ./rules/timetable { next_call }
+
+// This is as long as the animation in views/window.css.
+const flight_time = 1100ms
+
+pub var is_flinging = false
+
+pub fn bag(letter: Letter, person: Person) {
+  game.play(:bag(letter, person))
+  attention.clear()
+  call = next_call(game.week.leg, person.station)
+  if call != :next {
+    toasts.show("It's in the {person.station.label} bag, which {call.label}.")
+  }
+}
+
+pub fn take_back(letter: Letter) {
+  game.play(:take_back(letter))
+  attention.pick_up(letter)
+}
+
+pub action fling() {
+  skip if running
+
+  leg = game.week.leg
+  if not await is_ready_to_fling() { return }
+  attention.clear()
+  Window.scroll_into_view("window")
+  @is_flinging = true
+  await sleep(flight_time)
+  @is_flinging = false
+
+  // Another tab may have flung this bag while it was in the air.
+  if game.week.leg == leg { game.play(:fling) }
+  attention.clear()
+}
+
+fn is_ready_to_fling() -> Bool {
+  station = game.week.station()
+  waiting = attention.rack.count(letter => letter.intended.station == station)
+  if waiting == 0 { return true }
+  await dialog.confirm(
+    "Leave {waiting.with_noun("letter", "letters")} for {station.label} unsorted?",
+    detail: "The train passes only once a day, and Friday's run is the last.",
+    accept: "Fling anyway",
+    decline: "Keep sorting",
+  )
+}

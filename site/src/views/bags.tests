@@ -1,0 +1,80 @@
+import test_tabs { css, open_tab, wait }
+import ./player { bag_for, call_on, fling_bag, open_after }
+
+with test_tabs
+
+test "a letter leaves the rack for a bag, and can be taken back" {
+  tab = open_after(0)
+  bag_for(tab, :pike)
+  expect tab.texts(css(".slotted")) == ["Mr. Thrupp"]
+  expect tab.texts(css("#bag-sallow .tag")) == ["Mrs. Pike"]
+  tab.reload()
+  tab.click(css(".tag"))
+  expect tab.texts(css(".slotted")) == ["The widow", "Mr. Thrupp"] and tab.count(css(".tag")) == 0
+}
+
+test "a flung letter is kept at a house, or comes back with an endorsement" {
+  tab = open_after(0)
+  bag_for(tab, :samuel)
+  bag_for(tab, :josiah)
+  fling_bag(tab)
+  tab.click("The widow, near the mill, Nether Sallow")
+  expect tab.texts(css(".endorsement")) == ["Not for Mr. S. Thrupp"]
+  call_on(tab, :samuel)
+  expect tab.is_disabled("Has sent this back once")
+  expect tab.count(css(".kept-letter")) == 1 and tab.count(css("#house-josiah .kept-letter")) == 1
+}
+
+test "each bag says when it goes, and a letter for a later one stays aboard" {
+  tab = open_after(1)
+  expect tab.texts(css(".bag p")) == ["goes tomorrow", "goes next", "goes later today"]
+  bag_for(tab, :pike)
+  expect tab.is_visible("It's in the Nether Sallow bag, which goes tomorrow.")
+  fling_bag(tab)
+  expect tab.texts(css("#bag-sallow .tag")) == ["Mrs. Pike"]
+}
+
+test "nothing can be bagged for a station that has had its last call" {
+  tab = open_after(13)
+  call_on(tab, :pike)
+  expect tab.is_disabled("No more bags this week")
+}
+
+test "the clerk is asked before leaving letters behind" {
+  tab = open_after(2)
+  tab.click(css("#fling"))
+  expect tab.is_visible("Leave 2 letters for Wendmouth unsorted?")
+  tab.click("Keep sorting")
+  wait(2s)
+  expect tab.texts(css(".date")) == ["Monday 12 October 1908"]
+  tab.click(css("#fling"))
+  tab.click("Fling anyway")
+  wait(2s)
+  expect tab.texts(css(".date")) == ["Tuesday 13 October 1908"] and tab.is_visible("To sort: 4")
+}
+
+test "two tabs that fling at once move the train only one station" {
+  tab = open_after(1)
+  bag_for(tab, :mudd)
+  other = open_tab("/")
+  tab.click(css("#fling"))
+  other.click(css("#fling"))
+  wait(2s)
+  for each_tab in [tab, other] { expect each_tab.has_text(css("#fling"), "at Wendmouth") }
+}
+
+test "a reload while the bag is in the air loses nothing" {
+  tab = open_after(1)
+  bag_for(tab, :mudd)
+  tab.click(css("#fling"))
+  tab.reload()
+  expect tab.texts(css("#bag-ambry .tag")) == ["Mr. Mudd"]
+}
+
+test "the game goes on when the browser can't save it" {
+  tab = open_after(0)
+  tab.set_storage_full(true)
+  bag_for(tab, :pike)
+  bag_for(tab, :josiah)
+  expect tab.texts(css(".tag")) == ["Mrs. Pike", "Mr. J. Thrupp"]
+}

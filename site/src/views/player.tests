@@ -1,0 +1,34 @@
+// Steps that the page tests share.
+import json
+import test_tabs { BrowserTab, css, open_tab, wait }
+import ../rules/clerk { moves_for }
+import ../rules/letters { Letter }
+import ../rules/moves { Move }
+import ../rules/people { Person }
+
+pub fn open_with(moves: List<Move>) -> BrowserTab {
+  tab = open_tab("/")
+  tab.store(:local, "progress", "\{\"moves\":{json.encode(moves)}}")
+  tab.reload()
+  tab
+}
+
+// Opens a week in which some legs have been worked already.
+pub fn open_after(legs: Int, mistakes: [(Letter, Person)] = []) -> BrowserTab {
+  open_with(moves_for(legs, mistakes))
+}
+
+pub fn call_on(tab: BrowserTab, person: Person) {
+  tab.click(css("[role=tab]", text: person.station.label))
+  tab.click(css("#house-{person.name}"))
+}
+
+pub fn bag_for(tab: BrowserTab, person: Person) {
+  call_on(tab, person)
+  tab.click("Bag it for {person.short_name()}")
+}
+
+pub fn fling_bag(tab: BrowserTab) {
+  tab.click(css("#fling"))
+  wait(1200ms)
+}
