@@ -1,9 +1,10 @@
 /* The van's width follows the window's height, so that on a laptop the work needs no scrolling. */
 .van {
   display: grid;
-  grid-template: "work title" 56px "work book" 1fr / minmax(0, 1fr) clamp(330px, 30%, 440px);
+  grid-template: "work title" 56px "work guard" auto "work book" 1fr / minmax(0, 1fr) clamp(330px, 30%, 440px);
   gap: 0 20px;
   max-width: clamp(1180px, 160vh, 1640px);
+  min-height: min(100dvh, 62vw, 1020px);
   margin: 0 auto;
   padding: 6px 20px 12px;
   color: var(--paper);
@@ -15,5 +16,5 @@ main { grid-area: work; display: flex; flex-direction: column; }
 h1 { margin: 0; color: var(--brass); font-size: 1.65rem; font-style: italic; font-weight: 400; white-space: nowrap; }
 
 @media (max-width: 1080px) {
-  .van { grid-template: "title" 44px "work" "book" / minmax(0, 1fr); padding-inline: 10px; }
+  .van { grid-template: "title" 44px "guard" "work" "book" / minmax(0, 1fr); padding-inline: 10px; }
 }

@@ -4,17 +4,21 @@ import widgets/toasts
 import widgets/tooltips
 import ./duties
 import ./views/bags { Bags }
+import ./views/books { Books }
 import ./views/desk { Desk }
+import ./views/guard { Guard }
 import ./views/line { LineAndWindow }
 
 view Page() {
   <div class="van light">
     <header><h1>"To the Tall Miss Ward"</h1></header>
+    <Guard/>
     <main inert={duties.is_flinging}>
       <LineAndWindow/>
       <Desk/>
       <Bags/>
     </main>
+    <Books/>
     <dialog.ConfirmDialog/>
     <toasts.ToastList/>
     <tooltips.Tooltips/>

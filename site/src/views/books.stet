@@ -1,0 +1,31 @@
+// The books on the clerk's shelf, of which one is open at a time.
+import widgets/tabs
+import ./directory { Directory }
+import ./notebook { Notebook }
+
+table Book  | label: Str {
+  directory | "Directory"
+  notes     | "Notes"
+}
+
+pub view Books() {
+  var open = Book.directory
+
+  <section class="books" aria-label="Books">
+    <tabs.Tabs
+      id="books"
+      aria-label="Books"
+      items={Book.all}
+      selected={@open}
+      on.select={@open = value}
+    >
+      view label(book) { {book.label} }
+    </tabs.Tabs>
+    <tabs.Panel id="books" class="page" key={@open}>
+      match @open {
+        :directory => <Directory/>
+        :notes => <Notebook/>
+      }
+    </tabs.Panel>
+  </section>
+}

@@ -1,0 +1,40 @@
+import test_tabs { css }
+import ./player { open_after }
+
+with test_tabs
+
+test "the directory lists everyone, and can be searched for widows" {
+  tab = open_after(0)
+  expect tab.count(css(".directory td button")) == 18
+  tab.type("Search the directory", "widow")
+  tab.press("enter")
+  expect tab.texts(css(".directory td")) == [
+    "Pike, Mrs. Hannah", "widow, laundress", "Nether Sallow",
+    "Loam, Mrs. Ada", "widow, beekeeper", "Nether Sallow",
+    "Sprat, Mrs. Olive", "widow, fishmonger", "Wendmouth",
+  ]
+}
+
+test "a name in the directory brings up that person's card and village" {
+  tab = open_after(0)
+  tab.click("Sprat, Mrs. Olive")
+  expect tab.texts(css(".person-card h2")) == ["Mrs. Olive Sprat"]
+  expect tab.texts(css(".house[aria-pressed=true]")) == ["Mrs. Sprat"]
+}
+
+test "the notes begin with the coming village, and the newest are marked" {
+  tab = open_after(1)
+  tab.click("Notes")
+  expect tab.texts(css(".books h2")) == ["Cold Ambry", "Nether Sallow", "Wendmouth"]
+  expect tab.texts(css("#notes-on-josiah mark")) == [
+    "Whistles so loudly that our driver answered.",
+    "Answers to “Mr. Thrupp, the red door, Nether Sallow”.",
+  ]
+  expect tab.count(css("#notes-on-loam li")) == 1 and tab.count(css("#notes-on-loam mark")) == 0
+  expect tab.count(css("#notes-on-constance")) == 0
+}
+
+test "the guard knows whether Mr. Finch still needs a push" {
+  expect open_after(11).has_text(css(".guard"), "If nobody gives him a push today")
+  expect open_after(11, [(:umbrella, :edith)]).has_text(css(".guard"), "Something's coming")
+}

@@ -1,0 +1,13 @@
+import ../game
+import ../pictures/portraits { GuardPortrait }
+import ../words/guard { advice }
+
+pub view Guard() {
+  <aside class="guard" aria-label="The guard">
+    <GuardPortrait/>
+    <div>
+      <h2 class="caption">"Mr. Noakes, the guard"</h2>
+      <p role="status">{advice(game.week.leg, game.week.is_finch_encouraged())}</p>
+    </div>
+  </aside>
+}

@@ -1,0 +1,34 @@
+// The clerk's notes under each person's name, beginning with the village that's in the window.
+import ../attention
+import ../game
+import ../rules/people { Person, residents }
+import ../rules/valley { Station }
+
+pub view Notebook() {
+  for station in Station.all.sorted_by(it => it != attention.village) {
+    <h2 class="caption">{station.label}</h2>
+    for person in residents(station) { <NotesOn person={person}/> }
+  }
+}
+
+view NotesOn(person: Person) {
+  live notes = game.notebook.filter(note => note.person == person)
+  live jotting = game.jotting_on(person)
+
+  if @notes.is_empty() and @jotting.is_blank() { return }
+  <div id="notes-on-{person.name}" class="entry">
+    <button class="link" on.click={attention.consider(person)}>{person.full_name()}</button>
+    <ul>
+      for i, note in @notes key i {
+        <li>
+          if note.leg == game.week.leg and note.leg > 0 {
+            <mark>{note.words}</mark>
+          } else {
+            {note.words}
+          }
+        </li>
+      }
+      if not @jotting.is_blank() { <li class="pencil">{@jotting}</li> }
+    </ul>
+  </div>
+}
