@@ -38,6 +38,11 @@ body {
 button.brass { border: 1px solid var(--brass); color: var(--brass); background: #0005; }
 button.brass:hover { color: var(--ink); background: var(--brass); }
 
+dialog.paper { display: block; width: min(660px, 100vw - 16px); max-width: none; padding: clamp(14px, 4vw, 26px); color: var(--ink); background: var(--old-paper); }
+dialog.paper > header { display: block; outline: none; text-align: center; }
+dialog.paper > header .caption { color: var(--post-red); }
+dialog.paper > header h2 { margin: 2px 0 0; font-size: 1.9rem; font-style: italic; font-weight: 400; }
+
 .caption {
   margin: 0;
   font-size: 0.75rem;

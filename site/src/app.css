@@ -1,7 +1,7 @@
 /* The van's width follows the window's height, so that on a laptop the work needs no scrolling. */
 .van {
   display: grid;
-  grid-template: "work title" 56px "work guard" auto "work book" 1fr / minmax(0, 1fr) clamp(330px, 30%, 440px);
+  grid-template: "work title" 56px "work guard" auto "work book" 1fr / minmax(0, 1fr) clamp(376px, 30%, 440px);
   gap: 0 20px;
   max-width: clamp(1180px, 160vh, 1640px);
   min-height: min(100dvh, 62vw, 1020px);
@@ -12,7 +12,7 @@
 }
 
 header { grid-area: title; display: flex; align-items: center; justify-content: space-between; gap: 8px; }
-main { grid-area: work; display: flex; flex-direction: column; }
+main { grid-area: work; display: flex; flex-direction: column; outline: none; }
 h1 { margin: 0; color: var(--brass); font-size: 1.65rem; font-style: italic; font-weight: 400; white-space: nowrap; }
 
 @media (max-width: 1080px) {

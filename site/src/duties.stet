@@ -12,6 +12,10 @@ const flight_time = 1100ms
 
 pub var is_flinging = false
 
+// The pouch belongs to one leg, so it closes by itself if another tab moves the week on.
+var pouch_leg: Int? = none
+pub live is_pouch_open = @pouch_leg == game.week.leg
+
 pub fn bag(letter: Letter, person: Person) {
   game.play(:bag(letter, person))
   attention.clear()
@@ -39,6 +43,7 @@ pub action fling() {
 
   // Another tab may have flung this bag while it was in the air.
   if game.week.leg == leg { game.play(:fling) }
+  @pouch_leg = leg + 1
   attention.clear()
 }
 
@@ -52,4 +57,9 @@ fn is_ready_to_fling() -> Bool {
     accept: "Fling anyway",
     decline: "Keep sorting",
   )
+}
+
+pub fn close_pouch() {
+  @pouch_leg = none
+  Window.focus("work")
 }

@@ -32,3 +32,7 @@ pub table Letter | leg: Leg | postmark: Postmark | intended: Person | subject: A
 }
 
 pub Letter is Json
+
+pub fn Letter.is_from_finch(self) -> Bool {
+  self is :umbrella | :overdue | :regatta | :weather | :proposal
+}

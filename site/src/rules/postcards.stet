@@ -14,6 +14,14 @@ pub type Writer = resident(Person) | sender
 // `leg` is the leg at whose start the card comes aboard.
 pub data Postcard { writer: Writer, words: Text, leg: Int }
 
+// The card's writer, if that's someone who lives in the valley.
+pub fn Postcard.resident(self, letter: Letter) -> Person? {
+  match @writer {
+    :resident(person) => person
+    :sender => if letter.is_from_finch() { :finch } else { none }
+  }
+}
+
 // All that has come of one letter so far.
 pub data Thread {
   key letter: Letter,

@@ -4,7 +4,11 @@ import ./deliveries { Delivery }
 import ./letters { Letter }
 import ./people { Person }
 
-pub type Kind = friendship | muddle | courtship
+pub table Kind | last_word: Str {
+  friendship   | "A friendship, and all your fault."
+  muddle       | "A muddle, and all your fault."
+  courtship    | "A courtship, and all your fault."
+}
 
 pub table Story   | letter: Letter | stranger: Person | kind: Kind  | title: Str {
   quiet_room      | :room          | :loam            | :friendship | "A Room That Does Not Tick"

@@ -164,6 +164,6 @@ fn Week.is_written(self, letter: Letter) -> Bool {
 // Left to himself, Mr. Finch will never propose. It takes an answer from the wrong person.
 pub fn Week.is_finch_encouraged(self) -> Bool {
   @deliveries.any(delivery => {
-    delivery.letter is :umbrella | :overdue | :regatta and delivery.outcome() == :stranger_answered
+    delivery.letter.is_from_finch() and delivery.outcome() == :stranger_answered
   })
 }

@@ -1,5 +1,5 @@
 import test_tabs { css, open_tab, wait }
-import ./player { bag_for, call_on, fling_bag, open_after }
+import ./player { bag_for, call_on, fling_bag, go_on, open_after }
 
 with test_tabs
 
@@ -18,6 +18,7 @@ test "a flung letter is kept at a house, or comes back with an endorsement" {
   bag_for(tab, :samuel)
   bag_for(tab, :josiah)
   fling_bag(tab)
+  go_on(tab)
   tab.click("The widow, near the mill, Nether Sallow")
   expect tab.texts(css(".endorsement")) == ["Not for Mr. S. Thrupp"]
   call_on(tab, :samuel)
@@ -31,6 +32,7 @@ test "each bag says when it goes, and a letter for a later one stays aboard" {
   bag_for(tab, :pike)
   expect tab.is_visible("It's in the Nether Sallow bag, which goes tomorrow.")
   fling_bag(tab)
+  go_on(tab)
   expect tab.texts(css("#bag-sallow .tag")) == ["Mrs. Pike"]
 }
 

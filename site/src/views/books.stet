@@ -1,11 +1,13 @@
 // The books on the clerk's shelf, of which one is open at a time.
 import widgets/tabs
+import ./album { Album }
 import ./directory { Directory }
 import ./notebook { Notebook }
 
 table Book  | label: Str {
   directory | "Directory"
   notes     | "Notes"
+  postcards | "Postcards"
 }
 
 pub view Books() {
@@ -25,6 +27,7 @@ pub view Books() {
       match @open {
         :directory => <Directory/>
         :notes => <Notebook/>
+        :postcards => <Album/>
       }
     </tabs.Panel>
   </section>

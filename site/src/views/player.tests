@@ -32,3 +32,5 @@ pub fn fling_bag(tab: BrowserTab) {
   tab.click(css("#fling"))
   wait(1200ms)
 }
+
+pub fn go_on(tab: BrowserTab) { tab.click(css(".onward")) }

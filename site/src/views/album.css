@@ -1,0 +1,3 @@
+p { margin: 32px 12px; color: var(--faded-ink); font-style: italic; text-align: center; }
+details { margin: 0; padding: 8px 0; border: 0; border-bottom: 1px solid var(--rule); }
+summary { padding: 0; font-size: 0.9rem; }

@@ -1,0 +1,52 @@
+import test_tabs { css }
+import ./player { bag_for, fling_bag, go_on, open_after }
+
+with test_tabs
+
+test "a wrong delivery begins a story, which goes on in the next pouch" {
+  tab = open_after(0)
+  bag_for(tab, :loam)
+  bag_for(tab, :josiah)
+  fling_bag(tab)
+  expect tab.texts(css(".thread-title"))
+    == ["A Room That Does Not Tick", "“Mr. Thrupp, the red door, Nether Sallow”"]
+  expect tab.texts(css(".outcome")) == ["Wrong, and answered", "As addressed"]
+  expect tab.texts(css("cite")) == ["Mrs. Ada Loam", "Mr. Josiah Thrupp"]
+  expect tab.texts(css(".sequel")) == ["To be continued in the next pouch…"]
+  expect tab.texts(css(".sighting b"))
+    == ["Mrs. Hannah Pike.", "Mr. Josiah Thrupp.", "Miss Dora Ward."]
+
+  go_on(tab)
+  bag_for(tab, :mudd)
+  fling_bag(tab)
+  expect tab.texts(css("cite")) == ["Mr. Obadiah Mudd", "Mr. Edwin Moss"]
+  expect tab.texts(css(".letter b")) == ["Prof. Ingleby wrote:"]
+  expect tab.texts(css(".words"))[0] == "It was a cow."
+}
+
+test "the pouch says when a letter was passed on or returned" {
+  tab = open_after(2)
+  bag_for(tab, :bellini)
+  bag_for(tab, :sprat)
+  fling_bag(tab)
+  expect tab.is_visible("Monday, past Wendmouth")
+  expect tab.texts(css(".outcome")) == ["Passed on", "Returned"]
+  expect tab.texts(css("cite")) == ["Mr. Luca Bellini", "Miss Constance Ward", "Mrs. Olive Sprat"]
+  expect tab.count(css("dialog [aria-label='Postmarked Wendmouth, 12 October 1908']")) == 3
+  tab.press("escape")
+  expect tab.texts(css(".slotted")) == ["The Captain", "Mother", "Mr. Thrupp"]
+}
+
+test "the album has every card so far, and none that's still to come" {
+  tab = open_after(4, [(:umbrella, :edith)])
+  tab.click("Postcards")
+  expect tab.count(css(".books details")) == 7
+  tab.click(css(".thread-title", text: "The Short Miss Ward"))
+  expect tab.texts(css("details[open] cite")) == ["Miss Edith Ward", "Mr. Albert Finch"]
+}
+
+test "an empty album says what it's for" {
+  tab = open_after(0)
+  tab.click("Postcards")
+  expect tab.has_text(css(".books"), "None yet.")
+}
