@@ -11,9 +11,9 @@
   background: none;
 }
 
-header { grid-area: title; display: flex; align-items: center; justify-content: space-between; gap: 8px; }
+header { grid-area: title; display: flex; align-items: center; gap: 8px; }
 main { grid-area: work; display: flex; flex-direction: column; outline: none; }
-h1 { margin: 0; color: var(--brass); font-size: 1.65rem; font-style: italic; font-weight: 400; white-space: nowrap; }
+h1 { flex: 1; margin: 0; color: var(--brass); font-size: 1.65rem; font-style: italic; font-weight: 400; white-space: nowrap; }
 
 @media (max-width: 1080px) {
   .van { grid-template: "title" 44px "guard" "work" "book" / minmax(0, 1fr); padding-inline: 10px; }

@@ -1,23 +1,30 @@
 // To the Tall Miss Ward: a week of sorting vaguely addressed letters on a mail train.
+import icons { Icon }
 import widgets/dialog
 import widgets/toasts
 import widgets/tooltips
 import ./duties
+import ./game
 import ./views/bags { Bags }
 import ./views/books { Books }
 import ./views/desk { Desk }
+import ./views/ending { EndOfWeek }
 import ./views/guard { Guard }
 import ./views/line { LineAndWindow }
 import ./views/pouch { Pouch }
 
 view Page() {
   <div class="van light">
-    <header><h1>"To the Tall Miss Ward"</h1></header>
-    <Guard/>
+    <Masthead/>
+    if not game.week.is_over() { <Guard/> }
     <main id="work" tabindex="-1" inert={duties.is_flinging}>
-      <LineAndWindow/>
-      <Desk/>
-      <Bags/>
+      if game.week.is_over() {
+        <EndOfWeek/>
+      } else {
+        <LineAndWindow/>
+        <Desk/>
+        <Bags/>
+      }
     </main>
     <Books/>
     if duties.is_pouch_open { <Pouch/> }
@@ -25,4 +32,18 @@ view Page() {
     <toasts.ToastList/>
     <tooltips.Tooltips/>
   </div>
+}
+
+view Masthead() {
+  <header inert={duties.is_flinging}>
+    <h1>"To the Tall Miss Ward"</h1>
+    <button
+      class="brass icon"
+      aria-label="Start the week again"
+      data-tip="Start the week again"
+      on.click={duties.ask_to_begin_again()}
+    >
+      <Icon name={icons.rotate_ccw}/>
+    </button>
+  </header>
 }

@@ -63,3 +63,21 @@ pub fn close_pouch() {
   @pouch_leg = none
   Window.focus("work")
 }
+
+pub fn begin_again() {
+  game.start_new_week()
+  attention.clear()
+  Window.focus("work")
+}
+
+pub action ask_to_begin_again() {
+  skip if running
+
+  is_sure = await dialog.confirm(
+    "Go back to Monday morning?",
+    detail: "This week's sorting and postcards will be lost. Your pencilled notes are kept.",
+    accept: "Start again",
+    is_destructive: true,
+  )
+  if is_sure { begin_again() }
+}

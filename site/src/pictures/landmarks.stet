@@ -87,7 +87,7 @@ view Bandstand() {
   <path class="gold" d="M1-142l20 6l-20 6zM-6-16v-18l-6-14h22l-7 14v18z"/>
 }
 
-view Lighthouse() {
+pub view Lighthouse() {
   <path class="light" d="M0-165l-190-24v48zl190-24v48z"/>
   <path class="white" d="M-26-6l11-144h30L26-6z"/>
   <path

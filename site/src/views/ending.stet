@@ -1,0 +1,44 @@
+// The end of the week: what became of Mr. Finch, the tally, and the stories that are left to find.
+import ../duties
+import ../game
+import ../pictures/finale { Finale }
+import ../pictures/portraits { Portrait }
+import ../rules/report { Report, report_on }
+import ../rules/stories { Story }
+import ../words/endings
+
+pub view EndOfWeek() {
+  live report = report_on(game.week)
+
+  <article class="ending">
+    <Finale is_engaged={@report.ending == :engaged}/>
+    <div class="sheet">
+      <h2>{endings.headline(@report.ending)}</h2>
+      <p>{endings.epilogue(@report.ending)}</p>
+      <Tally report={@report}/>
+      <p><b>"From the Postmaster General: "</b><i>{endings.memorandum(@report.standing())}</i></p>
+      <h3 class="caption">"{game.stories_found.size} of {Story.all.size} stories found"</h3>
+      <ul>
+        for story in Story.all { <Keepsake story={story}/> }
+      </ul>
+      <button class="primary" on.click={duties.begin_again()}>"Work the week again"</button>
+    </div>
+  </article>
+}
+
+view Tally(report: Report) {
+  <dl>
+    <div><dt>"delivered as addressed"</dt><dd>{report.as_addressed}</dd></div>
+    <div><dt>"passed on to the owner"</dt><dd>{report.passed_on}</dd></div>
+    <div><dt>"answered by a stranger"</dt><dd>{report.stories.size}</dd></div>
+    <div><dt>"left in the van"</dt><dd>{report.undelivered}</dd></div>
+  </dl>
+}
+
+view Keepsake(story: Story) {
+  if game.stories_found.has(story) {
+    <li class="found"><Portrait person={story.stranger}/>{story.title}</li>
+  } else {
+    <li class="unfound">"Something about {story.letter.subject.label}…"</li>
+  }
+}

@@ -1,0 +1,68 @@
+import test_tabs { css, role, wait }
+import ../rules/people { Person }
+import ./player { bag_for, fling_bag, go_on, open_after }
+
+with test_tabs
+
+test "a whole week, with a few well-chosen mistakes, ends in an engagement" {
+  set_time_limit(120s)
+  rounds: List<List<Person>> = [
+    [:pike, :samuel], [:winnie], [:edith, :rudd],
+    [:loam, :samuel], [:crake], [:edith, :bellini],
+    [:loam], [:blount, :gale], [:constance],
+    [:finch, :samuel], [:bunce], [:constance],
+    [:dora], [:blount], [:constance],
+  ]
+  tab = open_after(0)
+  for recipients in rounds {
+    for person in recipients { bag_for(tab, person) }
+    fling_bag(tab)
+    go_on(tab)
+  }
+
+  expect tab.is_visible("She said yes")
+  expect tab.is_visible(role(:img, "Miss Ward and Mr. Finch under one umbrella"))
+
+  // Mrs. Loam passed on the letter about socks, and the Colonel sent back Winnie's shilling.
+  expect tab.texts(css("dd")) == ["16", "1", "3", "1"]
+  expect tab.texts(css(".found"))
+    == ["The Brothers Thrupp", "My Learned Colleague", "The Short Miss Ward"]
+}
+
+test "a faultless week leaves Mr. Finch where he was" {
+  tab = open_after(15)
+  expect tab.is_visible("Mr. Finch is still meaning to")
+  expect tab.texts(css("dd")) == ["21", "0", "0", "0"] and tab.count(css(".unfound")) == 16
+}
+
+test "a proposal that's returned on Friday night never arrives" {
+  tab = open_after(15, [(:overdue, :rudd), (:proposal, :fell)])
+  expect tab.is_visible("He asked, and she never heard")
+  expect tab.is_visible(role(:img, "Miss Ward alone in the rain"))
+  expect tab.texts(css("dd")) == ["19", "0", "1", "1"]
+}
+
+test "stories stay found in the next week, but don't count toward its tally" {
+  set_time_limit(120s)
+  tab = open_after(15, [(:umbrella, :edith)])
+  tab.click("Work the week again")
+  expect tab.texts(css(".slotted")) == ["The widow", "Mr. Thrupp"]
+  for _ in 0..15 {
+    tab.click(css("#fling"))
+    tab.click("Fling anyway")
+    wait(2s)
+    go_on(tab)
+  }
+
+  expect tab.is_visible("1 of 16 stories found") and tab.texts(css("dd")) == ["0", "0", "0", "21"]
+}
+
+test "a week that's under way is given up only after asking" {
+  tab = open_after(4)
+  tab.click("Start the week again")
+  tab.click("Cancel")
+  expect tab.texts(css(".date")) == ["Tuesday 13 October 1908"]
+  tab.click("Start the week again")
+  tab.click("Start again")
+  expect tab.texts(css(".date")) == ["Monday 12 October 1908"]
+}
