@@ -2,6 +2,7 @@
 import ./clues { Clue }
 import ./letters { Letter }
 import ./people { Person }
+import ./valley { Station }
 
 pub data Line { words: Literal, clues: List<Clue> }
 
@@ -9,8 +10,16 @@ fn line(words: Literal, clues: List<Clue>) -> Line { Line { words, clues } }
 
 pub fn Line.describes(self, person: Person) -> Bool { @clues.all(clue => clue.is_true_of(person)) }
 
-// The whole address on one line.
-pub fn written(letter: Letter) -> Text { address(letter).map(part => "{part.words}").join(", ") }
+// The whole address as one phrase, with a comma before the name of a village.
+pub fn written(letter: Letter) -> Text {
+  var text = ""
+  for part in address(letter) {
+    if Station.all.any(station => station.label == part.words) { text.add(",") }
+    text.add(" {part.words}")
+  }
+
+  text.trim()
+}
 
 pub fn matches(letter: Letter, person: Person) -> Bool {
   address(letter).all(part => part.describes(person))
@@ -23,12 +32,12 @@ claim every letter: Letter {
 
 pub table address(letter: Letter) -> List<Line> {
   :room                              => [line("The widow", [:widow]), line("near the mill", [:near(:mill)]), at_sallow]
-  :apology                           => [mr_thrupp, line("the red door", [:door(:red)]), at_sallow]
+  :apology                           => [mr_thrupp, line("at the red door", [:door(:red)]), at_sallow]
   :bone                              => [line("The man who digs", [:man, :trade(:sexton)]), line("by the church", [:near(:church)])]
   :umbrella or :weather or :proposal => [line("To the Tall", [:mark(:tall)]), miss_ward, at_wendmouth]
   :complaint                         => [line("The Captain", [:title(:captain)]), line("with the parrot", [:mark(:parrot)]), at_wendmouth]
   :socks                             => [line("Mother", [:woman, :family_in(:portsmouth)]), at_sallow]
-  :gate                              => [mr_thrupp, line("NOT the one who whistles", [:lacks(:whistles)])]
+  :gate                              => [mr_thrupp, line("who does NOT whistle", [:lacks(:whistles)])]
   :insomnia                          => [line("The lady", [:woman]), line("with the motor-car", [:mark(:motor_car)]), at_ambry]
   :runaway                           => [line("My Aunt", [:woman, :family_in(:leeds)]), miss_ward]
   :likeness                          => [line("The gentleman", [:man]), line("who took our likeness", [:trade(:photographer)]), line("at the seaside", [:village(:wendmouth)])]
@@ -41,7 +50,7 @@ pub table address(letter: Letter) -> List<Line> {
   :mixture                           => [line("My sister", [:woman, :family_in(:cardiff)]), at_ambry]
   :regatta                           => [line("The lady", [:woman]), line("who stamps the books", [:trade(:librarian)])]
   :hat                               => [line("The young lady", [:woman]), line("on the bicycle", [:mark(:bicycle)])]
-  :birthday                          => [line("My granddaughter", [:woman, :family_in(:dublin)]), line("the blue door", [:door(:blue)]), at_ambry]
+  :birthday                          => [line("My granddaughter", [:woman, :family_in(:dublin)]), line("at the blue door", [:door(:blue)]), at_ambry]
 }
 
 const mr_thrupp = line("Mr. Thrupp", [:title(:mr), :surname("Thrupp")])

@@ -1,3 +1,5 @@
+expect written(:umbrella) == "To the Tall Miss Ward, Wendmouth"
+
 fn described_by(part: Line) -> List<Person> { Person.all.filter(person => part.describes(person)) }
 
 test "each line of an address leaves several people to choose from" {

@@ -23,7 +23,7 @@ pub table Affair | topic: Topic | label: Str {
   promotion      | :work        | "a vacant signal box"
   manuscript     | :work        | "a manuscript"
   umbrella       | :old_times   | "a missing umbrella"
-  debt           | :old_times   | "something owing since 1889"
+  debt           | :old_times   | "a debt from 1889"
   photograph     | :old_times   | "an old photograph"
   mr_finch       | :old_times   | "Mr. Finch's intentions"
 }

@@ -9,10 +9,10 @@ test "the notes grow with each station and each delivery" {
   expect about(week_after(0), :pike).is_empty()
   expect about(week_after(1), :pike) == [
     "Asks every train for news of her boy at Portsmouth.",
-    "Answers to “The widow, near the mill, Nether Sallow”.",
+    "Answers to “The widow near the mill, Nether Sallow”.",
   ]
   expect about(week_after(1, [(:room, :finch)]), :finch)
-    == ["Is not “The widow, near the mill, Nether Sallow”."]
+    == ["Is not “The widow near the mill, Nether Sallow”."]
 }
 
 test "every story has been hinted at by the time that its letter comes aboard" {

@@ -19,7 +19,7 @@ test "a flung letter is kept at a house, or comes back with an endorsement" {
   bag_for(tab, :josiah)
   fling_bag(tab)
   go_on(tab)
-  tab.click("The widow, near the mill, Nether Sallow")
+  tab.click("The widow near the mill, Nether Sallow")
   expect tab.texts(css(".endorsement")) == ["Not for Mr. S. Thrupp"]
   call_on(tab, :samuel)
   expect tab.is_disabled("Has sent this back once")

@@ -28,7 +28,7 @@ test "the notes begin with the coming village, and the newest are marked" {
   expect tab.texts(css(".books h2")) == ["Cold Ambry", "Nether Sallow", "Wendmouth"]
   expect tab.texts(css("#notes-on-josiah mark")) == [
     "Whistles so loudly that our driver answered.",
-    "Answers to “Mr. Thrupp, the red door, Nether Sallow”.",
+    "Answers to “Mr. Thrupp at the red door, Nether Sallow”.",
   ]
   expect tab.count(css("#notes-on-loam li")) == 1 and tab.count(css("#notes-on-loam mark")) == 0
   expect tab.count(css("#notes-on-constance")) == 0

@@ -7,8 +7,8 @@ test "the first letter is on the desk, and another can be taken from its slot" {
   expect tab.texts(css(".slotted")) == ["The widow", "Mr. Thrupp"] and tab.is_visible("To sort: 2")
   expect tab.texts(css(".address p")) == ["The widow", "near the mill", "Nether Sallow"]
   expect tab.is_visible(role(:img, "Postmarked Bath, 12 October 1908"))
-  tab.click("Mr. Thrupp, the red door, Nether Sallow")
-  expect tab.texts(css(".address p")) == ["Mr. Thrupp", "the red door", "Nether Sallow"]
+  tab.click("Mr. Thrupp at the red door, Nether Sallow")
+  expect tab.texts(css(".address p")) == ["Mr. Thrupp", "at the red door", "Nether Sallow"]
   expect tab.texts(css(".town")) == ["Y", "O", "R", "K"]
 }
 
@@ -17,6 +17,6 @@ test "the lamp shows what a letter says, and the next letter starts face up" {
   tab.click("Hold it to the lamp")
   expect tab.has_text(css(".message"), "somewhere that does not tick")
   expect tab.texts(css(".message footer")) == ["Mr. Edwin Moss"]
-  tab.click("Mr. Thrupp, the red door, Nether Sallow")
+  tab.click("Mr. Thrupp at the red door, Nether Sallow")
   expect tab.count(css(".message")) == 0
 }

@@ -9,7 +9,7 @@ test "a wrong delivery begins a story, which goes on in the next pouch" {
   bag_for(tab, :josiah)
   fling_bag(tab)
   expect tab.texts(css(".thread-title"))
-    == ["A Room That Does Not Tick", "“Mr. Thrupp, the red door, Nether Sallow”"]
+    == ["A Room That Does Not Tick", "“Mr. Thrupp at the red door, Nether Sallow”"]
   expect tab.texts(css(".outcome")) == ["Wrong, and answered", "As addressed"]
   expect tab.texts(css("cite")) == ["Mrs. Ada Loam", "Mr. Josiah Thrupp"]
   expect tab.texts(css(".sequel")) == ["To be continued in the next pouch…"]
