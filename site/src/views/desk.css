@@ -14,9 +14,6 @@
 }
 
 .in-hand { display: grid; gap: 14px; align-content: center; justify-items: center; }
-.grip { width: 100%; max-width: 460px; animation: slide-out 0.3s ease-out; }
-
-@keyframes slide-out { from { translate: -60px 0; scale: 0.7; opacity: 0; } }
 
 .vacant {
   align-content: center;

@@ -3,6 +3,7 @@ import icons { Icon }
 import ../attention
 import ../game
 import ../rules/letters { Letter }
+import ./carrying { Carriable }
 import ./envelope { Envelope }
 import ./person_card { PersonCard }
 import ./rack { Rack }
@@ -18,7 +19,10 @@ pub view Desk() {
     if attention.person is some(person) {
       <PersonCard key={person} person={person}/>
     } else {
-      <p class="vacant">"Choose a house to see who lives there."</p>
+      <p class="vacant">
+        "Choose a house to see who lives there."
+        if attention.letter is not none { <br/> "Or drag the letter straight to it." }
+      </p>
     }
   </div>
 }
@@ -27,9 +31,9 @@ view LetterInHand(letter: Letter) {
   var is_lit = false
 
   <section class="in-hand" aria-label="The letter in hand">
-    <div class="grip">
+    <Carriable letter={letter}>
       <Envelope letter={letter} returners={game.week.returners(letter)} is_lit={@is_lit}/>
-    </div>
+    </Carriable>
     <button class="brass" on.click={@is_lit = not @is_lit}>
       <Icon name={icons.lamp}/>
       if @is_lit { "Lower it again" } else { "Hold it to the lamp" }

@@ -66,8 +66,8 @@
   white-space: nowrap;
 }
 
-.house[aria-pressed="true"] > :global(svg) { scale: 1.05; filter: drop-shadow(0 0 2px #fff) drop-shadow(0 0 7px #fff2b8); }
-.house[aria-pressed="true"] .nameplate { color: #fff; background: var(--post-red); }
+.house:is(.aimed-at, [aria-pressed="true"]) > :global(svg) { scale: 1.05; filter: drop-shadow(0 0 2px #fff) drop-shadow(0 0 7px #fff2b8); }
+.house:is(.aimed-at, [aria-pressed="true"]) .nameplate { color: #fff; background: var(--post-red); }
 
 /* The letters that a house has kept are stacked by its doorstep. */
 .kept { position: absolute; top: 14.4cqw; left: 62%; display: flex; }

@@ -8,6 +8,7 @@ import ../pictures/landscape { Distance, Lineside }
 import ../pictures/sack { Sack }
 import ../rules/people { Person, residents }
 import ../rules/valley { Station }
+import ./carrying
 
 // How far across the view each plot is, in percent.
 const plot_positions = [6.8, 29.2, 43.4, 56.6, 70.8, 93.2]
@@ -37,6 +38,7 @@ view House(person: Person) {
   <button
     id="house-{person.name}"
     class="plain house"
+    class.aimed-at={carrying.target == person}
     style.left="{plot_positions[person.plot]}%"
     aria-label="{person.full_name()}, {person.whereabouts()}"
     aria-description="Has kept {@kept.with_noun("letter", "letters")}"

@@ -1,0 +1,48 @@
+import test_tabs { BrowserTab, css, wait }
+import ./player { open_after }
+
+with test_tabs
+
+fn carry_to(tab: BrowserTab, selector: Str) {
+  tab.resize(1280, 800)
+  wait(1s)
+  tab.point_at(css(".grip"), 100.0, 100.0)
+  tab.pointer_down()
+  tab.point_at(css(".grip"), 100.0, 60.0)
+  tab.point_at(css(selector), 30.0, 15.0)
+  wait(100ms)
+}
+
+test "a letter that's dropped on a house is bagged for it" {
+  tab = open_after(0)
+  carry_to(tab, "#house-loam")
+  expect tab.texts(css(".aimed-at")) == ["Mrs. Loam"]
+  tab.pointer_up()
+  expect tab.texts(css(".tag")) == ["Mrs. Loam"]
+  expect tab.count(css(".carried, .aimed-at")) == 0
+}
+
+test "a letter that's dropped anywhere else stays in its slot" {
+  tab = open_after(0)
+  carry_to(tab, "#house-loam")
+  tab.point_at(css("h1"), 5.0, 5.0)
+  tab.pointer_up()
+  expect tab.is_visible("To sort: 2") and tab.count(css(".tag, .carried, .aimed-at")) == 0
+}
+
+test "Escape calls off a drag" {
+  tab = open_after(0)
+  carry_to(tab, "#house-loam")
+  tab.press("escape")
+  tab.pointer_up()
+  expect tab.is_visible("To sort: 2") and tab.count(css(".tag, .carried, .aimed-at")) == 0
+}
+
+test "a drag ends if another tab bags the letter meanwhile" {
+  tab = open_after(0)
+  carry_to(tab, "#house-loam")
+  tab.store(:local, "progress", `{"moves":[{"bag":["room","pike"]}]}`)
+  wait(100ms)
+  tab.pointer_up()
+  expect tab.texts(css(".tag")) == ["Mrs. Pike"] and tab.count(css(".carried, .aimed-at")) == 0
+}
