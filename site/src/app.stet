@@ -12,6 +12,14 @@ import ./views/ending { EndOfWeek }
 import ./views/guard { Guard }
 import ./views/line { LineAndWindow }
 import ./views/pouch { Pouch }
+import ./views/welcome { Welcome }
+
+var is_asking_for_help = false
+
+fn close_instructions() {
+  @is_asking_for_help = false
+  game.mark_instructions_read()
+}
 
 view Page() {
   <div class="van light">
@@ -28,6 +36,9 @@ view Page() {
     </main>
     <Books/>
     if duties.is_pouch_open { <Pouch/> }
+    if @is_asking_for_help or not game.has_read_instructions {
+      <Welcome on.close={close_instructions()}/>
+    }
     <dialog.ConfirmDialog/>
     <toasts.ToastList/>
     <tooltips.Tooltips/>
@@ -37,6 +48,14 @@ view Page() {
 view Masthead() {
   <header inert={duties.is_flinging}>
     <h1>"To the Tall Miss Ward"</h1>
+    <button
+      class="brass icon"
+      aria-label="How to play"
+      data-tip="How to play"
+      on.click={@is_asking_for_help = true}
+    >
+      <Icon name={icons.circle_question_mark}/>
+    </button>
     <button
       class="brass icon"
       aria-label="Start the week again"

@@ -35,3 +35,9 @@ live jottings = storage.slot("jottings", Map<Person, Text>())
 pub fn jotting_on(person: Person) -> Text { @jottings.value.get(person) else "" }
 
 pub fn jot(person: Person, words: Str) { @jottings.change(saved => saved[person] = words) }
+
+live instructed = storage.slot("instructed", false)
+
+pub live has_read_instructions = @instructed.value
+
+pub fn mark_instructions_read() { @instructed.set(true) }

@@ -1,9 +1,10 @@
-import test_tabs { css, open_tab, role }
+import test_tabs { css, role }
+import ./player { open_after }
 
 with test_tabs
 
 test "the first letter is on the desk, and another can be taken from its slot" {
-  tab = open_tab("/")
+  tab = open_after(0)
   expect tab.texts(css(".slotted")) == ["The widow", "Mr. Thrupp"] and tab.is_visible("To sort: 2")
   expect tab.texts(css(".address p")) == ["The widow", "near the mill", "Nether Sallow"]
   expect tab.is_visible(role(:img, "Postmarked Bath, 12 October 1908"))
@@ -13,7 +14,7 @@ test "the first letter is on the desk, and another can be taken from its slot" {
 }
 
 test "the lamp shows what a letter says, and the next letter starts face up" {
-  tab = open_tab("/")
+  tab = open_after(0)
   tab.click("Hold it to the lamp")
   expect tab.has_text(css(".message"), "somewhere that does not tick")
   expect tab.texts(css(".message footer")) == ["Mr. Edwin Moss"]

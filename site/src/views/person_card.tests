@@ -1,9 +1,10 @@
-import test_tabs { css, open_tab }
+import test_tabs { css }
+import ./player { open_after }
 
 with test_tabs
 
 test "a house's card says who lives there and what's known of them" {
-  tab = open_tab("/")
+  tab = open_after(0)
   tab.click(css("#house-loam"))
   expect tab.texts(css(".person-card h2")) == ["Mrs. Ada Loam"]
   expect tab.texts(css(".person-card header p"))
@@ -14,7 +15,7 @@ test "a house's card says who lives there and what's known of them" {
 }
 
 test "a card is checked against the address only on request" {
-  tab = open_tab("/")
+  tab = open_after(0)
   tab.click(css("#house-loam"))
   expect not tab.is_visible(css(".comparison"))
   tab.click("Check against the address")
@@ -23,7 +24,7 @@ test "a card is checked against the address only on request" {
 }
 
 test "a pencilled note stays on its own card, even after a reload" {
-  tab = open_tab("/")
+  tab = open_after(0)
   tab.click(css("#house-loam"))
   tab.type("Your own note", "Lonely?")
   tab.click(css("#house-pike"))

@@ -9,6 +9,7 @@ import ../rules/people { Person }
 pub fn open_with(moves: List<Move>) -> BrowserTab {
   tab = open_tab("/")
   tab.store(:local, "progress", "\{\"moves\":{json.encode(moves)}}")
+  tab.store(:local, "instructed", "true")
   tab.reload()
   tab
 }

@@ -1,9 +1,10 @@
-import test_tabs { css, open_tab, role, wait }
+import test_tabs { css, role, wait }
+import ./player { open_after }
 
 with test_tabs
 
 test "the window shows each village's houses from west to east" {
-  tab = open_tab("/")
+  tab = open_after(0)
   expect tab.texts(css(".nameplate"))
     == ["Mrs. Pike", "Mr. J. Thrupp", "Miss D. Ward", "Mr. S. Thrupp", "Mrs. Loam", "Mr. Finch"]
   tab.click(role(:tab, "Wendmouth"))
@@ -13,14 +14,14 @@ test "the window shows each village's houses from west to east" {
 }
 
 test "the doors are painted blue, red, green, black, green and yellow" {
-  tab = open_tab("/")
+  tab = open_after(0)
   paints = residents(:sallow)
     .map(person => tab.attribute(css("#house-{person.name} .door"), "fill") else "")
   expect paints == ["#2563c9", "#c8281e", "#1f8a3e", "#17151a", "#1f8a3e", "#f7c915"]
 }
 
 test "a house is drawn beside a landmark just when an address would call it near" {
-  tab = open_tab("/")
+  tab = open_after(0)
   for station in Station.all {
     tab.click(css("[role=tab]", text: station.label))
     wait(1s)
