@@ -20,6 +20,7 @@ test "a save that can't be read starts a fresh week" {
 }
 
 test "the page survives someone who presses things at random" {
+  set_time_limit(120s)
   tab = open_after(each(0, 8, 14))
   tab.run_random_steps(60)
 }

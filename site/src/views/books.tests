@@ -22,6 +22,11 @@ test "a name in the directory brings up that person's card and village" {
   expect tab.texts(css(".house[aria-pressed=true]")) == ["Mrs. Sprat"]
 }
 
+test "once the week is over, the directory's names are no longer buttons" {
+  tab = open_after(15)
+  expect tab.is_visible("Sprat, Mrs. Olive") and tab.count(css(".directory td button")) == 0
+}
+
 test "the notes begin with the coming village, and the newest are marked" {
   tab = open_after(1)
   tab.click("Notes")

@@ -5,6 +5,3 @@
 .directory :global(th) { background: var(--paper); }
 .directory :global(tr) { --row-background: var(--paper); }
 .directory :global(tr:has([aria-pressed="true"])) { --row-background: #ecd28f; }
-
-.link { color: var(--ink); font-size: inherit; font-weight: 600; text-decoration: none; white-space: nowrap; }
-.link:hover { color: var(--post-red); text-decoration: underline; }

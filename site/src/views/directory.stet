@@ -3,6 +3,7 @@ import fields
 import extra/data_table
 import ../attention
 import ../rules/people { Person }
+import ./name_link { NameLink }
 
 data Entry { person: Person, name: Text, occupation: Text, village: Text }
 pub Entry is fields.Fields
@@ -29,13 +30,7 @@ pub view Directory() {
     <data_table.Table table={@table} label="Directory of the Wend Valley" cards={false}>
       view cell(entry, field) {
         if field == "name" {
-          <button
-            class="link"
-            aria-pressed={attention.person == entry.person}
-            on.click={attention.consider(entry.person)}
-          >
-            {entry.name}
-          </button>
+          <NameLink person={entry.person} name={entry.name}/>
         } else {
           {@table.cell_text(entry, field)}
         }

@@ -2,7 +2,6 @@ h2 { margin: 16px 0 6px; padding-bottom: 3px; border-bottom: 3px double #c5766c;
 h2:first-child { margin-top: 2px; }
 
 .entry { margin-bottom: 7px; }
-.link { color: var(--ink); font-size: 0.92rem; font-weight: 600; text-decoration-color: var(--rule); }
 ul { margin: 0; padding-left: 18px; list-style: "– "; }
 li { margin: 0; color: var(--blue-ink); font-style: italic; line-height: 1.25; overflow-wrap: anywhere; }
 mark { padding: 0; color: inherit; background: #f1d47f99; }

@@ -3,6 +3,7 @@ import ../attention
 import ../game
 import ../rules/people { Person, residents }
 import ../rules/valley { Station }
+import ./name_link { NameLink }
 
 pub view Notebook() {
   for station in Station.all.sorted_by(it => it != attention.village) {
@@ -17,7 +18,7 @@ view NotesOn(person: Person) {
 
   if @notes.is_empty() and @jotting.is_blank() { return }
   <div id="notes-on-{person.name}" class="entry">
-    <button class="link" on.click={attention.consider(person)}>{person.full_name()}</button>
+    <NameLink person={person} name={person.full_name()}/>
     <ul>
       for i, note in @notes key i {
         <li>
