@@ -35,8 +35,10 @@ pub fn Thread.story(self) -> Story? { story_begun_by(@latest) }
 fn cards_from(delivery: Delivery) -> List<Postcard> {
   reader = delivery.reader
   leg = delivery.leg + 1
-  answerer = delivery.answerer()
-    else return [Postcard { writer: :resident(reader), words: remarks.on_returning(reader), leg }]
+  answerer = delivery.answerer() else {
+    refusal = remarks.on_returning(delivery.letter, reader)
+    return [Postcard { writer: :resident(reader), words: refusal, leg }]
+  }
 
   if answerer == reader { return answers(delivery, answerer) }
   words = remarks.on_passing(reader, answerer)

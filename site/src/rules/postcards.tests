@@ -28,6 +28,11 @@ test "a returned letter keeps one thread through its second delivery" {
   expect writers(pouch(week), :room) == [:resident(:pike)]
 }
 
+test "Mr. Finch knows his own letter when he's sent it" {
+  thread = thread_of(week_after(4, [(:umbrella, :finch)]), :umbrella) else panic("it was delivered")
+  expect thread.cards[0].words.starts_with("This is from me.")
+}
+
 test "a story that begins with the last bag is told to its end" {
   week = replay(List.filled(14, Move.fling) + [:bag(:runaway, :rudd), :fling])
   [thread] = pouch(week) else panic("one letter was delivered")

@@ -1,7 +1,9 @@
 .person-card {
   display: flex;
   flex-direction: column;
+  align-self: center;
   gap: 6px;
+  min-height: 240px;
   padding: 10px 12px;
   border-radius: 3px;
   outline: none;

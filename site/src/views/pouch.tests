@@ -10,7 +10,7 @@ test "a wrong delivery begins a story, which goes on in the next pouch" {
   fling_bag(tab)
   expect tab.texts(css(".thread-title"))
     == ["A Room That Does Not Tick", "“Mr. Thrupp at the red door, Nether Sallow”"]
-  expect tab.texts(css(".outcome")) == ["Wrong, and answered", "As addressed"]
+  expect tab.texts(css(".outcome")) == ["Happy mistake", "As addressed"]
   expect tab.texts(css("cite")) == ["Mrs. Ada Loam", "Mr. Josiah Thrupp"]
   expect tab.texts(css(".sequel")) == ["To be continued in the next pouch…"]
   expect tab.texts(css(".sighting b"))

@@ -21,7 +21,7 @@ li { display: flex; align-items: end; min-width: 0; padding: 0 5px; background: 
 
 .slotted {
   width: 100%;
-  height: 40px;
+  height: clamp(40px, 70%, 60px);
   padding: 2px 17px 2px 6px;
   overflow: hidden;
   border-radius: 2px 2px 0 0;
@@ -35,7 +35,7 @@ li { display: flex; align-items: end; min-width: 0; padding: 0 5px; background: 
   transition: height 0.15s;
 }
 
-.slotted:hover, .slotted[aria-pressed="true"] { height: 45px; background-color: var(--paper); }
+.slotted:hover, .slotted[aria-pressed="true"] { height: clamp(45px, 80%, 68px); background-color: var(--paper); }
 .slotted[aria-pressed="true"] { box-shadow: 0 0 0 2px var(--brass); }
 
 @media (max-width: 720px) {

@@ -1,7 +1,7 @@
-.heading { display: flex; flex: 1; flex-wrap: wrap; align-items: center; justify-content: space-between; gap: 4px 10px; }
+.heading { display: flex; flex: 1; align-items: center; justify-content: space-between; gap: 4px 10px; }
 .thread-title { font-size: 1.08em; line-height: 1.15; }
 
-.outcome { padding: 0 6px; border: 2px solid; border-radius: 3px; font-size: 0.66rem; line-height: 1.6; rotate: -2deg; }
+.outcome { flex: none; padding: 0 6px; border: 2px solid; border-radius: 3px; font-size: 0.66rem; line-height: 1.6; rotate: -2deg; }
 .outcome-as_addressed { color: var(--stamp-green); }
 .outcome-passed_on { color: var(--blue-ink); }
 .outcome-returned { color: var(--faded-ink); }

@@ -10,7 +10,7 @@ import ../words/contents { message, sender }
 table stamp_for(outcome: Outcome) -> Str {
   :as_addressed      => "As addressed"
   :passed_on         => "Passed on"
-  :stranger_answered => "Wrong, and answered"
+  :stranger_answered => "Happy mistake"
   :returned          => "Returned"
 }
 

@@ -15,6 +15,12 @@
   background: linear-gradient(var(--sky), var(--horizon) 55%);
 }
 
+.swipe-hint { display: none; margin: 0; background: var(--wood); font-size: 0.85rem; font-style: italic; text-align: center; }
+
+@media (max-width: 690px) {
+  .swipe-hint { display: block; }
+}
+
 /* The train passes Nether Sallow in the morning, Cold Ambry after lunch and Wendmouth at dusk. */
 .scene-sallow {
   --sky: #a5cbd6; --horizon: #fbe8bf; --cloud: #fffaf0c0; --sun: #fff6d6; --sun-at: 372px 78px;

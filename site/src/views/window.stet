@@ -30,6 +30,7 @@ pub view VanWindow(station: Station) {
       }
     </div>
   </div>
+  <p class="swipe-hint">"Swipe to see the rest of the village"</p>
 }
 
 view House(person: Person) {

@@ -1,7 +1,16 @@
 // What people write to the clerk when they've been given somebody else's letter.
+import ../rules/letters { Letter }
 import ../rules/people { Person }
 
-pub table on_returning(person: Person) -> Literal {
+pub fn on_returning(letter: Letter, person: Person) -> Literal {
+  if person == :finch and letter.is_from_finch() {
+    return "This is from me. I have read it, and I must say that I do not see what the fellow is driving at."
+  }
+
+  usual_refusal(person)
+}
+
+table usual_refusal(person: Person) -> Literal {
   :pike      => "Not mine. It went through the wash before I saw that, so I have ironed it."
   :josiah    => "Not mine. The white is only flour."
   :dora      => "This is not for me. I have corrected the spelling. Four out of ten, and see me about your sorting."

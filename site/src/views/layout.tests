@@ -1,0 +1,40 @@
+import test_tabs { BrowserTab, css, wait }
+import ../rules/moves { Move }
+import ./player { bag_for, call_on, fling_bag, open_after, open_with }
+
+with test_tabs
+
+fn fits_on_envelope(tab: BrowserTab, selector: Str) -> Bool {
+  paper = tab.bounding_box(css(".envelope"))
+  text = tab.bounding_box(css(selector))
+  text.y >= paper.y and text.y + text.height <= paper.y + paper.height
+}
+
+test "every address and every message fits on its envelope" {
+  set_time_limit(120s)
+
+  // Only the umbrella letter is sorted, so that the other twenty pile up and the last is the
+  // proposal.
+  flings = List.filled(12, Move.fling)
+  tab = open_with(flings[..2] + [Move.bag(:umbrella, :edith)] + flings)
+  tab.resize(1280, 800)
+  for slot in 1..=20 {
+    tab.click(css(".rack li:nth-child({slot}) button"))
+    expect not tab.overflows_horizontally(css(".address"))
+    tab.click("Hold it to the lamp")
+    wait(1s)
+    expect fits_on_envelope(tab, ".message footer")
+  }
+}
+
+test "the desk, the pouch and the ending all fit a phone" {
+  tab = open_after(14, [(:umbrella, :edith), (:hat, :josiah)])
+  tab.resize(360, 740)
+  call_on(tab, :constance)
+  expect not tab.overflows_horizontally(css("html"))
+  bag_for(tab, :constance)
+  fling_bag(tab)
+  expect not tab.overflows_horizontally(css("dialog"))
+  tab.click("End of the line")
+  expect not tab.overflows_horizontally(css("html"))
+}
