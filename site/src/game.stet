@@ -21,8 +21,8 @@ pub fn play(move: Move) { @progress.change(saved => saved.moves.push(move)) }
 pub live stories_found = @progress.value.stories()
 
 fn Progress.stories(self) -> List<Story> {
-  begun = @earlier_stories + report_on(replay(@moves)).stories
-  Story.all.filter(story => begun.has(story))
+  this_week = report_on(replay(@moves)).stories
+  Story.all.filter(story => this_week.has(story) or @earlier_stories.has(story))
 }
 
 pub fn start_new_week() {
