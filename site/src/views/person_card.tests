@@ -33,3 +33,11 @@ test "a pencilled note stays on its own card, even after a reload" {
   tab.click(css("#house-loam"))
   expect tab.value("Your own note") == "Lonely?"
 }
+
+test "a card doesn't give away which Miss Ward is tall before the clerk has seen her" {
+  tab = open_after(2)
+  tab.click(css("#house-constance"))
+  tab.click("Check against the address")
+  expect tab.texts(css(".comparison li"))
+    == ["“To the Tall” not known", "“Miss Ward” fits", "“Wendmouth” fits"]
+}
