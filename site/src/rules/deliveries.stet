@@ -9,6 +9,8 @@ pub data Delivery { letter: Letter, reader: Person, leg: Leg }
 // Who keeps the letter and answers it. That's nobody if it's sent back to the van.
 pub fn Delivery.answerer(self) -> Person? {
   claim if result is some(person) { @letter.subject.concerns(person) }
+  claim (result == some(@reader)) == @letter.subject.concerns(@reader)
+  claim (result is none) == not @letter.subject.is_familiar_to(@reader)
 
   match reaction(@letter, @reader) {
     :answers => @reader
@@ -20,6 +22,11 @@ pub fn Delivery.answerer(self) -> Person? {
 pub type Outcome = as_addressed | passed_on | stranger_answered | returned
 
 pub fn Delivery.outcome(self) -> Outcome {
+  claim (result == :as_addressed) == (@reader == @letter.intended)
+  claim (result == :returned) == (@answerer() is none)
+  claim (result == :stranger_answered)
+    == (@answerer() is some(person) and person != @letter.intended)
+
   answerer = @answerer() else return :returned
   if answerer != @letter.intended { return :stranger_answered }
   if answerer == @reader { :as_addressed } else { :passed_on }

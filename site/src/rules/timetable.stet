@@ -12,7 +12,12 @@ pub type Leg = Int where 0 <= it <= leg_count
 // When the week is over, the train stays where its last leg ended.
 fn latest_run(leg: Leg) -> Int { min(leg, leg_count - 1) }
 
-pub fn station_on(leg: Leg) -> Station { Station.all[latest_run(leg) % legs_a_day] }
+pub fn station_on(leg: Leg) -> Station {
+  claim (result == :sallow) == (leg is 0 | 3 | 6 | 9 | 12)
+  claim (result == :ambry) == (leg is 1 | 4 | 7 | 10 | 13)
+
+  Station.all[latest_run(leg) % legs_a_day]
+}
 
 pub fn day_on(leg: Leg) -> Str { days[latest_run(leg) / legs_a_day] }
 
@@ -28,9 +33,15 @@ pub table Call | label: Str {
 }
 
 pub fn next_call(leg: Leg, station: Station) -> Call {
+  // A station has no more calls just when no leg that's left goes there.
+  claim (result == :no_more) == every later in leg..leg_count { station_on(later) != station }
+  claim (result == :next) == (leg < leg_count and station_on(leg) == station)
+  claim (result == :later_today) == (leg < leg_count and Int(station) > Int(station_on(leg)))
+
   today = leg - leg % legs_a_day + Int(station)
   due = if today < leg { today + legs_a_day } else { today }
   if due >= leg_count { return :no_more }
+  prove leg <= due and station_on(due) == station
   if due == leg { :next } else if due == today { :later_today } else { :tomorrow }
 }
 
