@@ -3,7 +3,7 @@ import ./deliveries { Delivery }
 import ./letters { Letter }
 import ./people { Person }
 import ./reactions { reaction }
-import ./timetable { Leg, leg_count, next_call, station_on }
+import ./timetable { Leg, leg_count, legs_a_day, next_call, station_on }
 import ./valley { Station }
 
 // A letter in a bag is labelled with a name, which also says whose station's bag that is.
@@ -30,11 +30,56 @@ pub type Week {
   claim every letter, place in @places {
     if place is :house(person) { letter.subject.concerns(person) }
   }
+  // A letter has a place from the leg on which it's due aboard, and not before.
+  claim every letter: Letter { @places.has(letter) == is_due(letter, @leg, @deliveries) }
+  // Each delivery was of a letter that had come aboard, on a call at its reader's station.
+  claim every delivery in @deliveries {
+    @places.has(delivery.letter)
+      and delivery.letter.leg <= delivery.leg <= @leg
+      and delivery.leg < leg_count
+      and station_on(delivery.leg) == delivery.reader.station
+  }
+  // A letter that has been answered is in the house of whoever answered it.
+  claim every delivery in @deliveries {
+    if delivery.answerer() is some(person) {
+      @places.get(delivery.letter) == some(Place.house(person))
+    }
+  }
+  // A letter in a house has been answered just once, and any other not at all.
+  claim every letter: Letter {
+    @deliveries.count(delivery => delivery.letter == letter and delivery.answerer() is not none)
+      == (if @places.get(letter) is some(:house(_)) { 1 } else { 0 })
+  }
+  // No letter is stranded in a bag that will never be flung, or sent to the same door twice.
+  claim every letter, place in @places {
+    if place is :bagged_for(person) {
+      next_call(@leg, person.station) != :no_more and not has_seen(person, letter, @deliveries)
+    }
+  }
+
+// Friday's letter from Mr. Finch is the proposal if a stranger had answered him by Thursday night,
+// and is otherwise about the weather.
+spec fn is_due(letter: Letter, leg: Leg, deliveries: [Delivery]) -> Bool {
+  was_encouraged = any delivery in deliveries {
+    delivery.leg < 4 * legs_a_day
+      and delivery.letter.is_from_finch()
+      and delivery.outcome() == :stranger_answered
+  }
+
+  letter.leg <= leg and letter != (if was_encouraged { Letter.weather } else { Letter.proposal })
+}
+
+spec fn has_seen(person: Person, letter: Letter, deliveries: [Delivery]) -> Bool {
+  any delivery in deliveries { delivery.letter == letter and delivery.reader == person }
+}
 
 pub fn Week.new() -> Week {
-  var week = Week { leg: 0, places: Map(), deliveries: [] }
-  week.take_on_mail()
-  week
+  claim result.leg == 0 and result.deliveries.is_empty()
+  claim every _, place in result.places { place == :slot }
+
+  var places = Map<Letter, Place>()
+  take_on_mail(edit places, 0, false)
+  Week { leg: 0, places, deliveries: [] }
 }
 
 pub fn Week.is_over(self) -> Bool { @leg == leg_count }
@@ -45,12 +90,30 @@ pub fn Week.letters_in(self, holder: Holder) -> List<Letter> {
   Letter.all.filter(letter => @places.get(letter)?.holder() == holder)
 }
 
-// A letter that has been posted is listed once by one bag, house or rack, and by no other.
-pub proof fn is_in_exactly_one_place(week: Week, letter: Letter, place: Place, holder: Holder) {
-  require week.places.get(letter) == place
-
+// A letter that's due aboard is listed once by one bag, house or rack, and by no other. Until then
+// it's listed by none.
+pub proof fn is_in_exactly_one_place(week: Week, letter: Letter, holder: Holder) {
   spec copies = week.letters_in(holder).count(other => other == letter)
-  claim copies == (if holder == place.holder() { 1 } else { 0 })
+  claim if is_due(letter, week.leg, week.deliveries) {
+    week.places.get(letter) is some(place) and copies == (if holds(holder, place) { 1 } else { 0 })
+  } else {
+    copies == 0
+  }
+
+  lists_once(week, letter, holder)
+}
+
+proof fn lists_once(week: Week, letter: Letter, holder: Holder) {
+  spec copies = week.letters_in(holder).count(other => other == letter)
+  claim copies == (if week.places.get(letter)?.holder() == holder { 1 } else { 0 })
+}
+
+spec fn holds(holder: Holder, place: Place) -> Bool {
+  match holder {
+    :rack => place == :slot
+    :bag(station) => place is :bagged_for(person) and person.station == station
+    :house(person) => place == :house(person)
+  }
 }
 
 // Everyone who has sent this letter back, in the order that they did.
@@ -114,6 +177,7 @@ pub fn Week.fling(edit self) {
   if @is_over() { return }
   for at, letter in Letter.all {
     invariant @leg == old @leg
+    invariant every other: Letter { @places.has(other) == old @places.has(other) }
     invariant every other, place in old @places {
       @places.get(other) == (if Int(other) < at { after_fling(other, place, @leg) } else { place })
     }
@@ -121,8 +185,13 @@ pub fn Week.fling(edit self) {
     @deliver_if_due(letter)
   }
 
+  prove every _, place in @places {
+    if place is :bagged_for(person) { person.station != station_on(@leg) }
+  }
+
+  is_encouraged = @is_finch_encouraged()
   @leg += 1
-  @take_on_mail()
+  take_on_mail(edit @places, @leg, is_encouraged)
 }
 
 spec fn after_fling(letter: Letter, place: Place, leg: Leg) -> Place {
@@ -136,6 +205,16 @@ spec fn after_fling(letter: Letter, place: Place, leg: Leg) -> Place {
 }
 
 fn Week.deliver_if_due(edit self, letter: Letter) {
+  claim @leg == old @leg
+  claim every other: Letter {
+    @places.get(other)
+      == if other == letter and old @places.get(other) is some(place) {
+        some(after_fling(letter, place, @leg))
+      } else {
+        old @places.get(other)
+      }
+  }
+
   some(:bagged_for(reader)) = @places.get(letter) else return
   if reader.station != @station() { return }
   delivery = Delivery { letter, reader, leg: @leg }
@@ -143,20 +222,39 @@ fn Week.deliver_if_due(edit self, letter: Letter) {
   @deliveries.push(delivery)
 }
 
-fn Week.take_on_mail(edit self) {
-  claim every letter, place in old @places { @places.get(letter) == place }
+// This takes only the places, since a week's claims don't hold until the new leg's mail is aboard.
+fn take_on_mail(edit places: Map<Letter, Place>, leg: Leg, is_finch_encouraged: Bool) {
+  claim every letter: Letter {
+    is_new = letter.leg == leg and is_written(letter, is_finch_encouraged)
+    places.get(letter)
+      == if is_new and not old places.has(letter) {
+        some(Place.slot)
+      } else {
+        old places.get(letter)
+      }
+  }
 
-  for letter in Letter.all {
-    if letter.leg == @leg and @is_written(letter) and not @places.has(letter) {
-      @places[letter] = :slot
+  for at, letter in Letter.all {
+    invariant every other: Letter {
+      is_new = Int(other) < at and other.leg == leg and is_written(other, is_finch_encouraged)
+      places.get(other)
+        == if is_new and not old places.has(other) {
+          some(Place.slot)
+        } else {
+          old places.get(other)
+        }
+    }
+
+    if letter.leg == leg and is_written(letter, is_finch_encouraged) and not places.has(letter) {
+      places[letter] = :slot
     }
   }
 }
 
-fn Week.is_written(self, letter: Letter) -> Bool {
+fn is_written(letter: Letter, is_finch_encouraged: Bool) -> Bool {
   match letter {
-    :proposal => @is_finch_encouraged()
-    :weather => not @is_finch_encouraged()
+    :proposal => is_finch_encouraged
+    :weather => not is_finch_encouraged
     else => true
   }
 }
