@@ -56,6 +56,12 @@ pub type Week {
       next_call(@leg, person.station) != :no_more and not has_seen(person, letter, @deliveries)
     }
   }
+  // No move, even one that's added later, turns back the train or undoes a delivery.
+  claim every method {
+    @leg >= old @leg
+      and @deliveries.size >= old @deliveries.size
+      and @deliveries[..old @deliveries.size] == old @deliveries
+  }
 
 // Friday's letter from Mr. Finch is the proposal if a stranger had answered him by Thursday night,
 // and is otherwise about the weather.
@@ -128,6 +134,11 @@ pub fn Week.is_in_van(self, letter: Letter) -> Bool {
 }
 
 pub fn Week.can_bag(self, letter: Letter, person: Person) -> Bool {
+  claim result
+    == (@places.get(letter) is some(:slot | :bagged_for(_))
+      and next_call(@leg, person.station) != :no_more
+      and not has_seen(person, letter, @deliveries))
+
   @is_in_van(letter)
     and next_call(@leg, person.station) != :no_more
     and not @returners(letter).has(person)
@@ -145,6 +156,7 @@ pub fn Week.bag(edit self, letter: Letter, person: Person) {
   }
 
   claim if old @places.get(letter) is none | some(:house(_)) { identical(self, old self) }
+  claim @leg == old @leg and @deliveries == old @deliveries
 
   if @can_bag(letter, person) { @places[letter] = :bagged_for(person) }
 }
@@ -160,6 +172,8 @@ pub fn Week.take_back(edit self, letter: Letter) {
       }
   }
 
+  claim @leg == old @leg and @deliveries == old @deliveries
+
   if @places.get(letter) is some(:bagged_for(_)) { @places[letter] = :slot }
 }
 
@@ -174,6 +188,16 @@ pub fn Week.fling(edit self) {
     }
   }
 
+  // The train moves on by one station, and whatever comes aboard goes in the rack.
+  claim @leg == min(old @leg + 1, leg_count)
+  claim every letter, place in @places { old @places.has(letter) or place == :slot }
+
+  // Each letter in this station's bag is recorded as delivered to the name on its label, and
+  // nothing else is.
+  claim @deliveries
+    == old @deliveries
+      + Letter.all.filter_map(letter => delivery_due(letter, old @places.get(letter), old @leg))
+
   if @is_over() { return }
   for at, letter in Letter.all {
     invariant @leg == old @leg
@@ -181,6 +205,11 @@ pub fn Week.fling(edit self) {
     invariant every other, place in old @places {
       @places.get(other) == (if Int(other) < at { after_fling(other, place, @leg) } else { place })
     }
+
+    invariant @deliveries
+      == old @deliveries + Letter.all[..at].filter_map(
+        other => delivery_due(other, old @places.get(other), old @leg)
+      )
 
     @deliver_if_due(letter)
   }
@@ -204,8 +233,20 @@ spec fn after_fling(letter: Letter, place: Place, leg: Leg) -> Place {
   }
 }
 
+spec fn delivery_due(letter: Letter, place: Place?, leg: Leg) -> Delivery? {
+  some(:bagged_for(reader)) = place else return none
+  if reader.station == station_on(leg) { Delivery { letter, reader, leg } } else { none }
+}
+
 fn Week.deliver_if_due(edit self, letter: Letter) {
   claim @leg == old @leg
+  claim @deliveries
+    == if delivery_due(letter, old @places.get(letter), @leg) is some(delivery) {
+      old @deliveries + [delivery]
+    } else {
+      old @deliveries
+    }
+
   claim every other: Letter {
     @places.get(other)
       == if other == letter and old @places.get(other) is some(place) {
