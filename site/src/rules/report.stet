@@ -1,35 +1,68 @@
 // How a week has turned out.
-import ./deliveries { Outcome }
+import ./deliveries { Delivery, Outcome }
+import ./letters { Letter }
 import ./stories { Story, story_begun_by }
-import ./week { Week }
+import ./week { Place, Week }
+
+part proofs/report
 
 pub data Report {
-  as_addressed: Int,
-  passed_on: Int,
+  as_addressed: Size,
+  passed_on: Size,
   stories: List<Story>,
-  undelivered: Int,
+  undelivered: Size,
   ending: Ending,
 }
 
 pub type Ending = engaged | proposal_astray | still_meaning_to
 
 pub fn report_on(week: Week) -> Report {
+  // The tally comes from the deliveries, and says just what's to be seen in the houses and the van.
+  claim result.as_addressed == week.deliveries.count(it => it.reader == it.letter.intended)
+  claim result.as_addressed + result.passed_on
+    == Letter.all.count(letter => is_with_owner(week, letter))
+  claim result.stories.size == Letter.all.count(letter => is_with_stranger(week, letter))
+  claim result.undelivered
+    == Letter.all.count(letter => week.places.get(letter) is some(:slot | :bagged_for(_)))
+  claim every story: Story {
+    result.stories.has(story)
+      == (week.places.get(story.letter) == some(Place.house(story.stranger)))
+  }
+
+  // No letter is left out of the final tally, or counted twice.
+  claim if week.is_over() {
+    result.as_addressed + result.passed_on + result.stories.size + result.undelivered == 21
+  }
+
+  proof owners_add_up(week)
+  proof strangers_add_up(week)
+  proof stories_match_houses(week)
+  proof if week.is_over() { whole_week_adds_up(week) }
   Report {
     as_addressed: count_of(week, :as_addressed),
     passed_on: count_of(week, :passed_on),
     stories: week.deliveries.filter_map(story_begun_by),
-    undelivered: week.places.count((letter, _) => week.is_in_van(letter)),
+    undelivered: Letter.all.count(letter => week.is_in_van(letter)),
     ending: ending_of(week),
   }
 }
 
-fn count_of(week: Week, outcome: Outcome) -> Int {
+spec fn is_with_owner(week: Week, letter: Letter) -> Bool {
+  week.places.get(letter) is some(:house(person)) and person == letter.intended
+}
+
+spec fn is_with_stranger(week: Week, letter: Letter) -> Bool {
+  week.places.get(letter) is some(:house(person)) and person != letter.intended
+}
+
+fn count_of(week: Week, outcome: Outcome) -> Size {
   week.deliveries.count(delivery => delivery.outcome() == outcome)
 }
 
 fn ending_of(week: Week) -> Ending {
   // Mr. Finch is never engaged to anyone but the tall Miss Ward.
   claim (result == :engaged) == (week.places.get(:proposal) is some(:house(:constance)))
+  claim (result == :proposal_astray) == week.is_in_van(:proposal)
 
   match week.places.get(:proposal) {
     some(:house(_)) => :engaged
@@ -42,6 +75,11 @@ fn ending_of(week: Week) -> Ending {
 pub type Standing = hoarder | model | haphazard | meddler | providence
 
 pub fn Report.standing(self) -> Standing {
+  claim (result == :hoarder) == (@undelivered > 5)
+  claim (result == :providence) == (@undelivered <= 5 and @stories.size > 9)
+  claim (result == :meddler) == (@undelivered <= 5 and 3 <= @stories.size <= 9)
+  claim (result == :model) == (@undelivered == 0 and @passed_on == 0 and @stories.is_empty())
+
   if @undelivered >= 6 { return :hoarder }
   if @stories.size >= 10 { return :providence }
   if @stories.size >= 3 { return :meddler }

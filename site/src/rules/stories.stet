@@ -32,6 +32,12 @@ pub table Story   | letter: Letter | stranger: Person | kind: Kind  | title: Str
 pub Story is Json
 
 pub fn story_begun_by(delivery: Delivery) -> Story? {
+  claim (result is not none) == (delivery.outcome() == :stranger_answered)
+  claim every story: Story {
+    (result == some(story))
+      == (story.letter == delivery.letter and delivery.answerer() == some(story.stranger))
+  }
+
   answerer = try delivery.answerer()
   story_between(delivery.letter, answerer)
 }
