@@ -1,3 +1,5 @@
+import ../words/glossary { clues_in_address }
+
 expect written(:umbrella) == "To the Tall Miss Ward, Wendmouth"
 
 fn described_by(part: Line) -> List<Person> { Person.all.filter(person => part.describes(person)) }
@@ -12,5 +14,12 @@ test "a letter to a relation is postmarked where that relation has family" {
   letter = each(Letter.all)
   for clue in address(letter).flat_map(part => part.clues) {
     if clue is :family_in(town) { expect town == letter.postmark }
+  }
+}
+
+test "the words of each line say just the clues that are recorded beside them" {
+  letter = each(Letter.all)
+  for part in address(letter) {
+    expect clues_in_address(part.words, letter.postmark) == part.clues
   }
 }

@@ -1,0 +1,120 @@
+// A reader of the valley's English, which goes only by the words and never by what's recorded
+// beside them. It stops at a word that it doesn't know, so new wording has to be explained here.
+import ../rules/affairs { Affair }
+import ../rules/clues { Clue }
+import ../rules/valley { Postmark }
+
+fn words_of(text: Str) -> List<Text> {
+  spaced = text.lower_ascii().replace(".", " ").replace(",", " ").replace(":", " ")
+  spaced.words().list().map(word => Text(word))
+}
+
+// What a line of an address says, on an envelope with this postmark.
+pub fn clues_in_address(line: Str, postmark: Postmark) -> List<Clue> {
+  var clues = List<Clue>(), is_denied = false
+  for word in words_of(line) {
+    if word == "not" {
+      is_denied = true
+    } else if word is "mother" | "aunt" | "sister" | "granddaughter" {
+      clues += [:woman, :family_in(postmark)]
+    } else if meaning_of(word) is some(clue) {
+      clues.push(if is_denied { denial_of(clue) } else { clue })
+    } else if not idle_words.has(word) {
+      panic("the glossary doesn't know “{word}”")
+    }
+  }
+
+  clues
+}
+
+fn denial_of(clue: Clue) -> Clue {
+  :mark(mark) = clue else panic("only a mark can be denied")
+  :lacks(mark)
+}
+
+// The marks and family towns that a sighting speaks of.
+pub fn clues_in_sighting(sentence: Str) -> List<Clue> {
+  words_of(sentence).filter_map(word => {
+    if Postmark.from_name(word) is some(town) { return some(Clue.family_in(town)) }
+    clue = try meaning_of(word)
+    if clue is :mark(_) { some(clue) } else { none }
+  })
+}
+
+table meaning_of(word: Str) -> Clue? {
+  "thrupp"                      => :surname("Thrupp")
+  "ward"                        => :surname("Ward")
+  "mr"                          => :title(:mr)
+  "miss"                        => :title(:miss)
+  "captain"                     => :title(:captain)
+  "man" or "gentleman" or "him" => :man
+  "lady"                        => :woman
+  "widow"                       => :widow
+  "digs"                        => :trade(:sexton)
+  "likeness"                    => :trade(:photographer)
+  "soldier"                     => :trade(:soldier)
+  "books"                       => :trade(:librarian)
+  "sallow"                      => :village(:sallow)
+  "ambry"                       => :village(:ambry)
+  "wendmouth" or "seaside"      => :village(:wendmouth)
+  "mill"                        => :near(:mill)
+  "ducks"                       => :near(:pond)
+  "church"                      => :near(:church)
+  "tree"                        => :near(:oak)
+  "light"                       => :near(:lighthouse)
+  "red"                         => :door(:red)
+  "green"                       => :door(:green)
+  "blue"                        => :door(:blue)
+  "yellow"                      => :door(:yellow)
+  "black"                       => :door(:black)
+  "tall" or "duck"              => :mark(:tall)
+  "whistle" or "whistles"       => :mark(:whistles)
+  "bicycle" or "bicyclist"      => :mark(:bicycle)
+  "motor-car"                   => :mark(:motor_car)
+  "parrot"                      => :mark(:parrot)
+  "marrow"                      => :mark(:marrow)
+  else                          => none
+}
+
+const idle_words = words_of(
+  "at behind below big by cold does door down grower my near nether of old on our stamps that the "
+    + "to took under who with young"
+)
+
+// Whether a letter or a sighting has any of the phrases by which a player would know this affair.
+fn speaks_of(text: Str, affair: Affair) -> Bool {
+  phrases_for(affair).any(phrase => text.contains(phrase))
+}
+
+table phrases_for(affair: Affair) -> List<Literal> {
+  :spare_room   => [" room"]
+  :knitting     => ["knitting", "woolly"]
+  :quarrel      => ["brother"]
+  :going_to_sea => ["going to sea", "BOY WANTED"]
+  :birthday     => ["happy returns"]
+  :bones        => ["a bone", "quarry"]
+  :specimen     => ["heaviest"]
+  :queen        => ["Queen", "Palace"]
+  :bats         => ["bats"]
+  :language     => ["language", "swears"]
+  :lost_head    => ["husband's head", "top of the stone knight"]
+  :accident     => ["June"]
+  :sleep        => ["sleep", "woken"]
+  :mixture      => ["mixture", "prescriptions"]
+  :ironwork     => ["gate that you made"]
+  :promotion    => ["signal box"]
+  :manuscript   => ["manuscript", "novel"]
+  :umbrella     => ["have your umbrella", "lost an umbrella"]
+  :debt         => ["owing", "never paid"]
+  :photograph   => ["photograph", "every plate"]
+  :mr_finch     => ["most particular", "marry me", "looking up the line"]
+}
+
+// Every affair that the text speaks of.
+pub fn affairs_in(text: Str) -> List<Affair> {
+  Affair.all.filter(affair => speaks_of(text, affair))
+}
+
+expect clues_in_address("with the blue door", :london) == [:door(:blue)]
+expect clues_in_address("who does NOT whistle", :leeds) == [:lacks(:whistles)]
+expect clues_in_address("My sister", :york) == [:woman, :family_in(:york)]
