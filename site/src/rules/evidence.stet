@@ -1,4 +1,5 @@
 // How a line of an address compares with a person, going only by what the clerk knows so far.
+import ../words/sightings { sightings }
 import ./addresses { Line }
 import ./clues { Clue }
 import ./notes { is_noted }
@@ -15,6 +16,21 @@ pub fn verdict(line: Line, person: Person, leg: Leg) -> Verdict {
   // The clerk may be left in doubt, but is never told what isn't so.
   claim if result == :fits { line.describes(person) }
   claim if result == :ruled_out { not line.describes(person) }
+
+  // Only marks and family can be in doubt, and those fit nobody until they've been noted.
+  claim if result == :unknown {
+    any clue in line.clues { clue is :mark(_) | :lacks(_) | :family_in(_) }
+  }
+
+  claim if result == :fits {
+    every clue in line.clues {
+      if clue is :mark(_) | :family_in(_) {
+        any seen in sightings {
+          seen.leg <= leg and seen.person == person and seen.fact == :clue(clue)
+        }
+      }
+    }
+  }
 
   if line.clues.any(clue => is_known(clue, person, leg) and not clue.is_true_of(person)) {
     return :ruled_out

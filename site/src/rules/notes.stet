@@ -1,6 +1,6 @@
 // What the clerk has found out about people, by looking, listening and making mistakes.
 import ../words/sightings { sightings }
-import ./addresses { written }
+import ./addresses { matches, written }
 import ./affairs { Affair }
 import ./clues { Clue }
 import ./deliveries { Delivery }
@@ -29,13 +29,36 @@ pub data Note { person: Person, words: Text, leg: Int }
 
 // The oldest note comes first.
 pub fn notes_so_far(week: Week) -> List<Note> {
-  seen = sightings
-    .filter(sighting => sighting.leg <= week.leg)
-    .map(sighting => Note { person: sighting.person, words: sighting.words, leg: sighting.leg })
+  // There's a note for each delivery and each sighting so far, and there are no others.
+  claim every delivery in week.deliveries { result.has(lesson_of(delivery)) }
+  claim every sighting in sightings {
+    if sighting.leg <= week.leg { result.has(note_of(sighting)) }
+  }
+
+  claim every note in result {
+    (any delivery in week.deliveries { note == lesson_of(delivery) })
+      or any sighting in sightings { sighting.leg <= week.leg and note == note_of(sighting) }
+  }
+
+  seen = sightings.filter(sighting => sighting.leg <= week.leg).map(note_of)
   (seen + week.deliveries.map(lesson_of)).sorted_by(note => note.leg)
 }
 
+fn note_of(sighting: Sighting) -> Note {
+  Note { person: sighting.person, words: sighting.words, leg: sighting.leg }
+}
+
 fn lesson_of(delivery: Delivery) -> Note {
+  // A note says that someone answers to an address just when they match all of it, whoever may
+  // have answered the letter.
+  claim result.person == delivery.reader and result.leg == delivery.leg + 1
+  claim result.words
+    == if matches(delivery.letter, delivery.reader) {
+      "Answers to “{written(delivery.letter)}”."
+    } else {
+      "Is not “{written(delivery.letter)}”."
+    }
+
   verb = if delivery.reader == delivery.letter.intended { "Answers to" } else { "Is not" }
   Note {
     person: delivery.reader,

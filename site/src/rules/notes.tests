@@ -19,3 +19,20 @@ test "every story has been hinted at by the time that its letter comes aboard" {
   story = each(Story.all)
   expect is_noted(story.letter.leg, story.stranger, :affair(story.letter.subject))
 }
+
+test "Miss Edith answers the umbrella letter, and is noted as not being the tall Miss Ward" {
+  expect about(week_after(3, [(:umbrella, :edith)]), :edith).last()
+    == "Is not “To the Tall Miss Ward, Wendmouth”."
+}
+
+test "a letter that's passed on teaches nothing about the house where it ends up" {
+  week = week_after(3, [(:umbrella, :bellini)])
+  expect about(week, :bellini) == ["Is not “To the Tall Miss Ward, Wendmouth”."]
+  expect about(week, :constance) == ["Has to duck under the station lamp."]
+}
+
+test "the notes are in the order that they were made, and none is from later in the week" {
+  week = week_after(each(0, 7, 15))
+  legs = notes_so_far(week).map(note => note.leg)
+  expect legs == legs.sorted() and legs.last() == week.leg
+}
