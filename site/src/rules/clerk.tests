@@ -2,6 +2,7 @@
 import ./letters { Letter }
 import ./moves { Move, replay }
 import ./people { Person }
+import ./stories { Story }
 import ./week { Week }
 
 // Works the first few legs, and sends every letter to the right person but for the `mistakes`.
@@ -22,4 +23,32 @@ pub fn moves_for(legs: Int, mistakes: [(Letter, Person)] = []) -> List<Move> {
 
 pub fn week_after(legs: Int, mistakes: [(Letter, Person)] = []) -> Week {
   replay(moves_for(legs, mistakes))
+}
+
+// What a careless clerk does with one letter. A confidant is a stranger who'd answer it, whom a
+// guess would seldom find.
+pub type Whim = owner | confidant | guess(Person) | leave | take_back
+
+// Works the first few legs, and follows the next whim for each letter that's still in the van.
+pub fn careless_moves(legs: Int, whims: [Whim]) -> List<Move> {
+  var moves = List<Move>(), turn = 0
+  for _ in 0..legs {
+    week = replay(moves)
+    for letter in Letter.all.filter(it => week.is_in_van(it)) {
+      story = Story.all.first_where(it => it.letter == letter)
+      match whims[turn % whims.size] {
+        :owner => moves.push(:bag(letter, letter.intended))
+        :confidant => moves.push(:bag(letter, story?.stranger else letter.intended))
+        :guess(person) => moves.push(:bag(letter, person))
+        :leave => {}
+        :take_back => moves.push(:take_back(letter))
+      }
+
+      turn += 1
+    }
+
+    moves.push(:fling)
+  }
+
+  moves
 }

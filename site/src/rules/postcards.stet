@@ -33,6 +33,28 @@ pub data Thread {
 pub fn Thread.story(self) -> Story? { story_begun_by(@latest) }
 
 fn cards_from(delivery: Delivery) -> List<Postcard> {
+  // The reader always writes first, in the next pouch, and every card comes before the week is out.
+  claim result.first() is some(card) and card.writer == :resident(delivery.reader)
+  claim if delivery.leg < leg_count {
+    result[0].leg == delivery.leg + 1
+      and every card in result { delivery.leg < card.leg <= leg_count }
+  }
+
+  // But for the reader's word to the clerk, a resident writes only if the letter could concern
+  // them and they've kept it.
+  claim every at, card in result {
+    if card.writer is :resident(person) {
+      (delivery.answerer() == some(person) and delivery.letter.subject.concerns(person))
+        or (at == 0 and card.words == word_to_clerk(delivery))
+    }
+  }
+
+  claim if delivery.answerer() is some(person) {
+    any card in result { card.writer == :resident(person) }
+  } else {
+    result.size == 1
+  }
+
   reader = delivery.reader
   leg = delivery.leg + 1
   answerer = delivery.answerer() else {
@@ -43,6 +65,11 @@ fn cards_from(delivery: Delivery) -> List<Postcard> {
   if answerer == reader { return answers(delivery, answerer) }
   words = remarks.on_passing(reader, answerer)
   [Postcard { writer: :resident(reader), words, leg }] + answers(delivery, answerer)
+}
+
+spec fn word_to_clerk(delivery: Delivery) -> Str {
+  answerer = delivery.answerer() else return remarks.on_returning(delivery.letter, delivery.reader)
+  remarks.on_passing(delivery.reader, answerer)
 }
 
 // A story's cards come one to a leg, and the last pouch of the week has any that are left.
@@ -57,6 +84,11 @@ fn answers(delivery: Delivery, answerer: Person) -> List<Postcard> {
 }
 
 fn thread_of(week: Week, letter: Letter) -> Thread? {
+  claim (result is none) == every delivery in week.deliveries { delivery.letter != letter }
+  claim if result is some(thread) {
+    thread.letter == letter and every card in thread.cards { card.leg <= week.leg }
+  }
+
   deliveries = week.deliveries.filter(delivery => delivery.letter == letter)
   latest = try deliveries.last()
   cards = deliveries.flat_map(cards_from)

@@ -1,4 +1,4 @@
-import ./clerk { moves_for, week_after }
+import ./clerk { Whim, careless_moves, moves_for, week_after }
 import ./moves { Move, replay }
 
 fn writers(found: [Thread], letter: Letter) -> List<Writer> {
@@ -51,4 +51,35 @@ test "all sixteen stories fit in one week, and each card comes in just one pouch
 
   // Five stories have four cards and eleven have three, and five letters get a proper reply.
   expect carried == 58 and told.sum(thread => thread.cards.size) == 58
+}
+
+fn cards_about(found: [Thread], letter: Letter) -> List<Postcard> {
+  found.filter(it => it.letter == letter).flat_map(it => it.cards)
+}
+
+test "however the week goes, the album has just the cards that the pouches have brought" (
+  whims: [Whim; 31],
+) {
+  var brought = List<Thread>()
+  for legs in 0..=leg_count {
+    week = replay(careless_moves(legs, whims))
+    brought += pouch(week)
+    album = threads(week)
+    for letter in Letter.all {
+      expect cards_about(album, letter) == cards_about(brought, letter)
+    }
+
+    if week.is_over() { expect not album.any(thread => thread.has_more_to_come) }
+  }
+}
+
+test "whoever passes a letter on names the person who then answers it" {
+  delivery = Delivery { letter: each(Letter.all), reader: :pike, leg: 0 }
+  for reader in Person.all {
+    passed = Delivery { ..delivery, reader }
+    answerer = passed.answerer() else continue
+    if answerer != reader {
+      expect cards_from(passed)[0].words.contains(answerer.full_name())
+    }
+  }
 }
