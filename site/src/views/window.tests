@@ -1,4 +1,4 @@
-import test_tabs { css, role, wait }
+import test_tabs { BrowserTab, css, role, wait }
 import ./player { open_after }
 
 with test_tabs
@@ -13,11 +13,18 @@ test "the window shows each village's houses from west to east" {
   expect tab.is_visible("Miss Constance Ward, blue door, near the lighthouse")
 }
 
-test "the doors are painted blue, red, green, black, green and yellow" {
+fn paints_in(tab: BrowserTab, station: Station) -> List<Text> {
+  residents(station).map(person => tab.attribute(css("#house-{person.name} .door"), "fill") else "")
+}
+
+test "every door is the color that an address would call it" {
+  (red, green, blue, yellow, black) = ("#c8281e", "#1f8a3e", "#2563c9", "#f7c915", "#17151a")
   tab = open_after(0)
-  paints = residents(:sallow)
-    .map(person => tab.attribute(css("#house-{person.name} .door"), "fill") else "")
-  expect paints == ["#2563c9", "#c8281e", "#1f8a3e", "#17151a", "#1f8a3e", "#f7c915"]
+  expect paints_in(tab, :sallow) == [blue, red, green, black, green, yellow]
+  tab.click(role(:tab, "Cold Ambry"))
+  expect paints_in(tab, :ambry) == [black, green, yellow, blue, red, blue]
+  tab.click(role(:tab, "Wendmouth"))
+  expect paints_in(tab, :wendmouth) == [yellow, green, red, black, blue, red]
 }
 
 test "a house is drawn beside a landmark just when an address would call it near" {
@@ -34,4 +41,16 @@ test "a house is drawn beside a landmark just when an address would call it near
       }
     }
   }
+}
+
+test "each landmark is a picture of what it's called" {
+  tab = open_after(0)
+  expect tab.count(css(".west [aria-label='The mill'] .sails")) == 1
+  expect tab.count(css(".east [aria-label='The pond'] .duck")) == 2
+  tab.click(role(:tab, "Cold Ambry"))
+  expect tab.count(css(".west [aria-label='The church'] .slate")) == 4
+  expect tab.count(css(".east [aria-label='The oak'] .russet")) == 2
+  tab.click(role(:tab, "Wendmouth"))
+  expect tab.count(css(".west [aria-label='The bandstand'] .ironwork")) == 1
+  expect tab.count(css(".east [aria-label='The lighthouse'] .lamp")) == 1
 }

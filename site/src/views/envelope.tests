@@ -1,0 +1,65 @@
+import test_tabs { BrowserTab, css }
+import ../rules/moves { Move }
+import ../words/glossary { clues_in_address }
+import ./player { open_after, open_with }
+
+with test_tabs
+
+// Where each letter was posted, and the day of October on which it comes aboard.
+table postmark_on(letter: Letter) -> (Literal, Int) {
+  :room                 => ("Bath", 12)
+  :apology              => ("York", 12)
+  :bone                 => ("Oxford", 12)
+  :umbrella             => ("Nether Sallow", 12)
+  :complaint            => ("Reading", 12)
+  :socks                => ("Portsmouth", 13)
+  :gate or :runaway     => ("Leeds", 13)
+  :insomnia             => ("Bath", 13)
+  :likeness             => ("York", 13)
+  :queen or :rejection  => ("London", 14)
+  :bats                 => ("Oxford", 14)
+  :overdue              => ("Nether Sallow", 14)
+  :vacancy or :mixture  => ("Cardiff", 15)
+  :catalogue            => ("Reading", 15)
+  :regatta              => ("Nether Sallow", 15)
+  :hat                  => ("London", 16)
+  :birthday             => ("Dublin", 16)
+  :weather or :proposal => ("Nether Sallow", 16)
+}
+
+// Expects all that's shown of the letter in hand, on its face and against the lamp.
+fn inspect(tab: BrowserTab, letter: Letter) {
+  (town, date) = postmark_on(letter)
+  expect tab.name_of(css(".in-hand .postage svg")) == "Postmarked {town}, {date} October 1908"
+  expect tab.texts(css(".in-hand .cancel text:not(.town)")) == ["OC {date}", "1908"]
+  expect tab.texts(css(".in-hand .town")).join("") == town.upper_ascii().replace(" ", "")
+
+  clues = tab.texts(css(".address p")).flat_map(line => clues_in_address(line, letter.postmark))
+  described = Person.all.filter(person => clues.all(clue => clue.is_true_of(person)))
+  expect described == [letter.intended]
+
+  tab.click("Hold it to the lamp")
+  expect tab.texts(css(".message > *")) == [Text(message(letter)), Text(sender(letter).name)]
+}
+
+test "every envelope keeps its own postmark, and reads as a description of its owner alone" {
+  set_time_limit(120s)
+
+  // Nothing is sorted, so by Friday night every letter but the proposal is in the rack.
+  tab = open_with(List.filled(14, Move.fling))
+  for slot, letter in Letter.all.filter(it => it != :proposal) {
+    tab.click(css(".rack li:nth-child({slot + 1}) button"))
+    inspect(tab, letter)
+  }
+}
+
+test "so does the proposal's" { inspect(open_after(14, [(:umbrella, :edith)]), :proposal) }
+
+test "an envelope is endorsed by everyone who has sent it back, in order" {
+  flings = List.filled(3, Move.fling)
+  tab = open_with([Move.bag(:room, :finch)] + flings + [Move.bag(:room, :dora)] + flings)
+  tab.click("The widow near the mill, Nether Sallow")
+  expect tab.texts(css(".endorsement")) == ["Not for Mr. Finch, or Miss D. Ward"]
+  tab.click("Mr. Thrupp at the red door, Nether Sallow")
+  expect tab.count(css(".endorsement")) == 0
+}
