@@ -1,5 +1,10 @@
-import test_tabs { css, open_tab }
-import ./views/player { open_after }
+import test_tabs { BrowserTab, css, open_tab }
+import ./rules/addresses { written }
+import ./rules/clerk { Whim, careless_moves }
+import ./rules/moves { replay }
+import ./rules/people { Person, residents }
+import ./rules/valley { Station }
+import ./views/player { open_after, open_with }
 
 with test_tabs
 
@@ -23,4 +28,45 @@ test "the page survives someone who presses things at random" {
   set_time_limit(120s)
   tab = open_after(each(0, 8, 14))
   tab.run_random_steps(60)
+}
+
+const whims: List<Whim> = [
+  :guess(:fell), :confidant, :leave, :guess(:pike), :owner, :take_back, :guess(:crake),
+]
+
+test "each letter that has come aboard is drawn once, in the place where it is" {
+  // The last bag is still aboard, so that any of the three may have letters in it.
+  var moves = careless_moves(each(1, 3, 5, 8, 10, 12, 13, 15), whims)
+  _ = moves.pop()
+  var slots = List<Text>(), tags = List<(Text, Text)>(), keepers = List<Person>()
+  for letter, place in replay(moves).places {
+    match place {
+      :slot => slots.push(written(letter))
+      :bagged_for(person) => tags.push(
+        (
+          Text(person.station.name),
+          "Take back “{written(letter)}”, bagged for {person.short_name()}",
+        )
+      )
+      :house(person) => keepers.push(person)
+    }
+  }
+
+  tab = open_with(moves)
+  expect names_in(tab, ".rack") == slots
+  for station in Station.all {
+    expect names_in(tab, "#bag-{station.name}")
+      == tags.filter(tag => tag.0 == station.name).map(tag => tag.1)
+    tab.click(css("[role=tab]", text: station.label))
+    for person in residents(station) {
+      expect tab.count(css("#house-{person.name} .kept-letter"))
+        == keepers.count(it => it == person)
+    }
+  }
+}
+
+// What the buttons in a list are called.
+fn names_in(tab: BrowserTab, selector: Str) -> List<Text> {
+  count = tab.count(css("{selector} li button"))
+  List.filled_by(count, at => tab.name_of(css("{selector} li:nth-child({at + 1}) button")))
 }

@@ -80,3 +80,37 @@ test "the game goes on when the browser can't save it" {
   bag_for(tab, :josiah)
   expect tab.texts(css(".tag")) == ["Mrs. Pike", "Mr. J. Thrupp"]
 }
+
+test "a letter that two tabs bag in turn is only in the second bag" {
+  tab = open_after(0)
+  other = open_tab("/")
+  bag_for(tab, :pike)
+  other.click(css(".tag"))
+  bag_for(other, :mudd)
+  for each_tab in [tab, other] {
+    expect each_tab.texts(css(".tag")) == ["Mr. Mudd"]
+    expect each_tab.texts(css(".slotted")) == ["Mr. Thrupp"]
+  }
+}
+
+test "a bag that's in the air isn't flung into a week that another tab has begun" {
+  tab = open_after(1)
+  bag_for(tab, :mudd)
+  other = open_tab("/")
+  tab.click(css("#fling"))
+  other.click("Start the week again")
+  other.click("Start again")
+  wait(2s)
+  expect tab.has_text(css("#fling"), "at Nether Sallow") and tab.is_visible("To sort: 2")
+}
+
+test "a question about leaving letters behind flings nothing once another tab has moved on" {
+  tab = open_after(1)
+  other = open_tab("/")
+  tab.click(css("#fling"))
+  bag_for(other, :mudd)
+  fling_bag(other)
+  tab.click("Fling anyway")
+  wait(2s)
+  expect other.has_text(css("#fling"), "at Wendmouth")
+}

@@ -1,5 +1,6 @@
 import test_tabs { BrowserTab, css, wait }
-import ./player { open_after }
+import ../rules/moves { Move }
+import ./player { open_after, open_with }
 
 with test_tabs
 
@@ -45,4 +46,37 @@ test "a drag ends if another tab bags the letter meanwhile" {
   wait(100ms)
   tab.pointer_up()
   expect tab.texts(css(".tag")) == ["Mrs. Pike"] and tab.count(css(".carried, .aimed-at")) == 0
+}
+
+test "a letter that's dropped on someone who has sent it back stays in its slot" {
+  flings = List.filled(3, Move.fling)
+  tab = open_with([Move.bag(:room, :dora)] + flings)
+  tab.click("The widow near the mill, Nether Sallow")
+  carry_to(tab, "#house-dora")
+  tab.pointer_up()
+  expect tab.is_disabled("Has sent this back once") and tab.count(css(".tag")) == 0
+}
+
+fn carry_by_finger_to(tab: BrowserTab, selector: Str) {
+  tab.resize(1280, 800)
+  wait(1s)
+  tab.finger_down(css(".grip"), 100.0, 100.0)
+  wait(1s)
+  tab.finger_move(css(selector), 30.0, 15.0)
+  wait(100ms)
+}
+
+test "a finger can carry a letter to a house" {
+  tab = open_after(0)
+  carry_by_finger_to(tab, "#house-loam")
+  tab.finger_up()
+  expect tab.texts(css(".tag")) == ["Mrs. Loam"]
+}
+
+test "a touch that's interrupted over a house bags nothing" {
+  tab = open_after(0)
+  carry_by_finger_to(tab, "#house-loam")
+  expect tab.texts(css(".aimed-at")) == ["Mrs. Loam"]
+  tab.cancel_touch()
+  expect tab.is_visible("To sort: 2") and tab.count(css(".tag, .carried, .aimed-at")) == 0
 }
