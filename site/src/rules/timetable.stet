@@ -50,3 +50,4 @@ expect Station.all.map(station => next_call(13, station)) == [:no_more, :next, :
 expect (day_on(0), date_on(0), station_on(0).label) == ("Monday", 12, "Nether Sallow")
 expect (day_on(4), date_on(4), station_on(4).label) == ("Tuesday", 13, "Cold Ambry")
 expect (day_on(15), date_on(15), station_on(15).label) == ("Friday", 16, "Wendmouth")
+expect [2, 6, 8, 9, 12].map(day_on) == ["Monday", "Wednesday", "Wednesday", "Thursday", "Friday"]

@@ -1,6 +1,7 @@
 import test_tabs { css, role, wait }
+import ../rules/moves { Move }
 import ../rules/people { Person }
-import ./player { bag_for, fling_bag, go_on, open_after }
+import ./player { bag_for, fling_bag, go_on, open_after, open_with }
 
 with test_tabs
 
@@ -65,4 +66,42 @@ test "a week that's under way is given up only after asking" {
   tab.click("Start the week again")
   tab.click("Start again")
   expect tab.texts(css(".date")) == ["Monday 12 October 1908"]
+}
+
+test "the Postmaster General's word suits the week's work" {
+  story_count = each(0, 1, 3, 10)
+  mistakes = Story.all[..story_count].map(story => (story.letter, story.stranger))
+  expect open_after(15, mistakes).has_text(css(".sheet"), match story_count {
+    0 => "Every letter reached its owner."
+    1 => "Some irregularities"
+    3 => "Errors are up"
+    else => "The worst sorting in the history of the service."
+  })
+}
+
+test "a clerk who keeps every letter is told so, under the right heading" {
+  tab = open_with(List.filled(15, Move.fling))
+  expect tab.has_text(css(".sheet"), "the letters are not yours to keep")
+  expect tab.texts(css("dt")) == [
+    "delivered as addressed",
+    "passed on to the owner",
+    "answered by a stranger",
+    "left in the van",
+  ]
+}
+
+test "a proposal that goes to Miss Edith is passed to her sister, who says yes" {
+  tab = open_after(15, [(:regatta, :bellini), (:proposal, :edith)])
+  expect tab.is_visible("She said yes") and tab.has_text(css(".sheet"), "A slice of cake has come")
+  expect tab.texts(css("dd")) == ["19", "1", "1", "0"]
+}
+
+test "a story stays found through any number of fresh starts" {
+  tab = open_after(1, [(:room, :loam)])
+  for _ in 0..2 {
+    tab.click("Start the week again")
+    tab.click("Start again")
+  }
+
+  expect tab.stored(:local, "progress") == `{"moves":[],"earlier_stories":["quiet_room"]}`
 }

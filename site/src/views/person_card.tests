@@ -1,5 +1,6 @@
 import test_tabs { css }
-import ./player { open_after }
+import ../rules/moves { Move }
+import ./player { call_on, open_after, open_with }
 
 with test_tabs
 
@@ -40,4 +41,52 @@ test "a card doesn't give away which Miss Ward is tall before the clerk has seen
   tab.click("Check against the address")
   expect tab.texts(css(".comparison li"))
     == ["“To the Tall” not known", "“Miss Ward” fits", "“Wendmouth” fits"]
+}
+
+test "every card gives the trade, door and landmark that addresses go by" {
+  set_time_limit(120s)
+  tab = open_after(0)
+  cards = Person.all.map(person => {
+    call_on(tab, person)
+    tab.texts(css(".person-card header div > *")).join(" / ")
+  })
+
+  expect cards == [
+    "Mrs. Hannah Pike / widow, laundress / blue door, near the mill",
+    "Mr. Josiah Thrupp / miller / red door, near the mill",
+    "Miss Dora Ward / schoolmistress / green door, in the High Street",
+    "Mr. Samuel Thrupp / blacksmith / black door, in the High Street",
+    "Mrs. Ada Loam / widow, beekeeper / green door, near the pond",
+    "Mr. Albert Finch / signalman / yellow door, near the pond",
+    "Rev. Septimus Gale / vicar / black door, near the church",
+    "Mr. Obadiah Mudd / gravedigger / green door, near the church",
+    "Mrs. Gwen Bunce / baker / yellow door, in the High Street",
+    "Dr. Marian Crake / physician / blue door, in the High Street",
+    "Col. Hector Blount / Army, retired / red door, near the oak",
+    "Miss Winnie Tapp / scholar, aged 9 / blue door, near the oak",
+    "Miss Edith Ward / piano teacher / yellow door, near the bandstand",
+    "Capt. Elias Rudd / ferryman / green door, near the bandstand",
+    "Mrs. Olive Sprat / widow, fishmonger / red door, in the High Street",
+    "Mr. Luca Bellini / photographer / black door, in the High Street",
+    "Miss Constance Ward / librarian / blue door, near the lighthouse",
+    "Capt. Noah Fell / harbour pilot / red door, near the lighthouse",
+  ]
+}
+
+test "a card's check uses what has been noted since the letter came aboard" {
+  tab = open_with(List.filled(3, Move.fling))
+  tab.click("To the Tall Miss Ward, Wendmouth")
+  call_on(tab, :constance)
+  tab.click("Check against the address")
+  expect tab.texts(css(".comparison li"))[0] == "“To the Tall” fits"
+}
+
+test "a pencilled note lasts into the next week, and is copied into the notebook" {
+  tab = open_after(1)
+  call_on(tab, :sprat)
+  tab.type("Your own note", "Up to something")
+  tab.click("Start the week again")
+  tab.click("Start again")
+  tab.click("Notes")
+  expect tab.texts(css("#notes-on-sprat li")) == ["Up to something"]
 }

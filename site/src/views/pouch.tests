@@ -50,3 +50,16 @@ test "an empty album says what it's for" {
   tab.click("Postcards")
   expect tab.has_text(css(".books"), "None yet.")
 }
+
+test "a sender's postcard is postmarked in their own town, on the day that it was posted" {
+  tab = open_after(4, [(:bone, :winnie)])
+  tab.click("Postcards")
+  tab.click(css(".thread-title", text: "My Learned Colleague"))
+  postmarks =
+    [2, 3, 4].map(at => tab.name_of(css("details[open] .postcard:nth-child({at}) .postage svg")))
+  expect postmarks == [
+    "Postmarked Cold Ambry, 12 October 1908",
+    "Postmarked Oxford, 12 October 1908",
+    "Postmarked Cold Ambry, 13 October 1908",
+  ]
+}
