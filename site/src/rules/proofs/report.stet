@@ -5,11 +5,6 @@ proof fn owners_add_up(week: Week) {
   claim count_of(week, :as_addressed) + count_of(week, :passed_on)
     == Letter.all.count(letter => is_with_owner(week, letter))
 
-  prove every letter: Letter {
-    week.deliveries.count(it => it.letter == letter and it.answerer() == some(it.letter.intended))
-      == Int(is_with_owner(week, letter))
-  }
-
   count_by_letter(
     week.deliveries,
     it => it.answerer() == some(it.letter.intended),
@@ -22,11 +17,6 @@ proof fn strangers_add_up(week: Week) {
   claim week.deliveries.filter_map(story_begun_by).size
     == Letter.all.count(letter => is_with_stranger(week, letter))
 
-  prove every letter: Letter {
-    week.deliveries.count(it => it.letter == letter and story_begun_by(it) is not none)
-      == Int(is_with_stranger(week, letter))
-  }
-
   count_by_letter(
     week.deliveries,
     it => story_begun_by(it) is not none,
@@ -34,11 +24,6 @@ proof fn strangers_add_up(week: Week) {
     Letter.all.size,
   )
   one_story_each(week.deliveries)
-  count_same(
-    week.deliveries,
-    it => story_begun_by(it) is not none,
-    it => Int(it.letter) < Letter.all.size and story_begun_by(it) is not none,
-  )
 }
 
 proof fn one_story_each(deliveries: [Delivery]) {
