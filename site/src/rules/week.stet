@@ -109,6 +109,7 @@ pub proof fn is_in_exactly_one_place(week: Week, letter: Letter, holder: Holder)
   lists_once(week, letter, holder)
 }
 
+// The counting is a lemma of its own, since it's too slow to prove beside the week's claims.
 proof fn lists_once(week: Week, letter: Letter, holder: Holder) {
   spec copies = week.letters_in(holder).count(other => other == letter)
   claim copies == (if week.places.get(letter)?.holder() == holder { 1 } else { 0 })
@@ -199,6 +200,23 @@ pub fn Week.fling(edit self) {
       + Letter.all.filter_map(letter => delivery_due(letter, old @places.get(letter), old @leg))
 
   if @is_over() { return }
+  @deliver_bag()
+  @run_on()
+}
+
+fn Week.deliver_bag(edit self) {
+  proved require not @is_over()
+  claim @leg == old @leg
+  claim every letter: Letter { @places.has(letter) == old @places.has(letter) }
+  claim @is_bag_empty()
+  claim every letter, place in old @places {
+    @places.get(letter) == after_fling(letter, place, @leg)
+  }
+
+  claim @deliveries
+    == old @deliveries
+      + Letter.all.filter_map(letter => delivery_due(letter, old @places.get(letter), old @leg))
+
   for at, letter in Letter.all {
     invariant @leg == old @leg
     invariant every other: Letter { @places.has(other) == old @places.has(other) }
@@ -213,14 +231,23 @@ pub fn Week.fling(edit self) {
 
     @deliver_if_due(letter)
   }
+}
 
-  prove every _, place in @places {
-    if place is :bagged_for(person) { person.station != station_on(@leg) }
-  }
+fn Week.run_on(edit self) {
+  proved require not @is_over(), @is_bag_empty()
+  claim @leg == old @leg + 1 and @deliveries == old @deliveries
+  claim every letter, place in old @places { @places.get(letter) == place }
+  claim every letter, place in @places { old @places.has(letter) or place == :slot }
 
   is_encouraged = @is_finch_encouraged()
   @leg += 1
   take_on_mail(edit @places, @leg, is_encouraged)
+}
+
+spec fn Week.is_bag_empty(self) -> Bool {
+  every _, place in @places {
+    if place is :bagged_for(person) { person.station != @station() }
+  }
 }
 
 spec fn after_fling(letter: Letter, place: Place, leg: Leg) -> Place {
@@ -239,6 +266,7 @@ spec fn delivery_due(letter: Letter, place: Place?, leg: Leg) -> Delivery? {
 }
 
 fn Week.deliver_if_due(edit self, letter: Letter) {
+  proved require not @is_over()
   claim @leg == old @leg
   claim @deliveries
     == if delivery_due(letter, old @places.get(letter), @leg) is some(delivery) {
