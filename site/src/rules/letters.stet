@@ -2,7 +2,7 @@
 import json { Json }
 import ./affairs { Affair }
 import ./people { Person }
-import ./timetable { Leg }
+import ./timetable { Leg, leg_count, station_on }
 import ./valley { Postmark }
 
 pub table Letter | leg: Leg | postmark: Postmark | intended: Person | subject: Affair {
@@ -32,6 +32,11 @@ pub table Letter | leg: Leg | postmark: Postmark | intended: Person | subject: A
 }
 
 pub Letter is Json
+
+// Every letter comes aboard on a run to its owner's station, so none is too late to deliver.
+claim every letter: Letter {
+  letter.leg < leg_count and station_on(letter.leg) == letter.intended.station
+}
 
 pub fn Letter.is_from_finch(self) -> Bool {
   self is :umbrella | :overdue | :regatta | :weather | :proposal

@@ -1,4 +1,5 @@
 import ./clerk { week_after }
+import ./people { Mark, has_mark }
 import ./stories { Story }
 
 fn about(week: Week, person: Person) -> List<Text> {
@@ -35,4 +36,11 @@ test "the notes are in the order that they were made, and none is from later in 
   week = week_after(each(0, 7, 15))
   legs = notes_so_far(week).map(note => note.leg)
   expect legs == legs.sorted() and legs.last() == week.leg
+}
+
+test "whatever a stranger would remember of someone is in the notes by the end of the week" {
+  mark = each(Mark.all)
+  for person in Person.all {
+    expect is_noted(15, person, :clue(:mark(mark))) == has_mark(person, mark)
+  }
 }

@@ -16,6 +16,8 @@ pub data Postcard { writer: Writer, words: Text, leg: Int }
 
 // The card's writer, if that's someone who lives in the valley.
 pub fn Postcard.resident(self, letter: Letter) -> Person? {
+  claim (result is none) == (@writer == :sender and not letter.is_from_finch())
+
   match @writer {
     :resident(person) => person
     :sender => if letter.is_from_finch() { :finch } else { none }
@@ -74,6 +76,14 @@ spec fn word_to_clerk(delivery: Delivery) -> Str {
 
 // A story's cards come one to a leg, and the last pouch of the week has any that are left.
 fn answers(delivery: Delivery, answerer: Person) -> List<Postcard> {
+  // The owner sends the letter's proper reply, and a stranger begins their own story.
+  claim if story_begun_by(delivery) is some(story) {
+    result.size == exchange(story).size
+      and every turn, card in result { card.words == exchange(story)[turn] }
+  } else {
+    result.size == 1 and result[0].words == contents.proper_reply(delivery.letter)
+  }
+
   var lines: List<Literal> = [contents.proper_reply(delivery.letter)]
   if story_begun_by(delivery) is some(story) { lines = exchange(story) }
   List.filled_by(lines.size, turn => Postcard {
@@ -87,6 +97,10 @@ fn thread_of(week: Week, letter: Letter) -> Thread? {
   claim (result is none) == every delivery in week.deliveries { delivery.letter != letter }
   claim if result is some(thread) {
     thread.letter == letter and every card in thread.cards { card.leg <= week.leg }
+  }
+
+  claim if result is some(thread) {
+    thread.latest == week.deliveries.last_where(delivery => delivery.letter == letter)
   }
 
   deliveries = week.deliveries.filter(delivery => delivery.letter == letter)
