@@ -1,5 +1,5 @@
 import test_tabs { css, open_tab, wait }
-import ./player { bag_for, call_on, fling_bag, go_on, open_after }
+import ./player { bag_for, call_on, fling_bag, go_on, open_after, open_with }
 
 with test_tabs
 
@@ -113,4 +113,17 @@ test "a question about leaving letters behind flings nothing once another tab ha
   tab.click("Fling anyway")
   wait(2s)
   expect other.has_text(css("#fling"), "at Wendmouth")
+}
+
+test "the clerk isn't asked about letters for other stations" {
+  tab = open_with([:fling])
+  tab.click(css("#fling"))
+  expect tab.is_visible("Leave 1 letter for Cold Ambry unsorted?")
+}
+
+test "a new arrival goes on the desk, until another letter is taken back from its bag" {
+  tab = open_with([:fling, :bag(:apology, :josiah)])
+  expect tab.texts(css(".slotted[aria-pressed=true]")) == ["The man who digs"]
+  tab.click(css(".tag"))
+  expect tab.texts(css(".slotted[aria-pressed=true]")) == ["Mr. Thrupp"]
 }

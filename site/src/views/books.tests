@@ -1,4 +1,5 @@
 import test_tabs { css }
+import ../rules/people { Person }
 import ./player { open_after }
 
 with test_tabs
@@ -47,4 +48,12 @@ test "the guard knows whether Mr. Finch still needs a push" {
 test "on Friday the guard knows which letter Mr. Finch has written" {
   expect open_after(14).has_text(css(".guard"), "Thin one from Finch")
   expect open_after(14, [(:regatta, :bellini)]).has_text(css(".guard"), "This is the one")
+}
+
+test "the directory gives everyone's own trade and village" {
+  expected = Person.all.map(person => {
+    "{person.surname}, {person.title.label} {person.forename} {person.occupation()} {person.station.label}"
+  })
+
+  expect open_after(0).texts(css(".directory tbody tr")) == expected
 }

@@ -105,3 +105,9 @@ test "a story stays found through any number of fresh starts" {
 
   expect tab.stored(:local, "progress") == `{"moves":[],"earlier_stories":["quiet_room"]}`
 }
+
+test "a story that hasn't been found is only hinted at" {
+  hints = open_after(15, [(:room, :loam)]).texts(css(".unfound"))
+  expect hints.size == 15
+  expect hints[..2] == ["Something about a quarrel with a brother…", "Something about an old bone…"]
+}

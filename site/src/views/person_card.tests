@@ -90,3 +90,12 @@ test "a pencilled note lasts into the next week, and is copied into the notebook
   tab.click("Notes")
   expect tab.texts(css("#notes-on-sprat li")) == ["Up to something"]
 }
+
+test "a line that fits gets a tick, and one that doesn't gets a cross" {
+  (tick, cross) = ("M20 6 9 17l-5-5", "M18 6 6 18M6 6l12 12")
+  tab = open_after(0)
+  call_on(tab, :loam)
+  tab.click("Check against the address")
+  expect tab.attribute(css(".comparison li:nth-child(1) path"), "d") == tick
+  expect tab.attribute(css(".comparison li:nth-child(2) path"), "d") == cross
+}

@@ -63,3 +63,24 @@ test "a sender's postcard is postmarked in their own town, on the day that it wa
     "Postmarked Cold Ambry, 13 October 1908",
   ]
 }
+
+test "a finished story shows its own letter, Mr. Finch's portrait and its last word" {
+  tab = open_after(5, [(:umbrella, :edith)])
+  tab.click("Postcards")
+  tab.click(css(".thread-title", text: "The Short Miss Ward"))
+  expect tab.has_text(css("details[open] .letter"), "I believe I have your umbrella.")
+  expect tab.count(css("details[open] .from-sender .skin")) == 1
+  expect tab.texts(css("details[open] .sequel")) == ["A courtship, and all your fault."]
+}
+
+test "the pouch puts each new sighting under the right name" {
+  tab = open_after(0)
+  bag_for(tab, :pike)
+  bag_for(tab, :josiah)
+  fling_bag(tab)
+  expect tab.texts(css(".sighting")) == [
+    "Mrs. Hannah Pike. Asks every train for news of her boy at Portsmouth.",
+    "Mr. Josiah Thrupp. Whistles so loudly that our driver answered.",
+    "Miss Dora Ward. Raced us to the crossing on her bicycle, and won.",
+  ]
+}

@@ -54,3 +54,9 @@ test "each landmark is a picture of what it's called" {
   expect tab.count(css(".west [aria-label='The bandstand'] .ironwork")) == 1
   expect tab.count(css(".east [aria-label='The lighthouse'] .lamp")) == 1
 }
+
+test "the train stays at its own station while the clerk looks at another" {
+  tab = open_after(1)
+  tab.click(role(:tab, "Wendmouth"))
+  expect tab.texts(css("[role=tab]:has(.train)")) == ["Cold Ambry"]
+}
