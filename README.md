@@ -14,18 +14,29 @@ The page is HTML and SVG, and is written in Stet, whose pages are experimental. 
 The browser saves your week. Your pencilled notes, and the list of stories that you've found, last from one week to the next.
 
 ## The rules, and what's proved
-- **Every letter has one intended recipient, who matches all of its address clues.** It's proved that they do, and that nobody else does.
-- **A wrong recipient answers only if the contents could concern them.** Each letter has a subject, and each person has some affairs of their own. It's proved that a reader answers just when the subject is one of those, passes the letter on when it's only of the same kind, and otherwise returns it. A letter is passed only to someone that it concerns, and no house ever keeps one that doesn't. Every stranger who would answer has a story.
-- **Each letter is in exactly one bag, house or sorting slot.** From the time that it comes aboard, it's proved to be listed once by one bag, one house or the rack, and by no other. Bagging or taking back a letter moves no other, and a fling loses none and moves just those in that station's bag. The letter on the desk is a closer look at one that's still in its slot.
+The proofs are of the code in site/src/rules, and cover any moves in any order. A week is saved as its moves, so they cover an edited save too. No rule is left to a check at run time.
 
-It's also proved that the fact behind each sighting in your notes is true, that “Check against the address” is never wrong when it says that a line fits or doesn't, and that the week ends in an engagement just when the proposal is in the tall Miss Ward's house.
+- **Every letter has one intended recipient, who matches all of its address clues.** It's proved that they do, that nobody else does, and that the letter comes aboard on a run to their station. The proof reads the clues that are recorded beside each line. That the line's English says the same, and who each kind of clue describes, are only tested.
+- **A wrong recipient answers only if the contents could concern them.** Each letter has a subject, and each person has some affairs of their own. It's proved that a reader answers just when the subject is one of those, passes the letter on when it's only of the same kind, and otherwise returns it. A letter is passed only to someone that it concerns, and never past such a person at a nearer station, or a nearer door in the reader's own village. No house ever keeps a letter that doesn't concern it, and every stranger who would answer has a story. That a letter's English is about its subject is only tested.
+- **Each letter is in exactly one bag, house or sorting slot.** It's proved that a letter is listed nowhere until it's due aboard, that it then goes in the rack, and that from then on it's listed once by one bag, one house or the rack, and by no other. Bagging or taking back a letter moves no other, and a fling loses none and moves just those in that station's bag. The letter on the desk is a closer look at one that's still in its slot. That the page draws those lists is only tested.
+
+These are proved too:
+- **Deliveries.** A fling records one delivery for each letter in the bag, to the name on its label, and no move makes any other or undoes one. A letter is in a house just when one delivery of it was answered, and it's the house of whoever answered.
+- **Bagging.** A letter can be bagged just when it's in the van, the station has a call to come, and that person hasn't had it before. So none is left in a bag on Friday night.
+- **Mr. Finch.** His last letter is the proposal if a stranger answered one of the others by Thursday night, and is otherwise about the weather. The week ends in an engagement just when the proposal is in the tall Miss Ward's house.
+- **The tally.** It counts just the letters that are with their owners, with strangers and in the van, and on Friday night those come to 21. A story counts just when its letter is in its stranger's house. The clerk's standing goes by the numbers given below.
+- **The notes.** The fact behind each sighting is true, and no sighting is in the notes early. Each delivery leaves a note, which says “Answers to” if its reader matches the whole address, and otherwise “Is not”.
+- **“Check against the address”** is never wrong when it says that a line fits or doesn't. It's in doubt only about family, or a mark such as being tall, and never says that someone has either before that has been noted.
+- **Postcards.** A delivery's first card is from its reader, and is due in the next pouch, and all of its cards are due by the end of the week. The owner sends the letter's proper reply, and a stranger begins their own story. Apart from a reader's word to the clerk, nobody writes back to a letter but the person who kept it. No thread has a card before it's due.
 
 ## What's only tested
+- No claim reads English. The tests read each address word by word with a glossary of their own (words/glossary.tests), which stops at a word that it doesn't know. They look in each letter and sighting for a phrase that gives its subject or fact, which would miss a sentence that had the phrase and denied it.
 - Each letter can be worked out when it arrives, but for the first one to the tall Miss Ward, for which you have only the portraits. Each story has been hinted at by then too.
-- When letters and postcards come aboard, which neighbor a letter is passed to, what brings Mr. Finch to the point, the notes that come of your deliveries, and the final tally.
-- All that the page draws and does. The tests play a whole week, and try interrupted drags, reloads, two tabs, a damaged save, full storage, a phone's screen and random clicks. Dragging is tested with a mouse, and not with a finger.
+- The days and dates, which letters are Mr. Finch's, how an address is quoted, the order of the notes, and that each postcard comes in one pouch and is then in the album.
+- Turning a save back into moves, and keeping pencilled notes and stories from week to week.
+- All that the page draws and does. The tests read back every envelope and postmark, index card, door and landmark, and measure how high each portrait sits. They play a whole week, and try dragging with a mouse and a finger, interrupted drags, reloads, two tabs, a damaged save, full storage, a phone's screen and random clicks.
 
-No claim reads English. That the words of an address, a letter or a note mean the clue, subject or fact that's written beside them was checked only by reading.
+That the replies, the stories and the guard's advice make sense of their letters was checked only by reading.
 
 ## Where the brief was silent
 - The letters and people are written by hand, and are the same each week.
@@ -33,11 +44,13 @@ No claim reads English. That the words of an address, a letter or a note mean th
 - Whoever passes a letter on takes it to the nearest person that it might concern, who may be the wrong one too.
 - Postcards are properly addressed, so you read them and don't have to sort them.
 - Mr. Finch proposes only if a stranger has answered one of his letters by Thursday night.
+- Six letters or more left in the van make you a hoarder. Otherwise ten stories make you the valley's providence, and three a meddler. A model clerk has no stories, and no letter passed on or left in the van, though one may have come back and been sent again. Anyone else is haphazard.
 
 ## The code
 | In site/src | What it has |
 |-|-|
 | rules/ | The valley, the letters and the week, with their claims. Begin at week.stet |
+| rules/proofs/ | The lemmas behind the tally |
 | words/ | What everybody writes and says |
 | game.stet, attention.stet, duties.stet | The saved week, what's selected, and what the clerk can do |
 | views/, pictures/ | The page and its drawings, each with its own styles |
