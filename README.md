@@ -27,7 +27,7 @@ These are proved too:
 - **The tally.** It counts just the letters that are with their owners, with strangers and in the van, and on Friday night those come to 21. A story counts just when its letter is in its stranger's house. The clerk's standing goes by the numbers given below.
 - **The notes.** The fact behind each sighting is true, and no sighting is in the notes early. Each delivery leaves a note, which says “Answers to” if its reader matches the whole address, and otherwise “Is not”.
 - **“Check against the address”** is never wrong when it says that a line fits or doesn't. It's in doubt only about family, or a mark such as being tall, and never says that someone has either before that has been noted.
-- **Postcards.** A delivery's first card is from its reader, and is due in the next pouch, and all of its cards are due by the end of the week. The owner sends the letter's proper reply, and a stranger begins their own story. Apart from a reader's word to the clerk, nobody writes back to a letter but the person who kept it. No thread has a card before it's due.
+- **Postcards.** A delivery's first card is from its reader, and is due in the next pouch, and all of its cards are due by the end of the week. The owner sends the letter's proper reply, and a stranger begins their own story. Apart from a reader's word to the clerk, nobody answers a letter but the person who kept it. No thread has a card before it's due.
 
 ## What's only tested
 - No claim reads English. The tests read each address word by word with a glossary of their own (words/glossary.tests), which stops at a word that it doesn't know. They look in each letter and sighting for a phrase that gives its subject or fact, which would miss a sentence that had the phrase and denied it.

@@ -52,7 +52,8 @@ fn cards_from(delivery: Delivery) -> List<Postcard> {
   }
 
   claim if delivery.answerer() is some(person) {
-    any card in result { card.writer == :resident(person) }
+    (any card in result { card.writer == :resident(person) })
+      and result[Int(person != delivery.reader)..] == answers(delivery, person)
   } else {
     result.size == 1
   }
