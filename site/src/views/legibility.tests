@@ -1,7 +1,7 @@
 // Whether the page's words stand out from what's behind them, as Chromium draws them. These tests
 // run only with `--scripts`, since a script has to look at the pictures.
 import test_tabs { BoundingBox, BrowserTab, css, wait }
-import ./player { bag_for, open_after }
+import ./player { bag_for, call_on, fling_bag, open_after }
 
 port Screenshots {
   // For each box, WCAG's contrast between the lightest and the darkest pixel in it.
@@ -16,7 +16,7 @@ const least_contrast = 4.5
 // The words in a part of the page that are too faint to read.
 fn faint_words(tab: BrowserTab, part: Str, picture_name: Str) -> List<Text> {
   wait(1s)
-  words = css("{part} :not(:has(*), :empty, svg *)")
+  words = css("{part} :is(p, button, :not(:has(*), :empty, svg *))")
   (texts, boxes) = (tab.texts(words), tab.bounding_boxes(words))
   expect texts.size == boxes.size
   tab.screenshot(picture_name)
@@ -33,4 +33,49 @@ test "the notice that a bag goes tomorrow can be read" {
   bag_for(tab, :pike)
   expect tab.has_text(css("[data-kind]"), "which goes tomorrow")
   expect faint_words(tab, "[data-kind]", "notice") == []
+}
+
+// One letter has begun a story, one has come back, and one has just come aboard.
+fn open_busy_week() -> BrowserTab {
+  tab = open_after(1, [(:room, :loam), (:apology, :finch)])
+
+  // The page is in one column, and all of it is in sight.
+  tab.resize(800, 2000)
+  tab
+}
+
+test "every word in the van can be read, on a light or a dark device" {
+  set_time_limit(120s)
+  (book, is_dark) = each(("Directory", false), ("Notes", true), ("Postcards", true))
+  tab = open_busy_week()
+  tab.set_dark_mode(is_dark)
+  bag_for(tab, :pike)
+  tab.click(book)
+  if book == "Notes" { tab.click("Hold it to the lamp") }
+  if book != "Postcards" {
+    call_on(tab, :edith)
+    tab.click("Check against the address")
+  }
+
+  expect tab.has_text(css("[data-kind]"), "which goes tomorrow")
+  expect faint_words(tab, "body", "van-{book}") == []
+}
+
+test "every word in a dialog can be read" {
+  set_time_limit(120s)
+  opener = each("How to play", "Start the week again", "Fling the bag at Cold Ambry")
+  tab = open_busy_week()
+  tab.click(opener)
+  expect faint_words(tab, "dialog", "dialog") == []
+}
+
+test "every word in the last pouch and the ending can be read" {
+  set_time_limit(120s)
+  tab = open_after(14, [(:umbrella, :edith), (:hat, :josiah)])
+  tab.resize(800, 2000)
+  bag_for(tab, :constance)
+  fling_bag(tab)
+  expect faint_words(tab, "dialog", "pouch") == []
+  tab.click("End of the line")
+  expect faint_words(tab, "body", "ending") == []
 }
