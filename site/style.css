@@ -2,7 +2,8 @@
 
 @palette { color: #a5302a; gray: warm }
 
-/* The van is dark at any hour, and everything that's read in it is on light paper. */
+/* The van is dark at any hour, and most that's read in it is on light paper. So words are in ink
+   unless they're written on the van itself, and a widget with a light background needs no styles. */
 :root {
   --font-sans: "Iowan Old Style", "Palatino Linotype", Palatino, "Liberation Serif", Georgia, serif;
   --font-heading: var(--font-sans);
@@ -26,7 +27,6 @@
 
 body {
   min-height: 100dvh;
-  color: var(--paper);
   background:
     radial-gradient(ellipse at 35% 55%, #f0c06a22, transparent 60%),
     repeating-linear-gradient(90deg, transparent 0 78px, #0004 78px 80px),

@@ -7,12 +7,12 @@
   min-height: min(100dvh, 62vw, 1020px);
   margin: 0 auto;
   padding: 6px 20px 12px;
-  color: var(--paper);
+  color: var(--ink);
   background: none;
 }
 
 header { grid-area: title; display: flex; align-items: center; gap: 8px; }
-main { grid-area: work; display: flex; flex-direction: column; outline: none; }
+main { grid-area: work; display: flex; flex-direction: column; outline: none; color: var(--paper); }
 h1 { flex: 1; margin: 0; color: var(--brass); font-size: 1.65rem; font-style: italic; font-weight: 400; white-space: nowrap; }
 
 @media (max-width: 1080px) {

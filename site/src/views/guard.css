@@ -6,6 +6,7 @@
   padding: 10px 12px;
   border: 1px solid #dcb56755;
   border-radius: 6px;
+  color: var(--paper);
   background: #0004;
 }
 
