@@ -1,5 +1,6 @@
 import test_tabs { css, open_tab, wait }
-import ./player { bag_for, call_on, fling_bag, go_on, open_after, open_with }
+import ../rules/clerk { moves_for }
+import ./player { bag_for, call_on, fling_bag, go_on, open_after, open_with, save_of }
 
 with test_tabs
 
@@ -113,6 +114,27 @@ test "a question about leaving letters behind flings nothing once another tab ha
   tab.click("Fling anyway")
   wait(2s)
   expect other.has_text(css("#fling"), "at Wendmouth")
+}
+
+test "a question that was asked in one week flings nothing in the next" {
+  tab = open_after(0)
+  other = open_tab("/")
+  tab.click(css("#fling"))
+  other.click("Start the week again")
+  other.click("Start again")
+  bag_for(other, :finch)
+  tab.click("Fling anyway")
+  wait(2s)
+  expect other.texts(css("#bag-sallow .tag")) == ["Mr. Finch"]
+}
+
+test "a tab that hasn't yet heard of another's fling doesn't carry the train past a station" {
+  tab = open_after(1)
+  bag_for(tab, :mudd)
+  tab.click(css("#fling"))
+  tab.store(:local, "progress", save_of(moves_for(2)), is_heard: false)
+  wait(2s)
+  expect tab.has_text(css("#fling"), "at Wendmouth")
 }
 
 test "the clerk isn't asked about letters for other stations" {

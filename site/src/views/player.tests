@@ -6,9 +6,11 @@ import ../rules/letters { Letter }
 import ../rules/moves { Move }
 import ../rules/people { Person }
 
+pub fn save_of(moves: List<Move>) -> Text { "\{\"moves\":{json.encode(moves)}}" }
+
 pub fn open_with(moves: List<Move>) -> BrowserTab {
   tab = open_tab("/")
-  tab.store(:local, "progress", "\{\"moves\":{json.encode(moves)}}")
+  tab.store(:local, "progress", save_of(moves))
   tab.store(:local, "instructed", "true")
   tab.reload()
   tab
