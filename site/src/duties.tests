@@ -1,0 +1,63 @@
+import test_tabs { BrowserTab, css, wait }
+import ./rules/clerk { moves_for }
+import ./rules/moves { Move }
+import ./views/player { open_with, save_of }
+
+with test_tabs
+
+// Each way to do something that can't be undone.
+type Step = fling | fling_anyway | start_again | work_again
+
+table moves_before(step: Step) -> List<Move> {
+  :fling                        => moves_for(1) + [:bag(:bone, :mudd)]
+  :fling_anyway or :start_again => moves_for(1)
+  :work_again                   => moves_for(15)
+}
+
+// Takes the step, and runs `meanwhile` after the clerk has seen the week and before it's changed.
+fn take_step(tab: BrowserTab, step: Step, meanwhile: fn()) {
+  if step is :fling | :fling_anyway { tab.click(css("#fling")) }
+  if step == :start_again { tab.click("Start the week again") }
+  meanwhile()
+  match step {
+    :fling => {}
+    :fling_anyway => tab.click("Fling anyway")
+    :start_again => tab.click("Start again")
+    :work_again => tab.click("Work the week again")
+  }
+
+  wait(2s)
+}
+
+fn saved_moves_are(tab: BrowserTab, moves: List<Move>) -> Bool {
+  saved = tab.stored(:local, "progress") else ""
+  saved.replace(`,"earlier_stories":[]`, "") == save_of(moves)
+}
+
+test "nothing that can't be undone is done to a week that another tab has changed" {
+  set_time_limit(120s)
+  (step, is_heard) = (each(Step.all), each(true, false))
+
+  // A tab that hears of the change takes this button away.
+  if step == :work_again and is_heard { return }
+
+  // The other tab has begun again, reached the same station another way, or gone on.
+  theirs = each(
+    List<Move>(),
+    [Move.fling],
+    moves_for(1) + [:bag(:bone, :gale)],
+    moves_for(2),
+    List.filled(15, Move.fling),
+  )
+  tab = open_with(moves_before(step))
+  take_step(tab, step, () => tab.store(:local, "progress", save_of(theirs), is_heard: is_heard))
+  expect saved_moves_are(tab, theirs)
+}
+
+test "it's done if the other tab has changed only a pencilled note" {
+  step = each(Step.all)
+  tab = open_with(moves_before(step))
+  take_step(tab, step, () => tab.store(:local, "jottings", `{"pike":"Starch"}`))
+  is_fling = step is :fling | :fling_anyway
+  expect saved_moves_are(tab, if is_fling { moves_before(step) + [:fling] } else { [] })
+}
