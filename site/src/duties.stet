@@ -4,6 +4,7 @@ import widgets/toasts
 import ./attention
 import ./game
 import ./rules/letters { Letter }
+import ./rules/moves { Move }
 import ./rules/people { Person }
 import ./rules/timetable { next_call }
 
@@ -17,7 +18,7 @@ var pouch_leg: Int? = none
 pub live is_pouch_open = @pouch_leg == game.week.leg
 
 pub fn bag(letter: Letter, person: Person) {
-  game.play(:bag(letter, person))
+  game.bag(letter, person)
   attention.clear()
   call = next_call(game.week.leg, person.station)
   if call != :next {
@@ -26,24 +27,27 @@ pub fn bag(letter: Letter, person: Person) {
 }
 
 pub fn take_back(letter: Letter) {
-  game.play(:take_back(letter))
+  game.take_back(letter)
   attention.pick_up(letter)
 }
 
 pub action fling() {
   skip if running
 
-  leg = game.week.leg
+  seen = game.moves
   if not await is_ready_to_fling() { return }
   attention.clear()
   Window.scroll_into_view("window")
   @is_flinging = true
   await sleep(flight_time)
   @is_flinging = false
+  if game.fling(seen) {
+    @pouch_leg = game.week.leg
+  } else {
+    toasts.show("Another tab has changed the week, so this one flung nothing.")
+    Window.focus("work")
+  }
 
-  // Another tab may have flung this bag while it was in the air.
-  if game.week.leg == leg { game.play(:fling) }
-  @pouch_leg = leg + 1
   attention.clear()
 }
 
@@ -64,8 +68,11 @@ pub fn close_pouch() {
   Window.focus("work")
 }
 
-pub fn begin_again() {
-  game.start_new_week()
+pub fn begin_again(seen: [Move]) {
+  if not game.start_new_week(seen) {
+    toasts.show("Another tab has changed the week, so it has been kept.")
+  }
+
   attention.clear()
   Window.focus("work")
 }
@@ -73,11 +80,12 @@ pub fn begin_again() {
 pub action ask_to_begin_again() {
   skip if running
 
+  seen = game.moves
   is_sure = await dialog.confirm(
     "Go back to Monday morning?",
     detail: "This week's sorting and postcards will be lost. Your pencilled notes are kept.",
     accept: "Start again",
     is_destructive: true,
   )
-  if is_sure { begin_again() }
+  if is_sure { begin_again(seen) }
 }

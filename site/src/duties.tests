@@ -52,6 +52,7 @@ test "nothing that can't be undone is done to a week that another tab has change
   tab = open_with(moves_before(step))
   take_step(tab, step, () => tab.store(:local, "progress", save_of(theirs), is_heard: is_heard))
   expect saved_moves_are(tab, theirs)
+  expect tab.has_text(css("[data-kind]"), "Another tab has changed the week")
 }
 
 test "it's done if the other tab has changed only a pencilled note" {

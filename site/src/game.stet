@@ -1,6 +1,7 @@
 // The week that's being played, which the browser keeps between visits.
 import json { Json }
 import storage
+import ./rules/letters { Letter }
 import ./rules/moves { Move, replay }
 import ./rules/notes { notes_so_far }
 import ./rules/people { Person }
@@ -12,10 +13,35 @@ Progress is Json
 
 live progress = storage.slot("progress", Progress {})
 
-pub live week = replay(@progress.value.moves)
+pub live moves = @progress.value.moves
+pub live week = replay(@moves)
 pub live notebook = notes_so_far(@week)
 
-pub fn play(move: Move) { @progress.change(saved => saved.moves.push(move)) }
+pub fn bag(letter: Letter, person: Person) {
+  @progress.change(saved => saved.moves.push(:bag(letter, person)))
+}
+
+pub fn take_back(letter: Letter) {
+  @progress.change(saved => saved.moves.push(:take_back(letter)))
+}
+
+// A fling and a fresh start can't be undone, so each takes the moves that the clerk had seen on
+// deciding. It does nothing, and returns false, if another tab has changed them since.
+pub fn fling(seen: [Move]) -> Bool {
+  @progress.change(saved => {
+    if saved.moves != seen { return false }
+    saved.moves.push(:fling)
+    true
+  })
+}
+
+pub fn start_new_week(seen: [Move]) -> Bool {
+  @progress.change(saved => {
+    if saved.moves != seen { return false }
+    saved = Progress { moves: [], earlier_stories: saved.stories() }
+    true
+  })
+}
 
 // The stories that have been begun, in this week or an earlier one.
 pub live stories_found = @progress.value.stories()
@@ -23,10 +49,6 @@ pub live stories_found = @progress.value.stories()
 fn Progress.stories(self) -> List<Story> {
   this_week = report_on(replay(@moves)).stories
   Story.all.filter(story => this_week.has(story) or @earlier_stories.has(story))
-}
-
-pub fn start_new_week() {
-  @progress.change(saved => saved = Progress { moves: [], earlier_stories: saved.stories() })
 }
 
 // What the player has written on people's cards. It's kept from one week to the next.

@@ -80,6 +80,8 @@ test "the game goes on when the browser can't save it" {
   bag_for(tab, :pike)
   bag_for(tab, :josiah)
   expect tab.texts(css(".tag")) == ["Mrs. Pike", "Mr. J. Thrupp"]
+  fling_bag(tab)
+  expect tab.texts(css("cite")) == ["Mrs. Hannah Pike", "Mr. Josiah Thrupp"]
 }
 
 test "a letter that two tabs bag in turn is only in the second bag" {

@@ -21,7 +21,9 @@ pub view EndOfWeek() {
       <ul>
         for story in Story.all { <Keepsake story={story}/> }
       </ul>
-      <button class="primary" on.click={duties.begin_again()}>"Work the week again"</button>
+      <button class="primary" on.click={duties.begin_again(game.moves)}>
+        "Work the week again"
+      </button>
     </div>
   </article>
 }
