@@ -1,6 +1,6 @@
-// Whether the page's words stand out from what's behind them, as Chromium draws them. These tests
-// run only with `--scripts`, since a script has to look at the pictures.
-import test_tabs { BoundingBox, BrowserTab, css, wait }
+// Whether the page's words stand out from what's behind them, as Chromium draws them. A script has
+// to look at the pictures, so plain `stet test` leaves these out, and test/legibility.sh runs them.
+import test_tabs { BoundingBox, BrowserTab, browser_only, css, wait }
 import ./player { bag_for, call_on, fling_bag, open_after }
 
 port Screenshots {
@@ -9,7 +9,7 @@ port Screenshots {
 }
 
 with test_tabs
-with Screenshots = process("../../../test/host/screenshots.py")
+with Screenshots = process("./screenshots.py")
 
 const least_contrast = 4.5
 
@@ -29,6 +29,7 @@ fn faint_words(tab: BrowserTab, part: Str, picture_name: Str) -> List<Text> {
 }
 
 test "the notice that a bag goes tomorrow can be read" {
+  browser_only()
   tab = open_after(1)
   bag_for(tab, :pike)
   expect tab.has_text(css("[data-kind]"), "which goes tomorrow")
@@ -45,6 +46,7 @@ fn open_busy_week() -> BrowserTab {
 }
 
 test "every word in the van can be read, on a light or a dark device" {
+  browser_only()
   set_time_limit(120s)
   (book, is_dark) = each(("Directory", false), ("Notes", true), ("Postcards", true))
   tab = open_busy_week()
@@ -62,6 +64,7 @@ test "every word in the van can be read, on a light or a dark device" {
 }
 
 test "every word in a dialog can be read" {
+  browser_only()
   set_time_limit(120s)
   opener = each("How to play", "Start the week again", "Fling the bag at Cold Ambry")
   tab = open_busy_week()
@@ -70,6 +73,7 @@ test "every word in a dialog can be read" {
 }
 
 test "every word in the last pouch and the ending can be read" {
+  browser_only()
   set_time_limit(120s)
   tab = open_after(14, [(:umbrella, :edith), (:hat, :josiah)])
   tab.resize(800, 2000)

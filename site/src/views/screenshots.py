@@ -1,5 +1,5 @@
 #!/usr/bin/env python3
-"""Answers the Screenshots port of site/src/views/legibility.tests.
+"""Answers the Screenshots port of legibility.tests.
 
 A page test can save a picture of the page, but can't look at its colors.
 """
