@@ -80,3 +80,23 @@ test "a touch that's interrupted over a house bags nothing" {
   tab.cancel_touch()
   expect tab.is_visible("To sort: 2") and tab.count(css(".tag, .carried, .aimed-at")) == 0
 }
+
+// Holds the letter over Mrs. Loam's house, in a window that's short enough to scroll.
+fn hold_over_loam(tab: BrowserTab) {
+  tab.resize(1280, 500)
+  wait(1s)
+  tab.point_at(css(".grip"), 100.0, 30.0)
+  tab.pointer_down()
+  tab.point_at(css(".grip"), 100.0, 10.0)
+  tab.point_at(css("#house-loam"), 30.0, 100.0)
+  wait(100ms)
+}
+
+test "a letter that's dropped on the desk isn't bagged for a house that has scrolled away" {
+  tab = open_after(0)
+  hold_over_loam(tab)
+  tab.scroll_by(css("#house-loam"), 0.0, 200.0)
+  wait(500ms)
+  tab.pointer_up()
+  expect tab.texts(css(".tag")) == []
+}
