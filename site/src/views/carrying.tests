@@ -1,6 +1,6 @@
-import test_tabs { BrowserTab, css, wait }
+import test_tabs { BoundingBox, BrowserTab, css, wait }
 import ../rules/moves { Move }
-import ./player { open_after, open_with }
+import ./player { open_after, open_with, save_of }
 
 with test_tabs
 
@@ -99,4 +99,39 @@ test "a letter that's dropped on the desk isn't bagged for a house that has scro
   wait(500ms)
   tab.pointer_up()
   expect tab.texts(css(".tag")) == []
+}
+
+// What may move the houses while the pointer stays still.
+type Upset = nothing | scroll_away | scroll_away_and_back | narrow_window | run_on
+
+test "a letter is aimed at and bagged for the house that's under the pointer, however it got there" {
+  set_time_limit(120s)
+  tab = open_after(0)
+  tab.click("The widow near the mill, Nether Sallow")
+  hold_over_loam(tab)
+  first = tab.bounding_box(css("#house-loam"))
+  pointer = BoundingBox { x: first.x + 30.0, y: first.y + 100.0, width: 1.0, height: 1.0 }
+  match each(Upset.all) {
+    :nothing => {}
+    :scroll_away => tab.scroll_by(css("#house-loam"), 0.0, 200.0)
+    :scroll_away_and_back => {
+      tab.scroll_by(css("#house-loam"), 0.0, 200.0)
+      wait(500ms)
+      tab.point_at(css("#house-loam"), 31.0, 300.0)
+      tab.scroll_by(css(".desk"), 0.0, -200.0)
+    }
+    :narrow_window => tab.resize(900, 500)
+    :run_on => tab.store(:local, "progress", save_of([:fling]))
+  }
+
+  wait(2s)
+  (names, houses) = (tab.texts(css(".nameplate")), tab.bounding_boxes(css(".house")))
+  var beneath = List<Text>()
+  for at, house in houses {
+    if house.overlaps(pointer) { beneath.push(names[at]) }
+  }
+
+  expect tab.texts(css(".aimed-at")) == beneath
+  tab.pointer_up()
+  expect tab.texts(css(".tag")) == beneath
 }
