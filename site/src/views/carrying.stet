@@ -11,28 +11,24 @@ import ./envelope { Envelope }
 // Whose house the letter is being held over.
 pub var target: Person? = none
 
-// A letter can leave the desk in the middle of a drag, if another tab sorts it.
-task forget_target {
-  restart on attention.letter
-
-  @target = none
-}
-
 pub view Carriable(letter: Letter, children: view()) {
-  live drag = dragging.drag<Letter>(
-    on.lift: aim(),
-    on.follow: aim(),
-    on.drop: put_down(letter),
-    on.cancel: @target = none,
-  )
+  live drag = dragging.drag<Letter>(on.drop: put_down(letter, @drag.pointer))
 
-  fn aim() { @target = resident_at(@drag.pointer) }
+  // This looks on every frame, since the houses can scroll or change under a pointer that's still.
+  task aim {
+    run while @drag.is_lifted
+
+    on_exit(() => @target = none)
+    loop {
+      @target = resident_at(@drag.pointer)
+      _ = await Window.next_frame()
+    }
+  }
 
   task cancel_on_escape {
     run while @drag.is_lifted
 
     await Window.wait_for_key("Escape")
-    @target = none
     @drag.stop()
   }
 
@@ -62,8 +58,8 @@ fn resident_at(point: dragging.Point) -> Person? {
   Person.from_name(try house.id.strip_prefix("house-"))
 }
 
-fn put_down(letter: Letter) {
-  person = @target.take() else return
+fn put_down(letter: Letter, point: dragging.Point) {
+  person = resident_at(point) else return
   if game.week.can_bag(letter, person) {
     duties.bag(letter, person)
   } else {

@@ -108,6 +108,7 @@ test "a letter is aimed at and bagged for the house that's under the pointer, ho
   set_time_limit(120s)
   tab = open_after(0)
   tab.click("The widow near the mill, Nether Sallow")
+  tab.set_frame_rate(10)
   hold_over_loam(tab)
   first = tab.bounding_box(css("#house-loam"))
   pointer = BoundingBox { x: first.x + 30.0, y: first.y + 100.0, width: 1.0, height: 1.0 }
