@@ -38,3 +38,15 @@ test "the desk, the pouch and the ending all fit a phone" {
   tab.click("End of the line")
   expect not tab.overflows_horizontally(css("html"))
 }
+
+// A letter is in the rack, and each bag has the longest label that it could.
+const full_bags: List<Move> = [
+  :fling, :fling, :bag(:room, :samuel), :bag(:bone, :blount), :bag(:umbrella, :constance),
+]
+
+test "the arrow that takes a letter back isn't under the button that flings it" {
+  tab = open_with(full_bags)
+  tab.resize(1100, 800)
+  tag = tab.bounding_box(css("#bag-wendmouth .tag"))
+  expect not tag.overlaps(tab.bounding_box(css("#fling")))
+}
