@@ -1,4 +1,4 @@
-import test_tabs { BrowserTab, css, wait }
+import test_tabs { BoundingBox, BrowserTab, css, wait }
 import ../rules/moves { Move }
 import ./player { bag_for, call_on, fling_bag, open_after, open_with }
 
@@ -49,4 +49,26 @@ test "the arrow that takes a letter back isn't under the button that flings it" 
   tab.resize(1100, 800)
   tag = tab.bounding_box(css("#bag-wendmouth .tag"))
   expect not tag.overlaps(tab.bounding_box(css("#fling")))
+}
+
+fn are_apart(boxes: [BoundingBox]) -> Bool {
+  boxes.all(box => boxes.count(other => other.overlaps(box)) == 1)
+}
+
+test "at any width, no button or sack lies over another, and the page doesn't scroll sideways" {
+  set_time_limit(120s)
+  tab = open_with(full_bags)
+  call_on(tab, :constance)
+  wait(1s)
+
+  // Each layout is tightest at its first pixel, which is one more than a multiple of 20.
+  var overlapping = List<Int>(), too_wide = List<Int>()
+  for width in [320] + List.filled_by(56, step => 321 + 20 * step) {
+    tab.resize(width, 900)
+    boxes = tab.bounding_boxes(css(":is(header, main) button, .sack"))
+    if not are_apart(boxes) { overlapping.push(width) }
+    if tab.overflows_horizontally(css("html")) { too_wide.push(width) }
+  }
+
+  expect (overlapping, too_wide) == ([], [])
 }
