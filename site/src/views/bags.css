@@ -9,7 +9,10 @@
 
 .bag { display: flex; gap: 8px; color: #bfc2ae; }
 .bag.next { color: var(--paper); }
-.sack { flex: none; width: 62px; opacity: 0.55; transform-origin: top; animation: swing 0.9s ease-out; }
+
+/* Where there's little room the sack gives way, so that a label never runs under its neighbor. */
+.sack { width: 62px; min-width: 0; opacity: 0.55; transform-origin: top; animation: swing 0.9s ease-out; }
+.sack + div { flex: none; max-width: 100%; }
 .next .sack { opacity: 1; }
 
 @keyframes swing {
@@ -48,5 +51,6 @@ li { display: flex; margin: 0; }
   .bags { grid-template-columns: repeat(3, minmax(0, 1fr)); gap: 2px; }
   .bag { flex-direction: column; align-items: center; gap: 0; text-align: center; }
   .sack { width: 42px; }
+  .tag { flex: initial; height: auto; min-height: 24px; line-height: 1.1; white-space: normal; }
   .fling { grid-column: 1 / -1; height: 60px; margin-top: 8px; }
 }

@@ -21,7 +21,7 @@
   position: relative;
   min-height: 28px;
   height: 28px;
-  padding: 0 12px;
+  padding: 0 min(12px, 2vw);
   border: 1px solid var(--brass);
   border-radius: 14px;
   color: var(--paper);
