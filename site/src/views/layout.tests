@@ -1,5 +1,6 @@
 import test_tabs { BoundingBox, BrowserTab, css, wait }
-import ../rules/moves { Move }
+import ../rules/moves { Move, replay }
+import ../rules/people { residents }
 import ./player { bag_for, call_on, fling_bag, open_after, open_with }
 
 with test_tabs
@@ -25,6 +26,31 @@ test "every address and every message fits on its envelope" {
     wait(1s)
     expect fits_on_envelope(tab, ".message footer")
   }
+}
+
+// Until Friday's last run, every letter goes to the next person who'll send it back.
+fn returned_at_every_call() -> List<Move> {
+  var moves = List<Move>()
+  for _ in 0..14 {
+    week = replay(moves)
+    for letter in week.letters_in(:rack) {
+      reader = residents(week.station())
+        .first_where(it => week.can_bag(letter, it) and not letter.subject.is_familiar_to(it))
+      if reader is some(person) { moves.push(:bag(letter, person)) }
+    }
+
+    moves.push(:fling)
+  }
+
+  moves
+}
+
+test "the address can still be read on a letter that has come back again and again" {
+  tab = open_with(returned_at_every_call())
+  tab.click("The widow near the mill, Nether Sallow")
+  wait(1s)
+  endorsement = tab.bounding_box(css(".endorsement"))
+  expect not endorsement.overlaps(tab.bounding_box(css(".address p", text: "The widow")))
 }
 
 test "the desk, the pouch and the ending all fit a phone" {
