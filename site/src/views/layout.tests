@@ -53,6 +53,23 @@ test "the address can still be read on a letter that has come back again and aga
   expect not endorsement.overlaps(tab.bounding_box(css(".address p", text: "The widow")))
 }
 
+test "however often a letter has come back, its endorsement covers neither address nor postmark" {
+  set_time_limit(120s)
+  tab = open_with(returned_at_every_call())
+  tab.set_reduced_motion(true)
+  var spoiled = List<Int>()
+
+  // The letter in the last slot has only just come aboard.
+  for slot in 1..=20 {
+    tab.click(css(".rack li:nth-child({slot}) button"))
+    endorsement = tab.bounding_box(css(".endorsement"))
+    writing = tab.bounding_boxes(css(".address p, .in-hand .postage"))
+    if writing.any(box => box.overlaps(endorsement)) { spoiled.push(slot) }
+  }
+
+  expect spoiled == []
+}
+
 test "the desk, the pouch and the ending all fit a phone" {
   tab = open_after(14, [(:umbrella, :edith), (:hat, :josiah)])
   tab.resize(360, 740)
