@@ -19,14 +19,23 @@ pub view Envelope(letter: Letter, returners: [Person] = [], is_lit: Bool = false
       </blockquote>
     } else {
       <div class="postage"><Postage town={letter.postmark.label} leg={letter.leg}/></div>
-      if not returners.is_empty() {
-        <p class="endorsement">
-          "Not for {returners.map(person => person.short_name()).join(", or ")}"
-        </p>
-      }
+      if not returners.is_empty() { <p class="endorsement">{endorsement(returners)}</p> }
       <div class="address">
         for i, line in address(letter) key i { <p>{line.words}</p> }
       </div>
     }
   </div>
+}
+
+// There's room above the address for this many names. The notes have the rest.
+const most_names = 4
+
+fn endorsement(returners: [Person]) -> Text {
+  var names = returners.map(person => person.short_name())
+  if names.size > most_names {
+    names.truncate(most_names)
+    names.push((returners.size - most_names).with_noun("other", "others"))
+  }
+
+  "Not for {names.join(", or ")}"
 }

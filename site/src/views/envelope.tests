@@ -63,3 +63,10 @@ test "an envelope is endorsed by everyone who has sent it back, in order" {
   tab.click("Mr. Thrupp at the red door, Nether Sallow")
   expect tab.count(css(".endorsement")) == 0
 }
+
+test "an endorsement has four names at most, and counts the rest" {
+  returners: List<Person> = [:finch, :gale, :fell, :mudd, :rudd, :bunce]
+  four = "Not for Mr. Finch, or Rev. Gale, or Capt. Fell, or Mr. Mudd"
+  expect [4, 5, 6].map(count => endorsement(returners[..count]))
+    == [Text(four), "{four}, or 1 other", "{four}, or 2 others"]
+}
