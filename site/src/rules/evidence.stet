@@ -17,18 +17,19 @@ pub fn verdict(line: Line, person: Person, leg: Leg) -> Verdict {
   claim if result == :fits { line.describes(person) }
   claim if result == :ruled_out { not line.describes(person) }
 
-  // Only marks and family can be in doubt, and those fit nobody until they've been noted.
+  // Only marks and family can be in doubt, and only until they've been noted. Before then, they
+  // neither let anyone fit nor rule anyone out.
   claim if result == :unknown {
-    any clue in line.clues { clue is :mark(_) | :lacks(_) | :family_in(_) }
+    any clue in line.clues { is_unnoted(clue, person, leg) }
   }
 
   claim if result == :fits {
-    every clue in line.clues {
-      if clue is :mark(_) | :family_in(_) {
-        any seen in sightings {
-          seen.leg <= leg and seen.person == person and seen.fact == :clue(clue)
-        }
-      }
+    every clue in line.clues { not is_unnoted(clue, person, leg) }
+  }
+
+  claim if result == :ruled_out {
+    any clue in line.clues {
+      not clue.is_true_of(person) and not is_unnoted(clue, person, leg)
     }
   }
 
@@ -37,6 +38,13 @@ pub fn verdict(line: Line, person: Person, leg: Leg) -> Verdict {
   }
 
   if line.clues.all(clue => is_known(clue, person, leg)) { :fits } else { :unknown }
+}
+
+spec fn is_unnoted(clue: Clue, person: Person, leg: Leg) -> Bool {
+  sought = if clue is :lacks(mark) { Clue.mark(mark) } else { clue }
+  sought is :mark(_) | :family_in(_) and every seen in sightings {
+    seen.leg > leg or seen.person != person or seen.fact != :clue(sought)
+  }
 }
 
 fn is_known(clue: Clue, person: Person, leg: Leg) -> Bool {

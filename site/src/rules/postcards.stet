@@ -104,14 +104,48 @@ fn thread_of(week: Week, letter: Letter) -> Thread? {
     thread.latest == week.deliveries.last_where(delivery => delivery.letter == letter)
   }
 
+  // A thread has no card but those that its own letter has set going, and misses none that's due.
+  claim if result is some(thread) {
+    every card in thread.cards {
+      any delivery in week.deliveries {
+        delivery.letter == letter and cards_from(delivery).has(card)
+      }
+    }
+  }
+
+  claim if result is some(thread) {
+    every delivery in week.deliveries {
+      every card in cards_from(delivery) {
+        if delivery.letter == letter and card.leg <= week.leg { thread.cards.has(card) }
+      }
+    }
+  }
+
   deliveries = week.deliveries.filter(delivery => delivery.letter == letter)
   latest = try deliveries.last()
+  proof gathers_each_card(deliveries, cards_from)
   cards = deliveries.flat_map(cards_from)
+  prove every delivery in week.deliveries {
+    if delivery.letter == letter {
+      every card in cards_from(delivery) { cards.has(card) }
+    }
+  }
+
   Thread {
     letter,
     latest,
     cards: cards.filter(card => card.leg <= week.leg),
     has_more_to_come: cards.any(card => card.leg > week.leg),
+  }
+}
+
+proof fn gathers_each_card(deliveries: [Delivery], cards_of: fn(Delivery) -> List<Postcard>) {
+  claim every card in deliveries.flat_map(cards_of) {
+    any delivery in deliveries { cards_of(delivery).has(card) }
+  }
+
+  claim every delivery in deliveries {
+    every card in cards_of(delivery) { deliveries.flat_map(cards_of).has(card) }
   }
 }
 

@@ -34,6 +34,10 @@ pub fn report_on(week: Week) -> Report {
     result.as_addressed + result.passed_on + result.stories.size + result.undelivered == 21
   }
 
+  // Mr. Finch is never engaged to anyone but the tall Miss Ward.
+  claim (result.ending == :engaged) == (week.places.get(:proposal) is some(:house(:constance)))
+  claim (result.ending == :proposal_astray) == week.is_in_van(:proposal)
+
   proof owners_add_up(week)
   proof strangers_add_up(week)
   proof stories_match_houses(week)
@@ -60,10 +64,6 @@ fn count_of(week: Week, outcome: Outcome) -> Size {
 }
 
 fn ending_of(week: Week) -> Ending {
-  // Mr. Finch is never engaged to anyone but the tall Miss Ward.
-  claim (result == :engaged) == (week.places.get(:proposal) is some(:house(:constance)))
-  claim (result == :proposal_astray) == week.is_in_van(:proposal)
-
   match week.places.get(:proposal) {
     some(:house(_)) => :engaged
     some(_) => :proposal_astray
