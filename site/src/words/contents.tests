@@ -1,4 +1,4 @@
-import ./glossary { affairs_in }
+import ./glossary { affairs_in, possible_denials }
 
 test "no letter names its recipient inside, or a stranger could never take it for their own" {
   letter = each(Letter.all)
@@ -14,4 +14,12 @@ test "the letters that can encourage Mr. Finch are those that he signs, and are 
   letter = each(Letter.all)
   expect letter.is_from_finch() == (sender(letter).name == "Mr. Albert Finch")
   expect letter.is_from_finch() == (letter.postmark == :sallow)
+}
+
+test "no letter denies its subject" {
+  // Each of these has been read, and doesn't.
+  expect Letter.all.flat_map(letter => possible_denials(message(letter))) == [
+    "If anybody at home is knitting I would not say no",
+    "I have something most particular to say, and can put it off no longer",
+  ]
 }

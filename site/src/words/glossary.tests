@@ -115,6 +115,18 @@ pub fn affairs_in(text: Str) -> List<Affair> {
   Affair.all.filter(affair => speaks_of(text, affair))
 }
 
+// The sentences that speak of an affair or a clue, but have a word that might deny it. Only a
+// person can tell whether it does.
+pub fn possible_denials(text: Str) -> List<Text> {
+  sentences = text.replace("?", ".").split('.').list().map(sentence => Text(sentence.trim()))
+  sentences.filter(sentence => {
+    is_telling = not affairs_in(sentence).is_empty() or not clues_in_sighting(sentence).is_empty()
+    is_telling and words_of(sentence).any(word => negatives.has(word) or word.ends_with("n't"))
+  })
+}
+
+const negatives = words_of("cannot neither never no nobody none nor not nothing without")
+
 expect clues_in_address("with the blue door", :london) == [:door(:blue)]
 expect clues_in_address("who does NOT whistle", :leeds) == [:lacks(:whistles)]
 expect clues_in_address("My sister", :york) == [:woman, :family_in(:york)]

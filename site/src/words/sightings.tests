@@ -1,4 +1,4 @@
-import ./glossary { affairs_in, clues_in_sighting }
+import ./glossary { affairs_in, clues_in_sighting, possible_denials }
 
 test "the words of each sighting speak of its fact, and of no other" {
   for sighting in sightings {
@@ -13,4 +13,15 @@ test "a sighting says “his” or “her” as suits the person that it's filed
     words = " {sighting.words.lower_ascii()}"
     expect not words.contains(if sighting.person.is_woman() { " his " } else { " her " })
   }
+}
+
+test "no sighting denies its fact" {
+  // Each of these has been read, and doesn't.
+  expect sightings.flat_map(sighting => possible_denials(sighting.words)) == [
+    "Airs her spare room every day, for nobody",
+    "Has not spoken to his brother since 1897",
+    "Says that a certain signalman never paid his fare",
+    "Is one of the Bath Wards, and no relation of the others",
+    "Nobody can read her prescriptions, including her",
+  ]
 }
