@@ -58,7 +58,7 @@ test "nothing that can't be undone is done to a week that another tab has change
 test "it's done if the other tab has changed only a pencilled note" {
   step = each(Step.all)
   tab = open_with(moves_before(step))
-  take_step(tab, step, () => tab.store(:local, "jottings", `{"pike":"Starch"}`))
+  take_step(tab, step, () => tab.store(:local, "jottings", `[["pike","Starch"]]`))
   is_fling = step is :fling | :fling_anyway
   expect saved_moves_are(tab, if is_fling { moves_before(step) + [:fling] } else { [] })
 }
