@@ -6,12 +6,18 @@ It's October 1908, and you're the sorting clerk on a mail train in a valley wher
 
 The page is HTML and SVG, and is written in Stet, whose pages are experimental. It has been tried only in Chromium.
 
+## Questions for the owner
+The brief doesn't settle these, so each is as it was first built.
+- **Should the question before a fling count every letter in the rack?** It counts those whose true owner lives at this station. So “Leave 1 letter for Nether Sallow unsorted?” gives away the village of “The widow with the green door”, and Friday's last bag goes with no question while letters for the other villages are in the rack. Counting them all would mend both, but would ask at every station of a clerk who's holding one back.
+- **Should a courtship that begins on Friday night read differently?** Its postcards still tell Mr. Finch to write on Friday, and it's still called a courtship, though he has already posted his last letter and may never propose. It would take three more sets of postcards.
+- **Should the directory's search know a title in full?** It finds only what's printed, so “Capt.” finds two people and “Captain”, which is on an envelope, finds nobody.
+
 ## How to play
 1. Read the envelope. The window, the directory, the postmark and your notes say who is meant, and the lamp shows what's inside.
 2. Choose a house or a name, and bag the letter. You can also drag it to a house, or take it back out of a bag.
 3. Fling the bag, and read the postcards that come back. There's no timer.
 
-The browser saves your week. Your pencilled notes, and the list of stories that you've found, last from one week to the next.
+The browser saves your week. Your pencilled notes, and the list of stories that you've found, last from one week to the next. If another tab changes the week while you're flinging a bag or starting again, that's called off, and a notice says so.
 
 ## The rules, and what's proved
 The proofs are of the code in site/src/rules, and cover any moves in any order. A week is saved as its moves, so they cover an edited save too. No rule is left to a check at run time.
@@ -26,21 +32,23 @@ These are proved too:
 - **Mr. Finch.** His last letter is the proposal if a stranger answered one of the others by Thursday night, and is otherwise about the weather. The week ends in an engagement just when the proposal is in the tall Miss Ward's house.
 - **The tally.** It counts just the letters that are with their owners, with strangers and in the van, and on Friday night those come to 21. A story counts just when its letter is in its stranger's house. The clerk's standing goes by the numbers given below.
 - **The notes.** The fact behind each sighting is true, and no sighting is in the notes early. Each delivery leaves a note, which says “Answers to” if its reader matches the whole address, and otherwise “Is not”.
-- **“Check against the address”** is never wrong when it says that a line fits or doesn't. It's in doubt only about family, or a mark such as being tall, and never says that someone has either before that has been noted.
-- **Postcards.** A delivery's first card is from its reader, and is due in the next pouch, and all of its cards are due by the end of the week. The owner sends the letter's proper reply, and a stranger begins their own story. Apart from a reader's word to the clerk, nobody answers a letter but the person who kept it. No thread has a card before it's due.
+- **“Check against the address”** is never wrong when it says that a line fits or doesn't. It's in doubt only about family, or a mark such as being tall, that hasn't been noted, and until then neither one lets anybody fit or rules them out.
+- **Postcards.** A delivery's first card is from its reader, and is due in the next pouch, and all of its cards are due by the end of the week. The owner sends the letter's proper reply, and a stranger begins their own story. Apart from a reader's word to the clerk, nobody answers a letter but the person who kept it. A letter's thread has just the cards from its own deliveries that are due so far.
 
 ## What's only tested
-- No claim reads English. The tests read each address word by word with a glossary of their own (words/glossary.tests), which stops at a word that it doesn't know. They look in each letter and sighting for a phrase that gives its subject or fact, which would miss a sentence that had the phrase and denied it.
+- No claim reads English. The tests read each address word by word with a glossary of their own (words/glossary.tests), which stops at a word that it doesn't know. They look in each letter and sighting for a phrase that gives its subject or fact, and stop at a new sentence that has both such a phrase and a word like “not”. They would miss a denial that's put some other way.
 - Each letter can be worked out when it arrives, but for the first one to the tall Miss Ward, for which you have only the portraits. Each story has been hinted at by then too.
 - The days and dates, which letters are Mr. Finch's, how an address is quoted, the order of the notes, and that each postcard comes in one pouch and is then in the album.
 - Turning a save back into moves, and keeping pencilled notes and stories from week to week.
-- All that the page draws and does. The tests read back every envelope and postmark, index card, door and landmark, and measure how high each portrait sits. They play a whole week, and try dragging with a mouse and a finger, interrupted drags, reloads, two tabs, a damaged save, full storage, a phone's screen and random clicks.
+- All that the page draws and does. The tests read back every envelope and postmark, index card, door and landmark, and measure how high each portrait sits. They play a whole week, and try dragging with a mouse and a finger, interrupted drags, scrolling during a drag, reloads, two tabs, a damaged save, full storage, windows from 320 to 1421 pixels wide and random clicks. With `--scripts`, test/legibility.sh also measures the contrast of the words in screenshots, for which it needs Python.
 
 That the replies, the stories and the guard's advice make sense of their letters was checked only by reading.
 
 ## Where the brief was silent
 - The letters and people are written by hand, and are the same each week.
 - A letter that's bagged for a station that has been passed goes the next day. Nothing can be bagged for a station after its call on Friday, or for someone who has already returned that letter.
+- A returned letter is stamped with the first four people who sent it back, and a count of the rest.
+- A save that can't be read starts a fresh week with no stories found. Its text is kept in the browser, under “progress.unread”.
 - Whoever passes a letter on takes it to the nearest person that it might concern, who may be the wrong one too.
 - Postcards are properly addressed, so you read them and don't have to sort them.
 - Mr. Finch proposes only if a stranger has answered one of his letters by Thursday night.
