@@ -25,6 +25,11 @@ pub fn week_after(legs: Int, mistakes: [(Letter, Person)] = []) -> Week {
   replay(moves_for(legs, mistakes))
 }
 
+// The same moves, but for leaving these letters in the rack.
+pub fn keeping(letters: [Letter], moves: [Move]) -> List<Move> {
+  moves.filter(move => not (move is :bag(letter, _) and letters.has(letter)))
+}
+
 // What a careless clerk does with one letter. A confidant is a stranger who'd answer it, whom a
 // guess would seldom find.
 pub type Whim = owner | confidant | guess(Person) | leave | take_back

@@ -1,5 +1,5 @@
 import test_tabs { css, open_tab, wait }
-import ../rules/clerk { moves_for }
+import ../rules/clerk { keeping, moves_for }
 import ./player { bag_for, call_on, fling_bag, go_on, open_after, open_with, save_of }
 
 with test_tabs
@@ -54,6 +54,42 @@ test "the clerk is asked before leaving letters behind" {
   tab.click("Fling anyway")
   wait(2s)
   expect tab.texts(css(".date")) == ["Tuesday 13 October 1908"] and tab.is_visible("To sort: 4")
+}
+
+test "a letter that's held back is asked about at each station, and its village isn't named" {
+  tab = open_after(6)
+  tab.click(css("#fling"))
+  expect tab.texts(css("dialog h2")) == ["Leave 1 letter unsorted?"]
+  tab.click("Fling anyway")
+  wait(2s)
+  go_on(tab)
+
+  bag_for(tab, :blount)
+  bag_for(tab, :gale)
+  tab.click(css("#fling"))
+  expect tab.texts(css("dialog h2")) == ["Leave 1 letter unsorted?"]
+  tab.click("Keep sorting")
+
+  bag_for(tab, :loam)
+  fling_bag(tab)
+  expect tab.is_visible("Wednesday, past Cold Ambry")
+}
+
+test "before Friday's last bag, the clerk is told that what's left will never be delivered" {
+  tab = open_with(keeping([:hat], moves_for(14)) + [:bag(:weather, :constance)])
+  before = (tab.screen(), tab.stored(:local, "progress"))
+  tab.click(css("#fling"))
+  expect tab.texts(css("dialog h2")) == ["Leave 1 letter unsorted?"]
+  expect tab.has_text(css("dialog"), "will never be delivered")
+  tab.click("Keep sorting")
+  wait(2s)
+  expect (tab.screen(), tab.stored(:local, "progress")) == before
+
+  tab.click(css("#fling"))
+  tab.click("Fling anyway")
+  wait(2s)
+  go_on(tab)
+  expect tab.texts(css("dd")) == ["20", "0", "0", "1"]
 }
 
 test "two tabs that fling at once move the train only one station" {
