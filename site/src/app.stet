@@ -5,6 +5,7 @@ import widgets/toasts
 import widgets/tooltips
 import ./duties
 import ./game
+import ./rules/moves { replay }
 import ./views/bags { Bags }
 import ./views/books { Books }
 import ./views/desk { Desk }
@@ -13,6 +14,11 @@ import ./views/guard { Guard }
 import ./views/line { LineAndWindow }
 import ./views/pouch { Pouch }
 import ./views/welcome { Welcome }
+
+// No bag is flung with a letter in the rack, unless the clerk has been asked and has agreed.
+claim before game.fling(seen) {
+  replay(seen).letters_in(:rack).is_empty() or dialog.confirm returned true
+}
 
 var is_asking_for_help = false
 

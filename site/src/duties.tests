@@ -1,6 +1,6 @@
 import test_tabs { BrowserTab, css, wait }
-import ./rules/clerk { moves_for }
-import ./rules/moves { Move }
+import ./rules/clerk { Whim, careless_moves, moves_for }
+import ./rules/moves { Move, replay }
 import ./views/player { open_with, save_of }
 
 with test_tabs
@@ -61,4 +61,30 @@ test "it's done if the other tab has changed only a pencilled note" {
   take_step(tab, step, () => tab.store(:local, "jottings", `[["pike","Starch"]]`))
   is_fling = step is :fling | :fling_anyway
   expect saved_moves_are(tab, if is_fling { moves_before(step) + [:fling] } else { [] })
+}
+
+type Run = Int where 0 <= it <= 14
+
+test "however the week has gone, the question goes just by how many letters are in the rack" (
+  run: Run,
+  whims: [Whim; 5],
+) {
+  set_time_limit(120s)
+  moves = careless_moves(run + 1, whims)
+  unflung = List.filled_by(moves.size - 1, at => moves[at])
+  unsorted = replay(unflung).places.count((_, place) => place == :slot)
+  tab = open_with(unflung)
+  tab.click(css("#fling"))
+  wait(2s)
+  expect saved_moves_are(tab, if unsorted == 0 { moves } else { unflung })
+  if unsorted == 0 { return }
+
+  expect tab.texts(css("dialog :is(h2, p)")) == [
+    if unsorted == 1 { "Leave 1 letter unsorted?" } else { "Leave {unsorted} letters unsorted?" },
+    if run == 14 {
+      "This is the last bag of the week. What's left in the rack will never be delivered."
+    } else {
+      "The train passes only once a day, and Friday's run is the last."
+    },
+  ]
 }
