@@ -8,7 +8,6 @@ The page is HTML and SVG, and is written in Stet, whose pages are experimental. 
 
 ## Questions for the owner
 The brief doesn't settle these, so each is as it was first built.
-- **Should the question before a fling count every letter in the rack?** It counts those whose true owner lives at this station. So “Leave 1 letter for Nether Sallow unsorted?” gives away the village of “The widow with the green door”, and Friday's last bag goes with no question while letters for the other villages are in the rack. Counting them all would mend both, but would ask at every station of a clerk who's holding one back.
 - **Should a courtship that begins on Friday night read differently?** Its postcards still tell Mr. Finch to write on Friday, and it's still called a courtship, though he has already posted his last letter and may never propose. It would take three more sets of postcards.
 - **Should the directory's search know a title in full?** It finds only what's printed, so “Capt.” finds two people and “Captain”, which is on an envelope, finds nobody.
 
@@ -29,6 +28,7 @@ The proofs are of the code in site/src/rules, and cover any moves in any order. 
 These are proved too:
 - **Deliveries.** A fling records one delivery for each letter in the bag, to the name on its label, and no move makes any other or undoes one. A letter is in a house just when one delivery of it was answered, and it's the house of whoever answered.
 - **Bagging.** A letter can be bagged just when it's in the van, the station has a call to come, and that person hasn't had it before. So none is left in a bag on Friday night.
+- **Flinging.** The page flings no bag with a letter in the rack, unless the clerk has said yes to a question. That claim is in app.stet, and rests on Stet's experimental model of a page. What the question says is only tested.
 - **Mr. Finch.** His last letter is the proposal if a stranger answered one of the others by Thursday night, and is otherwise about the weather. The week ends in an engagement just when the proposal is in the tall Miss Ward's house.
 - **The tally.** It counts just the letters that are with their owners, with strangers and in the van, and on Friday night those come to 21. A story counts just when its letter is in its stranger's house. The clerk's standing goes by the numbers given below.
 - **The notes.** The fact behind each sighting is true, and no sighting is in the notes early. Each delivery leaves a note, which says “Answers to” if its reader matches the whole address, and otherwise “Is not”.
@@ -47,6 +47,7 @@ That the replies, the stories and the guard's advice make sense of their letters
 ## Where the brief was silent
 - The letters and people are written by hand, and are the same each week.
 - A letter that's bagged for a station that has been passed goes the next day. Nothing can be bagged for a station after its call on Friday, or for someone who has already returned that letter.
+- Before a fling, the clerk is asked whenever the rack isn't empty. The question counts every letter in the rack and none in a bag, and never depends on whose they are. Before Friday's last bag, it says that they will never be delivered.
 - A returned letter is stamped with the first four people who sent it back, and a count of the rest.
 - A save that can't be read starts a fresh week with no stories found. Its text is kept in the browser, under “progress.unread”.
 - Whoever passes a letter on takes it to the nearest person that it might concern, who may be the wrong one too.

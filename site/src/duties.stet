@@ -4,9 +4,10 @@ import widgets/toasts
 import ./attention
 import ./game
 import ./rules/letters { Letter }
-import ./rules/moves { Move }
+import ./rules/moves { Move, replay }
 import ./rules/people { Person }
-import ./rules/timetable { next_call }
+import ./rules/timetable { last_leg, next_call }
+import ./rules/week { Week }
 
 // This is as long as the animation in views/window.css.
 const flight_time = 1100ms
@@ -35,7 +36,7 @@ pub action fling() {
   skip if running
 
   seen = game.moves
-  if not await is_ready_to_fling() { return }
+  if not await is_ready_to_fling(replay(seen)) { return }
   attention.clear()
   Window.scroll_into_view("window")
   @is_flinging = true
@@ -51,13 +52,17 @@ pub action fling() {
   attention.clear()
 }
 
-fn is_ready_to_fling() -> Bool {
-  station = game.week.station()
-  waiting = attention.rack.count(letter => letter.intended.station == station)
-  if waiting == 0 { return true }
+// The question mustn't depend on whose the letters are, or it would give their addresses away.
+fn is_ready_to_fling(week: Week) -> Bool {
+  unsorted = week.letters_in(:rack).size
+  if unsorted == 0 { return true }
   await dialog.confirm(
-    "Leave {waiting.with_noun("letter", "letters")} for {station.label} unsorted?",
-    detail: "The train passes only once a day, and Friday's run is the last.",
+    "Leave {unsorted.with_noun("letter", "letters")} unsorted?",
+    detail: if week.leg == last_leg {
+      "This is the last bag of the week. What's left in the rack will never be delivered."
+    } else {
+      "The train passes only once a day, and Friday's run is the last."
+    },
     accept: "Fling anyway",
     decline: "Keep sorting",
   )

@@ -5,12 +5,13 @@ import ./valley { Station }
 pub const days: [Str; _] = ["Monday", "Tuesday", "Wednesday", "Thursday", "Friday"]
 pub const legs_a_day = 3
 pub const leg_count = 15
+pub const last_leg = leg_count - 1
 
 // How many bags have been flung. The week is over when that reaches `leg_count`.
 pub type Leg = Int where 0 <= it <= leg_count
 
 // When the week is over, the train stays where its last leg ended.
-fn latest_run(leg: Leg) -> Int { min(leg, leg_count - 1) }
+fn latest_run(leg: Leg) -> Int { min(leg, last_leg) }
 
 pub fn station_on(leg: Leg) -> Station {
   claim (result == :sallow) == (leg is 0 | 3 | 6 | 9 | 12)

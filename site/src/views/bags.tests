@@ -46,7 +46,7 @@ test "nothing can be bagged for a station that has had its last call" {
 test "the clerk is asked before leaving letters behind" {
   tab = open_after(2)
   tab.click(css("#fling"))
-  expect tab.is_visible("Leave 2 letters for Wendmouth unsorted?")
+  expect tab.is_visible("Leave 2 letters unsorted?")
   tab.click("Keep sorting")
   wait(2s)
   expect tab.texts(css(".date")) == ["Monday 12 October 1908"]
@@ -175,10 +175,10 @@ test "a tab that hasn't yet heard of another's fling doesn't carry the train pas
   expect tab.has_text(css("#fling"), "at Wendmouth")
 }
 
-test "the clerk isn't asked about letters for other stations" {
+test "the question counts letters for other stations too" {
   tab = open_with([:fling])
   tab.click(css("#fling"))
-  expect tab.is_visible("Leave 1 letter for Cold Ambry unsorted?")
+  expect tab.is_visible("Leave 3 letters unsorted?")
 }
 
 test "a new arrival goes on the desk, until another letter is taken back from its bag" {

@@ -1,7 +1,7 @@
 import test_tabs { css, role, wait }
 import ../rules/moves { Move }
 import ../rules/people { Person }
-import ./player { bag_for, fling_bag, go_on, open_after, open_with }
+import ./player { bag_for, go_on, open_after, open_with }
 
 with test_tabs
 
@@ -15,9 +15,13 @@ test "a whole week, with a few well-chosen mistakes, ends in an engagement" {
     [:dora], [:blount], [:constance],
   ]
   tab = open_after(0)
-  for recipients in rounds {
+  for leg, recipients in rounds {
     for person in recipients { bag_for(tab, person) }
-    fling_bag(tab)
+    tab.click(css("#fling"))
+
+    // Only the last bag leaves a letter in the rack.
+    if leg == 14 { tab.click("Fling anyway") }
+    wait(2s)
     go_on(tab)
   }
 
