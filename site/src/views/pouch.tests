@@ -1,5 +1,8 @@
-import test_tabs { css }
-import ./player { bag_for, fling_bag, go_on, open_after }
+import test_tabs { BrowserTab, css }
+import ../rules/clerk { keeping, moves_for }
+import ../rules/people { Person }
+import ../words/glossary { urges_writing }
+import ./player { bag_for, fling_bag, go_on, open_after, open_with }
 
 with test_tabs
 
@@ -83,4 +86,51 @@ test "the pouch puts each new sighting under the right name" {
     "Mr. Josiah Thrupp. Whistles so loudly that our driver answered.",
     "Miss Dora Ward. Raced us to the crossing on her bicycle, and won.",
   ]
+}
+
+// The cards of a story in the album, and then its closing line.
+fn told_in_album(tab: BrowserTab, title: Str) -> (List<Text>, Text) {
+  tab.click("Postcards")
+  tab.click(css(".books .thread-title", text: title))
+  (tab.texts(css("details[open] .words")), tab.texts(css("details[open] .sequel")).join(" "))
+}
+
+test "a courtship that begins after the letter about the weather comes too late" {
+  reader = each(Person.edith, Person.rudd)
+  kept = keeping([:umbrella], moves_for(14))
+  tab = open_with(kept + [:bag(:umbrella, reader), :bag(:weather, :constance)])
+  fling_bag(tab)
+  expect tab.texts(css("dialog .thread-title"))[0] == "The Short Miss Ward"
+  passer: List<Text> = if reader == :rudd { ["Capt. Elias Rudd"] } else { [] }
+  expect tab.texts(css("dialog cite"))
+    == passer + ["Miss Edith Ward", "Mr. Albert Finch", "Miss Edith Ward", "Miss Constance Ward"]
+  expect tab.texts(css("dialog .words")).filter(words => urges_writing(words)) == []
+  expect tab.texts(css("dialog .sequel")) == ["A courtship, but it came too late."]
+
+  go_on(tab)
+  expect tab.is_visible("Mr. Finch is still meaning to")
+  expect tab.texts(css("dd")) == ["20", "0", "1", "0"]
+  expect tab.texts(css(".found")) == ["The Short Miss Ward"]
+}
+
+test "a courtship that begins in the same bag as the proposal isn't too late" {
+  kept = keeping([:regatta], moves_for(14, [(:umbrella, :edith)]))
+  tab = open_with(kept + [:bag(:regatta, :bellini), :bag(:proposal, :constance), :fling])
+  expect tab.is_visible("She said yes") and tab.texts(css("dd")) == ["19", "0", "2", "0"]
+
+  (early, _) = told_in_album(tab, "The Short Miss Ward")
+  expect early.size == 3 and early[2].ends_with("Post it on Friday, or I shall ask her myself.")
+  (late, last_word) = told_in_album(tab, "The Gentleman Moved")
+  expect late.size == 3 and late.filter(words => urges_writing(words)) == []
+  expect last_word == "A courtship, and all your fault."
+}
+
+test "a courtship that begins on Thursday night is in time for Friday's post" {
+  kept = keeping([:overdue], moves_for(11))
+  tab = open_with(kept + [:bag(:overdue, :rudd), :fling, :fling, :fling])
+  (cards, last_word) = told_in_album(tab, "Fourpence Owing")
+  expect cards.size == 3 and cards[2].contains("Write on Friday, man")
+  expect last_word == "A courtship, and all your fault."
+  tab.click("Hold it to the lamp")
+  expect tab.has_text(css(".message"), "Will you marry me?")
 }

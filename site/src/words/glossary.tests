@@ -127,6 +127,13 @@ pub fn possible_denials(text: Str) -> List<Text> {
 
 const negatives = words_of("cannot neither never no nobody none nor not nothing without")
 
+// Whether a card has any of the words by which Mr. Finch might be told to write, or when to.
+pub fn urges_writing(text: Str) -> Bool {
+  words_of(text.replace("?", ".").replace("!", ".")).any(word => urgings.has(word))
+}
+
+const urgings = words_of("ask friday post send today tomorrow write")
+
 expect clues_in_address("with the blue door", :london) == [:door(:blue)]
 expect clues_in_address("who does NOT whistle", :leeds) == [:lacks(:whistles)]
 expect clues_in_address("My sister", :york) == [:woman, :family_in(:york)]
