@@ -1,5 +1,7 @@
+import ../words/glossary { foretells_ending, urges_writing }
 import ./clerk { Whim, careless_moves, moves_for, week_after }
 import ./moves { Move, replay }
+import ./timetable { station_on }
 
 fn writers(found: [Thread], letter: Letter) -> List<Writer> {
   found.filter(it => it.letter == letter).flat_map(it => it.cards.map(card => card.writer))
@@ -80,6 +82,27 @@ test "whoever passes a letter on names the person who then answers it" {
     answerer = passed.answerer() else continue
     if answerer != reader {
       expect cards_from(passed)[0].words.contains(answerer.full_name())
+    }
+  }
+}
+
+test "whoever is sent Mr. Finch's letter, and whenever, he's advised just while there's a post" {
+  story = each(Story.all.filter(it => it.kind == :courtship))
+  for leg in story.letter.leg..leg_count {
+    for reader in Person.all.filter(it => it.station == station_on(leg)) {
+      flings = List.filled(leg_count, Move.fling)
+      week = replay(flings[..leg] + [Move.bag(story.letter, reader)] + flings[leg..])
+      [thread] = threads(week) else panic("one letter was delivered")
+      if thread.story() != story { continue }
+
+      expect thread.cards.size == if reader == story.stranger { 3 } else { 4 }
+      expect thread.cards.any(card => urges_writing(card.words)) == (leg < 14)
+
+      // The last pouch may come before any of the three endings.
+      for card in cards_about(pouch(week), story.letter) {
+        expect not urges_writing(card.words)
+        expect not foretells_ending(card.words)
+      }
     }
   }
 }

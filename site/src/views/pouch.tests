@@ -1,6 +1,10 @@
 import test_tabs { BrowserTab, css }
 import ../rules/clerk { keeping, moves_for }
+import ../rules/moves { Move }
 import ../rules/people { Person }
+import ../rules/report { Ending }
+import ../rules/stories { Story }
+import ../words/endings { headline }
 import ../words/glossary { urges_writing }
 import ./player { bag_for, fling_bag, go_on, open_after, open_with }
 
@@ -133,4 +137,23 @@ test "a courtship that begins on Thursday night is in time for Friday's post" {
   expect last_word == "A courtship, and all your fault."
   tab.click("Hold it to the lamp")
   expect tab.has_text(css(".message"), "Will you marry me?")
+}
+
+test "a story that the last bag begins is too late just if it's a courtship, and he didn't propose" {
+  set_time_limit(120s)
+  story = each(Story.wrong_umbrella, Story.fourpence, Story.gentleman_moved, Story.navigation)
+  ending = each(Ending.all)
+  earlier: Story = if story == :fourpence { :wrong_umbrella } else { :fourpence }
+  reader = if ending == :still_meaning_to { earlier.letter.intended } else { earlier.stranger }
+  var moves = keeping([story.letter], moves_for(14, [(earlier.letter, reader)]))
+  moves.push(:bag(story.letter, story.stranger))
+  if ending == :engaged { moves.push(:bag(:proposal, :constance)) }
+
+  tab = open_with(moves + [Move.fling])
+  expect tab.is_visible(headline(ending))
+  expect told_in_album(tab, story.title).1 == match (story, ending) {
+    (:navigation, _) => "A friendship, and all your fault."
+    (_, :still_meaning_to) => "A courtship, but it came too late."
+    else => "A courtship, and all your fault."
+  }
 }

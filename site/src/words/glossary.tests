@@ -129,10 +129,17 @@ const negatives = words_of("cannot neither never no nobody none nor not nothing 
 
 // Whether a card has any of the words by which Mr. Finch might be told to write, or when to.
 pub fn urges_writing(text: Str) -> Bool {
-  words_of(text.replace("?", ".").replace("!", ".")).any(word => urgings.has(word))
+  has_any_word(text, "ask friday post send today tomorrow write")
 }
 
-const urgings = words_of("ask friday post send today tomorrow write")
+// Whether it has any by which it might say what his last letter was, or what came of it.
+pub fn foretells_ending(text: Str) -> Bool {
+  has_any_word(text, "accepted engaged late marry proposal proposed weather wedding yes")
+}
+
+fn has_any_word(text: Str, sought: Str) -> Bool {
+  words_of(text.replace("?", ".").replace("!", ".")).any(word => words_of(sought).has(word))
+}
 
 expect clues_in_address("with the blue door", :london) == [:door(:blue)]
 expect clues_in_address("who does NOT whistle", :leeds) == [:lacks(:whistles)]
