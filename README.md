@@ -8,7 +8,6 @@ The page is HTML and SVG, and is written in Stet, whose pages are experimental. 
 
 ## Questions for the owner
 The brief doesn't settle these, so each is as it was first built.
-- **Should a courtship that begins on Friday night read differently?** Its postcards still tell Mr. Finch to write on Friday, and it's still called a courtship, though he has already posted his last letter and may never propose. It would take three more sets of postcards.
 - **Should the directory's search know a title in full?** It finds only what's printed, so “Capt.” finds two people and “Captain”, which is on an envelope, finds nobody.
 
 ## How to play
@@ -34,9 +33,11 @@ These are proved too:
 - **The notes.** The fact behind each sighting is true, and no sighting is in the notes early. Each delivery leaves a note, which says “Answers to” if its reader matches the whole address, and otherwise “Is not”.
 - **“Check against the address”** is never wrong when it says that a line fits or doesn't. It's in doubt only about family, or a mark such as being tall, that hasn't been noted, and until then neither one lets anybody fit or rules them out.
 - **Postcards.** A delivery's first card is from its reader, and is due in the next pouch, and all of its cards are due by the end of the week. The owner sends the letter's proper reply, and a stranger begins their own story. Apart from a reader's word to the clerk, nobody answers a letter but the person who kept it. A letter's thread has just the cards from its own deliveries that are due so far.
+- **Friday night's courtships.** A courtship has its other set of cards just when the last bag began it. It's marked as too late just when, besides, his last letter was about the weather, so never in a week in which he proposed. That those cards suit the week, and that the page prints the right closing line, are only tested.
 
 ## What's only tested
 - No claim reads English. The tests read each address word by word with a glossary of their own (words/glossary.tests), which stops at a word that it doesn't know. They look in each letter and sighting for a phrase that gives its subject or fact, and stop at a new sentence that has both such a phrase and a word like “not”. They would miss a denial that's put some other way.
+- That no courtship's card in the last pouch tells Mr. Finch to write, or gives away an ending. The tests try every reader on every leg, and look for words such as “post”, “write” and “wedding”.
 - Each letter can be worked out when it arrives, but for the first one to the tall Miss Ward, for which you have only the portraits. Each story has been hinted at by then too.
 - The days and dates, which letters are Mr. Finch's, how an address is quoted, the order of the notes, and that each postcard comes in one pouch and is then in the album.
 - Turning a save back into moves, and keeping pencilled notes and stories from week to week.
@@ -53,6 +54,7 @@ That the replies, the stories and the guard's advice make sense of their letters
 - Whoever passes a letter on takes it to the nearest person that it might concern, who may be the wrong one too.
 - Postcards are properly addressed, so you read them and don't have to sort them.
 - Mr. Finch proposes only if a stranger has answered one of his letters by Thursday night.
+- A courtship that Friday's last bag begins has three cards of its own, which don't tell him to write and suit any ending. If his last letter was about the weather, it closes by saying that it came too late. It counts as a story either way.
 - Six letters or more left in the van make you a hoarder. Otherwise ten stories make you the valley's providence, and three a meddler. A model clerk has no stories, and no letter passed on or left in the van, though one may have come back and been sent again. Anyone else is haphazard.
 
 ## The code

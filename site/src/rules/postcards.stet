@@ -1,12 +1,13 @@
 // The postcards that each delivery sets going, and when they come through the van.
 import ../words/contents
-import ../words/exchanges { exchange }
+import ../words/exchanges { exchange, exchange_after_last_post }
 import ../words/remarks
 import ./deliveries { Delivery }
 import ./letters { Letter }
 import ./people { Person }
+import ./report { report_on }
 import ./stories { Story, story_begun_by }
-import ./timetable { leg_count }
+import ./timetable { last_leg, leg_count }
 import ./week { Week }
 
 pub type Writer = resident(Person) | sender
@@ -30,6 +31,8 @@ pub data Thread {
   latest: Delivery,
   cards: List<Postcard>,
   has_more_to_come: Bool,
+  // It's a courtship, but Mr. Finch had already written about the weather.
+  is_too_late: Bool,
 }
 
 pub fn Thread.story(self) -> Story? { story_begun_by(@latest) }
@@ -77,16 +80,21 @@ spec fn word_to_clerk(delivery: Delivery) -> Str {
 
 // A story's cards come one to a leg, and the last pouch of the week has any that are left.
 fn answers(delivery: Delivery, answerer: Person) -> List<Postcard> {
-  // The owner sends the letter's proper reply, and a stranger begins their own story.
+  // The owner sends the letter's proper reply, and a stranger begins their own story. Only a
+  // courtship that the last bag begins is told differently.
   claim if story_begun_by(delivery) is some(story) {
-    result.size == exchange(story).size
-      and every turn, card in result { card.words == exchange(story)[turn] }
+    is_late = story.kind == :courtship and delivery.leg == leg_count - 1
+    told = if is_late { exchange_after_last_post(story) } else { exchange(story) }
+    result.size == exchange(story).size and every turn, card in result { card.words == told[turn] }
   } else {
     result.size == 1 and result[0].words == contents.proper_reply(delivery.letter)
   }
 
   var lines: List<Literal> = [contents.proper_reply(delivery.letter)]
-  if story_begun_by(delivery) is some(story) { lines = exchange(story) }
+  if story_begun_by(delivery) is some(story) {
+    lines = if delivery.leg == last_leg { exchange_after_last_post(story) } else { exchange(story) }
+  }
+
   List.filled_by(lines.size, turn => Postcard {
     writer: if turn % 2 == 0 { :resident(answerer) } else { :sender },
     words: lines[turn],
@@ -121,6 +129,19 @@ fn thread_of(week: Week, letter: Letter) -> Thread? {
     }
   }
 
+  // A courtship is too late just when the last bag began it, and his last letter was the weather.
+  claim if result is some(thread) {
+    thread.is_too_late
+      == (thread.story()?.kind == :courtship
+        and thread.latest.leg == leg_count - 1
+        and week.places.has(:weather))
+  }
+
+  // So no courtship's closing line is at odds with the week's ending.
+  claim if result is some(thread) and thread.story()?.kind == :courtship and week.is_over() {
+    thread.is_too_late == (report_on(week).ending == :still_meaning_to)
+  }
+
   deliveries = week.deliveries.filter(delivery => delivery.letter == letter)
   latest = try deliveries.last()
   proof gathers_each_card(deliveries, cards_from)
@@ -136,6 +157,7 @@ fn thread_of(week: Week, letter: Letter) -> Thread? {
     latest,
     cards: cards.filter(card => card.leg <= week.leg),
     has_more_to_come: cards.any(card => card.leg > week.leg),
+    is_too_late: story_begun_by(latest)?.kind == :courtship and week.places.has(:weather),
   }
 }
 

@@ -33,6 +33,8 @@ pub view Cards(thread: Thread, shows_letter: Bool) {
     for i, card in thread.cards key i { <Card letter={thread.letter} card={card}/> }
     if thread.has_more_to_come {
       <p class="sequel">"To be continued in the next pouch…"</p>
+    } else if thread.is_too_late {
+      <p class="sequel">"A courtship, but it came too late."</p>
     } else if thread.story() is some(story) {
       <p class="sequel">{story.kind.last_word}</p>
     }

@@ -88,3 +88,24 @@ pub table exchange(story: Story) -> List<Literal> {
     "Half a ton. It seems that Miss Dora saved your life, sir. I have sent her a sack of flour. If I were you I should say no more about the hat.",
   ]
 }
+
+// The postcards of a story that the week's last bag begins. By then Mr. Finch's last letter may
+// have been the weather, or a proposal that has or hasn't arrived, so they have to suit all three.
+pub table exchange_after_last_post(story: Story) -> List<Literal> {
+  :wrong_umbrella  => [
+    "I have lost a green umbrella, but I am five feet tall, so I suppose you mean my sister. This is dated Monday, Mr. Finch, so it HAS waited. Did you know that she keeps your letters in the atlas?",
+    "Dear Miss Edith, I have never been so mortified, or so glad to hear of an atlas. My last letter of the week was in the box before yours came, and cannot be altered now. Under which country?",
+    "The Pacific. Nowhere else had room. As I tell my pupils, when the piece is over there is nothing to do but take your hands off the keys and sit up straight. I have always thought that you would do.",
+  ]
+  :fourpence       => [
+    "Fourpence, and I had given it up. Two fares, regatta night. You told me to keep rowing until you had asked her something, and I went round that harbour eleven times.",
+    "The last bag of the week has gone, Captain, so I must owe it to you a little longer. I had very nearly got to it that night. I have always thought that twelve would have done it.",
+    "Keep your fourpence. She has crossed with me every regatta night since, on her own, and we go the long way. This week's tide is out, and there is no rowing it back. I only thought you should know.",
+  ]
+  :gentleman_moved => [
+    "Signore, I keep them all. Forty people look at my camera, and one blur looks at the tall lady. That is you. But she is perfectly sharp, for she was looking at you already.",
+    "I have the print under the signal lamp. The last train of the week has gone, so there is nothing for me to delay. Was she really? For the whole of the exposure?",
+    "Nine seconds, and she did not blink. Now the shutter has closed on this week also, and what is on the plate is on the plate. Keep the print. It is the best that anybody ever spoiled.",
+  ]
+  else             => exchange(story)
+}
