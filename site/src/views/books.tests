@@ -1,4 +1,4 @@
-import test_tabs { css }
+import test_tabs { BrowserTab, css, wait }
 import ../rules/people { Person }
 import ./player { open_after }
 
@@ -14,6 +14,29 @@ test "the directory lists everyone, and can be searched for widows" {
     "Loam, Mrs. Ada", "widow, beekeeper", "Nether Sallow",
     "Sprat, Mrs. Olive", "widow, fishmonger", "Wendmouth",
   ]
+}
+
+fn search_for(tab: BrowserTab, words: Str) -> List<Text> {
+  tab.type("Search the directory", words)
+  wait(1s)
+  tab.texts(css(".directory td button"))
+}
+
+test "the directory knows a title in full" {
+  tab = open_after(2)
+  for words in ["Captain", "capta", "Capt."] {
+    expect search_for(tab, words) == ["Fell, Capt. Noah", "Rudd, Capt. Elias"]
+  }
+
+  expect search_for(tab, "COLONEL") == ["Blount, Col. Hector"]
+  expect search_for(tab, "Doctor") == ["Crake, Dr. Marian"]
+  expect search_for(tab, "Reverend") == ["Gale, Rev. Septimus"]
+}
+
+test "the directory opens with Bellini, and ends with the Miss Wards" {
+  names = open_after(0).texts(css(".directory td button"))
+  expect names[..3] == ["Bellini, Mr. Luca", "Blount, Col. Hector", "Bunce, Mrs. Gwen"]
+  expect names[15..] == ["Ward, Miss Constance", "Ward, Miss Dora", "Ward, Miss Edith"]
 }
 
 test "a name in the directory brings up that person's card and village" {
