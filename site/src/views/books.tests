@@ -73,10 +73,39 @@ test "on Friday the guard knows which letter Mr. Finch has written" {
   expect open_after(14, [(:regatta, :bellini)]).has_text(css(".guard"), "This is the one")
 }
 
-test "the directory gives everyone's own trade and village" {
-  expected = Person.all.map(person => {
-    "{person.surname}, {person.title.label} {person.forename} {person.occupation()} {person.station.label}"
-  })
+fn entry_of(person: Person) -> Text {
+  "{person.surname}, {person.title.label} {person.forename} {person.occupation()} {person.station.label}"
+}
 
-  expect open_after(0).texts(css(".directory tbody tr")) == expected
+const by_name = Person.all.sorted_by(person => (person.surname, person.forename))
+
+test "the directory gives everyone's own trade and village, by surname and then forename" {
+  expect open_after(0).texts(css(".directory tbody tr")) == by_name.map(entry_of)
+}
+
+table unprinted_title(person: Person) -> Literal {
+  :fell or :rudd => "Captain"
+  :blount        => "Colonel"
+  :crake         => "Doctor"
+  :gale          => "Reverend"
+  else           => ""
+}
+
+fn words_for(person: Person) -> Text {
+  "{entry_of(person)} {unprinted_title(person)}".lower_ascii()
+}
+
+test "at each letter of any word in an entry or a title, a search finds just those who have it" {
+  set_time_limit(120s)
+  var typed = Set<Text>()
+  for word in Person.all.map(words_for).join(" ").words() {
+    for size in 1..=word.size { typed.add(word.first_bytes(size)) }
+  }
+
+  tab = open_after(0)
+  for start in typed {
+    _ = search_for(tab, start)
+    expect tab.texts(css(".directory tbody tr"))
+      == by_name.filter(person => words_for(person).contains(start)).map(entry_of)
+  }
 }
