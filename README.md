@@ -6,10 +6,6 @@ It's October 1908, and you're the sorting clerk on a mail train in a valley wher
 
 The page is HTML and SVG, and is written in Stet, whose pages are experimental. It has been tried only in Chromium.
 
-## Questions for the owner
-The brief doesn't settle these, so each is as it was first built.
-- **Should the directory's search know a title in full?** It finds only what's printed, so “Capt.” finds two people and “Captain”, which is on an envelope, finds nobody.
-
 ## How to play
 1. Read the envelope. The window, the directory, the postmark and your notes say who is meant, and the lamp shows what's inside.
 2. Choose a house or a name, and bag the letter. You can also drag it to a house, or take it back out of a bag.
@@ -49,6 +45,7 @@ That the replies, the stories and the guard's advice make sense of their letters
 - The letters and people are written by hand, and are the same each week.
 - A letter that's bagged for a station that has been passed goes the next day. Nothing can be bagged for a station after its call on Friday, or for someone who has already returned that letter.
 - Before a fling, the clerk is asked whenever the rack isn't empty. The question counts every letter in the rack and none in a bag, and never depends on whose they are. Before Friday's last bag, it says that they will never be delivered.
+- The directory opens in order of surname and then forename. Its search also knows Captain, Colonel, Doctor and Reverend in full, though it prints them short.
 - A returned letter is stamped with the first four people who sent it back, and a count of the rest.
 - A save that can't be read starts a fresh week with no stories found. Its text is kept in the browser, under “progress.unread”.
 - Whoever passes a letter on takes it to the nearest person that it might concern, who may be the wrong one too.

@@ -2,14 +2,15 @@
 import json { Json }
 import ./valley { Landmark, Plot, Postmark, Station }
 
-pub table Title | label: Str {
-  mr            | "Mr."
-  mrs           | "Mrs."
-  miss          | "Miss"
-  reverend      | "Rev."
-  doctor        | "Dr."
-  colonel       | "Col."
-  captain       | "Capt."
+// `in_full` is how an envelope might spell a title out.
+pub table Title | label: Str | in_full: Str {
+  mr | "Mr." | "Mr."
+  mrs | "Mrs." | "Mrs."
+  miss | "Miss" | "Miss"
+  reverend | "Rev." | "Reverend"
+  doctor | "Dr." | "Doctor"
+  colonel | "Col." | "Colonel"
+  captain | "Capt." | "Captain"
 }
 
 pub table Trade | label: Str {

@@ -10,8 +10,8 @@ test "the directory lists everyone, and can be searched for widows" {
   tab.type("Search the directory", "widow")
   tab.press("enter")
   expect tab.texts(css(".directory td")) == [
-    "Pike, Mrs. Hannah", "widow, laundress", "Nether Sallow",
     "Loam, Mrs. Ada", "widow, beekeeper", "Nether Sallow",
+    "Pike, Mrs. Hannah", "widow, laundress", "Nether Sallow",
     "Sprat, Mrs. Olive", "widow, fishmonger", "Wendmouth",
   ]
 }

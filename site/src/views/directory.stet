@@ -5,13 +5,15 @@ import ../attention
 import ../rules/people { Person }
 import ./name_link { NameLink }
 
-data Entry { person: Person, name: Text, occupation: Text, village: Text }
+// The title in full is searched, but isn't printed.
+data Entry { person: Person, name: Text, title_in_full: Text, occupation: Text, village: Text }
 pub Entry is fields.Fields
 
 fn entry_for(person: Person) -> Entry {
   Entry {
     person,
     name: "{person.surname}, {person.title.label} {person.forename}",
+    title_in_full: person.title.in_full,
     occupation: person.occupation(),
     village: person.station.label,
   }
@@ -19,11 +21,12 @@ fn entry_for(person: Person) -> Entry {
 
 pub view Directory() {
   live columns = [
-    data_table.column("name", "Name"),
+    data_table.column("name", "Name", also_shows: ["title_in_full"]),
     data_table.column("occupation", "Occupation"),
     data_table.column("village", "Village"),
   ]
-  live table = data_table.table(Person.all.map(entry_for), entry => entry.name, @columns)
+  live entries = Person.all.sorted_by(person => (person.surname, person.forename)).map(entry_for)
+  live table = data_table.table(@entries, entry => entry.name, @columns)
 
   <div class="directory">
     <data_table.Search table={@table} label="Search the directory"/>
