@@ -1,4 +1,4 @@
-import test_tabs { css }
+import test_tabs { css, role }
 import ../rules/moves { Move }
 import ./player { call_on, open_after, open_with }
 
@@ -41,6 +41,23 @@ test "a card doesn't give away which Miss Ward is tall before the clerk has seen
   tab.click("Check against the address")
   expect tab.texts(css(".comparison li"))
     == ["“To the Tall” not known", "“Miss Ward” fits", "“Wendmouth” fits"]
+}
+
+test "a screen reader is told how each Miss Ward sits in her frame, and the check is still in doubt" {
+  tab = open_after(2)
+  call_on(tab, :constance)
+  expect tab.is_visible(role(:img, "Miss C. Ward sits high in the frame"))
+  expect tab.count(css(".notes li")) == 0
+  tab.click("Check against the address")
+  expect tab.texts(css(".comparison li"))[0] == "“To the Tall” not known"
+
+  call_on(tab, :edith)
+  expect tab.is_visible(role(:img, "Miss E. Ward sits low in the frame"))
+  tab.click("Check against the address")
+  expect tab.texts(css(".comparison li"))[0] == "“To the Tall” not known"
+
+  call_on(tab, :sprat)
+  expect tab.is_visible(role(:img, "Mrs. Sprat sits in the middle of the frame"))
 }
 
 test "every card gives the trade, door and landmark that addresses go by" {
