@@ -1,4 +1,4 @@
-import test_tabs { BrowserTab, css }
+import test_tabs { BrowserTab, css, role }
 import ../views/player { call_on, open_after }
 
 with test_tabs
@@ -18,4 +18,21 @@ test "the tall sit high in their frames and the short sit low, so the Miss Wards
   expect depths.all(depth => 0.2 < depth < 0.8)
   expect Person.all.filter(person => depths[Int(person)] < 0.35) == [:constance, :fell]
   expect Person.all.filter(person => depths[Int(person)] > 0.65) == [:winnie, :edith]
+}
+
+test "a screen reader is told just what can be seen of how each sitter is placed" {
+  set_time_limit(120s)
+  tab = open_after(2)
+  for person in Person.all {
+    depth = depth_of_face(tab, person)
+    place = if depth < 0.35 {
+      "high in"
+    } else if depth > 0.65 {
+      "low in"
+    } else {
+      "in the middle of"
+    }
+
+    expect tab.is_visible(role(:img, "{person.short_name()} sits {place} the frame"))
+  }
 }
