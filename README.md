@@ -37,7 +37,7 @@ These are proved too:
 - Each letter can be worked out when it arrives, but for the first one to the tall Miss Ward, for which you have only the portraits. Each story has been hinted at by then too.
 - The days and dates, which letters are Mr. Finch's, how an address is quoted, the order of the notes, and that each postcard comes in one pouch and is then in the album.
 - Turning a save back into moves, and keeping pencilled notes and stories from week to week.
-- All that the page draws and does. The tests read back every envelope and postmark, index card, door and landmark, and measure how high each portrait sits. They play a whole week, and try dragging with a mouse and a finger, interrupted drags, scrolling during a drag, reloads, two tabs, a damaged save, full storage, windows from 320 to 1421 pixels wide and random clicks. With `--scripts`, test/legibility.sh also measures the contrast of the words in screenshots, for which it needs Python.
+- All that the page draws and does. The tests read back every envelope and postmark, index card, door and landmark, and measure how high each portrait sits, to compare with its description. They play a whole week, and try dragging with a mouse and a finger, interrupted drags, scrolling during a drag, reloads, two tabs, a damaged save, full storage, windows from 320 to 1421 pixels wide and random clicks. With `--scripts`, test/legibility.sh also measures the contrast of the words in screenshots, for which it needs Python.
 
 That the replies, the stories and the guard's advice make sense of their letters was checked only by reading.
 
@@ -46,6 +46,7 @@ That the replies, the stories and the guard's advice make sense of their letters
 - A letter that's bagged for a station that has been passed goes the next day. Nothing can be bagged for a station after its call on Friday, or for someone who has already returned that letter.
 - Before a fling, the clerk is asked whenever the rack isn't empty. The question counts every letter in the rack and none in a bag, and never depends on whose they are. Before Friday's last bag, it says that they will never be delivered.
 - The directory opens in order of surname and then forename. Its search also knows Captain, Colonel, Doctor and Reverend in full, though it prints them short.
+- The portrait on an index card tells a screen reader whether its sitter is high in the frame, low or in the middle. That isn't a note, so “Check against the address” doesn't use it.
 - A returned letter is stamped with the first four people who sent it back, and a count of the rest.
 - A save that can't be read starts a fresh week with no stories found. Its text is kept in the browser, under “progress.unread”.
 - Whoever passes a letter on takes it to the nearest person that it might concern, who may be the wrong one too.

@@ -30,21 +30,39 @@ table looks_of(person: Person) -> Looks {
   :fell      => looks(:peaked, :moustache, "#3d3028", "#222c44")
 }
 
-// Mr. Bellini took every picture without once moving his tripod.
-fn drop_in_frame(person: Person) -> Int {
-  if has_mark(person, :tall) { -15 } else if person is :edith | :winnie { 13 } else { 0 }
+table Placing | drop: Int | words: Literal {
+  high        | -15       | "high in the frame"
+  middle      | 0         | "in the middle of the frame"
+  low         | 13        | "low in the frame"
 }
 
-pub view Portrait(person: Person) {
-  <Sitter looks={looks_of(person)} drop={drop_in_frame(person)}/>
+// Mr. Bellini took every picture without once moving his tripod.
+fn placing_of(person: Person) -> Placing {
+  if has_mark(person, :tall) { :high } else if person is :edith | :winnie { :low } else { :middle }
+}
+
+// A screen reader skips a portrait, unless it's described.
+pub view Portrait(person: Person, is_described: Bool = false) {
+  live placing = placing_of(person)
+
+  <Sitter
+    looks={looks_of(person)}
+    drop={@placing.drop}
+    description={if is_described { "{person.short_name()} sits {@placing.words}" } else { none }}
+  />
 }
 
 pub view GuardPortrait() {
   <Sitter looks={looks(:peaked, :moustache, "#9a938a", "#5c2622")} drop={0}/>
 }
 
-view Sitter(looks: Looks, drop: Int) {
-  <svg viewBox="-32 -32 64 64" aria-hidden="true">
+view Sitter(looks: Looks, drop: Int, description: Text? = none) {
+  <svg
+    viewBox="-32 -32 64 64"
+    role="img"
+    aria-label={description}
+    aria-hidden={description is none}
+  >
     <g transform="translate(0 {drop})">
       <path fill={looks.coat} d="M-27 50V34q2-14 27-16q25 2 27 16v16z"/>
       <path class="linen" d="M-6 12H6l2 8l-8 12l-8-12z"/>

@@ -12,7 +12,7 @@ import ../rules/people { Person }
 pub view PersonCard(person: Person) {
   <section id="person-card" class="person-card" aria-label="Index card" tabindex="-1">
     <header>
-      <Portrait person={person}/>
+      <Portrait person={person} is_described={true}/>
       <div>
         <h2>{person.full_name()}</h2>
         <p><em>{person.occupation()}</em></p>
