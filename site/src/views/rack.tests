@@ -1,6 +1,6 @@
 import test_tabs { BrowserTab, css, wait }
 import ../rules/moves { Move }
-import ./player { open_with }
+import ./player { bag_for, go_on, open_with, save_of }
 
 with test_tabs
 
@@ -26,4 +26,44 @@ test "in a rack of 21 letters, the slot of the one on the desk can be seen" {
   tab = open_unsorted(14, 1280, 800)
   expect tab.count(css(".slotted")) == 21
   expect is_slot_in_view(tab)
+}
+
+test "the slot is brought into view, whatever puts another letter on the desk" {
+  set_time_limit(120s)
+  (width, height) = each((1280, 800), (360, 740))
+  tab = open_unsorted(13, width, height)
+  tab.click(css(".rack li:first-child button"))
+  expect is_slot_in_view(tab)
+
+  // The last letter arrives, and then gives way to the first, and is taken back.
+  tab.click(css("#fling"))
+  tab.click("Fling anyway")
+  wait(2s)
+  go_on(tab)
+  expect is_slot_in_view(tab)
+  bag_for(tab, :constance)
+  expect tab.texts(css(".slotted[aria-pressed=true]")) == ["The widow"] and is_slot_in_view(tab)
+  tab.click(css(".tag"))
+  expect tab.texts(css(".slotted[aria-pressed=true]")) == ["To the Tall"] and is_slot_in_view(tab)
+}
+
+test "the page doesn't move to show the slot, even if the rack is below the window" {
+  (width, height) = each((1280, 300), (360, 300))
+  tab = open_unsorted(0, width, height)
+  title = tab.bounding_box(css("h1"))
+  expect tab.bounding_box(css(".rack ul")).y > F64(height)
+  tab.store(:local, "progress", save_of(List.filled(14, Move.fling)))
+  expect is_slot_in_view(tab) and tab.bounding_box(css("h1")) == title
+}
+
+test "the rack stays where the clerk has scrolled it, until it has a slot to show" {
+  tab = open_unsorted(14, 1280, 800)
+  wait(200ms)
+  tab.scroll_by(css(".rack ul"), 0.0, -2000.0)
+  wait(1s)
+  tab.click(css("#house-fell"))
+  first = tab.bounding_box(css(".rack li:first-child"))
+  expect not is_slot_in_view(tab)
+  tab.click(css(".rack li:nth-child(3) button"))
+  expect is_slot_in_view(tab) and tab.bounding_box(css(".rack li:first-child")) == first
 }
