@@ -4,13 +4,13 @@ import ./valley { Landmark, Plot, Postmark, Station }
 
 // `in_full` is how an envelope might spell a title out.
 pub table Title | label: Str | in_full: Str {
-  mr | "Mr." | "Mr."
-  mrs | "Mrs." | "Mrs."
-  miss | "Miss" | "Miss"
-  reverend | "Rev." | "Reverend"
-  doctor | "Dr." | "Doctor"
-  colonel | "Col." | "Colonel"
-  captain | "Capt." | "Captain"
+  mr            | "Mr."      | "Mr."
+  mrs           | "Mrs."     | "Mrs."
+  miss          | "Miss"     | "Miss"
+  reverend      | "Rev."     | "Reverend"
+  doctor        | "Dr."      | "Doctor"
+  colonel       | "Col."     | "Colonel"
+  captain       | "Capt."    | "Captain"
 }
 
 pub table Trade | label: Str {
