@@ -47,6 +47,7 @@ That the replies, the stories and the guard's advice make sense of their letters
 - Before a fling, the clerk is asked whenever the rack isn't empty. The question counts every letter in the rack and none in a bag, and never depends on whose they are. Before Friday's last bag, it says that they will never be delivered.
 - The directory opens in order of surname and then forename. Its search also knows Captain, Colonel, Doctor and Reverend in full, though it prints them short.
 - The portrait on an index card tells a screen reader whether its sitter is high in the frame, low or in the middle. That isn't a note, so “Check against the address” doesn't use it.
+- Whenever the letter on the desk changes, the rack scrolls just far enough to show its slot. The page doesn't move.
 - A returned letter is stamped with the first four people who sent it back, and a count of the rest.
 - A save that can't be read starts a fresh week with no stories found. Its text is kept in the browser, under “progress.unread”.
 - Whoever passes a letter on takes it to the nearest person that it might concern, who may be the wrong one too.

@@ -13,7 +13,10 @@ import ./views/ending { EndOfWeek }
 import ./views/guard { Guard }
 import ./views/line { LineAndWindow }
 import ./views/pouch { Pouch }
+import ./views/rack { MeasuringScroller, RackScroller }
 import ./views/welcome { Welcome }
+
+with RackScroller = MeasuringScroller {}
 
 // No bag is flung with a letter in the rack, unless the clerk has been asked and has agreed.
 claim before game.fling(seen) {

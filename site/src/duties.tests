@@ -1,9 +1,11 @@
 import test_tabs { BrowserTab, css, wait }
 import ./rules/clerk { Whim, careless_moves, moves_for }
 import ./rules/moves { Move, replay }
-import ./views/player { open_with, save_of }
+import ./views/player { IdleScroller, open_with, save_of }
+import ./views/rack { RackScroller }
 
 with test_tabs
+with RackScroller = IdleScroller {}
 
 // Each way to do something that can't be undone.
 type Step = fling | fling_anyway | start_again | work_again

@@ -1,8 +1,10 @@
 import test_tabs { BrowserTab, css, wait }
 import ../rules/people { Person }
-import ./player { open_after }
+import ./player { IdleScroller, open_after }
+import ./rack { RackScroller }
 
 with test_tabs
+with RackScroller = IdleScroller {}
 
 test "the directory lists everyone, and can be searched for widows" {
   tab = open_after(0)

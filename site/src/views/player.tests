@@ -5,6 +5,14 @@ import ../rules/clerk { moves_for }
 import ../rules/letters { Letter }
 import ../rules/moves { Move }
 import ../rules/people { Person }
+import ./rack { RackScroller }
+
+// This lets a test stay in the simulated browser, which is much quicker but has no layout.
+pub data IdleScroller {}
+
+pub IdleScroller is RackScroller {
+  fn show_chosen_slot(self) {}
+}
 
 pub fn save_of(moves: List<Move>) -> Text { "\{\"moves\":{json.encode(moves)}}" }
 

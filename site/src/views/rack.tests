@@ -47,6 +47,15 @@ test "the slot is brought into view, whatever puts another letter on the desk" {
   expect tab.texts(css(".slotted[aria-pressed=true]")) == ["To the Tall"] and is_slot_in_view(tab)
 }
 
+test "the slot is in view on the narrowest phone, however few there are" {
+  tab = open_unsorted(1, 320, 640)
+  expect tab.count(css(".slotted")) == 3 and is_slot_in_view(tab)
+  tab.store(:local, "progress", save_of([:bag(:room, :pike), :fling]))
+  expect tab.count(css(".slotted")) == 2 and is_slot_in_view(tab)
+  tab.store(:local, "progress", save_of([]))
+  expect tab.count(css(".slotted")) == 2 and is_slot_in_view(tab)
+}
+
 test "the page doesn't move to show the slot, even if the rack is below the window" {
   (width, height) = each((1280, 300), (360, 300))
   tab = open_unsorted(0, width, height)
