@@ -82,6 +82,25 @@ test "the desk, the pouch and the ending all fit a phone" {
   expect not tab.overflows_horizontally(css("html"))
 }
 
+// The part of the pouch that scrolls. What's scrolled out of it isn't drawn.
+const news = ":is(dialog, dialog *):has(> section)"
+
+fn is_onward_over_words(tab: BrowserTab) -> Bool {
+  button = tab.bounding_box(css(".onward"))
+  words = tab.bounding_boxes(css("dialog :is(h2, h3, p, cite)"))
+  tab.bounding_box(css(news)).overlaps(button) and words.any(box => box.overlaps(button))
+}
+
+test "in a full pouch, the button that goes on lies over no words" {
+  tab = open_after(2)
+  tab.resize(1280, 800)
+  bag_for(tab, :edith)
+  bag_for(tab, :fell)
+  fling_bag(tab)
+  wait(1s)
+  expect not is_onward_over_words(tab)
+}
+
 // A letter is in the rack, and each bag has the longest label that it could.
 const full_bags: List<Move> = [
   :fling, :fling, :bag(:room, :samuel), :bag(:bone, :blount), :bag(:umbrella, :constance),
