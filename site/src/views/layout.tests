@@ -1,4 +1,5 @@
 import test_tabs { BoundingBox, BrowserTab, css, wait }
+import ../rules/clerk { moves_for }
 import ../rules/moves { Move, replay }
 import ../rules/people { residents }
 import ./player { bag_for, call_on, fling_bag, open_after, open_with }
@@ -99,6 +100,27 @@ test "in a full pouch, the button that goes on lies over no words" {
   fling_bag(tab)
   wait(1s)
   expect not is_onward_over_words(tab)
+}
+
+test "however a full pouch is scrolled, its button is in sight and clear, and all of it can be read" {
+  set_time_limit(120s)
+  (width, height) = each((1280, 800), (360, 740), (740, 360))
+  tab = open_with(moves_for(2) + [:bag(:umbrella, :edith), :bag(:complaint, :fell)])
+  tab.resize(width, height)
+  tab.set_reduced_motion(true)
+  fling_bag(tab)
+  pane = tab.bounding_box(css(news))
+
+  for _ in 0..20 {
+    button = tab.bounding_box(css(".onward"))
+    expect button.y >= 0.0 and button.y + button.height <= F64(height)
+    expect not is_onward_over_words(tab)
+    tab.scroll_by(css(news), 0.0, 40.0)
+    wait(200ms)
+  }
+
+  last = tab.bounding_box(css(".sighting:last-child"))
+  expect pane.y <= last.y and last.y + last.height <= pane.y + pane.height
 }
 
 // A letter is in the rack, and each bag has the longest label that it could.
