@@ -48,6 +48,7 @@ That the replies, the stories and the guard's advice make sense of their letters
 - The directory opens in order of surname and then forename. Its search also knows Captain, Colonel, Doctor and Reverend in full, though it prints them short.
 - The portrait on an index card tells a screen reader whether its sitter is high in the frame, low or in the middle. That isn't a note, so “Check against the address” doesn't use it.
 - Whenever the letter on the desk changes, the rack scrolls just far enough to show its slot. The page doesn't move.
+- A full pouch scrolls above the button that goes on, which stays in sight.
 - A returned letter is stamped with the first four people who sent it back, and a count of the rest.
 - A save that can't be read starts a fresh week with no stories found. Its text is kept in the browser, under “progress.unread”.
 - Whoever passes a letter on takes it to the nearest person that it might concern, who may be the wrong one too.

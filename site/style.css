@@ -22,6 +22,7 @@
   --blue-ink: #27386b;
   --post-red: #a5302a;
   --stamp-green: #2f6647;
+  --paper-margin: clamp(14px, 4vw, 26px);
   --shadow: 0 1px 2px #0006, 0 6px 16px #0004;
 }
 
@@ -38,10 +39,10 @@ body {
 button.brass { border: 1px solid var(--brass); color: var(--brass); background: #0005; }
 button.brass:hover { color: var(--ink); background: var(--brass); }
 
-dialog.paper { display: block; width: min(660px, 100vw - 16px); max-width: none; padding: clamp(14px, 4vw, 26px); color: var(--ink); background: var(--old-paper); }
-dialog.paper > header { display: block; outline: none; text-align: center; }
-dialog.paper > header .caption { color: var(--post-red); }
-dialog.paper > header h2 { margin: 2px 0 0; font-size: 1.9rem; font-style: italic; font-weight: 400; }
+dialog.paper { display: block; width: min(660px, 100vw - 16px); max-width: none; padding: var(--paper-margin); color: var(--ink); background: var(--old-paper); }
+dialog.paper header { display: block; outline: none; text-align: center; }
+dialog.paper header .caption { color: var(--post-red); }
+dialog.paper header h2 { margin: 2px 0 0; font-size: 1.9rem; font-style: italic; font-weight: 400; }
 
 .caption {
   margin: 0;

@@ -79,6 +79,7 @@ test "the desk, the pouch and the ending all fit a phone" {
   bag_for(tab, :constance)
   fling_bag(tab)
   expect not tab.overflows_horizontally(css("dialog"))
+  expect not tab.overflows_horizontally(css(news))
   tab.click("End of the line")
   expect not tab.overflows_horizontally(css("html"))
 }
@@ -121,6 +122,15 @@ test "however a full pouch is scrolled, its button is in sight and clear, and al
 
   last = tab.bounding_box(css(".sighting:last-child"))
   expect pane.y <= last.y and last.y + last.height <= pane.y + pane.height
+}
+
+test "a full pouch can be scrolled from the keyboard" {
+  tab = open_with(moves_for(2) + [:bag(:umbrella, :edith), :bag(:complaint, :fell)])
+  tab.resize(360, 740)
+  fling_bag(tab)
+  tab.press("end")
+  wait(1s)
+  expect tab.bounding_box(css(news)).overlaps(tab.bounding_box(css(".sighting:last-child")))
 }
 
 // A letter is in the rack, and each bag has the longest label that it could.

@@ -12,17 +12,19 @@ pub view Pouch() {
   live threads = pouch(game.week)
   live last_leg = game.week.leg - 1
 
-  <dialog.Dialog class="paper" aria-label="The pouch" on.close={duties.close_pouch()}>
-    <header tabindex="-1" autofocus>
-      <p class="caption">"{day_on(@last_leg)}, past {station_on(@last_leg).label}"</p>
-      <h2>
-        if @threads.is_empty() { "No postcards this time" } else { "Postcards in the pouch" }
-      </h2>
-    </header>
-    for thread in @threads {
-      <News thread={thread} is_new={thread.latest.leg == @last_leg}/>
-    }
-    <NewNotes/>
+  <dialog.Dialog class="paper pouch" aria-label="The pouch" on.close={duties.close_pouch()}>
+    <div class="news" role="region" aria-label="Postcards and notes" tabindex="0">
+      <header tabindex="-1" autofocus>
+        <p class="caption">"{day_on(@last_leg)}, past {station_on(@last_leg).label}"</p>
+        <h2>
+          if @threads.is_empty() { "No postcards this time" } else { "Postcards in the pouch" }
+        </h2>
+      </header>
+      for thread in @threads {
+        <News thread={thread} is_new={thread.latest.leg == @last_leg}/>
+      }
+      <NewNotes/>
+    </div>
     <button class="primary onward" on.click={duties.close_pouch()}>
       if game.week.is_over() { "End of the line" } else { "On to {game.week.station().label}" }
     </button>
