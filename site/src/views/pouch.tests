@@ -5,7 +5,7 @@ import ../rules/people { Person }
 import ../rules/report { Ending }
 import ../rules/stories { Story }
 import ../words/endings { headline }
-import ../words/glossary { urges_writing }
+import ../words/glossary { foretells_ending, urges_writing }
 import ./player { bag_for, fling_bag, go_on, open_after, open_with }
 
 with test_tabs
@@ -127,6 +127,14 @@ test "a courtship that begins in the same bag as the proposal isn't too late" {
   (late, last_word) = told_in_album(tab, "The Gentleman Moved")
   expect late.size == 3 and late.filter(words => urges_writing(words)) == []
   expect last_word == "A courtship, and all your fault."
+}
+
+test "if the proposal is left in the van, no card says that she has had it" {
+  kept = keeping([:regatta], moves_for(14, [(:umbrella, :edith)]))
+  tab = open_with(kept + [:bag(:regatta, :bellini), :fling])
+  expect tab.is_visible("He asked, and she never heard")
+  (cards, _) = told_in_album(tab, "The Gentleman Moved")
+  expect cards.size == 3 and cards.filter(words => foretells_ending(words)) == []
 }
 
 test "a courtship that begins on Thursday night is in time for Friday's post" {

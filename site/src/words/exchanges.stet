@@ -94,7 +94,7 @@ pub table exchange(story: Story) -> List<Literal> {
 pub table exchange_after_last_post(story: Story) -> List<Literal> {
   :wrong_umbrella  => [
     "I have lost a green umbrella, but I am five feet tall, so I suppose you mean my sister. This is dated Monday, Mr. Finch, so it HAS waited. Did you know that she keeps your letters in the atlas?",
-    "Dear Miss Edith, I have never been so mortified, or so glad to hear of an atlas. My last letter of the week was in the box before yours came, and cannot be altered now. Under which country?",
+    "Dear Miss Edith, I have never been so mortified, or so glad to hear of an atlas. My last letter of the week was in the box before yours came, and cannot be altered now. Which country am I filed under?",
     "The Pacific. Nowhere else had room. As I tell my pupils, when the piece is over there is nothing to do but take your hands off the keys and sit up straight. I have always thought that you would do.",
   ]
   :fourpence       => [
