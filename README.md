@@ -14,7 +14,7 @@ The page is HTML and SVG, and is written in Stet, whose pages are experimental. 
 The browser saves your week. Your pencilled notes, and the list of stories that you've found, last from one week to the next. If another tab changes the week while you're flinging a bag or starting again, that's called off, and a notice says so.
 
 ## The rules, and what's proved
-The proofs are of the code in site/src/rules, and cover any moves in any order. A week is saved as its moves, so they cover an edited save too. No rule is left to a check at run time.
+But for the one about flinging, the proofs are of the code in site/src/rules, and cover any moves in any order. A week is saved as its moves, so they cover an edited save too. No rule is left to a check at run time.
 
 - **Every letter has one intended recipient, who matches all of its address clues.** It's proved that they do, that nobody else does, and that the letter comes aboard on a run to their station. The proof reads the clues that are recorded beside each line. That the line's English says the same, and who each kind of clue describes, are only tested.
 - **A wrong recipient answers only if the contents could concern them.** Each letter has a subject, and each person has some affairs of their own. It's proved that a reader answers just when the subject is one of those, passes the letter on when it's only of the same kind, and otherwise returns it. A letter is passed only to someone that it concerns, and never past such a person at a nearer station, or a nearer door in the reader's own village. No house ever keeps a letter that doesn't concern it, and every stranger who would answer has a story. That a letter's English is about its subject is only tested.
@@ -23,7 +23,7 @@ The proofs are of the code in site/src/rules, and cover any moves in any order. 
 These are proved too:
 - **Deliveries.** A fling records one delivery for each letter in the bag, to the name on its label, and no move makes any other or undoes one. A letter is in a house just when one delivery of it was answered, and it's the house of whoever answered.
 - **Bagging.** A letter can be bagged just when it's in the van, the station has a call to come, and that person hasn't had it before. So none is left in a bag on Friday night.
-- **Flinging.** The page flings no bag with a letter in the rack, unless the clerk has said yes to a question. That claim is in app.stet, and rests on Stet's experimental model of a page. What the question says is only tested.
+- **Flinging.** The page flings no bag with a letter in the rack, unless the clerk has said yes to a question. That claim is in app.stet, and rests on Stet's experimental model of a page. What the question says, and that a fling is called off if another tab has changed the week, are only tested.
 - **Mr. Finch.** His last letter is the proposal if a stranger answered one of the others by Thursday night, and is otherwise about the weather. The week ends in an engagement just when the proposal is in the tall Miss Ward's house.
 - **The tally.** It counts just the letters that are with their owners, with strangers and in the van, and on Friday night those come to 21. A story counts just when its letter is in its stranger's house. The clerk's standing goes by the numbers given below.
 - **The notes.** The fact behind each sighting is true, and no sighting is in the notes early. Each delivery leaves a note, which says “Answers to” if its reader matches the whole address, and otherwise “Is not”.
@@ -36,8 +36,9 @@ These are proved too:
 - That no courtship's card in the last pouch tells Mr. Finch to write, or gives away an ending. The tests try every reader on every leg, and look for words such as “post”, “write” and “wedding”.
 - Each letter can be worked out when it arrives, but for the first one to the tall Miss Ward, for which you have only the portraits. Each story has been hinted at by then too.
 - The days and dates, which letters are Mr. Finch's, how an address is quoted, the order of the notes, and that each postcard comes in one pouch and is then in the album.
+- The directory's order, and its search, which is tried at each letter of every word in an entry or a title.
 - Turning a save back into moves, and keeping pencilled notes and stories from week to week.
-- All that the page draws and does. The tests read back every envelope and postmark, index card, door and landmark, and measure how high each portrait sits, to compare with its description. They play a whole week, and try dragging with a mouse and a finger, interrupted drags, scrolling during a drag, reloads, two tabs, a damaged save, full storage, windows from 320 to 1421 pixels wide and random clicks. With `--scripts`, test/legibility.sh also measures the contrast of the words in screenshots, for which it needs Python.
+- All that the page draws and does. The tests read back every envelope and postmark, index card, door and landmark, and measure how high each portrait sits, to compare with its description. They play a whole week, and try dragging with a mouse and a finger, interrupted drags, scrolling during a drag, a long rack, a full pouch, reloads, two tabs, a damaged save, full storage, windows from 320 to 1421 pixels wide and random clicks. Most of them run in Chromium, since the rack is measured as it's scrolled. With `--scripts`, test/legibility.sh also measures the contrast of the words in screenshots, for which it needs Python.
 
 That the replies, the stories and the guard's advice make sense of their letters was checked only by reading.
 
