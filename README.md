@@ -13,6 +13,15 @@ The page is HTML and SVG, and is written in Stet, whose pages are experimental. 
 
 The browser saves your week. Your pencilled notes, and the list of stories that you've found, last from one week to the next. If another tab changes the week while you're flinging a bag or starting again, that's called off, and a notice says so.
 
+## Christmas week
+October's ending offers “On to Christmas”: Monday 21 to Friday 25 December, under snow. The people, the timetable and the rules are the same. The rack, bags, houses and tally have only Christmas's letters, but October's notes and postcards can still be read, and its sightings still count.
+
+- **Twelve letters come every Christmas,** and most of them come aboard far from home. Eight can begin a new story.
+- **Each friendship that began in your October brings one more,** for the stranger who answered.
+- **One comes on Monday's first run, by October's ending:** Mr. Finch's marriage licence, his proposal back from the Dead Letter Office, or the tall Miss Ward's own, since it's a leap year. The week ends happily just when that letter is in its owner's house.
+
+You can start Christmas again from the same October, or go back to a fresh October. Each asks first. Nothing at Christmas speaks of a story or an ending that your October didn't have.
+
 ## The rules, and what's proved
 But for the one about flinging, the proofs are of the code in site/src/rules, and cover any moves in any order. A week is saved as its moves, so they cover an edited save too. No rule is left to a check at run time.
 
@@ -49,6 +58,8 @@ That the replies, the stories and the guard's advice make sense of their letters
 - The directory opens in order of surname and then forename. Its search also knows Captain, Colonel, Doctor and Reverend in full, though it prints them short.
 - The portrait on an index card tells a screen reader whether its sitter is high in the frame, low or in the middle. That isn't a note, so “Check against the address” doesn't use it.
 - Whenever the letter on the desk changes, the rack scrolls just far enough to show its slot. The page doesn't move.
+- A slot shows its letter's whole address, so two read alike only when their addresses do.
+- An ending's buttons come before its list of stories, so that they're in sight at 1280 by 800.
 - A full pouch scrolls above the button that goes on, which stays in sight.
 - A returned letter is stamped with the first four people who sent it back, and a count of the rest.
 - A save that can't be read starts a fresh week with no stories found. Its text is kept in the browser, under “progress.unread”.
@@ -56,7 +67,7 @@ That the replies, the stories and the guard's advice make sense of their letters
 - Postcards are properly addressed, so you read them and don't have to sort them.
 - Mr. Finch proposes only if a stranger has answered one of his letters by Thursday night.
 - A courtship that Friday's last bag begins has three cards of its own, which don't tell him to write and suit any ending. If his last letter was about the weather, it closes by saying that it came too late. It counts as a story either way.
-- Six letters or more left in the van make you a hoarder. Otherwise ten stories make you the valley's providence, and three a meddler. A model clerk has no stories, and no letter passed on or left in the van, though one may have come back and been sent again. Anyone else is haphazard.
+- Six letters or more left in the van make you a hoarder. Otherwise ten stories make you the valley's providence, or six at Christmas, and three a meddler. A model clerk has no stories, and no letter passed on or left in the van, though one may have come back and been sent again. Anyone else is haphazard.
 
 ## The code
 | In site/src | What it has |
