@@ -57,7 +57,7 @@ That the replies, the stories and the guard's advice make sense of their letters
 - Before a fling, the clerk is asked whenever the rack isn't empty. The question counts every letter in the rack and none in a bag, and never depends on whose they are. Before Friday's last bag, it says that they will never be delivered.
 - The directory opens in order of surname and then forename. Its search also knows Captain, Colonel, Doctor and Reverend in full, though it prints them short.
 - The portrait on an index card tells a screen reader whether its sitter is high in the frame, low or in the middle. That isn't a note, so “Check against the address” doesn't use it.
-- Whenever the letter on the desk changes, the rack scrolls just far enough to show its slot. The page doesn't move.
+- Whenever the letter on the desk or the rest of the rack changes, the rack scrolls just far enough to show its slot. The page doesn't move.
 - A slot shows its letter's whole address, so two read alike only when their addresses do.
 - An ending's buttons come before its list of stories, so that they're in sight at 1280 by 800.
 - A full pouch scrolls above the button that goes on, which stays in sight.

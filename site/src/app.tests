@@ -21,7 +21,8 @@ test "a save that can't be read starts a fresh week" {
   tab = open_after(5)
   tab.store(:local, "progress", `{"moves":[{"bag":["room","the King"]}]}`)
   tab.reload()
-  expect tab.texts(css(".slotted")) == ["The widow", "Mr. Thrupp"]
+  expect tab.texts(css(".slotted"))
+    == ["The widow near the mill, Nether Sallow", "Mr. Thrupp at the red door, Nether Sallow"]
 }
 
 test "the page survives someone who presses things at random" {

@@ -7,11 +7,13 @@ with test_tabs
 test "a letter leaves the rack for a bag, and can be taken back" {
   tab = open_after(0)
   bag_for(tab, :pike)
-  expect tab.texts(css(".slotted")) == ["Mr. Thrupp"]
+  expect tab.texts(css(".slotted")) == ["Mr. Thrupp at the red door, Nether Sallow"]
   expect tab.texts(css("#bag-sallow .tag")) == ["Mrs. Pike"]
   tab.reload()
   tab.click(css(".tag"))
-  expect tab.texts(css(".slotted")) == ["The widow", "Mr. Thrupp"] and tab.count(css(".tag")) == 0
+  expect tab.texts(css(".slotted"))
+      == ["The widow near the mill, Nether Sallow", "Mr. Thrupp at the red door, Nether Sallow"]
+    and tab.count(css(".tag")) == 0
 }
 
 test "a flung letter is kept at a house, or comes back with an endorsement" {
@@ -128,7 +130,7 @@ test "a letter that two tabs bag in turn is only in the second bag" {
   bag_for(other, :mudd)
   for each_tab in [tab, other] {
     expect each_tab.texts(css(".tag")) == ["Mr. Mudd"]
-    expect each_tab.texts(css(".slotted")) == ["Mr. Thrupp"]
+    expect each_tab.texts(css(".slotted")) == ["Mr. Thrupp at the red door, Nether Sallow"]
   }
 }
 
@@ -183,7 +185,8 @@ test "the question counts letters for other stations too" {
 
 test "a new arrival goes on the desk, until another letter is taken back from its bag" {
   tab = open_with([:fling, :bag(:apology, :josiah)])
-  expect tab.texts(css(".slotted[aria-pressed=true]")) == ["The man who digs"]
+  expect tab.texts(css(".slotted[aria-pressed=true]")) == ["The man who digs by the church"]
   tab.click(css(".tag"))
-  expect tab.texts(css(".slotted[aria-pressed=true]")) == ["Mr. Thrupp"]
+  expect tab.texts(css(".slotted[aria-pressed=true]"))
+    == ["Mr. Thrupp at the red door, Nether Sallow"]
 }

@@ -5,7 +5,9 @@ with test_tabs
 
 test "the first letter is on the desk, and another can be taken from its slot" {
   tab = open_after(0)
-  expect tab.texts(css(".slotted")) == ["The widow", "Mr. Thrupp"] and tab.is_visible("To sort: 2")
+  expect tab.texts(css(".slotted"))
+      == ["The widow near the mill, Nether Sallow", "Mr. Thrupp at the red door, Nether Sallow"]
+    and tab.is_visible("To sort: 2")
   expect tab.texts(css(".address p")) == ["The widow", "near the mill", "Nether Sallow"]
   expect tab.is_visible(role(:img, "Postmarked Bath, 12 October 1908"))
   tab.click("Mr. Thrupp at the red door, Nether Sallow")

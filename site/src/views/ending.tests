@@ -51,7 +51,8 @@ test "stories stay found in the next week, but don't count toward its tally" {
   set_time_limit(120s)
   tab = open_after(15, [(:umbrella, :edith)])
   tab.click("Work the week again")
-  expect tab.texts(css(".slotted")) == ["The widow", "Mr. Thrupp"]
+  expect tab.texts(css(".slotted"))
+    == ["The widow near the mill, Nether Sallow", "Mr. Thrupp at the red door, Nether Sallow"]
   for _ in 0..15 {
     tab.click(css("#fling"))
     tab.click("Fling anyway")

@@ -41,7 +41,11 @@ test "the pouch says when a letter was passed on or returned" {
   expect tab.texts(css("cite")) == ["Mr. Luca Bellini", "Miss Constance Ward", "Mrs. Olive Sprat"]
   expect tab.count(css("dialog [aria-label='Postmarked Wendmouth, 12 October 1908']")) == 3
   tab.press("escape")
-  expect tab.texts(css(".slotted")) == ["The Captain", "Mother", "Mr. Thrupp"]
+  expect tab.texts(css(".slotted")) == [
+    "The Captain with the parrot, Wendmouth",
+    "Mother, Nether Sallow",
+    "Mr. Thrupp who does NOT whistle",
+  ]
 }
 
 test "the album has every card so far, and none that's still to come" {

@@ -1,14 +1,14 @@
 // The sorting slots, with a letter in each that's in use.
 import browser
 import ../attention
-import ../rules/addresses { address, written }
+import ../rules/addresses { written }
 import ../rules/letters { Letter }
 
 const least_slots = 4
 
 pub view Rack() {
   task follow_letter_in_hand {
-    restart on attention.letter
+    restart on attention.letter, attention.rack
 
     await next_draw()
     RackScroller.show_chosen_slot()
@@ -49,10 +49,9 @@ fn overhang(start: F64, end: F64) -> F64 { min(start, max(end, 0.0)) }
 view SlottedLetter(letter: Letter) {
   <button
     class="plain slotted"
-    aria-label={written(letter)}
     aria-pressed={attention.letter == letter}
     on.click={attention.pick_up(letter)}
   >
-    <span>{address(letter)[0].words}</span>
+    <span>{written(letter)}</span>
   </button>
 }

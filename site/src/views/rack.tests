@@ -42,9 +42,11 @@ test "the slot is brought into view, whatever puts another letter on the desk" {
   go_on(tab)
   expect is_slot_in_view(tab)
   bag_for(tab, :constance)
-  expect tab.texts(css(".slotted[aria-pressed=true]")) == ["The widow"] and is_slot_in_view(tab)
+  expect tab.texts(css(".slotted[aria-pressed=true]")) == ["The widow near the mill, Nether Sallow"]
+  expect is_slot_in_view(tab)
   tab.click(css(".tag"))
-  expect tab.texts(css(".slotted[aria-pressed=true]")) == ["To the Tall"] and is_slot_in_view(tab)
+  expect tab.texts(css(".slotted[aria-pressed=true]")) == ["To the Tall Miss Ward, Wendmouth"]
+  expect is_slot_in_view(tab)
 }
 
 test "the slot is in view on the narrowest phone, however few there are" {
@@ -75,4 +77,32 @@ test "the rack stays where the clerk has scrolled it, until it has a slot to sho
   expect not is_slot_in_view(tab)
   tab.click(css(".rack li:nth-child(3) button"))
   expect is_slot_in_view(tab) and tab.bounding_box(css(".rack li:first-child")) == first
+}
+
+test "the slots of two widows read differently, and so do those of two Mr. Thrupps" {
+  slots = open_unsorted(6, 1280, 800).texts(css(".slotted"))
+  expect slots.filter(slot => slot.starts_with("The widow"))
+    == ["The widow near the mill, Nether Sallow", "The widow with the green door"]
+  expect slots.filter(slot => slot.starts_with("Mr. Thrupp"))
+    == ["Mr. Thrupp at the red door, Nether Sallow", "Mr. Thrupp who does NOT whistle"]
+}
+
+// The slots whose words stick out of them.
+fn spilling_slots(tab: BrowserTab) -> List<Text> {
+  (texts, slots) = (tab.texts(css(".slotted")), tab.bounding_boxes(css(".rack li")))
+  var spilling = List<Text>()
+  for at, words in tab.bounding_boxes(css(".slotted span")) {
+    slot = slots[at]
+    is_inside = words.y >= slot.y
+      and words.y + words.height <= slot.y + slot.height
+      and words.x + words.width <= slot.x + slot.width
+    if not is_inside { spilling.push(texts[at]) }
+  }
+
+  spilling
+}
+
+test "every slot has room for its whole address" {
+  (width, height) = each((1280, 800), (320, 640))
+  expect spilling_slots(open_unsorted(14, width, height)) == []
 }
