@@ -17,13 +17,13 @@ pub view EndOfWeek() {
       <p>{endings.epilogue(@report.ending)}</p>
       <Tally report={@report}/>
       <p><b>"From the Postmaster General: "</b><i>{endings.memorandum(@report.standing())}</i></p>
+      <button class="primary" on.click={duties.begin_again(game.moves)}>
+        "Work the week again"
+      </button>
       <h3 class="caption">"{game.stories_found.size} of {Story.all.size} stories found"</h3>
       <ul>
         for story in Story.all { <Keepsake story={story}/> }
       </ul>
-      <button class="primary" on.click={duties.begin_again(game.moves)}>
-        "Work the week again"
-      </button>
     </div>
   </article>
 }

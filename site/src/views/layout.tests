@@ -1,8 +1,10 @@
 import test_tabs { BoundingBox, BrowserTab, css, wait }
 import ../rules/clerk { moves_for }
 import ../rules/moves { Move, replay }
-import ../rules/people { residents }
-import ./player { bag_for, call_on, fling_bag, open_after, open_with }
+import ./player { bag_for, call_on, fling_bag, go_on, open_after, open_with }
+import ../rules/letters { Letter }
+import ../rules/people { Person, residents }
+import ../rules/stories { Story }
 
 with test_tabs
 
@@ -165,4 +167,25 @@ test "at any width, no button or sack lies over another, and the page doesn't sc
   }
 
   expect (overlapping, too_wide) == ([], [])
+}
+
+// Whether the ending's buttons are wholly within a window of 1280 by 800, once the last bag has
+// gone.
+fn are_last_buttons_in_sight(moves: List<Move>) -> Bool {
+  tab = open_with(List.filled_by(moves.size - 1, at => moves[at]))
+  tab.resize(1280, 800)
+  tab.click(css("#fling"))
+  if tab.is_visible("Fling anyway") { tab.click("Fling anyway") }
+  wait(2s)
+  go_on(tab)
+  buttons = tab.bounding_boxes(css(".ending button"))
+  not buttons.is_empty() and buttons.all(box => box.y >= 0.0 and box.y + box.height <= 800.0)
+}
+
+test "at 1280 by 800, each of October's endings shows its buttons without scrolling" {
+  set_time_limit(120s)
+  all_stories = Story.all.map(story => (story.letter, story.stranger))
+  mistakes =
+    each(List<(Letter, Person)>(), all_stories, all_stories + [(Letter.proposal, Person.sprat)])
+  expect are_last_buttons_in_sight(moves_for(15, mistakes))
 }
