@@ -1,10 +1,10 @@
 // A stamp with the King's head on it, and the postmark that cancels it.
-import ../rules/timetable { Leg, date_on }
+import ../rules/timetable { Leg, Season, date_on, full_date_on }
 
-pub view Postage(town: Str, leg: Leg) {
+pub view Postage(town: Str, season: Season, leg: Leg) {
   live name = town.upper_ascii()
 
-  <svg viewBox="0 0 170 100" role="img" aria-label="Postmarked {town}, {date_on(leg)} October 1908">
+  <svg viewBox="0 0 170 100" role="img" aria-label="Postmarked {town}, {full_date_on(season, leg)}">
     <rect class="margin" x="100" y="6" width="63" height="77"/>
     <rect class="dye" x="105" y="11" width="53" height="67"/>
     <ellipse class="oval" cx="131.5" cy="42" rx="21" ry="25"/>
@@ -16,7 +16,7 @@ pub view Postage(town: Str, leg: Leg) {
       <circle r="46"/>
       <circle r="27"/>
       <path d="M48 8q9-6 18 0t18 0t18 0t14 0M46 19q9-6 18 0t18 0t18 0t14 0M40 30q9-6 18 0t18 0t18 0t18 0"/>
-      <text y="-2">"OC {date_on(leg)}"</text>
+      <text y="-2">"{season.on_postmark} {date_on(season, leg)}"</text>
       <text y="13">"1908"</text>
       for i in 0..@name.size {
         <text class="town" y="-31" transform="rotate({angle_of(i, @name.size)})">

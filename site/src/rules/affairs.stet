@@ -2,7 +2,9 @@
 import ./people { Person }
 
 // A broad kind of affair. Someone with one affair of a kind knows who has the others.
-pub type Topic = home | family | nature | trouble | remedies | work | old_times
+// Christmas gives nobody one of October's kinds that they lacked, since that would change what
+// they did with October's letters.
+pub type Topic = home | family | nature | trouble | remedies | work | old_times | weddings
 
 pub table Affair | topic: Topic | label: Str {
   spare_room     | :home        | "a spare room"
@@ -26,6 +28,8 @@ pub table Affair | topic: Topic | label: Str {
   debt           | :old_times   | "a debt from 1889"
   photograph     | :old_times   | "an old photograph"
   mr_finch       | :old_times   | "Mr. Finch's intentions"
+  licence        | :weddings    | "a marriage licence"
+  leap_year      | :weddings    | "Miss Ward's intentions"
 }
 
 pub table affairs_of(person: Person) -> List<Affair> {
@@ -34,7 +38,7 @@ pub table affairs_of(person: Person) -> List<Affair> {
   :dora      => [:queen, :accident]
   :samuel    => [:quarrel, :ironwork, :specimen]
   :loam      => [:spare_room, :queen]
-  :finch     => [:promotion]
+  :finch     => [:promotion, :licence, :leap_year]
   :gale      => [:sleep, :bats]
   :mudd      => [:bones, :lost_head]
   :bunce     => [:specimen, :mixture]

@@ -4,10 +4,31 @@ import ./moves { Move, replay }
 import ./people { Person }
 import ./stories { Story }
 import ./week { Week }
+import ./legacy { Errand }
 
 // Works the first few legs, and sends every letter to the right person but for the `mistakes`.
 pub fn moves_for(legs: Int, mistakes: [(Letter, Person)] = []) -> List<Move> {
-  var moves = List<Move>()
+  work_on([], legs, mistakes)
+}
+
+// The same at Christmas, after the moves of a whole October.
+pub fn christmas_moves(
+  october: List<Move>,
+  legs: Int,
+  mistakes: [(Letter, Person)] = [],
+) -> List<Move> {
+  work_on(october + [Move.on_to_christmas], legs, mistakes)
+}
+
+// An October that leaves this errand. If it's the dead letter, Mrs. Sprat has returned it.
+pub table october_for(errand: Errand) -> List<Move> {
+  :licence     => moves_for(15, [(:umbrella, :edith)])
+  :dead_letter => moves_for(15, [(:umbrella, :edith), (:proposal, :sprat)])
+  :leap_year   => moves_for(15)
+}
+
+fn work_on(take earlier: List<Move>, legs: Int, mistakes: [(Letter, Person)]) -> List<Move> {
+  var moves = earlier
   for _ in 0..legs {
     week = replay(moves)
     for letter in week.letters_in(:rack) {

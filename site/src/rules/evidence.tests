@@ -2,7 +2,7 @@ import ./addresses { address }
 import ./letters { Letter }
 
 fn verdicts(letter: Letter, person: Person, leg: Leg) -> List<Verdict> {
-  address(letter).map(line => verdict(line, person, leg))
+  address(letter).map(line => verdict(line, person, letter.season, leg))
 }
 
 // Either one person is known to fit every line, or everybody else has been ruled out.

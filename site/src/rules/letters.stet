@@ -1,43 +1,57 @@
-// The letters of the week, and the leg on which each comes aboard.
+// The letters of both weeks, and the leg on which each comes aboard.
 import json { Json }
 import ./affairs { Affair }
 import ./people { Person }
-import ./timetable { Leg, leg_count, station_on }
+import ./timetable { Leg, Season, leg_count, next_call, station_on }
 import ./valley { Postmark }
 
-pub table Letter | leg: Leg | postmark: Postmark | intended: Person | subject: Affair {
-  room           | 0        | :bath              | :pike            | :spare_room
-  apology        | 0        | :york              | :josiah          | :quarrel
-  bone           | 1        | :oxford            | :mudd            | :bones
-  umbrella       | 2        | :sallow            | :constance       | :umbrella
-  complaint      | 2        | :reading           | :rudd            | :language
-  socks          | 3        | :portsmouth        | :pike            | :knitting
-  gate           | 3        | :leeds             | :samuel          | :ironwork
-  insomnia       | 4        | :bath              | :crake           | :sleep
-  runaway        | 5        | :leeds             | :edith           | :going_to_sea
-  likeness       | 5        | :york              | :bellini         | :lost_head
-  queen          | 6        | :london            | :loam            | :queen
-  rejection      | 7        | :london            | :blount          | :manuscript
-  bats           | 7        | :oxford            | :gale            | :bats
-  overdue        | 8        | :sallow            | :constance       | :debt
-  vacancy        | 9        | :cardiff           | :finch           | :promotion
-  catalogue      | 9        | :reading           | :samuel          | :specimen
-  mixture        | 10       | :cardiff           | :bunce           | :mixture
-  regatta        | 11       | :sallow            | :constance       | :photograph
-  hat            | 12       | :london            | :dora            | :accident
-  birthday       | 13       | :dublin            | :winnie          | :birthday
+pub table Letter | season: Season | leg: Leg | postmark: Postmark | intended: Person
+    | subject: Affair {
+  room        | :october   | 0  | :bath       | :pike      | :spare_room
+  apology     | :october   | 0  | :york       | :josiah    | :quarrel
+  bone        | :october   | 1  | :oxford     | :mudd      | :bones
+  umbrella    | :october   | 2  | :sallow     | :constance | :umbrella
+  complaint   | :october   | 2  | :reading    | :rudd      | :language
+  socks       | :october   | 3  | :portsmouth | :pike      | :knitting
+  gate        | :october   | 3  | :leeds      | :samuel    | :ironwork
+  insomnia    | :october   | 4  | :bath       | :crake     | :sleep
+  runaway     | :october   | 5  | :leeds      | :edith     | :going_to_sea
+  likeness    | :october   | 5  | :york       | :bellini   | :lost_head
+  queen       | :october   | 6  | :london     | :loam      | :queen
+  rejection   | :october   | 7  | :london     | :blount    | :manuscript
+  bats        | :october   | 7  | :oxford     | :gale      | :bats
+  overdue     | :october   | 8  | :sallow     | :constance | :debt
+  vacancy     | :october   | 9  | :cardiff    | :finch     | :promotion
+  catalogue   | :october   | 9  | :reading    | :samuel    | :specimen
+  mixture     | :october   | 10 | :cardiff    | :bunce     | :mixture
+  regatta     | :october   | 11 | :sallow     | :constance | :photograph
+  hat         | :october   | 12 | :london     | :dora      | :accident
+  birthday    | :october   | 13 | :dublin     | :winnie    | :birthday
   // Mr. Finch posts only one of these two, depending on the week that he's had.
-  weather        | 14       | :sallow            | :constance       | :mr_finch
-  proposal       | 14       | :sallow            | :constance       | :mr_finch
+  weather     | :october   | 14 | :sallow     | :constance | :mr_finch
+  proposal    | :october   | 14 | :sallow     | :constance | :mr_finch
+  // Just one of these three comes at Christmas, depending on how October ended.
+  licence     | :christmas | 0  | :oxford     | :finch     | :licence
+  dead_letter | :christmas | 0  | :sallow     | :constance | :mr_finch
+  leap_year   | :christmas | 0  | :wendmouth  | :finch     | :leap_year
 }
 
 pub Letter is Json
 
-// Every letter comes aboard on a run to its owner's station, so none is too late to deliver.
+// No letter comes aboard too late to deliver. In October, each comes on a run to its owner's
+// station.
 claim every letter: Letter {
-  letter.leg < leg_count and station_on(letter.leg) == letter.intended.station
+  letter.leg < leg_count
+    and next_call(letter.leg, letter.intended.station) != :no_more
+    and (letter.season == :christmas or station_on(letter.leg) == letter.intended.station)
+}
+
+// When a letter was postmarked. The dead letter is October's proposal, come back.
+pub fn Letter.posted(self) -> (Season, Leg) {
+  original = if self == :dead_letter { Letter.proposal } else { self }
+  (original.season, original.leg)
 }
 
 pub fn Letter.is_from_finch(self) -> Bool {
-  self is :umbrella | :overdue | :regatta | :weather | :proposal
+  self is :umbrella | :overdue | :regatta | :weather | :proposal | :dead_letter
 }

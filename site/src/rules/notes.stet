@@ -5,13 +5,13 @@ import ./affairs { Affair }
 import ./clues { Clue }
 import ./deliveries { Delivery }
 import ./people { Person }
-import ./timetable { Leg }
+import ./timetable { Leg, Season }
 import ./week { Week }
 
 pub type Fact = clue(Clue) | affair(Affair)
 
 // Something that's seen from the van or heard from the guard, and known from `leg` onward.
-pub data Sighting { leg: Leg, person: Person, fact: Fact, words: Literal }
+pub data Sighting { season: Season, leg: Leg, person: Person, fact: Fact, words: Literal }
 
 // The notes never mislead.
 claim every sighting in sightings {
@@ -21,31 +21,43 @@ claim every sighting in sightings {
   }
 }
 
-pub fn is_noted(leg: Leg, person: Person, fact: Fact) -> Bool {
-  sightings.any(seen => seen.leg <= leg and seen.person == person and seen.fact == fact)
+// All of October's sightings still count at Christmas.
+pub fn is_noted(season: Season, leg: Leg, person: Person, fact: Fact) -> Bool {
+  sightings.any(seen => {
+    is_made = if seen.season == season { seen.leg <= leg } else { seen.season == :october }
+    is_made and seen.person == person and seen.fact == fact
+  })
 }
 
-pub data Note { person: Person, words: Text, leg: Int }
+pub data Note { person: Person, words: Text, season: Season, leg: Int }
 
-// The oldest note comes first.
+// The notes that this week has added, with the oldest first.
 pub fn notes_so_far(week: Week) -> List<Note> {
   // There's a note for each delivery and each sighting so far, and there are no others.
   claim every delivery in week.deliveries { result.has(lesson_of(delivery)) }
   claim every sighting in sightings {
-    if sighting.leg <= week.leg { result.has(note_of(sighting)) }
+    if sighting.season == week.season() and sighting.leg <= week.leg {
+      result.has(note_of(sighting))
+    }
   }
 
   claim every note in result {
-    (any delivery in week.deliveries { note == lesson_of(delivery) })
-      or any sighting in sightings { sighting.leg <= week.leg and note == note_of(sighting) }
+    (any delivery in week.deliveries { note == lesson_of(delivery) }) or any sighting in sightings {
+      sighting.season == week.season() and sighting.leg <= week.leg and note == note_of(sighting)
+    }
   }
 
-  seen = sightings.filter(sighting => sighting.leg <= week.leg).map(note_of)
+  seen = sightings.filter(it => it.season == week.season() and it.leg <= week.leg).map(note_of)
   (seen + week.deliveries.map(lesson_of)).sorted_by(note => note.leg)
 }
 
 fn note_of(sighting: Sighting) -> Note {
-  Note { person: sighting.person, words: sighting.words, leg: sighting.leg }
+  Note {
+    person: sighting.person,
+    words: sighting.words,
+    season: sighting.season,
+    leg: sighting.leg,
+  }
 }
 
 fn lesson_of(delivery: Delivery) -> Note {
@@ -63,6 +75,7 @@ fn lesson_of(delivery: Delivery) -> Note {
   Note {
     person: delivery.reader,
     words: "{verb} “{written(delivery.letter)}”.",
+    season: delivery.letter.season,
     leg: delivery.leg + 1,
   }
 }

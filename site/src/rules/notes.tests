@@ -18,7 +18,12 @@ test "the notes grow with each station and each delivery" {
 
 test "every story has been hinted at by the time that its letter comes aboard" {
   story = each(Story.all)
-  expect is_noted(story.letter.leg, story.stranger, :affair(story.letter.subject))
+  expect is_noted(
+    story.letter.season,
+    story.letter.leg,
+    story.stranger,
+    :affair(story.letter.subject),
+  )
 }
 
 test "Miss Edith answers the umbrella letter, and is noted as not being the tall Miss Ward" {
@@ -41,6 +46,6 @@ test "the notes are in the order that they were made, and none is from later in 
 test "whatever a stranger would remember of someone is in the notes by the end of the week" {
   mark = each(Mark.all)
   for person in Person.all {
-    expect is_noted(15, person, :clue(:mark(mark))) == has_mark(person, mark)
+    expect is_noted(:october, 15, person, :clue(:mark(mark))) == has_mark(person, mark)
   }
 }

@@ -2,6 +2,12 @@
 // and ends when that station's bag is flung out.
 import ./valley { Station }
 
+// The two weeks of 1908 that can be worked, and the date of each one's Monday.
+pub table Season | label: Str  | month: Str | on_postmark: Str | monday: Int {
+  october        | "October"   | "October"  | "OC"             | 12
+  christmas      | "Christmas" | "December" | "DE"             | 21
+}
+
 pub const days: [Str; _] = ["Monday", "Tuesday", "Wednesday", "Thursday", "Friday"]
 pub const legs_a_day = 3
 pub const leg_count = 15
@@ -22,8 +28,11 @@ pub fn station_on(leg: Leg) -> Station {
 
 pub fn day_on(leg: Leg) -> Str { days[latest_run(leg) / legs_a_day] }
 
-// The day of October 1908, in which the twelfth was a Monday.
-pub fn date_on(leg: Leg) -> Int { 12 + latest_run(leg) / legs_a_day }
+pub fn date_on(season: Season, leg: Leg) -> Int { season.monday + latest_run(leg) / legs_a_day }
+
+pub fn full_date_on(season: Season, leg: Leg) -> Text {
+  "{date_on(season, leg)} {season.month} 1908"
+}
 
 // When a station's bag will next be flung.
 pub table Call | label: Str {
@@ -48,7 +57,8 @@ pub fn next_call(leg: Leg, station: Station) -> Call {
 
 expect Station.all.map(station => next_call(10, station)) == [:tomorrow, :next, :later_today]
 expect Station.all.map(station => next_call(13, station)) == [:no_more, :next, :later_today]
-expect (day_on(0), date_on(0), station_on(0).label) == ("Monday", 12, "Nether Sallow")
-expect (day_on(4), date_on(4), station_on(4).label) == ("Tuesday", 13, "Cold Ambry")
-expect (day_on(15), date_on(15), station_on(15).label) == ("Friday", 16, "Wendmouth")
+expect (day_on(0), date_on(:october, 0), station_on(0).label) == ("Monday", 12, "Nether Sallow")
+expect (day_on(4), date_on(:october, 4), station_on(4).label) == ("Tuesday", 13, "Cold Ambry")
+expect (day_on(15), date_on(:october, 15), station_on(15).label) == ("Friday", 16, "Wendmouth")
 expect [2, 6, 8, 9, 12].map(day_on) == ["Monday", "Wednesday", "Wednesday", "Thursday", "Friday"]
+expect [0, 15].map(leg => full_date_on(:christmas, leg)) == ["21 December 1908", "25 December 1908"]

@@ -34,4 +34,5 @@ pub table Postmark | label: Str {
   reading          | "Reading"
   sallow           | "Nether Sallow"
   york             | "York"
+  wendmouth        | "Wendmouth"
 }

@@ -3,8 +3,9 @@ import ./deliveries { Delivery }
 import ./letters { Letter }
 import ./people { Person }
 import ./reactions { reaction }
-import ./timetable { Leg, leg_count, legs_a_day, next_call, station_on }
+import ./timetable { Leg, Season, leg_count, legs_a_day, next_call, station_on }
 import ./valley { Station }
+import ./legacy { Legacy }
 
 // A letter in a bag is labelled with a name, which also says whose station's bag that is.
 pub type Place = slot | bagged_for(Person) | house(Person)
@@ -21,6 +22,8 @@ fn Place.holder(self) -> Holder {
 }
 
 pub type Week {
+  // What October has left to this week. In October itself, that's none.
+  pub readonly legacy: Legacy?,
   pub readonly leg: Leg,
   // A letter has no place until it has been posted.
   pub readonly places: Map<Letter, Place>,
@@ -31,7 +34,9 @@ pub type Week {
     if place is :house(person) { letter.subject.concerns(person) }
   }
   // A letter has a place from the leg on which it's due aboard, and not before.
-  claim every letter: Letter { @places.has(letter) == is_due(letter, @leg, @deliveries) }
+  claim every letter: Letter {
+    @places.has(letter) == is_due(letter, @leg, @deliveries, @legacy)
+  }
   // Each delivery was of a letter that had come aboard, on a call at its reader's station.
   claim every delivery in @deliveries {
     @places.has(delivery.letter)
@@ -53,39 +58,50 @@ pub type Week {
   // No letter is stranded in a bag that will never be flung, or sent to the same door twice.
   claim every letter, place in @places {
     if place is :bagged_for(person) {
-      next_call(@leg, person.station) != :no_more and not has_seen(person, letter, @deliveries)
+      next_call(@leg, person.station) != :no_more
+        and not has_seen(person, letter, @deliveries, @legacy)
     }
   }
-  // No move, even one that's added later, turns back the train or undoes a delivery.
+  // No move, even one that's added later, turns back the train, undoes a delivery or changes
+  // what October left.
   claim every method {
-    @leg >= old @leg
+    @legacy == old @legacy
+      and @leg >= old @leg
       and @deliveries.size >= old @deliveries.size
       and @deliveries[..old @deliveries.size] == old @deliveries
   }
 
-// Friday's letter from Mr. Finch is the proposal if a stranger had answered him by Thursday night,
-// and is otherwise about the weather.
-spec fn is_due(letter: Letter, leg: Leg, deliveries: [Delivery]) -> Bool {
+// In October, Friday's letter from Mr. Finch is the proposal if a stranger had answered him by
+// Thursday night, and is otherwise about the weather.
+spec fn is_due(letter: Letter, leg: Leg, deliveries: [Delivery], legacy: Legacy?) -> Bool {
+  if legacy is some(left) { return letter.leg <= leg and left.brings(letter) }
   was_encouraged = any delivery in deliveries {
     delivery.leg < 4 * legs_a_day
       and delivery.letter.is_from_finch()
       and delivery.outcome() == :stranger_answered
   }
 
-  letter.leg <= leg and letter != (if was_encouraged { Letter.weather } else { Letter.proposal })
+  letter.season == :october
+    and letter.leg <= leg
+    and letter != (if was_encouraged { Letter.weather } else { Letter.proposal })
 }
 
-spec fn has_seen(person: Person, letter: Letter, deliveries: [Delivery]) -> Bool {
-  any delivery in deliveries { delivery.letter == letter and delivery.reader == person }
+spec fn has_seen(person: Person, letter: Letter, deliveries: [Delivery], legacy: Legacy?) -> Bool {
+  (letter == :dead_letter and legacy is some(left) and left.returners.has(person))
+    or any delivery in deliveries { delivery.letter == letter and delivery.reader == person }
 }
 
-pub fn Week.new() -> Week {
-  claim result.leg == 0 and result.deliveries.is_empty()
+pub fn Week.new(take legacy: Legacy?) -> Week {
+  claim result.legacy == legacy and result.leg == 0 and result.deliveries.is_empty()
   claim every _, place in result.places { place == :slot }
 
   var places = Map<Letter, Place>()
-  take_on_mail(edit places, 0, false)
-  Week { leg: 0, places, deliveries: [] }
+  take_on_mail(edit places, 0, false, legacy)
+  Week { legacy, leg: 0, places, deliveries: [] }
+}
+
+pub fn Week.season(self) -> Season {
+  if @legacy is none { :october } else { :christmas }
 }
 
 pub fn Week.is_over(self) -> Bool { @leg == leg_count }
@@ -100,7 +116,7 @@ pub fn Week.letters_in(self, holder: Holder) -> List<Letter> {
 // it's listed by none.
 pub proof fn is_in_exactly_one_place(week: Week, letter: Letter, holder: Holder) {
   spec copies = week.letters_in(holder).count(other => other == letter)
-  claim if is_due(letter, week.leg, week.deliveries) {
+  claim if is_due(letter, week.leg, week.deliveries, week.legacy) {
     week.places.get(letter) is some(place) and copies == (if holds(holder, place) { 1 } else { 0 })
   } else {
     copies == 0
@@ -125,9 +141,12 @@ spec fn holds(holder: Holder, place: Place) -> Bool {
 
 // Everyone who has sent this letter back, in the order that they did.
 pub fn Week.returners(self, letter: Letter) -> List<Person> {
-  @deliveries
-    .filter(delivery => delivery.letter == letter and delivery.outcome() == :returned)
-    .map(delivery => delivery.reader)
+  var earlier = List<Person>()
+  if letter == :dead_letter and @legacy is some(left) { earlier = left.returners }
+  earlier
+    + @deliveries
+      .filter(delivery => delivery.letter == letter and delivery.outcome() == :returned)
+      .map(delivery => delivery.reader)
 }
 
 pub fn Week.is_in_van(self, letter: Letter) -> Bool {
@@ -138,7 +157,7 @@ pub fn Week.can_bag(self, letter: Letter, person: Person) -> Bool {
   claim result
     == (@places.get(letter) is some(:slot | :bagged_for(_))
       and next_call(@leg, person.station) != :no_more
-      and not has_seen(person, letter, @deliveries))
+      and not has_seen(person, letter, @deliveries, @legacy))
 
   @is_in_van(letter)
     and next_call(@leg, person.station) != :no_more
@@ -241,7 +260,7 @@ fn Week.run_on(edit self) {
 
   is_encouraged = @is_finch_encouraged()
   @leg += 1
-  take_on_mail(edit @places, @leg, is_encouraged)
+  take_on_mail(edit @places, @leg, is_encouraged, @legacy)
 }
 
 spec fn Week.is_bag_empty(self) -> Bool {
@@ -292,9 +311,14 @@ fn Week.deliver_if_due(edit self, letter: Letter) {
 }
 
 // This takes only the places, since a week's claims don't hold until the new leg's mail is aboard.
-fn take_on_mail(edit places: Map<Letter, Place>, leg: Leg, is_finch_encouraged: Bool) {
+fn take_on_mail(
+  edit places: Map<Letter, Place>,
+  leg: Leg,
+  is_finch_encouraged: Bool,
+  legacy: Legacy?,
+) {
   claim every letter: Letter {
-    is_new = letter.leg == leg and is_written(letter, is_finch_encouraged)
+    is_new = letter.leg == leg and is_written(letter, is_finch_encouraged, legacy)
     places.get(letter)
       == if is_new and not old places.has(letter) {
         some(Place.slot)
@@ -305,7 +329,8 @@ fn take_on_mail(edit places: Map<Letter, Place>, leg: Leg, is_finch_encouraged: 
 
   for at, letter in Letter.all {
     invariant every other: Letter {
-      is_new = Int(other) < at and other.leg == leg and is_written(other, is_finch_encouraged)
+      is_new =
+        Int(other) < at and other.leg == leg and is_written(other, is_finch_encouraged, legacy)
       places.get(other)
         == if is_new and not old places.has(other) {
           some(Place.slot)
@@ -314,17 +339,20 @@ fn take_on_mail(edit places: Map<Letter, Place>, leg: Leg, is_finch_encouraged: 
         }
     }
 
-    if letter.leg == leg and is_written(letter, is_finch_encouraged) and not places.has(letter) {
+    if letter.leg == leg
+        and is_written(letter, is_finch_encouraged, legacy)
+        and not places.has(letter) {
       places[letter] = :slot
     }
   }
 }
 
-fn is_written(letter: Letter, is_finch_encouraged: Bool) -> Bool {
+fn is_written(letter: Letter, is_finch_encouraged: Bool, legacy: Legacy?) -> Bool {
+  if legacy is some(left) { return left.brings(letter) }
   match letter {
     :proposal => is_finch_encouraged
     :weather => not is_finch_encouraged
-    else => true
+    else => letter.season == :october
   }
 }
 

@@ -2,7 +2,7 @@ import ./clerk { week_after }
 import ./moves { Move, replay }
 
 test "a letter goes from its slot to a bag, and from there to a house" {
-  var week = Week()
+  var week = Week(none)
   expect week.letters_in(:rack) == [:room, :apology]
   week.bag(:room, :pike)
   expect week.letters_in(:rack) == [:apology]
@@ -56,7 +56,7 @@ fn everywhere(week: Week) -> List<Letter> {
 }
 
 test "a careless clerk loses no letter, and none is answered twice" (guesses: [Person; 40]) {
-  var week = Week(), turn = 0
+  var week = Week(none), turn = 0
   for _ in 0..leg_count + 1 {
     for letter in week.letters_in(:rack) {
       week.bag(letter, guesses[turn % guesses.size])

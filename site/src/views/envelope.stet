@@ -18,7 +18,8 @@ pub view Envelope(letter: Letter, returners: [Person] = [], is_lit: Bool = false
         <footer>{sender(letter).name}</footer>
       </blockquote>
     } else {
-      <div class="postage"><Postage town={letter.postmark.label} leg={letter.leg}/></div>
+      (season, leg) = letter.posted()
+      <div class="postage"><Postage town={letter.postmark.label} season={season} leg={leg}/></div>
       if not returners.is_empty() { <p class="endorsement">{endorsement(returners)}</p> }
       <div class="address">
         for i, line in address(letter) key i { <p>{line.words}</p> }

@@ -2,36 +2,41 @@ import test_tabs { BrowserTab, css }
 import ../rules/moves { Move }
 import ../words/glossary { clues_in_address }
 import ./player { open_after, open_with }
+import ../rules/clerk { christmas_moves, october_for }
+import ../rules/legacy { Errand }
 
 with test_tabs
 
-// Where each letter was posted, and the day of October on which it comes aboard.
+// Where each letter was posted, and on what day of the month. The 21st and after are in December.
 table postmark_on(letter: Letter) -> (Literal, Int) {
-  :room                 => ("Bath", 12)
-  :apology              => ("York", 12)
-  :bone                 => ("Oxford", 12)
-  :umbrella             => ("Nether Sallow", 12)
-  :complaint            => ("Reading", 12)
-  :socks                => ("Portsmouth", 13)
-  :gate or :runaway     => ("Leeds", 13)
-  :insomnia             => ("Bath", 13)
-  :likeness             => ("York", 13)
-  :queen or :rejection  => ("London", 14)
-  :bats                 => ("Oxford", 14)
-  :overdue              => ("Nether Sallow", 14)
-  :vacancy or :mixture  => ("Cardiff", 15)
-  :catalogue            => ("Reading", 15)
-  :regatta              => ("Nether Sallow", 15)
-  :hat                  => ("London", 16)
-  :birthday             => ("Dublin", 16)
-  :weather or :proposal => ("Nether Sallow", 16)
+  :room                                 => ("Bath", 12)
+  :apology                              => ("York", 12)
+  :bone                                 => ("Oxford", 12)
+  :umbrella                             => ("Nether Sallow", 12)
+  :complaint                            => ("Reading", 12)
+  :socks                                => ("Portsmouth", 13)
+  :gate or :runaway                     => ("Leeds", 13)
+  :insomnia                             => ("Bath", 13)
+  :likeness                             => ("York", 13)
+  :queen or :rejection                  => ("London", 14)
+  :bats                                 => ("Oxford", 14)
+  :overdue                              => ("Nether Sallow", 14)
+  :vacancy or :mixture                  => ("Cardiff", 15)
+  :catalogue                            => ("Reading", 15)
+  :regatta                              => ("Nether Sallow", 15)
+  :hat                                  => ("London", 16)
+  :birthday                             => ("Dublin", 16)
+  :weather or :proposal or :dead_letter => ("Nether Sallow", 16)
+  :licence                              => ("Oxford", 21)
+  :leap_year                            => ("Wendmouth", 21)
 }
 
 // Expects all that's shown of the letter in hand, on its face and against the lamp.
 fn inspect(tab: BrowserTab, letter: Letter) {
   (town, date) = postmark_on(letter)
-  expect tab.name_of(css(".in-hand .postage svg")) == "Postmarked {town}, {date} October 1908"
-  expect tab.texts(css(".in-hand .cancel text:not(.town)")) == ["OC {date}", "1908"]
+  (month, code) = if date < 21 { ("October", "OC") } else { ("December", "DE") }
+  expect tab.name_of(css(".in-hand .postage svg")) == "Postmarked {town}, {date} {month} 1908"
+  expect tab.texts(css(".in-hand .cancel text:not(.town)")) == ["{code} {date}", "1908"]
   expect tab.texts(css(".in-hand .town")).join("") == town.upper_ascii().replace(" ", "")
 
   clues = tab.texts(css(".address p")).flat_map(line => clues_in_address(line, letter.postmark))
@@ -47,13 +52,18 @@ test "every envelope keeps its own postmark, and reads as a description of its o
 
   // Nothing is sorted, so by Friday night every letter but the proposal is in the rack.
   tab = open_with(List.filled(14, Move.fling))
-  for slot, letter in Letter.all.filter(it => it != :proposal) {
+  for slot, letter in Letter.all.filter(it => it.season == :october and it != :proposal) {
     tab.click(css(".rack li:nth-child({slot + 1}) button"))
     inspect(tab, letter)
   }
 }
 
 test "so does the proposal's" { inspect(open_after(14, [(:umbrella, :edith)]), :proposal) }
+
+test "so does Christmas's first letter, whichever it is" {
+  errand = each(Errand.all)
+  inspect(open_with(christmas_moves(october_for(errand), 0)), errand.letter)
+}
 
 test "an envelope is endorsed by everyone who has sent it back, in order" {
   flings = List.filled(3, Move.fling)

@@ -3,14 +3,14 @@ import widgets/tabs
 import ../attention
 import ../game
 import ../pictures/train { Train }
-import ../rules/timetable { date_on, day_on }
+import ../rules/timetable { day_on, full_date_on }
 import ../rules/valley { Station }
 import ./window { VanWindow }
 
 pub view LineAndWindow() {
   <div class="line">
     <p class="date">
-      <strong>{day_on(game.week.leg)}</strong> " {date_on(game.week.leg)} October 1908"
+      <strong>{day_on(game.week.leg)}</strong> " {full_date_on(game.week.season(), game.week.leg)}"
     </p>
     <tabs.Tabs
       id="line"

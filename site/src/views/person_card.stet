@@ -62,7 +62,7 @@ view Comparison(letter: Letter, person: Person) {
     <summary>"Check against the address"</summary>
     <ul class="comparison">
       for i, line in address(letter) key i {
-        found = verdict(line, person, game.week.leg)
+        found = verdict(line, person, game.week.season(), game.week.leg)
         <li class="verdict-{found.name}">
           <VerdictIcon found={found}/>
           <span>"“{line.words}” {found.label}"</span>

@@ -39,7 +39,7 @@ view News(thread: Thread, is_new: Bool) {
 }
 
 view NewNotes() {
-  live seen = sightings.filter(sighting => sighting.leg == game.week.leg)
+  live seen = sightings.filter(it => it.season == game.week.season() and it.leg == game.week.leg)
 
   if @seen.is_empty() { return }
   <section>

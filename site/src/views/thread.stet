@@ -48,7 +48,11 @@ view Card(letter: Letter, card: Postcard) {
     <p class="words">{card.words}</p>
     <footer>
       <div class="postage">
-        <Postage town={@resident?.station.label else letter.postmark.label} leg={card.leg - 1}/>
+        <Postage
+          town={@resident?.station.label else letter.postmark.label}
+          season={letter.season}
+          leg={card.leg - 1}
+        />
       </div>
       if @resident is some(person) {
         <Portrait person={person}/>

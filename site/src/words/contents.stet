@@ -23,57 +23,64 @@ pub table sender(letter: Letter) -> Sender {
   :mixture   => Sender { name: "Mrs. Myfanwy Rees", hand: :scrawl }
   :hat       => Sender { name: "Mr. Lovibond", hand: :copperplate }
   :birthday  => Sender { name: "Granny Tapp", hand: :scrawl }
-  :umbrella or :overdue or :regatta or :weather or :proposal => mr_finch
+  :licence   => Sender { name: "The Bishop's Registrar", hand: :typed }
+  :leap_year => Sender { name: "Miss Constance Ward", hand: :copperplate }
+  :umbrella or :overdue or :regatta or :weather or :proposal or :dead_letter => mr_finch
 }
 
 const mr_finch = Sender { name: "Mr. Albert Finch", hand: :copperplate }
 
 pub table message(letter: Letter) -> Literal {
-  :room      => "I am told you have a room. I have mended clocks for forty years, and should like to lodge somewhere that does not tick."
-  :apology   => "Eleven years is long enough. Your brother is sorry, and too proud to say so. Go round and forgive him, and do not mention me."
-  :bone      => "I hear that you have dug up a bone of remarkable size. Pray send measurements. Tell nobody at Cambridge."
-  :umbrella  => "I believe I have your umbrella. There is also something I have been meaning to ask you, but it can wait."
-  :complaint => "The language that came from your window on Sunday turned my companion grey. I do not care how old he is. He must be covered with a cloth."
-  :socks     => "Am well. Ship is cold. Have one sock left and take turns with it. If anybody at home is knitting I would not say no."
-  :gate      => "The gate that you made for me opens the wrong way. I have been in my garden since Thursday. Kindly advise."
-  :insomnia  => "They say that you can send anybody to sleep inside ten minutes. I have not closed my eyes since Easter. Can it be done by post?"
-  :runaway   => "I have given up sums and am going to sea. Please find me a ship. I am eight but look nine. Do not tell anyone."
-  :likeness  => "You have cut off my husband's head. I daresay you thought the family would not notice. What do you propose to do about it?"
-  :queen     => "In reply to your request, the Queen will arrive by rail with twelve attendants. Keep her out of draughts and offer her a little sugar."
-  :rejection => "We have read your manuscript. It is too long, everybody dies, and no reader will believe the elephant."
-  :bats      => "The bats in your belfry were there before the Reformation, and the Bishop regards them as parishioners."
-  :overdue   => "There is something that I should have settled with you on the night of the 1889 regatta. I dread to think what is owing by now."
-  :vacancy   => "The Wendmouth signal box falls vacant at Christmas, with a cottage. Married men only. I say no more, Albert."
-  :catalogue => "We hear that you have raised the heaviest in the county. Kindly send weight, girth and what you feed it on, for our spring catalogue."
-  :mixture   => "I made up your mixture exactly as written. Herbert took one spoonful and has been lying down ever since. Was it meant to be grey?"
-  :regatta   => "You may recall a photograph that was taken at the regatta. I spoiled it by moving. I have often wondered whether it was kept."
-  :hat       => "In June you came down Mill Lane at great speed, and something went over my hat. I was wearing it at the time. I await your remarks."
-  :birthday  => "Many happy returns for Sunday. Here is a shilling. It is for ribbons, and not for another shovel."
-  :weather   => "I have something most particular to say, and can put it off no longer. It is this. Has it not been mild for October?"
-  :proposal  => "I have had your umbrella for nineteen years, because I could not bear to be without a reason to write. Will you marry me? You may have it back either way."
+  :room                     => "I am told you have a room. I have mended clocks for forty years, and should like to lodge somewhere that does not tick."
+  :apology                  => "Eleven years is long enough. Your brother is sorry, and too proud to say so. Go round and forgive him, and do not mention me."
+  :bone                     => "I hear that you have dug up a bone of remarkable size. Pray send measurements. Tell nobody at Cambridge."
+  :umbrella                 => "I believe I have your umbrella. There is also something I have been meaning to ask you, but it can wait."
+  :complaint                => "The language that came from your window on Sunday turned my companion grey. I do not care how old he is. He must be covered with a cloth."
+  :socks                    => "Am well. Ship is cold. Have one sock left and take turns with it. If anybody at home is knitting I would not say no."
+  :gate                     => "The gate that you made for me opens the wrong way. I have been in my garden since Thursday. Kindly advise."
+  :insomnia                 => "They say that you can send anybody to sleep inside ten minutes. I have not closed my eyes since Easter. Can it be done by post?"
+  :runaway                  => "I have given up sums and am going to sea. Please find me a ship. I am eight but look nine. Do not tell anyone."
+  :likeness                 => "You have cut off my husband's head. I daresay you thought the family would not notice. What do you propose to do about it?"
+  :queen                    => "In reply to your request, the Queen will arrive by rail with twelve attendants. Keep her out of draughts and offer her a little sugar."
+  :rejection                => "We have read your manuscript. It is too long, everybody dies, and no reader will believe the elephant."
+  :bats                     => "The bats in your belfry were there before the Reformation, and the Bishop regards them as parishioners."
+  :overdue                  => "There is something that I should have settled with you on the night of the 1889 regatta. I dread to think what is owing by now."
+  :vacancy                  => "The Wendmouth signal box falls vacant at Christmas, with a cottage. Married men only. I say no more, Albert."
+  :catalogue                => "We hear that you have raised the heaviest in the county. Kindly send weight, girth and what you feed it on, for our spring catalogue."
+  :mixture                  => "I made up your mixture exactly as written. Herbert took one spoonful and has been lying down ever since. Was it meant to be grey?"
+  :regatta                  => "You may recall a photograph that was taken at the regatta. I spoiled it by moving. I have often wondered whether it was kept."
+  :hat                      => "In June you came down Mill Lane at great speed, and something went over my hat. I was wearing it at the time. I await your remarks."
+  :birthday                 => "Many happy returns for Sunday. Here is a shilling. It is for ribbons, and not for another shovel."
+  :weather                  => "I have something most particular to say, and can put it off no longer. It is this. Has it not been mild for October?"
+  :proposal or :dead_letter => "I have had your umbrella for nineteen years, because I could not bear to be without a reason to write. Will you marry me? You may have it back either way."
+  :licence                  => "Herewith your licence for a wedding on Boxing Day. The vicar must have it in his hand. We note that you sent for the form in 1889."
+  :leap_year                => "I have looked it up, and 1908 is a leap year, with ten days left to run. You are nineteen years overdue, and I decline to renew. Will you be my husband?"
 }
 
 pub table proper_reply(letter: Letter) -> Literal {
-  :room      => "The room is full of other people's sheets until further notice. Also the mangle ticks."
-  :apology   => "If Samuel is sorry, he knows where the mill is. It is the thing with the sails."
-  :bone      => "It was a cow."
-  :umbrella  => "Thank you, Mr. Finch. You mentioned the umbrella last October, and the eighteen before. If it can wait, then I suppose so can I."
-  :complaint => "Madam, he has been covered with a cloth. He says it through the cloth."
-  :socks     => "You went off with six pair. Look under your hammock. Your loving Mother."
-  :gate      => "Pull."
-  :insomnia  => "No cheese after six, and open a window. That will be half a guinea."
-  :runaway   => "No, Percy. I have told your mother. Practise your scales."
-  :likeness  => "Signora, he stood up. I have the head on the next plate, with another family, and can send it for sixpence."
-  :queen     => "The hive is aired and ready. I hope she has a better temper than the last one you sold me."
-  :rejection => "Madam, these are memoirs. Everybody did die. The elephant was mentioned in dispatches."
-  :bats      => "In that case I am pleased to report that attendance has risen to three hundred and six."
-  :overdue   => "I have been through the ledger twice, Mr. Finch, and you have no books out. If it was something else, you had better say what."
-  :vacancy   => "Thank you, Tom. I have the matter in hand. I have had it in hand for some time."
-  :catalogue => "Sixty-one pounds. What I feed a marrow is between me and the horse."
-  :mixture   => "Myfanwy, that was the back of the recipe. That side is for cleaning the range."
-  :regatta   => "I recall it perfectly, Mr. Finch. You had just said, “Miss Ward, I wonder,” and then you wondered."
-  :hat       => "I rang my bell twice. You will write out fifty times, “I must not sketch in the road.”"
-  :birthday  => "Dear Granny, thank you for the shilling. I have not bought a shovel. It is called a mattock."
-  :weather   => "Yes, Mr. Finch. It has been very mild. It has been mild for nineteen years."
-  :proposal  => "Yes. I had the answer ready in 1889, and have kept it aired. Come on Sunday, Albert, and bring the umbrella. It looks like rain."
+  :room        => "The room is full of other people's sheets until further notice. Also the mangle ticks."
+  :apology     => "If Samuel is sorry, he knows where the mill is. It is the thing with the sails."
+  :bone        => "It was a cow."
+  :umbrella    => "Thank you, Mr. Finch. You mentioned the umbrella last October, and the eighteen before. If it can wait, then I suppose so can I."
+  :complaint   => "Madam, he has been covered with a cloth. He says it through the cloth."
+  :socks       => "You went off with six pair. Look under your hammock. Your loving Mother."
+  :gate        => "Pull."
+  :insomnia    => "No cheese after six, and open a window. That will be half a guinea."
+  :runaway     => "No, Percy. I have told your mother. Practise your scales."
+  :likeness    => "Signora, he stood up. I have the head on the next plate, with another family, and can send it for sixpence."
+  :queen       => "The hive is aired and ready. I hope she has a better temper than the last one you sold me."
+  :rejection   => "Madam, these are memoirs. Everybody did die. The elephant was mentioned in dispatches."
+  :bats        => "In that case I am pleased to report that attendance has risen to three hundred and six."
+  :overdue     => "I have been through the ledger twice, Mr. Finch, and you have no books out. If it was something else, you had better say what."
+  :vacancy     => "Thank you, Tom. I have the matter in hand. I have had it in hand for some time."
+  :catalogue   => "Sixty-one pounds. What I feed a marrow is between me and the horse."
+  :mixture     => "Myfanwy, that was the back of the recipe. That side is for cleaning the range."
+  :regatta     => "I recall it perfectly, Mr. Finch. You had just said, “Miss Ward, I wonder,” and then you wondered."
+  :hat         => "I rang my bell twice. You will write out fifty times, “I must not sketch in the road.”"
+  :birthday    => "Dear Granny, thank you for the shilling. I have not bought a shovel. It is called a mattock."
+  :weather     => "Yes, Mr. Finch. It has been very mild. It has been mild for nineteen years."
+  :proposal    => "Yes. I had the answer ready in 1889, and have kept it aired. Come on Sunday, Albert, and bring the umbrella. It looks like rain."
+  :dead_letter => "Yes. This is postmarked October, and it is the first time that the delay has not been yours. Come directly, Albert, and bring the umbrella. It will do for snow."
+  :licence     => "It says that I may. Nobody has ever put that in writing before. I have been practising “I will” for Saturday, and have got it down to under a minute."
+  :leap_year   => "Yes. Oh, yes. I was just about to ask you. I have set every signal in the valley to green, and must now go and explain it to the railway."
 }

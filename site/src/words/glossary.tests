@@ -53,6 +53,7 @@ table meaning_of(word: Str) -> Clue? {
   "digs"                        => :trade(:sexton)
   "likeness"                    => :trade(:photographer)
   "soldier"                     => :trade(:soldier)
+  "signalman"                   => :trade(:signalman)
   "books"                       => :trade(:librarian)
   "sallow"                      => :village(:sallow)
   "ambry"                       => :village(:ambry)
@@ -108,6 +109,8 @@ table phrases_for(affair: Affair) -> List<Literal> {
   :debt         => ["owing", "never paid"]
   :photograph   => ["photograph", "every plate"]
   :mr_finch     => ["most particular", "marry me", "looking up the line"]
+  :licence      => ["licence"]
+  :leap_year    => ["leap year"]
 }
 
 // Every affair that the text speaks of.

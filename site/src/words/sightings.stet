@@ -4,7 +4,7 @@ import ../rules/people { Person }
 import ../rules/timetable { Leg }
 
 fn seen(leg: Leg, person: Person, fact: Fact, words: Literal) -> Sighting {
-  Sighting { leg, person, fact, words }
+  Sighting { season: :october, leg, person, fact, words }
 }
 
 pub const sightings: List<Sighting> = [

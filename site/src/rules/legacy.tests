@@ -1,0 +1,44 @@
+import ./clerk { christmas_moves, keeping, moves_for, october_for }
+import ./moves { Move, replay, year_after }
+
+fn errands_in(week: Week) -> List<Letter> {
+  week.letters_in(:rack).filter(letter => Errand.all.any(errand => errand.letter == letter))
+}
+
+test "Monday's letter goes by how October ended" {
+  proposed = moves_for(15, [(:umbrella, :edith)])
+  octobers = [
+    moves_for(15),
+    proposed,
+    keeping([:proposal], proposed),
+    keeping([:weather], moves_for(15)),
+  ]
+  expect octobers.map(october => errands_in(replay(christmas_moves(october, 0))))
+    == [[:leap_year], [:licence], [:dead_letter], [:leap_year]]
+}
+
+test "there's no going on before October is over, or from Christmas" {
+  early = year_after(moves_for(14) + [Move.on_to_christmas])
+  expect early.october is none and early.week.leg == 14
+  late = replay(christmas_moves(moves_for(15), 15) + [Move.on_to_christmas])
+  expect late.season() == :christmas and late.is_over()
+}
+
+test "Christmas begins with nothing of October's in a house or in the van" {
+  week = replay(christmas_moves(keeping([:hat], moves_for(15)), 0) + [:bag(:hat, :dora)])
+  expect week.leg == 0 and week.deliveries.is_empty()
+  expect week.places.all((letter, place) => letter.season == :christmas and place == :slot)
+}
+
+test "whoever returned the proposal in October can't be sent it at Christmas" {
+  monday = christmas_moves(october_for(:dead_letter), 0)
+  week = replay(monday)
+  expect Person.all.filter(person => not week.can_bag(:dead_letter, person)) == [:sprat]
+  expect replay(monday + [:bag(:dead_letter, :pike), :fling]).returners(:dead_letter)
+    == [:sprat, :pike]
+}
+
+test "the licence isn't barred to somebody who returned one of October's letters" {
+  week = replay(christmas_moves(moves_for(15, [(:umbrella, :finch), (:overdue, :rudd)]), 0))
+  expect Person.all.all(person => week.can_bag(:licence, person))
+}
