@@ -4,7 +4,9 @@ import ./people { Person }
 // A broad kind of affair. Someone with one affair of a kind knows who has the others.
 // Christmas gives nobody one of October's kinds that they lacked, since that would change what
 // they did with October's letters.
-pub type Topic = home | family | nature | trouble | remedies | work | old_times | weddings
+pub type Topic =
+  | home | family | nature | trouble | remedies | work | old_times
+  | weddings | feasting | entertainments | presents | dark_nights
 
 pub table Affair | topic: Topic | label: Str {
   spare_room     | :home        | "a spare room"
@@ -30,27 +32,39 @@ pub table Affair | topic: Topic | label: Str {
   mr_finch       | :old_times   | "Mr. Finch's intentions"
   licence        | :weddings    | "a marriage licence"
   leap_year      | :weddings    | "Miss Ward's intentions"
+  souls | :feasting | "forty souls"
+  goose | :feasting | "a goose"
+  pudding | :feasting | "a hard pudding"
+  dinner | :feasting | "thirteen at table"
+  hind_legs | :entertainments | "the back of a horse"
+  low_note | :entertainments | "a very low note"
+  angel | :entertainments | "an angel"
+  squeak | :presents | "something that squeaks"
+  pheasants | :presents | "a brace of pheasants"
+  slide | :dark_nights | "a slide in the playground"
+  ghost | :dark_nights | "a figure in white"
+  tides | :dark_nights | "the tide tables"
 }
 
 pub table affairs_of(person: Person) -> List<Affair> {
   :pike      => [:spare_room, :knitting]
-  :josiah    => [:quarrel, :accident]
-  :dora      => [:queen, :accident]
+  :josiah    => [:quarrel, :accident, :ghost]
+  :dora      => [:queen, :accident, :slide]
   :samuel    => [:quarrel, :ironwork, :specimen]
-  :loam      => [:spare_room, :queen]
+  :loam      => [:spare_room, :queen, :goose]
   :finch     => [:promotion, :licence, :leap_year]
   :gale      => [:sleep, :bats]
-  :mudd      => [:bones, :lost_head]
-  :bunce     => [:specimen, :mixture]
-  :crake     => [:sleep, :mixture]
-  :blount    => [:knitting, :manuscript]
+  :mudd      => [:bones, :lost_head, :angel]
+  :bunce     => [:specimen, :mixture, :pudding]
+  :crake     => [:sleep, :mixture, :pheasants]
+  :blount    => [:knitting, :manuscript, :dinner]
   :winnie    => [:bones, :birthday]
-  :edith     => [:umbrella, :going_to_sea]
-  :rudd      => [:language, :going_to_sea, :debt]
-  :sprat     => [:manuscript]
-  :bellini   => [:lost_head, :photograph]
+  :edith     => [:umbrella, :going_to_sea, :low_note]
+  :rudd      => [:language, :going_to_sea, :debt, :squeak]
+  :sprat     => [:manuscript, :souls]
+  :bellini   => [:lost_head, :photograph, :hind_legs]
   :constance => [:umbrella, :debt, :photograph, :mr_finch]
-  :fell      => [:language]
+  :fell      => [:language, :tides]
 }
 
 pub fn Affair.concerns(self, person: Person) -> Bool { affairs_of(person).has(self) }

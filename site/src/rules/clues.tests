@@ -13,6 +13,7 @@ test described_by {
   :door(:black)       => [:samuel, :gale, :bellini]
   :mark(:whistles)    => [:josiah, :finch]
   :family_in(:dublin) => [:blount, :winnie]
+  :mark(:skates)      => [:dora, :crake, :edith]
 }
 
 test "a person lacks just the marks that they don't have" {

@@ -20,3 +20,15 @@ test "which Miss Ward is tall is known once the train has passed Wendmouth" {
   expect verdicts(:umbrella, :constance, 3) == [:fits, :fits, :fits]
   expect verdicts(:umbrella, :dora, 2) == [:unknown, :fits, :ruled_out]
 }
+
+test "October's sightings count at Christmas" {
+  expect verdicts(:apparition, :josiah, 11) == [:fits, :fits]
+  expect verdicts(:apparition, :finch, 11) == [:fits, :ruled_out]
+
+  // This was noted on October's Thursday, so it's known earlier in Christmas week than it was then.
+  expect verdicts(:invitation, :blount, 8) == [:fits, :fits]
+}
+
+test "Christmas's own sightings count only once they've been made" {
+  expect [2, 3].map(leg => verdicts(:pantomime, :bellini, leg)[0]) == [:unknown, :fits]
+}

@@ -1,5 +1,7 @@
 import ./clerk { christmas_moves, keeping, moves_for, october_for }
 import ./moves { Move, replay, year_after }
+import ./addresses { address }
+import ./timetable { day_on, days, station_on }
 
 fn errands_in(week: Week) -> List<Letter> {
   week.letters_in(:rack).filter(letter => Errand.all.any(errand => errand.letter == letter))
@@ -41,4 +43,23 @@ test "whoever returned the proposal in October can't be sent it at Christmas" {
 test "the licence isn't barred to somebody who returned one of October's letters" {
   week = replay(christmas_moves(moves_for(15, [(:umbrella, :finch), (:overdue, :rudd)]), 0))
   expect Person.all.all(person => week.can_bag(:licence, person))
+}
+
+// The letters that come whatever happened in October.
+fn regulars() -> List<Letter> {
+  weeks = Errand.all.map(errand => replay(christmas_moves(october_for(errand), 15)))
+  Letter.all.filter(letter => weeks.all(week => week.places.has(letter)))
+}
+
+test "twelve letters come every Christmas, and at least one each day" {
+  letters = regulars()
+  expect letters.size == 12
+  for day in days { expect letters.any(letter => day_on(letter.leg) == day) }
+}
+
+test "at least six of them name no village, and come aboard on a run to another" {
+  expect 6 <= regulars().count(letter => {
+    clues = address(letter).flat_map(line => line.clues)
+    station_on(letter.leg) != letter.intended.station and not clues.any(clue => clue is :village(_))
+  })
 }

@@ -34,6 +34,19 @@ pub table Letter | season: Season | leg: Leg | postmark: Postmark | intended: Pe
   licence     | :christmas | 0  | :oxford     | :finch     | :licence
   dead_letter | :christmas | 0  | :sallow     | :constance | :mr_finch
   leap_year   | :christmas | 0  | :wendmouth  | :finch     | :leap_year
+  // These twelve come every Christmas.
+  soles | :christmas | 0 | :hull | :sprat | :souls
+  poulterer | :christmas | 1 | :london | :loam | :goose
+  pudding | :christmas | 2 | :reading | :bunce | :pudding
+  pantomime | :christmas | 3 | :bristol | :bellini | :hind_legs
+  oratorio | :christmas | 4 | :worcester | :edith | :low_note
+  angel | :christmas | 6 | :bath | :mudd | :angel
+  wrong_present | :christmas | 7 | :bristol | :rudd | :squeak
+  invitation | :christmas | 8 | :dublin | :blount | :dinner
+  slide | :christmas | 9 | :worcester | :dora | :slide
+  apparition | :christmas | 11 | :london | :josiah | :ghost
+  tides | :christmas | 12 | :portsmouth | :fell | :tides
+  pheasants | :christmas | 13 | :york | :crake | :pheasants
 }
 
 pub Letter is Json

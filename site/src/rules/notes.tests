@@ -43,9 +43,12 @@ test "the notes are in the order that they were made, and none is from later in 
   expect legs == legs.sorted() and legs.last() == week.leg
 }
 
-test "whatever a stranger would remember of someone is in the notes by the end of the week" {
+test "whatever a stranger would remember of someone is in the notes by the end of the year" {
   mark = each(Mark.all)
+  is_wintry = mark is :skates | :cornet | :father_christmas
   for person in Person.all {
-    expect is_noted(:october, 15, person, :clue(:mark(mark))) == has_mark(person, mark)
+    expect is_noted(:october, 15, person, :clue(:mark(mark)))
+      == (has_mark(person, mark) and not is_wintry)
+    expect is_noted(:christmas, 15, person, :clue(:mark(mark))) == has_mark(person, mark)
   }
 }

@@ -66,16 +66,28 @@ claim every a: Person {
 }
 
 // Something that a stranger would remember, and that no directory prints.
-pub type Mark = tall | whistles | bicycle | motor_car | parrot | marrow
+pub type Mark =
+  | tall
+  | whistles
+  | bicycle
+  | motor_car
+  | parrot
+  | marrow
+  | skates
+  | cornet
+  | father_christmas
 
 pub table has_mark(person: Person, mark: Mark) -> Bool {
-  :constance or :fell | :tall      => true
-  :josiah or :finch   | :whistles  => true
-  :dora or :gale      | :bicycle   => true
-  :crake              | :motor_car => true
-  :rudd               | :parrot    => true
-  :samuel             | :marrow    => true
-  _                   | _          => false
+  :constance or :fell       | :tall             => true
+  :josiah or :finch         | :whistles         => true
+  :dora or :gale            | :bicycle          => true
+  :crake                    | :motor_car        => true
+  :rudd                     | :parrot           => true
+  :samuel                   | :marrow           => true
+  :dora or :crake or :edith | :skates           => true
+  :mudd or :bellini         | :cornet           => true
+  :blount or :rudd          | :father_christmas => true
+  _                         | _                 => false
 }
 
 pub table has_family_in(person: Person, town: Postmark) -> Bool {

@@ -29,6 +29,18 @@ table postmark_on(letter: Letter) -> (Literal, Int) {
   :weather or :proposal or :dead_letter => ("Nether Sallow", 16)
   :licence                              => ("Oxford", 21)
   :leap_year                            => ("Wendmouth", 21)
+  :soles                                => ("Hull", 21)
+  :poulterer                            => ("London", 21)
+  :pudding                              => ("Reading", 21)
+  :pantomime                            => ("Bristol", 22)
+  :oratorio                             => ("Worcester", 22)
+  :angel                                => ("Bath", 23)
+  :wrong_present                        => ("Bristol", 23)
+  :invitation                           => ("Dublin", 23)
+  :slide                                => ("Worcester", 24)
+  :apparition                           => ("London", 24)
+  :tides                                => ("Portsmouth", 25)
+  :pheasants                            => ("York", 25)
 }
 
 // Expects all that's shown of the letter in hand, on its face and against the lamp.

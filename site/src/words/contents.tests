@@ -21,5 +21,7 @@ test "no letter denies its subject" {
   expect Letter.all.flat_map(letter => possible_denials(message(letter))) == [
     "If anybody at home is knitting I would not say no",
     "I have something most particular to say, and can put it off no longer",
+    "They tell me that no man living knows more about the hind legs of a horse",
+    "I now learn from a London man that there was nothing the matter with me",
   ]
 }

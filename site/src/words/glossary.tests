@@ -17,6 +17,8 @@ pub fn clues_in_address(line: Str, postmark: Postmark) -> List<Clue> {
       is_denied = true
     } else if word is "mother" | "aunt" | "sister" | "granddaughter" {
       clues += [:woman, :family_in(postmark)]
+    } else if word == "cousin" {
+      clues.push(:family_in(postmark))
     } else if meaning_of(word) is some(clue) {
       clues.push(if is_denied { denial_of(clue) } else { clue })
     } else if not idle_words.has(word) {
@@ -42,44 +44,49 @@ pub fn clues_in_sighting(sentence: Str) -> List<Clue> {
 }
 
 table meaning_of(word: Str) -> Clue? {
-  "thrupp"                      => :surname("Thrupp")
-  "ward"                        => :surname("Ward")
-  "mr"                          => :title(:mr)
-  "miss"                        => :title(:miss)
-  "captain"                     => :title(:captain)
-  "man" or "gentleman" or "him" => :man
-  "lady"                        => :woman
-  "widow"                       => :widow
-  "digs"                        => :trade(:sexton)
-  "likeness"                    => :trade(:photographer)
-  "soldier"                     => :trade(:soldier)
-  "signalman"                   => :trade(:signalman)
-  "books"                       => :trade(:librarian)
-  "sallow"                      => :village(:sallow)
-  "ambry"                       => :village(:ambry)
-  "wendmouth" or "seaside"      => :village(:wendmouth)
-  "mill"                        => :near(:mill)
-  "ducks"                       => :near(:pond)
-  "church"                      => :near(:church)
-  "tree"                        => :near(:oak)
-  "light"                       => :near(:lighthouse)
-  "red"                         => :door(:red)
-  "green"                       => :door(:green)
-  "blue"                        => :door(:blue)
-  "yellow"                      => :door(:yellow)
-  "black"                       => :door(:black)
-  "tall" or "duck"              => :mark(:tall)
-  "whistle" or "whistles"       => :mark(:whistles)
-  "bicycle" or "bicyclist"      => :mark(:bicycle)
-  "motor-car"                   => :mark(:motor_car)
-  "parrot"                      => :mark(:parrot)
-  "marrow"                      => :mark(:marrow)
-  else                          => none
+  "thrupp"                              => :surname("Thrupp")
+  "ward"                                => :surname("Ward")
+  "mr"                                  => :title(:mr)
+  "miss"                                => :title(:miss)
+  "married"                             => :title(:mrs)
+  "captain"                             => :title(:captain)
+  "man" or "gentleman" or "him"         => :man
+  "lady"                                => :woman
+  "widow"                               => :widow
+  "digs"                                => :trade(:sexton)
+  "likeness"                            => :trade(:photographer)
+  "soldier"                             => :trade(:soldier)
+  "signalman"                           => :trade(:signalman)
+  "books"                               => :trade(:librarian)
+  "sallow"                              => :village(:sallow)
+  "ambry"                               => :village(:ambry)
+  "wendmouth" or "seaside"              => :village(:wendmouth)
+  "mill"                                => :near(:mill)
+  "ducks"                               => :near(:pond)
+  "church"                              => :near(:church)
+  "tree"                                => :near(:oak)
+  "bandstand"                           => :near(:bandstand)
+  "light"                               => :near(:lighthouse)
+  "red"                                 => :door(:red)
+  "green"                               => :door(:green)
+  "blue"                                => :door(:blue)
+  "yellow"                              => :door(:yellow)
+  "black"                               => :door(:black)
+  "tall" or "duck"                      => :mark(:tall)
+  "whistle" or "whistles" or "whistler" => :mark(:whistles)
+  "bicycle" or "bicyclist"              => :mark(:bicycle)
+  "motor-car"                           => :mark(:motor_car)
+  "parrot"                              => :mark(:parrot)
+  "marrow"                              => :mark(:marrow)
+  "skates" or "skater"                  => :mark(:skates)
+  "cornet"                              => :mark(:cornet)
+  "christmas"                           => :mark(:father_christmas)
+  else                                  => none
 }
 
 const idle_words = words_of(
-  "at behind below big by cold does door down grower my near nether of old on our stamps that the "
-    + "to took under who with young"
+  "and at behind below beside big by cold does door down father grower my near nether of old on "
+    + "our player stamps that the to took under who with young"
 )
 
 // Whether a letter or a sighting has any of the phrases by which a player would know this affair.
@@ -111,6 +118,18 @@ table phrases_for(affair: Affair) -> List<Literal> {
   :mr_finch     => ["most particular", "marry me", "looking up the line"]
   :licence      => ["licence"]
   :leap_year    => ["leap year"]
+  :souls        => ["souls", "soles"]
+  :goose        => ["goose"]
+  :pudding      => ["pudding"]
+  :dinner       => ["dinner"]
+  :hind_legs    => ["hind legs"]
+  :low_note     => ["low note"]
+  :angel        => ["angel"]
+  :squeak       => ["in the night with a"]
+  :pheasants    => ["pheasants"]
+  :slide        => ["playground"]
+  :ghost        => ["white figure", "white all over"]
+  :tides        => ["tide tables"]
 }
 
 // Every affair that the text speaks of.

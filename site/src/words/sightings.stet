@@ -7,7 +7,10 @@ fn seen(leg: Leg, person: Person, fact: Fact, words: Literal) -> Sighting {
   Sighting { season: :october, leg, person, fact, words }
 }
 
-pub const sightings: List<Sighting> = [
+pub const sightings: List<Sighting> =
+  in_october + at_christmas.map(sighting => Sighting { ..sighting, season: :christmas })
+
+const in_october: List<Sighting> = [
   seen(0, :loam, :affair(:spare_room), "Airs her spare room every day, for nobody."),
   seen(0, :samuel, :affair(:quarrel), "Has not spoken to his brother since 1897."),
   seen(0, :winnie, :affair(:bones), "Came out of the quarry with something long on a barrow."),
@@ -76,4 +79,47 @@ pub const sightings: List<Sighting> = [
   ),
   seen(11, :blount, :clue(:family_in(:dublin)), "Has a cousin in Dublin, whom he outranks."),
   seen(12, :constance, :affair(:mr_finch), "Stands at her gate at dusk, looking up the line."),
+]
+
+const at_christmas: List<Sighting> = [
+  seen(0, :sprat, :affair(:souls), "Has run out of soles, and is calling the dabs young ones."),
+  seen(1, :loam, :affair(:goose), "Has fattened a goose, and goes about with a copper lid."),
+  seen(1, :dora, :clue(:mark(:skates)), "Skates round the pond backward, calling the register."),
+  seen(2, :mudd, :clue(:mark(:cornet)), "Practises the cornet down a grave, out of consideration."),
+  seen(2, :bunce, :affair(:pudding), "Has a gap in her window, just the shape of a pudding."),
+  seen(3, :bellini, :clue(:mark(:cornet)), "Plays the cornet with his head under the black cloth."),
+  seen(3, :edith, :clue(:mark(:skates)), "Skates in strict time, and shouts at those who drag."),
+  seen(
+    5,
+    :blount,
+    :clue(:mark(:father_christmas)),
+    "Is Father Christmas at the almshouses, and inspects the stockings.",
+  ),
+  seen(
+    6,
+    :rudd,
+    :clue(:mark(:father_christmas)),
+    "Goes round as Father Christmas, by boat, in his own beard.",
+  ),
+  seen(7, :dora, :affair(:slide), "Goes out to the playground last thing at night with a kettle."),
+  seen(
+    8,
+    :crake,
+    :clue(:mark(:skates)),
+    "Does her rounds on skates, and makes patients on the way.",
+  ),
+  seen(9, :fell, :affair(:tides), "Draws up the tide tables, and is hurt if the sea is late."),
+  seen(11, :crake, :affair(:pheasants), "Is expecting pheasants, and has made the bread sauce."),
+  seen(
+    12,
+    :bellini,
+    :affair(:hind_legs),
+    "Keeps a pair of dappled hind legs in camphor, and sighs.",
+  ),
+  seen(
+    13,
+    :josiah,
+    :affair(:ghost),
+    "Came off the night shift white all over, and a carter fainted.",
+  ),
 ]
