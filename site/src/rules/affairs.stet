@@ -47,24 +47,24 @@ pub table Affair | topic: Topic | label: Str {
 }
 
 pub table affairs_of(person: Person) -> List<Affair> {
-  :pike      => [:spare_room, :knitting]
+  :pike      => [:spare_room, :knitting, :ghost]
   :josiah    => [:quarrel, :accident, :ghost]
-  :dora      => [:queen, :accident, :slide]
-  :samuel    => [:quarrel, :ironwork, :specimen]
+  :dora      => [:queen, :accident, :slide, :angel]
+  :samuel    => [:quarrel, :ironwork, :specimen, :hind_legs]
   :loam      => [:spare_room, :queen, :goose]
   :finch     => [:promotion, :licence, :leap_year]
-  :gale      => [:sleep, :bats]
-  :mudd      => [:bones, :lost_head, :angel]
+  :gale      => [:sleep, :bats, :souls]
+  :mudd      => [:bones, :lost_head, :angel, :dinner]
   :bunce     => [:specimen, :mixture, :pudding]
-  :crake     => [:sleep, :mixture, :pheasants]
+  :crake     => [:sleep, :mixture, :pheasants, :squeak]
   :blount    => [:knitting, :manuscript, :dinner]
-  :winnie    => [:bones, :birthday]
+  :winnie    => [:bones, :birthday, :goose]
   :edith     => [:umbrella, :going_to_sea, :low_note]
   :rudd      => [:language, :going_to_sea, :debt, :squeak]
   :sprat     => [:manuscript, :souls]
   :bellini   => [:lost_head, :photograph, :hind_legs]
   :constance => [:umbrella, :debt, :photograph, :mr_finch]
-  :fell      => [:language, :tides]
+  :fell      => [:language, :tides, :low_note]
 }
 
 pub fn Affair.concerns(self, person: Person) -> Bool { affairs_of(person).has(self) }

@@ -1,7 +1,9 @@
-import ../words/glossary { foretells_ending, urges_writing }
-import ./clerk { Whim, careless_moves, moves_for, week_after }
+import ../words/glossary { foretells_ending, looks_to_christmas, urges_writing }
+import ./clerk { Whim, careless_moves, christmas_moves, moves_for, october_for, week_after }
 import ./moves { Move, replay }
 import ./timetable { station_on }
+import ./stories { stories_of }
+import ./legacy { Errand }
 
 fn writers(found: [Thread], letter: Letter) -> List<Writer> {
   found.filter(it => it.letter == letter).flat_map(it => it.cards.map(card => card.writer))
@@ -42,7 +44,7 @@ test "a story that begins with the last bag is told to its end" {
 }
 
 test "all sixteen stories fit in one week, and each card comes in just one pouch" {
-  mistakes = Story.all.map(story => (story.letter, story.stranger))
+  mistakes = stories_of(:october).map(story => (story.letter, story.stranger))
   var carried = 0
   for legs in 0..=leg_count {
     carried += pouch(week_after(legs, mistakes)).sum(thread => thread.cards.size)
@@ -103,6 +105,25 @@ test "whoever is sent Mr. Finch's letter, and whenever, he's advised just while 
         expect not urges_writing(card.words)
         expect not foretells_ending(card.words)
       }
+    }
+  }
+}
+
+test "all eight of Christmas's stories fit in one week, and each has three or four cards" {
+  stories = stories_of(:christmas)
+  expect stories.size == 8 and Set.of(stories.map(story => story.letter)).size == 8
+  mistakes = stories.map(story => (story.letter, story.stranger))
+  october = october_for(each(Errand.all))
+  told =
+    threads(replay(christmas_moves(october, 15, mistakes))).filter(it => it.story() is not none)
+  expect told.size == 8 and told.all(thread => 3 <= thread.cards.size <= 4)
+}
+
+test "no Christmas card looks forward to a day that the last bag would have passed" {
+  for letter in Letter.all.filter(it => it.season == :christmas) {
+    for reader in Person.all {
+      cards = cards_from(Delivery { letter, reader, leg: last_leg })
+      expect cards.map(card => card.words).filter(words => looks_to_christmas(words)) == []
     }
   }
 }

@@ -4,11 +4,13 @@ import ../game
 import ../pictures/finale { Finale }
 import ../pictures/portraits { Portrait }
 import ../rules/report { Report, report_on }
-import ../rules/stories { Story }
+import ../rules/stories { Story, stories_of }
 import ../words/endings
 
 pub view EndOfWeek() {
   live report = report_on(game.week)
+  live stories = stories_of(game.week.season())
+  live found = @stories.count(story => game.stories_found.has(story))
 
   <article class="ending">
     <Finale is_engaged={@report.ending == :engaged}/>
@@ -20,9 +22,9 @@ pub view EndOfWeek() {
       <button class="primary" on.click={duties.begin_again(game.moves)}>
         "Work the week again"
       </button>
-      <h3 class="caption">"{game.stories_found.size} of {Story.all.size} stories found"</h3>
+      <h3 class="caption">"{@found} of {@stories.size} stories found"</h3>
       <ul>
-        for story in Story.all { <Keepsake story={story}/> }
+        for story in @stories { <Keepsake story={story}/> }
       </ul>
     </div>
   </article>

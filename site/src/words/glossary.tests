@@ -159,6 +159,12 @@ pub fn foretells_ending(text: Str) -> Bool {
   has_any_word(text, "accepted engaged late marry proposal proposed weather wedding yes")
 }
 
+// Whether it has any by which it might take Christmas Day to be still to come.
+pub fn looks_to_christmas(text: Str) -> Bool {
+  ["by Christmas", "for Christmas", "on Christmas", "Christmas Eve"].any(it => text.contains(it))
+    or has_any_word(text, "tomorrow tonight wednesday thursday friday")
+}
+
 fn has_any_word(text: Str, sought: Str) -> Bool {
   words_of(text.replace("?", ".").replace("!", ".")).any(word => words_of(sought).has(word))
 }

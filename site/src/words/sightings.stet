@@ -83,12 +83,43 @@ const in_october: List<Sighting> = [
 
 const at_christmas: List<Sighting> = [
   seen(0, :sprat, :affair(:souls), "Has run out of soles, and is calling the dabs young ones."),
+  seen(
+    0,
+    :gale,
+    :affair(:souls),
+    "Has put out forty more hassocks, and prays for souls to go on them.",
+  ),
+  seen(0, :winnie, :affair(:goose), "The family's goose has vanished, and her wardrobe hisses."),
   seen(1, :loam, :affair(:goose), "Has fattened a goose, and goes about with a copper lid."),
   seen(1, :dora, :clue(:mark(:skates)), "Skates round the pond backward, calling the register."),
+  seen(
+    1,
+    :samuel,
+    :affair(:hind_legs),
+    "Works among the hind legs of horses, and prefers it to company.",
+  ),
   seen(2, :mudd, :clue(:mark(:cornet)), "Practises the cornet down a grave, out of consideration."),
   seen(2, :bunce, :affair(:pudding), "Has a gap in her window, just the shape of a pudding."),
   seen(3, :bellini, :clue(:mark(:cornet)), "Plays the cornet with his head under the black cloth."),
   seen(3, :edith, :clue(:mark(:skates)), "Skates in strict time, and shouts at those who drag."),
+  seen(
+    3,
+    :fell,
+    :affair(:low_note),
+    "Keeps something on the rock that has one low note, and calls it Bertha.",
+  ),
+  seen(
+    4,
+    :dora,
+    :affair(:angel),
+    "Needs an angel for the school tableau. The last one bit a shepherd.",
+  ),
+  seen(
+    5,
+    :crake,
+    :affair(:squeak),
+    "Comes in the night with a bag, and is blamed for what she leaves.",
+  ),
   seen(
     5,
     :blount,
@@ -108,7 +139,14 @@ const at_christmas: List<Sighting> = [
     :clue(:mark(:skates)),
     "Does her rounds on skates, and makes patients on the way.",
   ),
+  seen(
+    8,
+    :mudd,
+    :affair(:dinner),
+    "Would like to be asked to dinner. People only think of him afterward.",
+  ),
   seen(9, :fell, :affair(:tides), "Draws up the tide tables, and is hurt if the sea is late."),
+  seen(10, :pike, :affair(:ghost), "Was heard talking to a white figure, out by her washing line."),
   seen(11, :crake, :affair(:pheasants), "Is expecting pheasants, and has made the bread sauce."),
   seen(
     12,
