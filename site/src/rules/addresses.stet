@@ -65,6 +65,13 @@ pub table address(letter: Letter) -> List<Line> {
   :apparition    => [line("The whistler", [:mark(:whistles)]), line("at the red door", [:door(:red)])]
   :tides         => [line("The tall gentleman", [:mark(:tall), :man]), line("under the light", [:near(:lighthouse)])]
   :pheasants     => [line("The lady on skates", [:woman, :mark(:skates)]), line("at the blue door", [:door(:blue)])]
+  :homesick      => [line("My landlady", [:woman]), line("among the bees", [:trade(:beekeeper)])]
+  :ladder        => [line("My nephew", [:man, :family_in(:york)]), line("at the black door", [:door(:black)])]
+  :lecture       => [line("The eminent scholar", [:trade(:pupil)]), line("under the big tree", [:near(:oak)])]
+  :tea_cosy      => [line("Our Colonel", [:title(:colonel)]), at_ambry]
+  :woodworm      => [line("The dear gentleman", [:man]), line("on the bicycle", [:mark(:bicycle)])]
+  :prize         => [line("My Captain", [:title(:captain)]), line("by the bandstand", [:near(:bandstand)])]
+  :reprint       => [line("The authoress", [:woman]), line("at the fish shop", [:trade(:fishmonger)])]
 }
 
 const mr_thrupp = line("Mr. Thrupp", [:title(:mr), :surname("Thrupp")])

@@ -44,24 +44,31 @@ pub table Affair | topic: Topic | label: Str {
   slide | :dark_nights | "a slide in the playground"
   ghost | :dark_nights | "a figure in white"
   tides | :dark_nights | "the tide tables"
+  lodger | :home | "a lodger"
+  ladder | :family | "a ladder"
+  plesiosaur | :nature | "a plesiosaur"
+  stokehold | :home | "sixty stokers"
+  woodpeckers | :remedies | "the woodpeckers in the Ark"
+  navigation | :family | "navigation"
+  eel | :work | "a conger eel"
 }
 
 pub table affairs_of(person: Person) -> List<Affair> {
   :pike      => [:spare_room, :knitting, :ghost]
   :josiah    => [:quarrel, :accident, :ghost]
   :dora      => [:queen, :accident, :slide, :angel]
-  :samuel    => [:quarrel, :ironwork, :specimen, :hind_legs]
-  :loam      => [:spare_room, :queen, :goose]
+  :samuel    => [:quarrel, :ironwork, :specimen, :hind_legs, :ladder]
+  :loam      => [:spare_room, :queen, :goose, :lodger]
   :finch     => [:promotion, :licence, :leap_year]
-  :gale      => [:sleep, :bats, :souls]
+  :gale      => [:sleep, :bats, :souls, :woodpeckers]
   :mudd      => [:bones, :lost_head, :angel, :dinner]
   :bunce     => [:specimen, :mixture, :pudding]
   :crake     => [:sleep, :mixture, :pheasants, :squeak]
-  :blount    => [:knitting, :manuscript, :dinner]
-  :winnie    => [:bones, :birthday, :goose]
+  :blount    => [:knitting, :manuscript, :dinner, :stokehold]
+  :winnie    => [:bones, :birthday, :goose, :plesiosaur]
   :edith     => [:umbrella, :going_to_sea, :low_note]
-  :rudd      => [:language, :going_to_sea, :debt, :squeak]
-  :sprat     => [:manuscript, :souls]
+  :rudd      => [:language, :going_to_sea, :debt, :squeak, :navigation]
+  :sprat     => [:manuscript, :souls, :eel]
   :bellini   => [:lost_head, :photograph, :hind_legs]
   :constance => [:umbrella, :debt, :photograph, :mr_finch]
   :fell      => [:language, :tides, :low_note]

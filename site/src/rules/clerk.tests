@@ -2,9 +2,10 @@
 import ./letters { Letter }
 import ./moves { Move, replay }
 import ./people { Person }
-import ./stories { Story }
+import ./stories { Story, stories_of }
 import ./week { Week }
 import ./legacy { Errand }
+import ./timetable { Season }
 
 // Works the first few legs, and sends every letter to the right person but for the `mistakes`.
 pub fn moves_for(legs: Int, mistakes: [(Letter, Person)] = []) -> List<Move> {
@@ -25,6 +26,16 @@ pub table october_for(errand: Errand) -> List<Move> {
   :licence     => moves_for(15, [(:umbrella, :edith)])
   :dead_letter => moves_for(15, [(:umbrella, :edith), (:proposal, :sprat)])
   :leap_year   => moves_for(15)
+}
+
+// The mistakes that begin all of a week's stories.
+pub fn every_mistake(season: Season) -> List<(Letter, Person)> {
+  stories_of(season).map(story => (story.letter, story.stranger))
+}
+
+// The fullest Christmas, with all twenty of its letters in the rack before the last bag.
+pub fn unsorted_christmas() -> List<Move> {
+  christmas_moves(moves_for(15, every_mistake(:october)), 0) + List.filled(14, Move.fling)
 }
 
 fn work_on(take earlier: List<Move>, legs: Int, mistakes: [(Letter, Person)]) -> List<Move> {

@@ -3,6 +3,8 @@ import ./letters { Letter }
 import ./people { Person }
 import ./report { report_on }
 import ./week { Week }
+import ./stories { Story }
+import ../words/contents { sender }
 
 // The letter that October's ending gives the clerk to deliver.
 pub table Errand | letter: Letter {
@@ -18,21 +20,54 @@ claim every errand: Errand {
   }
 }
 
+// The friendship that a letter carries forward.
+pub table sequel_to(letter: Letter) -> Story? {
+  :homesick => :quiet_room
+  :ladder   => :brothers
+  :lecture  => :colleague
+  :tea_cosy => :fleet
+  :woodworm => :sermons
+  :prize    => :navigation
+  :reprint  => :elephant
+  else      => none
+}
+
+// Each of October's friendships has one sequel, and no other story has any.
+claim every story: Story {
+  Letter.all.count(letter => sequel_to(letter) == story)
+    == Int(story.kind == :friendship and story.letter.season == :october)
+}
+
+// A sequel is from the same sender, is for October's stranger, and concerns nobody else.
+claim every letter: Letter {
+  if sequel_to(letter) is some(story) {
+    letter.season == :christmas
+      and sender(letter) == sender(story.letter)
+      and letter.postmark == story.letter.postmark
+      and letter.intended == story.stranger
+      and every person: Person {
+        letter.subject.concerns(person) == (person == story.stranger)
+      }
+  }
+}
+
 // `returners` are those who sent the proposal back.
-pub data Legacy { errand: Errand, returners: List<Person> }
+pub data Legacy { errand: Errand, stories: List<Story>, returners: List<Person> }
 
 pub fn legacy_of(october: Week) -> Legacy {
-  errand: Errand = match report_on(october).ending {
+  report = report_on(october)
+  errand: Errand = match report.ending {
     :engaged => :licence
     :proposal_astray => :dead_letter
     :still_meaning_to => :leap_year
   }
 
-  Legacy { errand, returners: october.returners(:proposal) }
+  Legacy { errand, stories: report.stories, returners: october.returners(:proposal) }
 }
 
 // Whether this letter is in the post at Christmas.
 pub fn Legacy.brings(self, letter: Letter) -> Bool {
   if letter is :licence | :dead_letter | :leap_year { return letter == @errand.letter }
+  if sequel_to(letter) is some(story) { return @stories.has(story) }
   letter.season == :christmas
 }

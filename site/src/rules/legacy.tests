@@ -2,6 +2,7 @@ import ./clerk { christmas_moves, keeping, moves_for, october_for }
 import ./moves { Move, replay, year_after }
 import ./addresses { address }
 import ./timetable { day_on, days, station_on }
+import ./stories { stories_of }
 
 fn errands_in(week: Week) -> List<Letter> {
   week.letters_in(:rack).filter(letter => Errand.all.any(errand => errand.letter == letter))
@@ -62,4 +63,27 @@ test "at least six of them name no village, and come aboard on a run to another"
     clues = address(letter).flat_map(line => line.clues)
     station_on(letter.leg) != letter.intended.station and not clues.any(clue => clue is :village(_))
   })
+}
+
+fn sequels_after(october: List<Move>) -> List<(Text, Person)> {
+  week = replay(christmas_moves(october, 15))
+  extra = Letter.all.filter(it => week.places.has(it) and it.leg > 0 and not regulars().has(it))
+  extra.map(letter => (Text(sender(letter).name), letter.intended))
+}
+
+test "a friendship brings one more letter, from its sender to its stranger, and no other story does" {
+  story = each(stories_of(:october))
+  sequels = sequels_after(moves_for(15, [(story.letter, story.stranger)]))
+  expect sequels
+    == if story.kind == :friendship {
+      [(Text(sender(story.letter).name), story.stranger)]
+    } else {
+      []
+    }
+}
+
+test "it does so too if it began by being passed on, or with October's last bag" {
+  expect sequels_after(moves_for(15, [(:room, :blount)])) == [("Mr. Edwin Moss", :loam)]
+  late = keeping([:runaway], moves_for(14)) + [:bag(:runaway, :rudd), :fling]
+  expect sequels_after(late) == [("Percy", :rudd)]
 }

@@ -47,6 +47,14 @@ pub table Letter | season: Season | leg: Leg | postmark: Postmark | intended: Pe
   apparition | :christmas | 11 | :london | :josiah | :ghost
   tides | :christmas | 12 | :portsmouth | :fell | :tides
   pheasants | :christmas | 13 | :york | :crake | :pheasants
+  // Each of these comes only if one of October's friendships began.
+  homesick | :christmas | 5 | :bath | :loam | :lodger
+  ladder | :christmas | 2 | :york | :samuel | :ladder
+  lecture | :christmas | 7 | :oxford | :winnie | :plesiosaur
+  tea_cosy | :christmas | 10 | :portsmouth | :blount | :stokehold
+  woodworm | :christmas | 4 | :bath | :gale | :woodpeckers
+  prize | :christmas | 8 | :leeds | :rudd | :navigation
+  reprint | :christmas | 14 | :london | :sprat | :eel
 }
 
 pub Letter is Json

@@ -1,5 +1,7 @@
 import ../words/glossary { foretells_ending, looks_to_christmas, urges_writing }
-import ./clerk { Whim, careless_moves, christmas_moves, moves_for, october_for, week_after }
+import ./clerk {
+  Whim, careless_moves, christmas_moves, every_mistake, moves_for, october_for, week_after,
+}
 import ./moves { Move, replay }
 import ./timetable { station_on }
 import ./stories { stories_of }
@@ -44,7 +46,7 @@ test "a story that begins with the last bag is told to its end" {
 }
 
 test "all sixteen stories fit in one week, and each card comes in just one pouch" {
-  mistakes = stories_of(:october).map(story => (story.letter, story.stranger))
+  mistakes = every_mistake(:october)
   var carried = 0
   for legs in 0..=leg_count {
     carried += pouch(week_after(legs, mistakes)).sum(thread => thread.cards.size)
@@ -112,7 +114,7 @@ test "whoever is sent Mr. Finch's letter, and whenever, he's advised just while 
 test "all eight of Christmas's stories fit in one week, and each has three or four cards" {
   stories = stories_of(:christmas)
   expect stories.size == 8 and Set.of(stories.map(story => story.letter)).size == 8
-  mistakes = stories.map(story => (story.letter, story.stranger))
+  mistakes = every_mistake(:christmas)
   october = october_for(each(Errand.all))
   told =
     threads(replay(christmas_moves(october, 15, mistakes))).filter(it => it.story() is not none)

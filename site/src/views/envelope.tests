@@ -2,7 +2,7 @@ import test_tabs { BrowserTab, css }
 import ../rules/moves { Move }
 import ../words/glossary { clues_in_address }
 import ./player { open_after, open_with }
-import ../rules/clerk { christmas_moves, october_for }
+import ../rules/clerk { christmas_moves, october_for, unsorted_christmas }
 import ../rules/legacy { Errand }
 
 with test_tabs
@@ -41,6 +41,12 @@ table postmark_on(letter: Letter) -> (Literal, Int) {
   :apparition                           => ("London", 24)
   :tides                                => ("Portsmouth", 25)
   :pheasants                            => ("York", 25)
+  :homesick or :woodworm                => ("Bath", 22)
+  :ladder                               => ("York", 21)
+  :lecture                              => ("Oxford", 23)
+  :tea_cosy                             => ("Portsmouth", 24)
+  :prize                                => ("Leeds", 23)
+  :reprint                              => ("London", 25)
 }
 
 // Expects all that's shown of the letter in hand, on its face and against the lamp.
@@ -75,6 +81,16 @@ test "so does the proposal's" { inspect(open_after(14, [(:umbrella, :edith)]), :
 test "so does Christmas's first letter, whichever it is" {
   errand = each(Errand.all)
   inspect(open_with(christmas_moves(october_for(errand), 0)), errand.letter)
+}
+
+test "and so does each of the other letters that can come at Christmas" {
+  set_time_limit(120s)
+  tab = open_with(unsorted_christmas())
+  rack = Letter.all.filter(it => it.season == :christmas and it is not :dead_letter | :leap_year)
+  for slot, letter in rack {
+    tab.click(css(".rack li:nth-child({slot + 1}) button"))
+    inspect(tab, letter)
+  }
 }
 
 test "an envelope is endorsed by everyone who has sent it back, in order" {

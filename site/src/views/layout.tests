@@ -1,10 +1,9 @@
 import test_tabs { BoundingBox, BrowserTab, css, wait }
-import ../rules/clerk { moves_for }
+import ../rules/clerk { every_mistake, moves_for }
 import ../rules/moves { Move, replay }
 import ./player { bag_for, call_on, fling_bag, go_on, open_after, open_with }
 import ../rules/letters { Letter }
 import ../rules/people { Person, residents }
-import ../rules/stories { Story }
 
 with test_tabs
 
@@ -184,7 +183,7 @@ fn are_last_buttons_in_sight(moves: List<Move>) -> Bool {
 
 test "at 1280 by 800, each of October's endings shows its buttons without scrolling" {
   set_time_limit(120s)
-  all_stories = Story.all.map(story => (story.letter, story.stranger))
+  all_stories = every_mistake(:october)
   mistakes =
     each(List<(Letter, Person)>(), all_stories, all_stories + [(Letter.proposal, Person.sprat)])
   expect are_last_buttons_in_sight(moves_for(15, mistakes))

@@ -6,37 +6,37 @@ pub type Hand = copperplate | scrawl | capitals | typed
 pub data Sender { name: Literal, hand: Hand }
 
 pub table sender(letter: Letter) -> Sender {
-  :room          => Sender { name: "Mr. Edwin Moss", hand: :copperplate }
-  :apology       => Sender { name: "Aunt Tabitha", hand: :scrawl }
-  :bone          => Sender { name: "Prof. Ingleby", hand: :scrawl }
-  :complaint     => Sender { name: "Lady Purefoy", hand: :copperplate }
-  :socks         => Sender { name: "Stoker Alfie", hand: :capitals }
-  :gate          => Sender { name: "Mr. Hobday", hand: :typed }
-  :insomnia      => Sender { name: "Mrs. Wakeling", hand: :scrawl }
-  :runaway       => Sender { name: "Percy", hand: :capitals }
-  :likeness      => Sender { name: "Mrs. Pomfret", hand: :copperplate }
-  :queen         => Sender { name: "Mr. Chamberlain", hand: :typed }
-  :rejection     => Sender { name: "Miss Quill", hand: :typed }
-  :bats          => Sender { name: "The Archdeacon", hand: :copperplate }
-  :vacancy       => Sender { name: "Old Tom Bevan", hand: :capitals }
-  :catalogue     => Sender { name: "Mr. Budd", hand: :typed }
-  :mixture       => Sender { name: "Mrs. Myfanwy Rees", hand: :scrawl }
-  :hat           => Sender { name: "Mr. Lovibond", hand: :copperplate }
-  :birthday      => Sender { name: "Granny Tapp", hand: :scrawl }
-  :licence       => Sender { name: "The Bishop's Registrar", hand: :typed }
-  :leap_year     => Sender { name: "Miss Constance Ward", hand: :copperplate }
-  :soles         => Sender { name: "Skipper Grice", hand: :capitals }
-  :poulterer     => Sender { name: "Mr. Gammidge", hand: :typed }
-  :pudding       => Sender { name: "Miss Amory", hand: :copperplate }
-  :pantomime     => Sender { name: "Mr. Montague Vane", hand: :scrawl }
-  :oratorio      => Sender { name: "Sir Hubert Thrale", hand: :scrawl }
-  :angel         => Sender { name: "Mr. Chisholm", hand: :typed }
-  :wrong_present => Sender { name: "Mabel, aged 6", hand: :capitals }
-  :invitation    => Sender { name: "Mr. Desmond Tighe", hand: :copperplate }
-  :slide         => Sender { name: "Inspector Grimble", hand: :typed }
-  :apparition    => Sender { name: "Mr. Lucian Prewitt", hand: :copperplate }
-  :tides         => Sender { name: "Mr. Pica, printer", hand: :typed }
-  :pheasants     => Sender { name: "Sir Giles Hartop", hand: :scrawl }
+  :room or :homesick     => Sender { name: "Mr. Edwin Moss", hand: :copperplate }
+  :apology or :ladder    => Sender { name: "Aunt Tabitha", hand: :scrawl }
+  :bone or :lecture      => Sender { name: "Prof. Ingleby", hand: :scrawl }
+  :complaint             => Sender { name: "Lady Purefoy", hand: :copperplate }
+  :socks or :tea_cosy    => Sender { name: "Stoker Alfie", hand: :capitals }
+  :gate                  => Sender { name: "Mr. Hobday", hand: :typed }
+  :insomnia or :woodworm => Sender { name: "Mrs. Wakeling", hand: :scrawl }
+  :runaway or :prize     => Sender { name: "Percy", hand: :capitals }
+  :likeness              => Sender { name: "Mrs. Pomfret", hand: :copperplate }
+  :queen                 => Sender { name: "Mr. Chamberlain", hand: :typed }
+  :rejection or :reprint => Sender { name: "Miss Quill", hand: :typed }
+  :bats                  => Sender { name: "The Archdeacon", hand: :copperplate }
+  :vacancy               => Sender { name: "Old Tom Bevan", hand: :capitals }
+  :catalogue             => Sender { name: "Mr. Budd", hand: :typed }
+  :mixture               => Sender { name: "Mrs. Myfanwy Rees", hand: :scrawl }
+  :hat                   => Sender { name: "Mr. Lovibond", hand: :copperplate }
+  :birthday              => Sender { name: "Granny Tapp", hand: :scrawl }
+  :licence               => Sender { name: "The Bishop's Registrar", hand: :typed }
+  :leap_year             => Sender { name: "Miss Constance Ward", hand: :copperplate }
+  :soles                 => Sender { name: "Skipper Grice", hand: :capitals }
+  :poulterer             => Sender { name: "Mr. Gammidge", hand: :typed }
+  :pudding               => Sender { name: "Miss Amory", hand: :copperplate }
+  :pantomime             => Sender { name: "Mr. Montague Vane", hand: :scrawl }
+  :oratorio              => Sender { name: "Sir Hubert Thrale", hand: :scrawl }
+  :angel                 => Sender { name: "Mr. Chisholm", hand: :typed }
+  :wrong_present         => Sender { name: "Mabel, aged 6", hand: :capitals }
+  :invitation            => Sender { name: "Mr. Desmond Tighe", hand: :copperplate }
+  :slide                 => Sender { name: "Inspector Grimble", hand: :typed }
+  :apparition            => Sender { name: "Mr. Lucian Prewitt", hand: :copperplate }
+  :tides                 => Sender { name: "Mr. Pica, printer", hand: :typed }
+  :pheasants             => Sender { name: "Sir Giles Hartop", hand: :scrawl }
   :umbrella or :overdue or :regatta or :weather or :proposal or :dead_letter => mr_finch
 }
 
@@ -79,6 +79,13 @@ pub table message(letter: Letter) -> Literal {
   :apparition               => "A white figure has been seen on your premises after dark. I have waited all my life to meet one. May I come and sit up for it?"
   :tides                    => "Your tide tables for 1909 are printed. Owing to an error, they have left out high water in March. Could this be arranged at your end?"
   :pheasants                => "Every year I send you pheasants for saving my life. I now learn from a London man that there was nothing the matter with me. Well?"
+  :homesick                 => "I am at my sister's for the holiday. She has eleven clocks, and I keep listening for B flat. Is it presuming in a lodger to be homesick?"
+  :ladder                   => "It was good to see you both on one sofa. I went up to the attic for the holly, and it struck me halfway whose ladder I was on. You had better fetch it."
+  :lecture                  => "Our plesiosaur goes before the Society in January, and you are to speak first. I have moved the meeting to four o'clock, and ordered milk for ninety."
+  :tea_cosy                 => "Dear Mother, all the stokehold has warm feet. The lads have learned how, and made you a tea cosy. It began as a sock. We took a row each."
+  :woodworm                 => "I now lie awake on Mondays, waiting for Tuesday. You have quite convinced me about the woodpeckers. But what did Noah do about the woodworm?"
+  :prize                    => "Dear Captain, they have given me the arithmetic prize. I looked inside and it is ALL navigation. Did you know about this?"
+  :reprint                  => "The eel has sold out, and a bishop has preached against it. We are printing five thousand more. I cannot eat or work. What happens next?"
 }
 
 pub table proper_reply(letter: Letter) -> Literal {
@@ -119,4 +126,11 @@ pub table proper_reply(letter: Letter) -> Literal {
   :apparition    => "That is me. It is flour. If they mentioned an unearthly noise as well, it is “Good King Wenceslas”."
   :tides         => "I have put it to the sea, and it cannot see its way. Print them again."
   :pheasants     => "There is nothing the matter with you because of the exercise you get in shooting them. Continue the treatment."
+  :homesick      => "The bees are asleep, so since November the humming has been me. Come home, Mr. Moss. I said spring, but I have dusted the clock on the landing, and I find that I am asking."
+  :ladder        => "Told Josiah. If we had it back we should have to settle whose it is. Keep it. Both coming for New Year. Same sofa."
+  :lecture       => "I will speak if I may stand on something. I have just found another neck. Either there are two of them or we have been VERY wrong. Is it not lovely?"
+  :tea_cosy      => "Cosy received. Tension deplorable. Have worn it to church. All sixty will report here on their next leave, for heels. Something in my eye, so will close. Mother."
+  :woodworm      => "Madam, that is what the woodpeckers were FOR. I have waited thirty-one years to say it. There is more, and it will not go on a card. Is there a train to Bath on Tuesdays?"
+  :prize         => "I have suspected it for some time. Tell nobody, or they will all want to come. A man with a prize cannot be ship's boy, so in August you are Mate. The parrot has been told."
+  :reprint       => "The eel had a sister. That is all you get until you come for your whelks. I wrapped a cod in the first chapter by mistake, and the customer has been back twice for more cod."
 }

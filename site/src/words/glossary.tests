@@ -17,6 +17,8 @@ pub fn clues_in_address(line: Str, postmark: Postmark) -> List<Clue> {
       is_denied = true
     } else if word is "mother" | "aunt" | "sister" | "granddaughter" {
       clues += [:woman, :family_in(postmark)]
+    } else if word == "nephew" {
+      clues += [:man, :family_in(postmark)]
     } else if word == "cousin" {
       clues.push(:family_in(postmark))
     } else if meaning_of(word) is some(clue) {
@@ -48,14 +50,18 @@ table meaning_of(word: Str) -> Clue? {
   "ward"                                => :surname("Ward")
   "mr"                                  => :title(:mr)
   "miss"                                => :title(:miss)
+  "colonel"                             => :title(:colonel)
   "married"                             => :title(:mrs)
   "captain"                             => :title(:captain)
   "man" or "gentleman" or "him"         => :man
-  "lady"                                => :woman
+  "lady" or "landlady" or "authoress"   => :woman
   "widow"                               => :widow
   "digs"                                => :trade(:sexton)
   "likeness"                            => :trade(:photographer)
   "soldier"                             => :trade(:soldier)
+  "bees"                                => :trade(:beekeeper)
+  "scholar"                             => :trade(:pupil)
+  "fish"                                => :trade(:fishmonger)
   "signalman"                           => :trade(:signalman)
   "books"                               => :trade(:librarian)
   "sallow"                              => :village(:sallow)
@@ -85,8 +91,8 @@ table meaning_of(word: Str) -> Clue? {
 }
 
 const idle_words = words_of(
-  "and at behind below beside big by cold does door down father grower my near nether of old on "
-    + "our player stamps that the to took under who with young"
+  "among and at behind below beside big by cold dear does door down eminent father grower my near "
+    + "nether of old on our player shop stamps that the to took under who with young"
 )
 
 // Whether a letter or a sighting has any of the phrases by which a player would know this affair.
@@ -130,6 +136,13 @@ table phrases_for(affair: Affair) -> List<Literal> {
   :slide        => ["playground"]
   :ghost        => ["white figure", "white all over"]
   :tides        => ["tide tables"]
+  :lodger       => ["lodger"]
+  :ladder       => ["ladder"]
+  :plesiosaur   => ["plesiosaur"]
+  :stokehold    => ["stokehold"]
+  :woodpeckers  => ["woodpeckers"]
+  :navigation   => ["navigation"]
+  :eel          => [" eel"]
 }
 
 // Every affair that the text speaks of.

@@ -98,6 +98,12 @@ const at_christmas: List<Sighting> = [
     :affair(:hind_legs),
     "Works among the hind legs of horses, and prefers it to company.",
   ),
+  seen(
+    1,
+    :samuel,
+    :clue(:family_in(:york)),
+    "Sends his aunt in York a poker every year. She has thirty.",
+  ),
   seen(2, :mudd, :clue(:mark(:cornet)), "Practises the cornet down a grave, out of consideration."),
   seen(2, :bunce, :affair(:pudding), "Has a gap in her window, just the shape of a pudding."),
   seen(3, :bellini, :clue(:mark(:cornet)), "Plays the cornet with his head under the black cloth."),
