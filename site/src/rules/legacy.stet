@@ -1,16 +1,16 @@
 // What an October leaves to the Christmas that follows it.
 import ./letters { Letter }
 import ./people { Person }
-import ./report { report_on }
+import ./report { Ending, report_on }
 import ./week { Week }
 import ./stories { Story }
 import ../words/contents { sender }
 
-// The letter that October's ending gives the clerk to deliver.
-pub table Errand | letter: Letter {
-  licence        | :licence
-  dead_letter    | :dead_letter
-  leap_year      | :leap_year
+// The letter that October's ending gives the clerk to deliver, and how Christmas may end.
+pub table Errand | letter: Letter | happy: Ending  | sorry: Ending {
+  licence        | :licence       | :married       | :wedding_put_off
+  dead_letter    | :dead_letter   | :heard_at_last | :still_unheard
+  leap_year      | :leap_year     | :he_said_yes   | :leap_year_lost
 }
 
 // An errand's letter comes on Monday's first run, and concerns only its owner.
@@ -59,7 +59,7 @@ pub fn legacy_of(october: Week) -> Legacy {
   errand: Errand = match report.ending {
     :engaged => :licence
     :proposal_astray => :dead_letter
-    :still_meaning_to => :leap_year
+    else => :leap_year
   }
 
   Legacy { errand, stories: report.stories, returners: october.returners(:proposal) }

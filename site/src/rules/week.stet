@@ -362,3 +362,8 @@ pub fn Week.is_finch_encouraged(self) -> Bool {
     delivery.letter.is_from_finch() and delivery.outcome() == :stranger_answered
   })
 }
+
+// Whether it's Christmas, and the letter that October's ending left is in its owner's house.
+pub fn Week.is_errand_done(self) -> Bool {
+  @legacy is some(left) and @places.get(left.errand.letter) is some(:house(_))
+}

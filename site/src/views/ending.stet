@@ -18,7 +18,7 @@ pub view EndOfWeek() {
       <h2>{endings.headline(@report.ending)}</h2>
       <p>{endings.epilogue(@report.ending)}</p>
       <Tally report={@report}/>
-      <p><b>"From the Postmaster General: "</b><i>{endings.memorandum(@report.standing())}</i></p>
+      <p><b>"From the Postmaster General: "</b><i>{endings.memorandum(@report.standing(), @report.season)}</i></p>
       <button class="primary" on.click={duties.begin_again(game.moves)}>
         "Work the week again"
       </button>

@@ -154,7 +154,7 @@ test "a courtship that begins on Thursday night is in time for Friday's post" {
 test "a story that the last bag begins is too late just if it's a courtship, and he didn't propose" {
   set_time_limit(120s)
   story = each(Story.wrong_umbrella, Story.fourpence, Story.gentleman_moved, Story.navigation)
-  ending = each(Ending.all)
+  ending = each(Ending.engaged, Ending.proposal_astray, Ending.still_meaning_to)
   earlier: Story = if story == :fourpence { :wrong_umbrella } else { :fourpence }
   reader = if ending == :still_meaning_to { earlier.letter.intended } else { earlier.stranger }
   var moves = keeping([story.letter], moves_for(14, [(earlier.letter, reader)]))

@@ -43,7 +43,7 @@ proof fn whole_week_adds_up(week: Week) {
   claim Letter.all.count(letter => is_with_owner(week, letter))
       + Letter.all.count(letter => is_with_stranger(week, letter))
       + Letter.all.count(letter => week.is_in_van(letter))
-    == 21
+    == letter_count(week)
 
   posted_are_counted_once(week, Letter.all)
   if week.places.has(:proposal) {
