@@ -1,9 +1,9 @@
 // The clerk's moves. A game is saved as a list of them, so no saved text can break its rules.
 import json { Json }
-import ./legacy { legacy_of }
+import ./legacy { legacy_of, sequel_to }
 import ./letters { Letter }
 import ./people { Person }
-import ./week { Week }
+import ./week { Place, Week }
 
 pub type Move = bag(Letter, Person) | take_back(Letter) | fling | on_to_christmas
 pub Move is Json
@@ -39,3 +39,31 @@ pub fn year_after(moves: [Move]) -> Year {
 }
 
 pub fn replay(moves: [Move]) -> Week { year_after(moves).week }
+
+// Christmas follows the October that led to it, going by what's in October's houses and van.
+pub proof fn follows_october(year: Year, october: Week, letter: Letter) {
+  require year.october == some(october)
+  claim year.week.places.has(letter) == (letter.leg <= year.week.leg and is_called_for(letter, october))
+
+  // Whoever returned the proposal in October can't be sent it again, but its owner always can.
+  claim every delivery in october.deliveries {
+    if delivery.letter == :proposal and delivery.answerer() is none {
+      not year.week.can_bag(:dead_letter, delivery.reader)
+    }
+  }
+
+  claim year.week.legacy is some(left) and not left.returners.has(:constance)
+}
+
+spec fn is_called_for(letter: Letter, october: Week) -> Bool {
+  if sequel_to(letter) is some(story) {
+    return october.places.get(story.letter) == some(Place.house(story.stranger))
+  }
+
+  match letter {
+    :licence => october.places.get(:proposal) == some(Place.house(:constance))
+    :dead_letter => october.is_in_van(:proposal)
+    :leap_year => october.places.has(:weather)
+    else => letter.season == :christmas
+  }
+}

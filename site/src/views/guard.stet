@@ -7,7 +7,7 @@ pub view Guard() {
     <GuardPortrait/>
     <div>
       <h2 class="caption">"Mr. Noakes, the guard"</h2>
-      <p role="status">{advice(game.week.leg, game.week.is_finch_encouraged())}</p>
+      <p role="status">{advice(game.week)}</p>
     </div>
   </aside>
 }

@@ -3,6 +3,7 @@ import ../rules/letters { Letter }
 import ../rules/people { Person }
 
 pub fn on_returning(letter: Letter, person: Person) -> Literal {
+  if letter.season == :christmas { return christmas_refusal(letter, person) }
   if person == :finch and letter.is_from_finch() {
     return "This is from me. I have read it, and I must say that I do not see what the fellow is driving at."
   }
@@ -29,6 +30,30 @@ table usual_refusal(person: Person) -> Literal {
   :bellini   => "I have looked at it in every light, and it is not a likeness of me."
   :constance => "This has been put on the wrong shelf. There is no fine on this occasion."
   :fell      => "You are well off your course. Go about, and try again on the next tide."
+}
+
+table christmas_refusal(letter: Letter, person: Person) -> Literal {
+  :dead_letter | :finch     => "This is from me. Do you mean that she has never had it? I have been bearing her silence like a man since October."
+  :leap_year   | :constance => "This is from me. I did not wait nineteen years to write it in order to have it back by return."
+  :licence     | :constance => "I can find no errata, but this is for Mr. Finch. Please do not lose it. I have bought a hat."
+  _            | :pike      => "Not mine. I pegged it out to dry and it has frozen, so do not bend it."
+  _            | :josiah    => "Not mine. Some of the white is flour and some is snow. You will find out which by the stove."
+  _            | :dora      => "This is not for me. As it is the holidays, I have only underlined the mistakes. Yours is on the front."
+  _            | :samuel    => "No. Merry Christmas."
+  _            | :loam      => "The bees are asleep, and I did not think it worth waking them for this."
+  _            | :finch     => "I fear that the points have frozen, and sent this to me. I meant to enclose a card. I may yet."
+  _            | :gale      => "There is no room for it here. I am aware how that sounds, at this season."
+  _            | :mudd      => "Not mine. I would have put it away for you, but the ground is like iron."
+  _            | :bunce     => "Not ours, dear. It got into the mincemeat, and Mr. Bunce had it in his pie. He has had his wish."
+  _            | :crake     => "It has been out in the cold, and has gone to the wrong chest. Keep it warm, and get a second opinion."
+  _            | :blount    => "Not mine. Nobody likes a retreat through snow, but it must go back the way it came."
+  _            | :winnie    => "This is not for me. I have shaken it and held it to the fire, and there is NO postal order."
+  _            | :edith     => "Not mine. Still, it is the first thing to come to my door since Advent that did not sing flat."
+  _            | :rudd      => "Not mine. The parrot wishes you the compliments of the season, or words to that effect."
+  _            | :sprat     => "Not mine. It has been on the slab with the oysters, and is as fresh as when you sent it."
+  _            | :bellini   => "A great deal of white, and then the wrong person. It is like all my pictures in this weather."
+  _            | :constance => "This is not mine. The library is closed for the holiday, but I have made an exception and stamped it."
+  _            | :fell      => "Visibility is poor, and you have run aground on my mat. I have floated you off."
 }
 
 pub fn on_passing(person: Person, to: Person) -> Text {
