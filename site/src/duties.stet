@@ -73,11 +73,12 @@ pub fn close_pouch() {
   Window.focus("work")
 }
 
-pub fn begin_again(seen: [Move]) {
-  if not game.start_new_week(seen) {
-    toasts.show("Another tab has changed the week, so it has been kept.")
-  }
+pub fn go_on_to_christmas() { turn_to_new_week(game.go_on_to_christmas(game.moves)) }
 
+pub fn begin_again(seen: [Move]) { turn_to_new_week(game.start_new_week(seen)) }
+
+fn turn_to_new_week(has_begun: Bool) {
+  if not has_begun { toasts.show("Another tab has changed the week, so it has been kept.") }
   attention.clear()
   Window.focus("work")
 }

@@ -1,8 +1,8 @@
-// The week that's being played, which the browser keeps between visits.
+// The game that's being played, which the browser keeps between visits.
 import json { Json }
 import storage
 import ./rules/letters { Letter }
-import ./rules/moves { Move, replay }
+import ./rules/moves { Move, year_after }
 import ./rules/notes { notes_so_far }
 import ./rules/people { Person }
 import ./rules/report { report_on }
@@ -14,8 +14,9 @@ Progress is Json
 live progress = storage.slot("progress", Progress {})
 
 pub live moves = @progress.value.moves
-pub live week = replay(@moves)
-pub live notebook = notes_so_far(@week)
+pub live year = year_after(@moves)
+pub live week = @year.week
+pub live notebook = @year.weeks().flat_map(notes_so_far)
 
 pub fn bag(letter: Letter, person: Person) {
   @progress.change(saved => saved.moves.push(:bag(letter, person)))
@@ -25,12 +26,16 @@ pub fn take_back(letter: Letter) {
   @progress.change(saved => saved.moves.push(:take_back(letter)))
 }
 
-// A fling and a fresh start can't be undone, so each takes the moves that the clerk had seen on
-// deciding. It does nothing, and returns false, if another tab has changed them since.
-pub fn fling(seen: [Move]) -> Bool {
+// A fling, going on and a fresh start can't be undone, so each takes the moves that the clerk had
+// seen on deciding. It does nothing, and returns false, if another tab has changed them since.
+pub fn fling(seen: [Move]) -> Bool { follow_with(seen, :fling) }
+
+pub fn go_on_to_christmas(seen: [Move]) -> Bool { follow_with(seen, :on_to_christmas) }
+
+fn follow_with(seen: [Move], move: Move) -> Bool {
   @progress.change(saved => {
     if saved.moves != seen { return false }
-    saved.moves.push(:fling)
+    saved.moves.push(move)
     true
   })
 }
@@ -47,8 +52,8 @@ pub fn start_new_week(seen: [Move]) -> Bool {
 pub live stories_found = @progress.value.stories()
 
 fn Progress.stories(self) -> List<Story> {
-  this_week = report_on(replay(@moves)).stories
-  Story.all.filter(story => this_week.has(story) or @earlier_stories.has(story))
+  this_year = year_after(@moves).weeks().flat_map(week => report_on(week).stories)
+  Story.all.filter(story => this_year.has(story) or @earlier_stories.has(story))
 }
 
 // What the player has written on people's cards. It's kept from one week to the next.

@@ -32,6 +32,11 @@ fn Year.make(edit self, move: Move) {
   }
 }
 
+// The weeks so far, in order.
+pub fn Year.weeks(self) -> List<Week> {
+  if @october is some(october) { [october, @week] } else { [@week] }
+}
+
 pub fn year_after(moves: [Move]) -> Year {
   var year = Year()
   for move in moves { year.make(move) }

@@ -1,12 +1,26 @@
-// The clerk's copies of every postcard that has come through the van this week.
+// The clerk's copies of every postcard that has come through the van this year.
 import ../game
 import ../rules/postcards { threads }
+import ../rules/week { Week }
 import ./thread { Cards, ThreadHeading }
 
 pub view Album() {
-  live all = threads(game.week)
+  if game.year.october is some(october) {
+    <h2 class="caption">"Christmas"</h2>
+    <Threads week={game.week}/>
+    <h2 class="caption">"October"</h2>
+    <Threads week={october}/>
+  } else {
+    <Threads week={game.week}/>
+  }
+}
 
-  if @all.is_empty() {
+view Threads(week: Week) {
+  live all = threads(week)
+
+  if @all.is_empty() and week.is_over() {
+    <p>"None came."</p>
+  } else if @all.is_empty() {
     <p>"None yet. Postcards have no envelopes, so you can hardly help reading the replies."</p>
   }
   for thread in @all {

@@ -12,6 +12,7 @@
 h2 { margin: 0; font-size: 2.1rem; font-style: italic; font-weight: 400; line-height: 1.1; }
 h3 { color: var(--post-red); }
 p { max-width: 44rem; margin: 0; font-size: 1.05rem; line-height: 1.35; }
+.choices { display: flex; flex-wrap: wrap; justify-content: center; gap: 8px 12px; }
 
 dl, ul { display: grid; grid-template-columns: repeat(4, 1fr); gap: 6px; width: 100%; margin: 0; padding: 0; }
 dl { padding: 8px 0; border-block: 3px double var(--rule); }

@@ -19,9 +19,12 @@ pub view EndOfWeek() {
       <p>{endings.epilogue(@report.ending)}</p>
       <Tally report={@report}/>
       <p><b>"From the Postmaster General: "</b><i>{endings.memorandum(@report.standing(), @report.season)}</i></p>
-      <button class="primary" on.click={duties.begin_again(game.moves)}>
-        "Work the week again"
-      </button>
+      <div class="choices">
+        if @report.season == :october {
+          <button class="primary" on.click={duties.go_on_to_christmas()}>"On to Christmas"</button>
+        }
+        <button on.click={duties.begin_again(game.moves)}>"Work the week again"</button>
+      </div>
       <h3 class="caption">"{@found} of {@stories.size} stories found"</h3>
       <ul>
         for story in @stories { <Keepsake story={story}/> }

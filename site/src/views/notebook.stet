@@ -21,8 +21,8 @@ view NotesOn(person: Person) {
     <NameLink person={person} name={person.full_name()}/>
     <ul>
       for i, note in @notes key i {
-        <li>
-          if note.leg == game.week.leg and note.leg > 0 {
+        <li class.earlier={note.season != game.week.season()}>
+          if note.season == game.week.season() and note.leg == game.week.leg and note.leg > 0 {
             <mark>{note.words}</mark>
           } else {
             {note.words}

@@ -22,6 +22,7 @@ ul { margin: 0; padding: 0; list-style: none; }
 
 .known { flex: 1; }
 .notes li { margin: 0 0 4px; color: var(--blue-ink); font-size: 0.94rem; font-style: italic; line-height: 1.15; }
+.notes .earlier { color: var(--faded-ink); }
 
 input {
   width: 100%;

@@ -6,6 +6,7 @@ import ../rules/letters { Letter }
 import ../rules/moves { Move }
 import ../rules/people { Person }
 import ./rack { RackScroller }
+import ../rules/addresses { written }
 
 // This lets a test stay in the simulated browser, which is much quicker but has no layout.
 pub data IdleScroller {}
@@ -45,3 +46,17 @@ pub fn fling_bag(tab: BrowserTab) {
 }
 
 pub fn go_on(tab: BrowserTab) { tab.click(css(".onward")) }
+
+// Works some legs, going by what the envelopes say, and sends every letter to its owner.
+pub fn work_plainly(tab: BrowserTab, legs: Int) {
+  for _ in 0..legs {
+    for address in tab.texts(css(".slotted")) {
+      letter = Letter.all.first_where(it => written(it) == address) else panic("no such letter")
+      tab.click(address)
+      bag_for(tab, letter.intended)
+    }
+
+    fling_bag(tab)
+    go_on(tab)
+  }
+}
