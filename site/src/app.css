@@ -13,7 +13,7 @@
 
 header { grid-area: title; display: flex; align-items: center; gap: 8px; }
 main { grid-area: work; display: flex; flex-direction: column; outline: none; color: var(--paper); }
-h1 { flex: 1; margin: 0; color: var(--brass); font-size: 1.65rem; font-style: italic; font-weight: 400; white-space: nowrap; }
+h1 { flex: 1; margin: 0; color: var(--brass); font-size: min(1.65rem, 6.2vw); font-style: italic; font-weight: 400; white-space: nowrap; }
 
 @media (max-width: 1080px) {
   .van { grid-template: "title" 44px "guard" "work" "book" / minmax(0, 1fr); padding-inline: 10px; }

@@ -1,4 +1,4 @@
-// To the Tall Miss Ward: a week of sorting vaguely addressed letters on a mail train.
+// To the Tall Miss Ward: two weeks of sorting vaguely addressed letters on a mail train.
 import icons { Icon }
 import widgets/dialog
 import widgets/toasts
@@ -57,21 +57,24 @@ view Page() {
 view Masthead() {
   <header inert={duties.is_flinging}>
     <h1>"To the Tall Miss Ward"</h1>
-    <button
-      class="brass icon"
-      aria-label="How to play"
-      data-tip="How to play"
-      on.click={@is_asking_for_help = true}
-    >
+    <IconButton label="How to play" on.click={@is_asking_for_help = true}>
       <Icon name={icons.circle_question_mark}/>
-    </button>
-    <button
-      class="brass icon"
-      aria-label="Start the week again"
-      data-tip="Start the week again"
-      on.click={duties.ask_to_begin_again()}
-    >
-      <Icon name={icons.rotate_ccw}/>
-    </button>
+    </IconButton>
+    if game.week.season() == :october {
+      <IconButton label="Start the week again" on.click={duties.ask_to_begin_again(:october)}>
+        <Icon name={icons.rotate_ccw}/>
+      </IconButton>
+    } else {
+      <IconButton label="Start Christmas again" on.click={duties.ask_to_begin_again(:christmas)}>
+        <Icon name={icons.rotate_ccw}/>
+      </IconButton>
+      <IconButton label="Go back to a fresh October" on.click={duties.ask_to_begin_again(:october)}>
+        <Icon name={icons.leaf}/>
+      </IconButton>
+    }
   </header>
+}
+
+view IconButton(label: Str, children: view(), ...button) {
+  <button class="brass icon" aria-label={label} data-tip={label} ...>children()</button>
 }

@@ -164,3 +164,98 @@ test "a pouch has only its own week's sightings" {
   fling_bag(tab)
   expect tab.texts(css(".sighting b")) == ["Mr. Obadiah Mudd.", "Mrs. Gwen Bunce."]
 }
+
+// Everything that's on the page, in the notes and in each thread of the album.
+fn whole_page(tab: BrowserTab) -> Text {
+  tab.click("Notes")
+  var page = tab.texts(css("body")).join("")
+  tab.click("Postcards")
+  for at in 1..=tab.count(css(".books details")) {
+    tab.click(css(".books details:nth-of-type({at}) summary"))
+    page.add(tab.texts(css("details[open]")).join(""))
+  }
+
+  page
+}
+
+// Flings every bag that's left with nothing in it, and returns the slots before the last.
+fn let_the_post_pile_up(tab: BrowserTab) -> List<Text> {
+  var slots = List<Text>()
+  while tab.count(css("#fling")) == 1 {
+    slots = tab.texts(css(".slotted"))
+    tab.click(css("#fling"))
+    tab.click("Fling anyway")
+    wait(2s)
+    go_on(tab)
+  }
+
+  slots
+}
+
+test "two friendships last through a reload and a fresh Christmas, but not a fresh October" {
+  set_time_limit(120s)
+  tab = open_with(moves_for(15, [(:bone, :winnie), (:room, :blount)]))
+  expect tally(tab) == "19, 0, 2, 0"
+  tab.click("On to Christmas")
+  tab.click("Postcards")
+  tab.click(css(".thread-title", text: "My Learned Colleague"))
+  expect tab.texts(css("details[open] .words")).size == 4
+  expect tab.name_of(css("details[open] .postcard:nth-child(2) .postage svg"))
+    == "Postmarked Cold Ambry, 12 October 1908"
+
+  work_plainly(tab, 7)
+  wait(1m)
+  wednesday = whole_page(tab)
+  tab.reload()
+  expect whole_page(tab) == wednesday and wednesday.contains("Wednesday 23 December 1908")
+  work_plainly(tab, 8)
+  expect tally(tab) == "15, 0, 0, 0"
+  first = whole_page(tab)
+  expect first.contains("Prof. Ingleby wrote: Our plesiosaur") and first.contains("in a lodger")
+
+  tab.click("Work Christmas again")
+  tab.click("Start again")
+  slots = let_the_post_pile_up(tab)
+  expect slots.size == 15 and slots.has("The eminent scholar under the big tree")
+  expect slots.has("My landlady among the bees")
+
+  tab.click("Work a fresh October")
+  tab.click("Start again")
+  expect tab.texts(css(".date")) == ["Monday 12 October 1908"]
+  work_plainly(tab, 15)
+  expect tab.texts(css(".found")) == ["A Room That Does Not Tick", "My Learned Colleague"]
+  tab.click("On to Christmas")
+  work_plainly(tab, 15)
+  expect tally(tab) == "13, 0, 0, 0"
+  second = whole_page(tab)
+  expect not second.contains("plesiosaur") and not second.contains("lodger")
+}
+
+test "each way to start again says what would be lost, and a no loses nothing" {
+  (legs, button, loss) = each(
+    (4, "Start Christmas again", "Christmas's sorting and postcards will be lost. October stays"),
+    (15, "Work Christmas again", "Christmas's sorting and postcards will be lost. October stays"),
+    (4, "Go back to a fresh October", "The sorting and postcards of both weeks will be lost"),
+    (15, "Work a fresh October", "The sorting and postcards of both weeks will be lost"),
+  )
+  tab = open_with(christmas_moves(moves_for(15), legs))
+  before = tab.stored(:local, "progress")
+  tab.click(button)
+  expect tab.has_text(css("dialog"), loss)
+  tab.click("Cancel")
+  expect tab.stored(:local, "progress") == before
+}
+
+test "the stories of both weeks are kept for good, and each ending lists only its own" {
+  set_time_limit(120s)
+  tab = open_with(christmas_moves(moves_for(15, [(:hat, :josiah)]), 2, [(:soles, :gale)]))
+  tab.click("Go back to a fresh October")
+  tab.click("Start again")
+  _ = let_the_post_pile_up(tab)
+  expect tab.is_visible("1 of 16 stories found")
+  expect tab.texts(css(".found")) == ["The Hat in Mill Lane"]
+  tab.click("On to Christmas")
+  _ = let_the_post_pile_up(tab)
+  expect tab.is_visible("1 of 8 stories found") and tab.texts(css(".found")) == ["Forty Souls"]
+  expect tally(tab) == "0, 0, 0, 13"
+}

@@ -6,7 +6,7 @@ import ./game
 import ./rules/letters { Letter }
 import ./rules/moves { Move, replay }
 import ./rules/people { Person }
-import ./rules/timetable { last_leg, next_call }
+import ./rules/timetable { Season, last_leg, next_call }
 import ./rules/week { Week }
 
 // This is as long as the animation in views/window.css.
@@ -75,23 +75,33 @@ pub fn close_pouch() {
 
 pub fn go_on_to_christmas() { turn_to_new_week(game.go_on_to_christmas(game.moves)) }
 
-pub fn begin_again(seen: [Move]) { turn_to_new_week(game.start_new_week(seen)) }
+pub fn begin_again(seen: [Move], season: Season) {
+  turn_to_new_week(game.start_again(seen, season))
+}
 
 fn turn_to_new_week(has_begun: Bool) {
-  if not has_begun { toasts.show("Another tab has changed the week, so it has been kept.") }
+  if not has_begun {
+    toasts.show("Another tab has changed the week, so it has been kept.")
+  }
+
   attention.clear()
   Window.focus("work")
 }
 
-pub action ask_to_begin_again() {
+pub action ask_to_begin_again(season: Season) {
   skip if running
 
   seen = game.moves
-  is_sure = await dialog.confirm(
-    "Go back to Monday morning?",
-    detail: "This week's sorting and postcards will be lost. Your pencilled notes are kept.",
-    accept: "Start again",
-    is_destructive: true,
-  )
-  if is_sure { begin_again(seen) }
+  (question, loss) = warning(game.week.season(), season)
+  if await dialog.confirm(question, detail: loss, accept: "Start again", is_destructive: true) {
+    begin_again(seen, season)
+  }
+}
+
+// What the clerk is asked before going back from one week to the start of the same or an earlier
+// one.
+table warning(from: Season, to: Season) -> (Literal, Literal) {
+  :october   | _          => ("Go back to Monday morning?", "This week's sorting and postcards will be lost. Your pencilled notes are kept.")
+  :christmas | :christmas => ("Start Christmas again?", "Christmas's sorting and postcards will be lost. October stays as it was, and your pencilled notes and the stories that you've found are kept.")
+  :christmas | :october   => ("Go back to a fresh October?", "The sorting and postcards of both weeks will be lost, and so will all that October has led to. Your pencilled notes and the stories that you've found are kept.")
 }

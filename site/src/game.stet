@@ -2,11 +2,12 @@
 import json { Json }
 import storage
 import ./rules/letters { Letter }
-import ./rules/moves { Move, year_after }
+import ./rules/moves { Move, rewind, year_after }
 import ./rules/notes { notes_so_far }
 import ./rules/people { Person }
 import ./rules/report { report_on }
 import ./rules/stories { Story }
+import ./rules/timetable { Season }
 
 data Progress { moves: List<Move> = [], earlier_stories: List<Story> = [] }
 Progress is Json
@@ -40,10 +41,10 @@ fn follow_with(seen: [Move], move: Move) -> Bool {
   })
 }
 
-pub fn start_new_week(seen: [Move]) -> Bool {
+pub fn start_again(seen: [Move], season: Season) -> Bool {
   @progress.change(saved => {
     if saved.moves != seen { return false }
-    saved = Progress { moves: [], earlier_stories: saved.stories() }
+    saved = Progress { moves: rewind(seen, season), earlier_stories: saved.stories() }
     true
   })
 }

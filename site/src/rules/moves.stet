@@ -4,6 +4,7 @@ import ./legacy { legacy_of, sequel_to }
 import ./letters { Letter }
 import ./people { Person }
 import ./week { Place, Week }
+import ./timetable { Season }
 
 pub type Move = bag(Letter, Person) | take_back(Letter) | fling | on_to_christmas
 pub Move is Json
@@ -45,10 +46,23 @@ pub fn year_after(moves: [Move]) -> Year {
 
 pub fn replay(moves: [Move]) -> Week { year_after(moves).week }
 
+// The moves that bring a game back to the first morning of one of its weeks.
+pub fn rewind(moves: [Move], season: Season) -> List<Move> {
+  var year = Year(), kept = List<Move>()
+  for move in moves {
+    if year.week.season() == season { break }
+    year.make(move)
+    kept.push(move)
+  }
+
+  kept
+}
+
 // Christmas follows the October that led to it, going by what's in October's houses and van.
 pub proof fn follows_october(year: Year, october: Week, letter: Letter) {
   require year.october == some(october)
-  claim year.week.places.has(letter) == (letter.leg <= year.week.leg and is_called_for(letter, october))
+  claim year.week.places.has(letter)
+    == (letter.leg <= year.week.leg and is_called_for(letter, october))
 
   // Whoever returned the proposal in October can't be sent it again, but its owner always can.
   claim every delivery in october.deliveries {
