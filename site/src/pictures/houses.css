@@ -3,7 +3,8 @@ svg { display: block; width: 100%; height: auto; overflow: visible; }
 .shadow { fill: #0002; }
 .door { stroke: #fffaeb; stroke-width: 2; }
 .knob { fill: #fff3c9; }
-.shrub { fill: #58733f; }
+.shrub { fill: var(--shrub, #58733f); }
+.snow { fill: #fbfdff; stroke: #b9c8da; stroke-width: 1; }
 .thatch { fill: #ab8548; }
 .ridge { fill: none; stroke: #84632f; stroke-width: 2; }
 .eaves { fill: none; stroke: #7d4434; stroke-width: 8; stroke-linecap: round; stroke-linejoin: round; }

@@ -19,7 +19,7 @@ table paint(door: Door) -> Literal {
 
 const walls: [Literal; _] = ["#f3e7cb", "#d9a583", "#e9d3a4", "#cfc6b4", "#ecc9b8"]
 
-pub view HousePicture(person: Person) {
+pub view HousePicture(person: Person, is_snowy: Bool) {
   <svg viewBox="-56 -150 112 154" aria-hidden="true">
     <ellipse class="shadow" rx="54" ry="4"/>
     <g fill={walls[Int(person) % walls.size]}>
@@ -29,6 +29,7 @@ pub view HousePicture(person: Person) {
         :townhouse => <Townhouse/>
       }
     </g>
+    if is_snowy { <RoofSnow build={build_of(person)}/> }
     <path class="door" fill={paint(person.door)} d="M-11 0v-28a11 9 0 0 1 22 0V0z"/>
     <circle class="knob" cx="6" cy="-16" r="1.6"/>
     <path
@@ -36,6 +37,23 @@ pub view HousePicture(person: Person) {
       d="M{if person.plot % 2 == 0 { -54 } else { 28 }} 1q-2-14 8-13q6-8 12 1q8 2 6 12z"
     />
   </svg>
+}
+
+view RoofSnow(build: Build) {
+  match build {
+    :cottage => <path
+      class="snow"
+      d="M-52-58q4-22 17-32h70q13 10 17 32q-8 6-16-1q-10 8-20-1q-14 6-28-1q-12 9-24 2q-8 6-16 1z"
+    />
+    :gabled => <path
+      class="snow"
+      d="M-51-62L0-117l51 55q-7 3-11-6q-9 0-13-13q-9-1-12-12L0-107l-15 14q-3 11-12 12q-4 13-13 13q-4 9-11 6z"
+    />
+    :townhouse => <path
+      class="snow"
+      d="M-46-98l14-23h64l14 23q-8 4-14-3q-10 7-20-1q-12 7-24 0q-10 8-20 1q-6 7-14 3z"
+    />
+  }
 }
 
 view Cottage() {

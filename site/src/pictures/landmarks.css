@@ -10,9 +10,13 @@ svg { display: block; width: 100%; overflow: visible; }
 .gold { fill: #e0a53c; }
 .amber { fill: #cc8232; }
 .russet { fill: #a85c2a; }
-.willow { fill: #6f9150; }
-.bank { fill: #6b8547; }
+.willow { fill: var(--willow, #6f9150); }
+.bank { fill: var(--shrub, #6b8547); }
 .water { fill: #7fb5c9; }
+.snow { fill: #fbfdff; stroke: #b9c8da; stroke-width: 1; }
+.bough, .twig, .rime { fill: none; stroke: #59402e; stroke-width: 11; stroke-linecap: round; }
+.twig { stroke-width: 4; }
+.rime { stroke: #fbfdff; stroke-width: 3; }
 .lamp { fill: #ffe9a0; }
 .beam { fill: none; stroke: #59402e; stroke-width: 2; }
 .reeds { stroke: #4b6636; stroke-width: 2; stroke-linecap: round; }

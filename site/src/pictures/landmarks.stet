@@ -1,17 +1,44 @@
 // The landmarks that addresses go by. Each is drawn with the middle of its base at the origin.
 import ../rules/valley { Landmark }
 
-pub view LandmarkPicture(landmark: Landmark) {
+pub view LandmarkPicture(landmark: Landmark, is_snowy: Bool) {
   <svg viewBox="-70 -210 140 220" role="img" aria-label="The {landmark.name}">
     match landmark {
       :mill => <Mill/>
       :pond => <Pond/>
       :church => <Church/>
-      :oak => <Oak/>
+      :oak => if is_snowy { <BareOak/> } else { <Oak/> }
       :bandstand => <Bandstand/>
       :lighthouse => <Lighthouse/>
     }
+    if is_snowy { <SnowOn landmark={landmark}/> }
   </svg>
+}
+
+pub view SnowOn(landmark: Landmark) {
+  match landmark {
+    :mill => <path
+      class="snow"
+      d="M-22-125q22-32 44 0q-11-2-14-8h-16q-3 6-14 8zM-44 2q14-12 34-3zM10 0q20-11 36 2z"
+    />
+    :pond => <path
+      class="snow"
+      d="M-54-76q2-42 32-44q38 0 41 44q-8-14-16-8q-8-16-20-8q-10-10-18 2q-12-4-19 14z"
+    />
+    :church => <path
+      class="snow"
+      d="M-8-62v-21h54l10 23q-8 5-14-2q-10 7-18-1q-10 8-18 1q-7 5-14 0zM-42-142l13-42l13 42q-7-6-13 0q-6-6-13 0z"
+    />
+    :oak => <path class="snow" d="M-46 2q20-16 46-8q26-8 48 8z"/>
+    :bandstand => <path
+      class="snow"
+      d="M-46-80Q-14-94 0-124Q14-94 46-80q-14 1-22-7q-12 5-24-4q-12 9-24 4q-8 8-22 7z"
+    />
+    :lighthouse => <path
+      class="snow"
+      d="M-12-181L0-198l12 17q-12-5-24 0zM-50 1l11-17l19 2l-6 8zM24-13l16-3L52 1l-26-6z"
+    />
+  }
 }
 
 view Mill() {
@@ -51,7 +78,7 @@ view Pond() {
   }
 }
 
-view Church() {
+pub view Church() {
   <path class="stone" d="M-50 0v-108h42v56h60V0z"/>
   <path class="shade" d="M-8 0v-52h8V0z"/>
   <path class="slate" d="M-54-106l25-76l25 76zM-8-50v-30h52l13 30z"/>
@@ -73,6 +100,19 @@ view Oak() {
   <circle class="gold" cx="-4" cy="-152" r="28"/>
   <circle class="gold" cx="-42" cy="-118" r="17"/>
   <path class="amber" d="M-44 0q8-7 18 0zM28 0q10-8 22 0z"/>
+}
+
+view BareOak() {
+  <path class="timber" d="M-22 0q14-14 11-62h22Q10-12 24 0z"/>
+  <path class="bough" d="M-5-58q-8-30-36-48M0-58q4-40-3-78M5-58q10-28 36-46"/>
+  <path
+    class="twig"
+    d="M-41-106l-22-8m22 8l-8-30m8 30l10-36M-22-88l-34 2M-3-136l-16-28m16 28l4-38m-4 38l22-26M0-104l-20-20M0-98l24-32M41-104l24-10m-24 10l6-34M24-88l36 4"
+  />
+  <path
+    class="rime"
+    d="M-16-86q-10-15-25-25l-21-7M17-87q10-14 24-22l23-9M-36-90l-19 0M38-90l21 2M-6-145l-11-21M5-150l12-15"
+  />
 }
 
 view Bandstand() {

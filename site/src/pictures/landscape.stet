@@ -57,3 +57,16 @@ pub view Lineside() {
     <path class="posts" d="M0 291h2000"/>
   </svg>
 }
+
+pub view Snowfall() {
+  <svg class="layer" viewBox="0 0 1000 300" role="img" aria-label="Falling snow"><Flakes/></svg>
+}
+
+// Each flake is drawn again 300 units higher, so that sliding them that far leaves no seam.
+pub view Flakes() {
+  <g class="flakes">
+    for flake in 0..70 {
+      <path d="M{flake * 373 % 1000} {flake * flake * 37 % 300}v0.1m0-300v0.1"/>
+    }
+  </g>
+}

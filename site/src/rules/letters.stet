@@ -7,54 +7,54 @@ import ./valley { Postmark }
 
 pub table Letter | season: Season | leg: Leg | postmark: Postmark | intended: Person
     | subject: Affair {
-  room        | :october   | 0  | :bath       | :pike      | :spare_room
-  apology     | :october   | 0  | :york       | :josiah    | :quarrel
-  bone        | :october   | 1  | :oxford     | :mudd      | :bones
-  umbrella    | :october   | 2  | :sallow     | :constance | :umbrella
-  complaint   | :october   | 2  | :reading    | :rudd      | :language
-  socks       | :october   | 3  | :portsmouth | :pike      | :knitting
-  gate        | :october   | 3  | :leeds      | :samuel    | :ironwork
-  insomnia    | :october   | 4  | :bath       | :crake     | :sleep
-  runaway     | :october   | 5  | :leeds      | :edith     | :going_to_sea
-  likeness    | :october   | 5  | :york       | :bellini   | :lost_head
-  queen       | :october   | 6  | :london     | :loam      | :queen
-  rejection   | :october   | 7  | :london     | :blount    | :manuscript
-  bats        | :october   | 7  | :oxford     | :gale      | :bats
-  overdue     | :october   | 8  | :sallow     | :constance | :debt
-  vacancy     | :october   | 9  | :cardiff    | :finch     | :promotion
-  catalogue   | :october   | 9  | :reading    | :samuel    | :specimen
-  mixture     | :october   | 10 | :cardiff    | :bunce     | :mixture
-  regatta     | :october   | 11 | :sallow     | :constance | :photograph
-  hat         | :october   | 12 | :london     | :dora      | :accident
-  birthday    | :october   | 13 | :dublin     | :winnie    | :birthday
+  room          | :october   | 0  | :bath       | :pike      | :spare_room
+  apology       | :october   | 0  | :york       | :josiah    | :quarrel
+  bone          | :october   | 1  | :oxford     | :mudd      | :bones
+  umbrella      | :october   | 2  | :sallow     | :constance | :umbrella
+  complaint     | :october   | 2  | :reading    | :rudd      | :language
+  socks         | :october   | 3  | :portsmouth | :pike      | :knitting
+  gate          | :october   | 3  | :leeds      | :samuel    | :ironwork
+  insomnia      | :october   | 4  | :bath       | :crake     | :sleep
+  runaway       | :october   | 5  | :leeds      | :edith     | :going_to_sea
+  likeness      | :october   | 5  | :york       | :bellini   | :lost_head
+  queen         | :october   | 6  | :london     | :loam      | :queen
+  rejection     | :october   | 7  | :london     | :blount    | :manuscript
+  bats          | :october   | 7  | :oxford     | :gale      | :bats
+  overdue       | :october   | 8  | :sallow     | :constance | :debt
+  vacancy       | :october   | 9  | :cardiff    | :finch     | :promotion
+  catalogue     | :october   | 9  | :reading    | :samuel    | :specimen
+  mixture       | :october   | 10 | :cardiff    | :bunce     | :mixture
+  regatta       | :october   | 11 | :sallow     | :constance | :photograph
+  hat           | :october   | 12 | :london     | :dora      | :accident
+  birthday      | :october   | 13 | :dublin     | :winnie    | :birthday
   // Mr. Finch posts only one of these two, depending on the week that he's had.
-  weather     | :october   | 14 | :sallow     | :constance | :mr_finch
-  proposal    | :october   | 14 | :sallow     | :constance | :mr_finch
+  weather       | :october   | 14 | :sallow     | :constance | :mr_finch
+  proposal      | :october   | 14 | :sallow     | :constance | :mr_finch
   // Just one of these three comes at Christmas, depending on how October ended.
-  licence     | :christmas | 0  | :oxford     | :finch     | :licence
-  dead_letter | :christmas | 0  | :sallow     | :constance | :mr_finch
-  leap_year   | :christmas | 0  | :wendmouth  | :finch     | :leap_year
+  licence       | :christmas | 0  | :oxford     | :finch     | :licence
+  dead_letter   | :christmas | 0  | :sallow     | :constance | :mr_finch
+  leap_year     | :christmas | 0  | :wendmouth  | :finch     | :leap_year
   // These twelve come every Christmas.
-  soles | :christmas | 0 | :hull | :sprat | :souls
-  poulterer | :christmas | 1 | :london | :loam | :goose
-  pudding | :christmas | 2 | :reading | :bunce | :pudding
-  pantomime | :christmas | 3 | :bristol | :bellini | :hind_legs
-  oratorio | :christmas | 4 | :worcester | :edith | :low_note
-  angel | :christmas | 6 | :bath | :mudd | :angel
-  wrong_present | :christmas | 7 | :bristol | :rudd | :squeak
-  invitation | :christmas | 8 | :dublin | :blount | :dinner
-  slide | :christmas | 9 | :worcester | :dora | :slide
-  apparition | :christmas | 11 | :london | :josiah | :ghost
-  tides | :christmas | 12 | :portsmouth | :fell | :tides
-  pheasants | :christmas | 13 | :york | :crake | :pheasants
+  soles         | :christmas | 0  | :hull       | :sprat     | :souls
+  poulterer     | :christmas | 1  | :london     | :loam      | :goose
+  pudding       | :christmas | 2  | :reading    | :bunce     | :pudding
+  pantomime     | :christmas | 3  | :bristol    | :bellini   | :hind_legs
+  oratorio      | :christmas | 4  | :worcester  | :edith     | :low_note
+  angel         | :christmas | 6  | :bath       | :mudd      | :angel
+  wrong_present | :christmas | 7  | :bristol    | :rudd      | :squeak
+  invitation    | :christmas | 8  | :dublin     | :blount    | :dinner
+  slide         | :christmas | 9  | :worcester  | :dora      | :slide
+  apparition    | :christmas | 11 | :london     | :josiah    | :ghost
+  tides         | :christmas | 12 | :portsmouth | :fell      | :tides
+  pheasants     | :christmas | 13 | :york       | :crake     | :pheasants
   // Each of these comes only if one of October's friendships began.
-  homesick | :christmas | 5 | :bath | :loam | :lodger
-  ladder | :christmas | 2 | :york | :samuel | :ladder
-  lecture | :christmas | 7 | :oxford | :winnie | :plesiosaur
-  tea_cosy | :christmas | 10 | :portsmouth | :blount | :stokehold
-  woodworm | :christmas | 4 | :bath | :gale | :woodpeckers
-  prize | :christmas | 8 | :leeds | :rudd | :navigation
-  reprint | :christmas | 14 | :london | :sprat | :eel
+  homesick      | :christmas | 5  | :bath       | :loam      | :lodger
+  ladder        | :christmas | 2  | :york       | :samuel    | :ladder
+  lecture       | :christmas | 7  | :oxford     | :winnie    | :plesiosaur
+  tea_cosy      | :christmas | 10 | :portsmouth | :blount    | :stokehold
+  woodworm      | :christmas | 4  | :bath       | :gale      | :woodpeckers
+  prize         | :christmas | 8  | :leeds      | :rudd      | :navigation
+  reprint       | :christmas | 14 | :london     | :sprat     | :eel
 }
 
 pub Letter is Json

@@ -29,14 +29,14 @@ pub table Story   | letter: Letter | stranger: Person | kind: Kind  | title: Str
   gentleman_moved | :regatta       | :bellini         | :courtship  | "The Gentleman Moved"
   millstone       | :hat           | :josiah          | :muddle     | "The Hat in Mill Lane"
   // Christmas's stories.
-  forty_souls | :soles | :gale | :muddle | "Forty Souls"
-  gladstone | :poulterer | :winnie | :friendship | "Gladstone in the Wardrobe"
-  back_half | :pantomime | :samuel | :friendship | "A Supporting Part"
-  bertha | :oratorio | :fell | :friendship | "Eleven Bars for Bertha"
-  still_angel | :angel | :dora | :muddle | "The Angel Who Kept Still"
-  tin_patient | :wrong_present | :crake | :muddle | "No Exchanges"
-  fourteenth | :invitation | :mudd | :friendship | "The Fourteenth Guest"
-  nightshirt | :apparition | :pike | :friendship | "The Late Mr. Pike"
+  forty_souls     | :soles         | :gale            | :muddle     | "Forty Souls"
+  gladstone       | :poulterer     | :winnie          | :friendship | "Gladstone in the Wardrobe"
+  back_half       | :pantomime     | :samuel          | :friendship | "A Supporting Part"
+  bertha          | :oratorio      | :fell            | :friendship | "Eleven Bars for Bertha"
+  still_angel     | :angel         | :dora            | :muddle     | "The Angel Who Kept Still"
+  tin_patient     | :wrong_present | :crake           | :muddle     | "No Exchanges"
+  fourteenth      | :invitation    | :mudd            | :friendship | "The Fourteenth Guest"
+  nightshirt      | :apparition    | :pike            | :friendship | "The Late Mr. Pike"
 }
 
 pub Story is Json
@@ -46,7 +46,9 @@ pub fn stories_of(season: Season) -> List<Story> {
 }
 
 // A story's stranger can still be reached when its letter comes aboard.
-claim every story: Story { next_call(story.letter.leg, story.stranger.station) != :no_more }
+claim every story: Story {
+  next_call(story.letter.leg, story.stranger.station) != :no_more
+}
 
 pub fn story_begun_by(delivery: Delivery) -> Story? {
   claim (result is not none) == (delivery.outcome() == :stranger_answered)

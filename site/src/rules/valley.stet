@@ -35,7 +35,7 @@ pub table Postmark | label: Str {
   sallow           | "Nether Sallow"
   york             | "York"
   wendmouth        | "Wendmouth"
-  bristol | "Bristol"
-  hull | "Hull"
-  worcester | "Worcester"
+  bristol          | "Bristol"
+  hull             | "Hull"
+  worcester        | "Worcester"
 }

@@ -13,18 +13,23 @@ pub view EndOfWeek() {
   live found = @stories.count(story => game.stories_found.has(story))
 
   <article class="ending">
-    <Finale is_engaged={@report.ending == :engaged}/>
+    <Finale ending={@report.ending}/>
     <div class="sheet">
       <h2>{endings.headline(@report.ending)}</h2>
       <p>{endings.epilogue(@report.ending)}</p>
       <Tally report={@report}/>
-      <p><b>"From the Postmaster General: "</b><i>{endings.memorandum(@report.standing(), @report.season)}</i></p>
+      <p>
+        <b>"From the Postmaster General: "</b>
+        <i>{endings.memorandum(@report.standing(), @report.season)}</i>
+      </p>
       <div class="choices">
         if @report.season == :october {
           <button class="primary" on.click={duties.go_on_to_christmas()}>"On to Christmas"</button>
           <button on.click={duties.begin_again(game.moves, :october)}>"Work the week again"</button>
         } else {
-          <button class="primary" on.click={duties.ask_to_begin_again(:christmas)}>"Work Christmas again"</button>
+          <button class="primary" on.click={duties.ask_to_begin_again(:christmas)}>
+            "Work Christmas again"
+          </button>
           <button on.click={duties.ask_to_begin_again(:october)}>"Work a fresh October"</button>
         }
       </div>

@@ -22,7 +22,9 @@ pub view PersonCard(person: Person) {
     <div class="known">
       <ul class="notes">
         for i, note in game.notebook key i {
-          if note.person == person { <li class.earlier={note.season != game.week.season()}>{note.words}</li> }
+          if note.person == person {
+            <li class.earlier={note.season != game.week.season()}>{note.words}</li>
+          }
         }
       </ul>
       <input

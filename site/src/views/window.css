@@ -37,6 +37,12 @@
   --far: #5d6b96; --grass: #8b8468; --glass: #f5b84f;
 }
 
+/* At Christmas the ground is white, and the lamps are lit all day. */
+.snowy { --far: #c5d2e2; --near: #dde6f0; --grass: #f1f5fa; --lane: #bcc7d8; --shrub: #d3deea; --willow: #9a9a78; --glass: #e9b253; }
+.snowy.scene-sallow { --sky: #8fa6bf; --horizon: #ecd9d0; }
+.snowy.scene-ambry { --sky: #7c98b8; --horizon: #cdd8e4; }
+.snowy.scene-wendmouth { --sky: #2c3160; --horizon: #b98a94; --cloud: #c9b4c866; --far: #46527e; --grass: #c9cde4; --lane: #9ea4c6; }
+
 .village { position: absolute; inset: 0; animation: arrive 0.7s ease-out; }
 
 @keyframes arrive { from { translate: 12% 0; opacity: 0; } }

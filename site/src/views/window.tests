@@ -1,5 +1,6 @@
 import test_tabs { BrowserTab, css, role, wait }
-import ./player { open_after }
+import ../rules/clerk { christmas_moves, moves_for }
+import ./player { open_after, open_with }
 
 with test_tabs
 
@@ -59,4 +60,16 @@ test "the train stays at its own station while the clerk looks at another" {
   tab = open_after(1)
   tab.click(role(:tab, "Wendmouth"))
   expect tab.texts(css("[role=tab]:has(.train)")) == ["Cold Ambry"]
+}
+
+test "at Christmas snow lies on every roof and landmark, and the doors are the same colors" {
+  station = each(Station.all)
+  views = [moves_for(0), christmas_moves(moves_for(15), 0)].map(moves => {
+    tab = open_with(moves)
+    tab.click(css("[role=tab]", text: station.label))
+    snow = [css(".house .snow"), css(".landmark .snow"), role(:img, "Falling snow")]
+    (snow.map(target => Int(tab.count(target))), paints_in(tab, station))
+  })
+
+  expect views[0].0 == [0, 0, 0] and views[1].0 == [6, 2, 1] and views[0].1 == views[1].1
 }

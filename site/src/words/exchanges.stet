@@ -88,47 +88,47 @@ pub table exchange(story: Story) -> List<Literal> {
     "Half a ton. It seems that Miss Dora saved your life, sir. I have sent her a sack of flour. If I were you I should say no more about the hat.",
   ]
   // Any of these may be begun by the last bag, so none looks forward to Christmas Day.
-  :forty_souls => [
+  :forty_souls     => [
     "Send them all. It does not matter how low they have lain. I shall meet the train, and have asked the parish for beds and warm clothing. Are they Church or Chapel?",
     "Mostly Dover, and a few lemon. Never been asked about clothing. I should not warm them until you want them. Some people take the heads off first, but you know your own business.",
     "I met the train with the choir. There was a silence, and then Mr. Mudd went for a frying pan. It got about that there was supper in church, and I counted ninety-one souls besides yours. There is a precedent, with loaves.",
   ]
-  :gladstone => [
+  :gladstone       => [
     "Who told you? He is in my wardrobe and his name is Gladstone. There is NO price. If you send a man, I should tell you that I have dug a pit.",
     "Madam, I have been forty years in poultry, and have never been introduced to any. I find that it puts one off. What is he like?",
     "He is horrid. He bites everybody and has eaten my Sunday hat. I do not see that that is a reason. I am often horrid myself.",
     "No more do I. I have sent your mother a ham, and a certificate that he is unfit for the table. There is one in my yard with a look of Disraeli. I have not been able to sell him since your card. What do they like to do?",
   ]
-  :back_half => [
+  :back_half       => [
     "Can come. Have been at that end thirty years. Does he kick?",
     "Only in the second act, dear boy. You will find him most sympathetic at the front, where he is a Mr. Dibble. Simply bend over and hold on. There are no lines.",
     "Went. Took the nails. Was put inside. Dark, warm, nobody talks to you. Then a noise like rain, which Dibble says was for us. Would like to hear it again.",
     "The Mercury calls your stillness shattering, and Dibble has never felt so supported. Saturdays are yours for as long as you want them. He asks only that you stop looking at his feet.",
   ]
-  :bertha => [
+  :bertha          => [
     "That is Bertha. She is forty years old and nine feet round the mouth, and I have had charge of her since she came. Most people write to complain. Nobody has ever wept in a good way.",
     "I am used to contraltos. Can she come to the cathedral? I have written her eleven bars, as the Voice of the Deep, and she may wear what she likes.",
     "She is a foghorn, sir, and bolted to the rock. I should have said. But if you brought the others here, I would polish her.",
     "Two hundred voices on your breakwater, and you brought her in on the very beat! I am told that we also saved a collier. No work of mine has ever been of use before. Next, a concerto.",
   ]
-  :still_angel => [
+  :still_angel     => [
     "One who keeps still! I want her at the school, behind the manger, for our Twelfth Night tableau. Does she need to be met? Will she take a glass of milk?",
     "She will need four men and a plank. Milk would stain. Most customers leave her out in all weathers, and go over her once a year with a wire brush.",
     "I had written to the Cruelty people before the crate came. However, she has attended a rehearsal, and is the best pupil I ever had. I have moved her to the top of the class. It was that or the cellar, as the floor is going.",
   ]
-  :tin_patient => [
+  :tin_patient     => [
     "I am often asked, but I cannot take them back once they have been used. The squeaking is probably teeth. Is he being properly winded?",
     "I wind him every day. Then he runs under the dresser and falls over. Father trod on him and a bit came off, but we have kept it in a jug.",
     "I have driven sixty miles through the snow to attend a clockwork mouse. I have set the tail. It seems that I left nothing at your house last year, but your mother would like me to call in May.",
     "Thank you for mending him. When you come in May, please make it a rabbit.",
   ]
-  :fourteenth => [
+  :fourteenth      => [
     "You may, sir, and thank you for the notice. The ground is hard, so I should be glad to know which one. Failing that, send the height of the tallest.",
     "I meant to write to a cousin, and only wanted somebody to make fourteen. But my wife says that yours is the first sensible answer she has had. Will you come and dine? Leave the spade.",
     "I have been to four hundred ham teas, but never was asked while they were all still there. I have a black suit. I shall try not to look at anybody lengthways.",
     "You are next to my aunt, who is ninety, and has a great many questions. My wife has never been so easy in her mind. You had better consider yourself asked every year.",
   ]
-  :nightshirt => [
+  :nightshirt      => [
     "It is only Mr. Pike's nightshirt. He has been gone nine years, but the line looks wrong without it. In a frost it stands up by itself, and I dare say I do stop and tell it the news.",
     "Madam, I was after a miller. In thirty years I have found eleven cats, a drainpipe and a curate, and yours is the first that I should call genuine. Does it ever answer?",
     "No more than he did. You may come and sit up with us, if you wrap up. I have told it about you, and it did not seem to mind. Bring your collars.",
