@@ -1,7 +1,7 @@
 import test_tabs { BrowserTab, css, open_tab }
 import ./rules/addresses { written }
-import ./rules/clerk { Whim, careless_moves }
-import ./rules/moves { replay }
+import ./rules/clerk { Whim, careless_moves, christmas_moves, every_mistake, moves_for }
+import ./rules/moves { Move, replay }
 import ./rules/people { Person, residents }
 import ./rules/valley { Station }
 import ./views/player { open_after, open_with }
@@ -31,13 +31,28 @@ test "the page survives someone who presses things at random" {
   tab.run_random_steps(60)
 }
 
+test "and so does Christmas" {
+  set_time_limit(120s)
+  tab = open_with(christmas_moves(moves_for(15, every_mistake(:october)), each(3, 15)))
+  tab.run_random_steps(40)
+}
+
 const whims: List<Whim> = [
   :guess(:fell), :confidant, :leave, :guess(:pike), :owner, :take_back, :guess(:crake),
 ]
 
 test "each letter that has come aboard is drawn once, in the place where it is" {
+  expect_letters_in_place(careless_moves(each(1, 3, 5, 8, 10, 12, 13, 15), whims))
+}
+
+test "at Christmas, that's just Christmas's letters" {
+  monday = careless_moves(15, whims) + [:on_to_christmas]
+  expect_letters_in_place(careless_moves(each(2, 9, 15), whims, after: monday))
+}
+
+fn expect_letters_in_place(take flung: List<Move>) {
   // The last bag is still aboard, so that any of the three may have letters in it.
-  var moves = careless_moves(each(1, 3, 5, 8, 10, 12, 13, 15), whims)
+  var moves = flung
   _ = moves.pop()
   var slots = List<Text>(), tags = List<(Text, Text)>(), keepers = List<Person>()
   for letter, place in replay(moves).places {

@@ -23,3 +23,10 @@ test "the words of each line say just the clues that are recorded beside them" {
     expect clues_in_address(part.words, letter.postmark) == part.clues
   }
 }
+
+test "two slots read alike only when their addresses do" {
+  letter = each(Letter.all)
+  for other in Letter.all {
+    expect (written(letter) == written(other)) == (address(letter) == address(other))
+  }
+}

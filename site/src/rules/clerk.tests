@@ -67,8 +67,8 @@ pub fn keeping(letters: [Letter], moves: [Move]) -> List<Move> {
 pub type Whim = owner | confidant | guess(Person) | leave | take_back
 
 // Works the first few legs, and follows the next whim for each letter that's still in the van.
-pub fn careless_moves(legs: Int, whims: [Whim]) -> List<Move> {
-  var moves = List<Move>(), turn = 0
+pub fn careless_moves(legs: Int, whims: [Whim], take after: List<Move> = []) -> List<Move> {
+  var moves = after, turn = 0
   for _ in 0..legs {
     week = replay(moves)
     for letter in Letter.all.filter(it => week.is_in_van(it)) {

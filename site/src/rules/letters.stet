@@ -1,4 +1,4 @@
-// The letters of both weeks, and the leg on which each comes aboard.
+// The letters of both weeks, and the leg on which each comes aboard. The rack keeps this order.
 import json { Json }
 import ./affairs { Affair }
 import ./people { Person }
@@ -34,26 +34,25 @@ pub table Letter | season: Season | leg: Leg | postmark: Postmark | intended: Pe
   licence       | :christmas | 0  | :oxford     | :finch     | :licence
   dead_letter   | :christmas | 0  | :sallow     | :constance | :mr_finch
   leap_year     | :christmas | 0  | :wendmouth  | :finch     | :leap_year
-  // These twelve come every Christmas.
+  // Twelve of these come every Christmas. The other seven are the sequels in legacy.stet.
   soles         | :christmas | 0  | :hull       | :sprat     | :souls
   poulterer     | :christmas | 1  | :london     | :loam      | :goose
   pudding       | :christmas | 2  | :reading    | :bunce     | :pudding
+  ladder        | :christmas | 2  | :york       | :samuel    | :ladder
   pantomime     | :christmas | 3  | :bristol    | :bellini   | :hind_legs
   oratorio      | :christmas | 4  | :worcester  | :edith     | :low_note
+  woodworm      | :christmas | 4  | :bath       | :gale      | :woodpeckers
+  homesick      | :christmas | 5  | :bath       | :loam      | :lodger
   angel         | :christmas | 6  | :bath       | :mudd      | :angel
   wrong_present | :christmas | 7  | :bristol    | :rudd      | :squeak
+  lecture       | :christmas | 7  | :oxford     | :winnie    | :plesiosaur
   invitation    | :christmas | 8  | :dublin     | :blount    | :dinner
+  prize         | :christmas | 8  | :leeds      | :rudd      | :navigation
   slide         | :christmas | 9  | :worcester  | :dora      | :slide
+  tea_cosy      | :christmas | 10 | :portsmouth | :blount    | :stokehold
   apparition    | :christmas | 11 | :london     | :josiah    | :ghost
   tides         | :christmas | 12 | :portsmouth | :fell      | :tides
   pheasants     | :christmas | 13 | :york       | :crake     | :pheasants
-  // Each of these comes only if one of October's friendships began.
-  homesick      | :christmas | 5  | :bath       | :loam      | :lodger
-  ladder        | :christmas | 2  | :york       | :samuel    | :ladder
-  lecture       | :christmas | 7  | :oxford     | :winnie    | :plesiosaur
-  tea_cosy      | :christmas | 10 | :portsmouth | :blount    | :stokehold
-  woodworm      | :christmas | 4  | :bath       | :gale      | :woodpeckers
-  prize         | :christmas | 8  | :leeds      | :rudd      | :navigation
   reprint       | :christmas | 14 | :london     | :sprat     | :eel
 }
 

@@ -66,9 +66,17 @@ fn cards_about(found: [Thread], letter: Letter) -> List<Postcard> {
 test "however the week goes, the album has just the cards that the pouches have brought" (
   whims: [Whim; 31],
 ) {
+  expect_album_of_pouches(whims, [])
+}
+
+test "and so it does at Christmas, however October went" (whims: [Whim; 31]) {
+  expect_album_of_pouches(whims, careless_moves(leg_count, whims) + [:on_to_christmas])
+}
+
+fn expect_album_of_pouches(whims: [Whim], earlier: List<Move>) {
   var brought = List<Thread>()
   for legs in 0..=leg_count {
-    week = replay(careless_moves(legs, whims))
+    week = replay(careless_moves(legs, whims, after: earlier))
     brought += pouch(week)
     album = threads(week)
     for letter in Letter.all {

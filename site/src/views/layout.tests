@@ -1,9 +1,12 @@
 import test_tabs { BoundingBox, BrowserTab, css, wait }
-import ../rules/clerk { every_mistake, moves_for }
+import ../rules/clerk {
+  christmas_moves, every_mistake, keeping, moves_for, october_for, unsorted_christmas,
+}
 import ../rules/moves { Move, replay }
 import ./player { bag_for, call_on, fling_bag, go_on, open_after, open_with }
 import ../rules/letters { Letter }
 import ../rules/people { Person, residents }
+import ../rules/legacy { Errand }
 
 with test_tabs
 
@@ -187,4 +190,53 @@ test "at 1280 by 800, each of October's endings shows its buttons without scroll
   mistakes =
     each(List<(Letter, Person)>(), all_stories, all_stories + [(Letter.proposal, Person.sprat)])
   expect are_last_buttons_in_sight(moves_for(15, mistakes))
+}
+
+test "and so does each of Christmas's" {
+  set_time_limit(120s)
+  (errand, is_delivered) = (each(Errand.all), each(true, false))
+  october = if errand == :licence {
+    moves_for(15, every_mistake(:october))
+  } else {
+    october_for(errand)
+  }
+
+  moves = christmas_moves(october, 15, every_mistake(:christmas))
+  expect are_last_buttons_in_sight(
+    if is_delivered { moves } else { keeping([errand.letter], moves) }
+  )
+}
+
+test "every address and every message of Christmas fits on its envelope" {
+  set_time_limit(120s)
+  (moves, slots) = each((unsorted_christmas(), 20), (christmas_moves(moves_for(15), 0), 1))
+  tab = open_with(moves)
+  tab.resize(1280, 800)
+  tab.set_reduced_motion(true)
+  for slot in 1..=slots {
+    tab.click(css(".rack li:nth-child({slot}) button"))
+    expect not tab.overflows_horizontally(css(".address"))
+    tab.click("Hold it to the lamp")
+    expect fits_on_envelope(tab, ".message p") and fits_on_envelope(tab, ".message footer")
+  }
+}
+
+test "two weeks' notes on a card don't push the button that flings out of sight" {
+  tab = open_with(christmas_moves(moves_for(15, every_mistake(:october)), 14))
+  tab.resize(1280, 800)
+  call_on(tab, :rudd)
+  wait(1s)
+  notes = tab.texts(css(".notes li"))
+  expect notes.size == 8 and notes[0].starts_with("Goes round as Father Christmas")
+  button = tab.bounding_box(css("#fling"))
+  expect button.y + button.height <= 800.0
+}
+
+test "Christmas's three buttons fit beside the title, and its ending fits a phone" {
+  tab = open_with(christmas_moves(moves_for(15), each(0, 15)))
+  for width in [320, 421, 1081] {
+    tab.resize(width, 800)
+    expect are_apart(tab.bounding_boxes(css("h1, :is(header, .ending) button")))
+    expect not tab.overflows_horizontally(css("html")) and not tab.overflows_horizontally(css("h1"))
+  }
 }

@@ -1,7 +1,8 @@
 // Whether the page's words stand out from what's behind them, as Chromium draws them. A script has
 // to look at the pictures, so plain `stet test` leaves these out, and test/legibility.sh runs them.
 import test_tabs { BoundingBox, BrowserTab, browser_only, css, wait }
-import ./player { bag_for, call_on, fling_bag, open_after }
+import ./player { bag_for, call_on, fling_bag, open_after, open_with }
+import ../rules/clerk { christmas_moves, moves_for }
 
 port Screenshots {
   // For each box, WCAG's contrast between the lightest and the darkest pixel in it.
@@ -82,4 +83,14 @@ test "every word in the last pouch and the ending can be read" {
   expect faint_words(tab, "dialog", "pouch") == []
   tab.click("End of the line")
   expect faint_words(tab, "body", "ending") == []
+}
+
+test "every word can be read at Christmas, against the snow and in the ending" {
+  browser_only()
+  set_time_limit(120s)
+  legs = each(2, 15)
+  tab = open_with(christmas_moves(moves_for(15), legs))
+  tab.resize(800, 1100)
+  if legs < 15 { call_on(tab, :finch) }
+  expect faint_words(tab, "main", "christmas-{legs}") == []
 }

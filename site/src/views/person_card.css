@@ -24,6 +24,9 @@ ul { margin: 0; padding: 0; list-style: none; }
 .notes li { margin: 0 0 4px; color: var(--blue-ink); font-size: 0.94rem; font-style: italic; line-height: 1.15; }
 .notes .earlier { color: var(--faded-ink); }
 
+/* Two weeks' notes would push the bags out of the window, so they scroll. */
+.notes:has(.earlier) { max-height: 7.4rem; overflow: auto; scrollbar-width: thin; }
+
 input {
   width: 100%;
   height: 26px;

@@ -10,6 +10,11 @@ import ../rules/letters { Letter }
 import ../rules/people { Person }
 
 pub view PersonCard(person: Person) {
+  // At Christmas, that week's notes come before October's.
+  live notes = game.notebook
+    .filter(note => note.person == person)
+    .sorted_by(note => note.season != game.week.season())
+
   <section id="person-card" class="person-card" aria-label="Index card" tabindex="-1">
     <header>
       <Portrait person={person} is_described={true}/>
@@ -21,10 +26,8 @@ pub view PersonCard(person: Person) {
     </header>
     <div class="known">
       <ul class="notes">
-        for i, note in game.notebook key i {
-          if note.person == person {
-            <li class.earlier={note.season != game.week.season()}>{note.words}</li>
-          }
+        for i, note in @notes key i {
+          <li class.earlier={note.season != game.week.season()}>{note.words}</li>
         }
       </ul>
       <input

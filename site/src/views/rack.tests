@@ -1,6 +1,7 @@
 import test_tabs { BrowserTab, css, wait }
 import ../rules/moves { Move }
 import ./player { bag_for, go_on, open_with, save_of }
+import ../rules/clerk { unsorted_christmas }
 
 with test_tabs
 
@@ -105,4 +106,11 @@ fn spilling_slots(tab: BrowserTab) -> List<Text> {
 test "every slot has room for its whole address" {
   (width, height) = each((1280, 800), (320, 640))
   expect spilling_slots(open_unsorted(14, width, height)) == []
+}
+
+test "at Christmas too, each slot reads differently and has room for its address" {
+  (width, height) = each((1280, 800), (320, 640))
+  tab = open_with(unsorted_christmas())
+  tab.resize(width, height)
+  expect Set.of(tab.texts(css(".slotted"))).size == 20 and spilling_slots(tab) == []
 }
