@@ -1,11 +1,11 @@
 // A clerk for the other tests to employ.
+import ./legacy { Errand }
 import ./letters { Letter }
 import ./moves { Move, replay }
 import ./people { Person }
 import ./stories { Story, stories_of }
-import ./week { Week }
-import ./legacy { Errand }
 import ./timetable { Season }
+import ./week { Week }
 
 // Works the first few legs, and sends every letter to the right person but for the `mistakes`.
 pub fn moves_for(legs: Int, mistakes: [(Letter, Person)] = []) -> List<Move> {

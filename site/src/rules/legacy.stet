@@ -1,10 +1,10 @@
 // What an October leaves to the Christmas that follows it.
+import ../words/contents { sender }
 import ./letters { Letter }
 import ./people { Person }
 import ./report { Ending, report_on }
-import ./week { Week }
 import ./stories { Story }
-import ../words/contents { sender }
+import ./week { Place, Week }
 
 // The letter that October's ending gives the clerk to deliver, and how Christmas may end.
 pub table Errand | letter: Letter | happy: Ending  | sorry: Ending {
@@ -55,6 +55,16 @@ claim every letter: Letter {
 pub data Legacy { errand: Errand, stories: List<Story>, returners: List<Person> }
 
 pub fn legacy_of(october: Week) -> Legacy {
+  claim every story: Story {
+    result.stories.has(story)
+      == (october.places.get(story.letter) == some(Place.house(story.stranger)))
+  }
+
+  claim (result.errand == :licence)
+    == (october.places.get(:proposal) == some(Place.house(:constance)))
+  claim (result.errand == :dead_letter) == october.is_in_van(:proposal)
+  claim result.returners == october.returners(:proposal)
+
   report = report_on(october)
   errand: Errand = match report.ending {
     :engaged => :licence

@@ -1,8 +1,8 @@
+import ./addresses { address }
 import ./clerk { christmas_moves, keeping, moves_for, october_for }
 import ./moves { Move, replay, year_after }
-import ./addresses { address }
-import ./timetable { day_on, days, station_on }
 import ./stories { stories_of }
+import ./timetable { day_on, days, station_on }
 
 fn errands_in(week: Week) -> List<Letter> {
   week.letters_in(:rack).filter(letter => Errand.all.any(errand => errand.letter == letter))

@@ -3,8 +3,8 @@ import json { Json }
 import ./legacy { legacy_of, sequel_to }
 import ./letters { Letter }
 import ./people { Person }
-import ./week { Place, Week }
 import ./timetable { Season }
+import ./week { Place, Week }
 
 pub type Move = bag(Letter, Person) | take_back(Letter) | fling | on_to_christmas
 pub Move is Json
@@ -72,6 +72,13 @@ pub proof fn follows_october(year: Year, october: Week, letter: Letter) {
   }
 
   claim year.week.legacy is some(left) and not left.returners.has(:constance)
+
+  spec legacy = legacy_of(october)
+  prove october.legacy is none and october.is_over()
+  prove october.places.has(:weather) != october.places.has(:proposal)
+  prove if october.places.get(:proposal) is some(:house(person)) { person == :constance }
+  prove (legacy.errand == :leap_year) == october.places.has(:weather)
+  prove legacy.brings(letter) == is_called_for(letter, october)
 }
 
 spec fn is_called_for(letter: Letter, october: Week) -> Bool {

@@ -8,7 +8,7 @@ import ./people { Person }
 import ./report { report_on }
 import ./stories { Story, story_begun_by }
 import ./timetable { last_leg, leg_count }
-import ./week { Week }
+import ./week { Week, courts_in_wendmouth }
 
 pub type Writer = resident(Person) | sender
 
@@ -152,6 +152,8 @@ fn thread_of(week: Week, letter: Letter) -> Thread? {
     }
   }
 
+  prove week.deliveries.has(latest)
+  proof if story_begun_by(latest)?.kind == :courtship { late_or_encouraging(week, latest) }
   Thread {
     letter,
     latest,
@@ -159,6 +161,19 @@ fn thread_of(week: Week, letter: Letter) -> Thread? {
     has_more_to_come: cards.any(card => card.leg > week.leg),
     is_too_late: story_begun_by(latest)?.kind == :courtship and week.places.has(:weather),
   }
+}
+
+// A courtship either encourages Mr. Finch to propose, or is begun by October's last bag.
+proof fn late_or_encouraging(week: Week, delivery: Delivery) {
+  require week.deliveries.has(delivery), story_begun_by(delivery)?.kind == :courtship
+  claim week.legacy is none
+  claim if week.places.has(:weather) { delivery.leg == leg_count - 1 }
+  claim if week.is_over() { week.places.has(:weather) != week.places.has(:proposal) }
+
+  prove delivery.letter is :umbrella | :overdue | :regatta
+  prove delivery.outcome() == :stranger_answered and week.places.has(delivery.letter)
+
+  courts_in_wendmouth(delivery)
 }
 
 proof fn gathers_each_card(deliveries: [Delivery], cards_of: fn(Delivery) -> List<Postcard>) {

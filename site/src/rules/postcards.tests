@@ -2,10 +2,10 @@ import ../words/glossary { foretells_ending, looks_to_christmas, urges_writing }
 import ./clerk {
   Whim, careless_moves, christmas_moves, every_mistake, moves_for, october_for, week_after,
 }
-import ./moves { Move, replay }
-import ./timetable { station_on }
-import ./stories { stories_of }
 import ./legacy { Errand }
+import ./moves { Move, replay }
+import ./stories { stories_of }
+import ./timetable { station_on }
 
 fn writers(found: [Thread], letter: Letter) -> List<Writer> {
   found.filter(it => it.letter == letter).flat_map(it => it.cards.map(card => card.writer))

@@ -1,9 +1,10 @@
 // How a week has turned out.
 import ./deliveries { Delivery, Outcome }
+import ./legacy { Legacy }
 import ./letters { Letter }
 import ./stories { Story, story_begun_by }
-import ./week { Place, Week }
 import ./timetable { Season }
+import ./week { Place, Week }
 
 part proofs/report
 
@@ -50,6 +51,8 @@ pub fn report_on(week: Week) -> Report {
   // Mr. Finch is never engaged to anyone but the tall Miss Ward.
   claim (result.ending == :engaged) == (week.places.get(:proposal) is some(:house(:constance)))
   claim (result.ending == :proposal_astray) == week.is_in_van(:proposal)
+  claim (result.ending == :still_meaning_to)
+    == (week.legacy is none and not week.places.has(:proposal))
 
   // Christmas ends happily just when Monday's letter is in its owner's house.
   claim result.season == week.season()
@@ -77,8 +80,11 @@ pub fn report_on(week: Week) -> Report {
 
 // Christmas has thirteen letters, and one more for each friendship that began in October.
 spec fn letter_count(week: Week) -> Int {
-  left = week.legacy else return 21
-  13 + Story.all.count(story => {
+  if week.legacy is some(left) { 13 + friendships_in(left) } else { 21 }
+}
+
+spec fn friendships_in(left: Legacy) -> Int {
+  Story.all.count(story => {
     story.letter.season == :october and story.kind == :friendship and left.stories.has(story)
   })
 }

@@ -1,6 +1,6 @@
 import ./clerk { christmas_moves, every_mistake, keeping, moves_for, october_for, week_after }
-import ./moves { Move, replay }
 import ./legacy { Errand }
+import ./moves { Move, replay }
 
 fn standing_with(story_count: Int) -> Standing {
   mistakes = Story.all[..story_count].map(story => (story.letter, story.stranger))

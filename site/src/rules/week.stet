@@ -1,11 +1,13 @@
 // A week's work in the van: where every letter is, and the moves that the clerk can make.
 import ./deliveries { Delivery }
+import ./legacy { Legacy }
 import ./letters { Letter }
 import ./people { Person }
 import ./reactions { reaction }
 import ./timetable { Leg, Season, leg_count, legs_a_day, next_call, station_on }
 import ./valley { Station }
-import ./legacy { Legacy }
+
+part proofs/week
 
 // A letter in a bag is labelled with a name, which also says whose station's bag that is.
 pub type Place = slot | bagged_for(Person) | house(Person)
@@ -125,12 +127,6 @@ pub proof fn is_in_exactly_one_place(week: Week, letter: Letter, holder: Holder)
   lists_once(week, letter, holder)
 }
 
-// The counting is a lemma of its own, since it's too slow to prove beside the week's claims.
-proof fn lists_once(week: Week, letter: Letter, holder: Holder) {
-  spec copies = week.letters_in(holder).count(other => other == letter)
-  claim copies == (if week.places.get(letter)?.holder() == holder { 1 } else { 0 })
-}
-
 spec fn holds(holder: Holder, place: Place) -> Bool {
   match holder {
     :rack => place == :slot
@@ -141,6 +137,16 @@ spec fn holds(holder: Holder, place: Place) -> Bool {
 
 // Everyone who has sent this letter back, in the order that they did.
 pub fn Week.returners(self, letter: Letter) -> List<Person> {
+  claim every person: Person {
+    result.has(person)
+      == ((letter == :dead_letter and @legacy is some(left) and left.returners.has(person))
+        or any delivery in @deliveries {
+          delivery.letter == letter
+            and delivery.reader == person
+            and delivery.outcome() == :returned
+        })
+  }
+
   var earlier = List<Person>()
   if letter == :dead_letter and @legacy is some(left) { earlier = left.returners }
   earlier
@@ -250,6 +256,16 @@ fn Week.deliver_bag(edit self) {
 
     @deliver_if_due(letter)
   }
+
+  prove every letter: Letter {
+    if @places.get(letter) is some(:bagged_for(person)) { person.station != @station() }
+  } by {
+    prove Int(letter) < Letter.all.size
+    prove if @places.has(letter) {
+      old @places.get(letter) is some(place)
+        and @places.get(letter) == after_fling(letter, place, @leg)
+    }
+  }
 }
 
 fn Week.run_on(edit self) {
@@ -259,6 +275,14 @@ fn Week.run_on(edit self) {
   claim every letter, place in @places { old @places.has(letter) or place == :slot }
 
   is_encouraged = @is_finch_encouraged()
+  prove every letter: Letter {
+    is_due(letter, @leg + 1, @deliveries, @legacy)
+      == (@places.has(letter)
+        or (letter.leg == @leg + 1 and is_written(letter, is_encouraged, @legacy)))
+  } by {
+    falls_due(self, letter)
+  }
+
   @leg += 1
   take_on_mail(edit @places, @leg, is_encouraged, @legacy)
 }
@@ -270,6 +294,8 @@ spec fn Week.is_bag_empty(self) -> Bool {
 }
 
 spec fn after_fling(letter: Letter, place: Place, leg: Leg) -> Place {
+  claim if result is :bagged_for(person) { person.station != station_on(leg) }
+
   :bagged_for(reader) = place else return place
   if reader.station != station_on(leg) { return place }
   match reaction(letter, reader) {

@@ -1,9 +1,9 @@
 import test_tabs { BrowserTab, css }
+import ../rules/clerk { christmas_moves, october_for, unsorted_christmas }
+import ../rules/legacy { Errand }
 import ../rules/moves { Move }
 import ../words/glossary { clues_in_address }
 import ./player { open_after, open_with }
-import ../rules/clerk { christmas_moves, october_for, unsorted_christmas }
-import ../rules/legacy { Errand }
 
 with test_tabs
 

@@ -2,11 +2,11 @@ import test_tabs { BoundingBox, BrowserTab, css, wait }
 import ../rules/clerk {
   christmas_moves, every_mistake, keeping, moves_for, october_for, unsorted_christmas,
 }
-import ../rules/moves { Move, replay }
-import ./player { bag_for, call_on, fling_bag, go_on, open_after, open_with }
-import ../rules/letters { Letter }
-import ../rules/people { Person, residents }
 import ../rules/legacy { Errand }
+import ../rules/letters { Letter }
+import ../rules/moves { Move, replay }
+import ../rules/people { Person, residents }
+import ./player { bag_for, call_on, fling_bag, go_on, open_after, open_with }
 
 with test_tabs
 

@@ -1,8 +1,8 @@
 // Whether the page's words stand out from what's behind them, as Chromium draws them. A script has
 // to look at the pictures, so plain `stet test` leaves these out, and test/legibility.sh runs them.
 import test_tabs { BoundingBox, BrowserTab, browser_only, css, wait }
-import ./player { bag_for, call_on, fling_bag, open_after, open_with }
 import ../rules/clerk { christmas_moves, moves_for }
+import ./player { bag_for, call_on, fling_bag, open_after, open_with }
 
 port Screenshots {
   // For each box, WCAG's contrast between the lightest and the darkest pixel in it.

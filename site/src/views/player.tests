@@ -1,12 +1,12 @@
 // Steps that the page tests share.
 import json
 import test_tabs { BrowserTab, css, open_tab, wait }
+import ../rules/addresses { written }
 import ../rules/clerk { moves_for }
 import ../rules/letters { Letter }
 import ../rules/moves { Move }
 import ../rules/people { Person }
 import ./rack { RackScroller }
-import ../rules/addresses { written }
 
 // This lets a test stay in the simulated browser, which is much quicker but has no layout.
 pub data IdleScroller {}

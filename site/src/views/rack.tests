@@ -1,7 +1,7 @@
 import test_tabs { BrowserTab, css, wait }
+import ../rules/clerk { unsorted_christmas }
 import ../rules/moves { Move }
 import ./player { bag_for, go_on, open_with, save_of }
-import ../rules/clerk { unsorted_christmas }
 
 with test_tabs
 

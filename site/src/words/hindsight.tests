@@ -1,8 +1,8 @@
 // Nothing at Christmas may speak of a story or an ending that its own October didn't have.
 import ../rules/addresses { written }
 import ../rules/clerk { christmas_moves, every_mistake, keeping, moves_for, october_for }
-import ../rules/letters { Letter }
 import ../rules/legacy { Errand }
+import ../rules/letters { Letter }
 import ../rules/moves { Move, replay }
 import ../rules/notes { notes_so_far }
 import ../rules/people { Person }

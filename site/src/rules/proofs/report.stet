@@ -46,11 +46,26 @@ proof fn whole_week_adds_up(week: Week) {
     == letter_count(week)
 
   posted_are_counted_once(week, Letter.all)
-  if week.places.has(:proposal) {
-    count_same(Letter.all, letter => week.places.has(letter), letter => letter != :weather)
+  if week.legacy is some(left) {
+    count_same(Letter.all, letter => week.places.has(letter), letter => left.brings(letter))
+    christmas_adds_up(left)
+  } else if week.places.has(:proposal) {
+    count_same(
+      Letter.all,
+      letter => week.places.has(letter),
+      letter => letter.season == :october and letter != :weather,
+    )
   } else {
-    count_same(Letter.all, letter => week.places.has(letter), letter => letter != :proposal)
+    count_same(
+      Letter.all,
+      letter => week.places.has(letter),
+      letter => letter.season == :october and letter != :proposal,
+    )
   }
+}
+
+proof fn christmas_adds_up(left: Legacy) {
+  claim Letter.all.count(letter => left.brings(letter)) == 13 + friendships_in(left)
 }
 
 proof fn posted_are_counted_once(week: Week, letters: [Letter]) {
@@ -78,8 +93,23 @@ proof fn count_by_letter(
 
   if end > 0 {
     count_by_letter(deliveries, is_counted, is_chosen, end - 1)
-    prove deliveries.count(it => Int(it.letter) < end and is_counted(it))
-      == deliveries.count(it => Int(it.letter) < end - 1 and is_counted(it))
-        + deliveries.count(it => it.letter == Letter.all[end - 1] and is_counted(it))
+    spec last = Letter.all[end - 1]
+    prove Int(last) == end - 1
+    count_apart(
+      deliveries,
+      it => Int(it.letter) < end and is_counted(it),
+      it => Int(it.letter) < end - 1 and is_counted(it),
+      it => it.letter == last and is_counted(it),
+    )
   }
+}
+
+proof fn count_apart(
+  deliveries: [Delivery],
+  is_either: fn(Delivery) -> Bool,
+  is_one: fn(Delivery) -> Bool,
+  is_other: fn(Delivery) -> Bool,
+) {
+  require every it in deliveries { Int(is_either(it)) == Int(is_one(it)) + Int(is_other(it)) }
+  claim deliveries.count(is_either) == deliveries.count(is_one) + deliveries.count(is_other)
 }
