@@ -143,6 +143,7 @@ fn thread_of(week: Week, letter: Letter) -> Thread? {
   }
 
   deliveries = week.deliveries.filter(delivery => delivery.letter == letter)
+  proof is_latest_of_letter(week.deliveries, letter)
   latest = try deliveries.last()
   proof gathers_each_card(deliveries, cards_from)
   cards = deliveries.flat_map(cards_from)
@@ -163,15 +164,17 @@ fn thread_of(week: Week, letter: Letter) -> Thread? {
   }
 }
 
+proof fn is_latest_of_letter(deliveries: [Delivery], letter: Letter) {
+  claim deliveries.filter(delivery => delivery.letter == letter).last()
+    == deliveries.last_where(delivery => delivery.letter == letter)
+}
+
 // A courtship either encourages Mr. Finch to propose, or is begun by October's last bag.
 proof fn late_or_encouraging(week: Week, delivery: Delivery) {
   require week.deliveries.has(delivery), story_begun_by(delivery)?.kind == :courtship
   claim week.legacy is none
   claim if week.places.has(:weather) { delivery.leg == leg_count - 1 }
   claim if week.is_over() { week.places.has(:weather) != week.places.has(:proposal) }
-
-  prove delivery.letter is :umbrella | :overdue | :regatta
-  prove delivery.outcome() == :stranger_answered and week.places.has(delivery.letter)
 
   courts_in_wendmouth(delivery)
 }

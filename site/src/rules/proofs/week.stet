@@ -6,15 +6,9 @@ proof fn lists_once(week: Week, letter: Letter, holder: Holder) {
   claim copies == (if week.places.get(letter)?.holder() == holder { 1 } else { 0 })
 
   is_in_table_once(letter)
-  filter_keeps_copies(Letter.all, letter, other => week.places.get(other)?.holder() == holder)
 }
 
 proof fn is_in_table_once(letter: Letter) { claim Letter.all.count(other => other == letter) == 1 }
-
-proof fn filter_keeps_copies(letters: [Letter], letter: Letter, is_kept: fn(Letter) -> Bool) {
-  claim letters.filter(is_kept).count(other => other == letter)
-    == (if is_kept(letter) { letters.count(other => other == letter) } else { 0 })
-}
 
 // Whatever is due aboard on the next leg is aboard already, or has been written for that leg.
 proof fn falls_due(week: Week, letter: Letter) {
@@ -23,8 +17,6 @@ proof fn falls_due(week: Week, letter: Letter) {
     == (week.places.has(letter)
       or (letter.leg == week.leg + 1
         and is_written(letter, week.is_finch_encouraged(), week.legacy)))
-
-  prove week.places.has(letter) == is_due(letter, week.leg, week.deliveries, week.legacy)
 
   if week.leg < 14 {
     prove every delivery in week.deliveries {
