@@ -80,7 +80,7 @@ pub table message(letter: Letter) -> Literal {
   :tides                    => "Your tide tables for 1909 are printed. Owing to an error, they have left out high water in March. Could this be arranged at your end?"
   :pheasants                => "Every year I send you pheasants for saving my life. I now learn from a London man that there was nothing the matter with me. Well?"
   :homesick                 => "I am at my sister's for the holiday. She has eleven clocks, and I keep listening for B flat. Is it presuming in a lodger to be homesick?"
-  :ladder                   => "It was good to see you both on one sofa. I went up to the attic for the holly, and it struck me halfway whose ladder I was on. You had better fetch it."
+  :ladder                   => "It was good to see you and Josiah on one sofa, Samuel. I went up to the attic for the holly, and it struck me halfway whose ladder I was on. You had better fetch it."
   :lecture                  => "Our plesiosaur goes before the Society in January, and you are to speak first. I have moved the meeting to four o'clock, and ordered milk for ninety."
   :tea_cosy                 => "Dear Mother, all the stokehold has warm feet. The lads have learned how, and made you a tea cosy. It began as a sock. We took a row each."
   :woodworm                 => "I now lie awake on Mondays, waiting for Tuesday. You have quite convinced me about the woodpeckers. But what did Noah do about the woodworm?"
