@@ -1,6 +1,6 @@
 # To the Tall Miss Ward
 
-It's October 1908, and you're the sorting clerk on a mail train in a valley where nobody can address a letter. There are 21 letters to deliver to 18 people in five days. Sixteen of those letters would do more good at the wrong door, and a signalman has been meaning to propose for nineteen years.
+It's October 1908, and you're the sorting clerk on a mail train in a valley where nobody can address a letter. There are 21 letters to deliver to 18 people in five days. Sixteen of those letters would do more good at the wrong door, and a signalman has been meaning to propose for nineteen years. Then come back for Christmas week, and see what October has led to.
 
     stet run --watch    # serves the page at http://127.0.0.1:8080
 
@@ -11,7 +11,7 @@ The page is HTML and SVG, and is written in Stet, whose pages are experimental. 
 2. Choose a house or a name, and bag the letter. You can also drag it to a house, or take it back out of a bag.
 3. Fling the bag, and read the postcards that come back. There's no timer.
 
-The browser saves your week. Your pencilled notes, and the list of stories that you've found, last from one week to the next. If another tab changes the week while you're flinging a bag or starting again, that's called off, and a notice says so.
+The browser saves your place. Your pencilled notes, and the list of stories that you've found, last from one week to the next. If another tab changes the week while you're flinging a bag, going on or starting again, that's called off, and a notice says so.
 
 ## Christmas week
 October's ending offers “On to Christmas”: Monday 21 to Friday 25 December, under snow. The people, the timetable and the rules are the same. The rack, bags, houses and tally have only Christmas's letters, but October's notes and postcards can still be read, and its sightings still count.
@@ -23,36 +23,41 @@ October's ending offers “On to Christmas”: Monday 21 to Friday 25 December, 
 You can start Christmas again from the same October, or go back to a fresh October. Each asks first. Nothing at Christmas speaks of a story or an ending that your October didn't have.
 
 ## The rules, and what's proved
-But for the one about flinging, the proofs are of the code in site/src/rules, and cover any moves in any order. A week is saved as its moves, so they cover an edited save too. No rule is left to a check at run time.
+But for the one about flinging, the proofs are of the code in site/src/rules, and cover any moves in any order, in both weeks. A game is saved as its moves, so they cover an edited save too. No rule is left to a check at run time.
 
-- **Every letter has one intended recipient, who matches all of its address clues.** It's proved that they do, that nobody else does, and that the letter comes aboard on a run to their station. The proof reads the clues that are recorded beside each line. That the line's English says the same, and who each kind of clue describes, are only tested.
+- **Every letter has one intended recipient, who matches all of its address clues.** It's proved that they do, that nobody else does, and that the letter comes aboard in time to reach them, which in October is on a run to their station. The proof reads the clues that are recorded beside each line. That the line's English says the same, and who each kind of clue describes, are only tested.
 - **A wrong recipient answers only if the contents could concern them.** Each letter has a subject, and each person has some affairs of their own. It's proved that a reader answers just when the subject is one of those, passes the letter on when it's only of the same kind, and otherwise returns it. A letter is passed only to someone that it concerns, and never past such a person at a nearer station, or a nearer door in the reader's own village. No house ever keeps a letter that doesn't concern it, and every stranger who would answer has a story. That a letter's English is about its subject is only tested.
 - **Each letter is in exactly one bag, house or sorting slot.** It's proved that a letter is listed nowhere until it's due aboard, that it then goes in the rack, and that from then on it's listed once by one bag, one house or the rack, and by no other. Bagging or taking back a letter moves no other, and a fling loses none and moves just those in that station's bag. The letter on the desk is a closer look at one that's still in its slot. That the page draws those lists is only tested.
 
 These are proved too:
 - **Deliveries.** A fling records one delivery for each letter in the bag, to the name on its label, and no move makes any other or undoes one. A letter is in a house just when one delivery of it was answered, and it's the house of whoever answered.
-- **Bagging.** A letter can be bagged just when it's in the van, the station has a call to come, and that person hasn't had it before. So none is left in a bag on Friday night.
+- **Bagging.** A letter can be bagged just when it's in the van, the station has a call to come, and that person hasn't had it before, which for the proposal includes October. So none is left in a bag on Friday night.
 - **Flinging.** The page flings no bag with a letter in the rack, unless the clerk has said yes to a question. That claim is in app.stet, and rests on Stet's experimental model of a page. What the question says, and that a fling is called off if another tab has changed the week, are only tested.
-- **Mr. Finch.** His last letter is the proposal if a stranger answered one of the others by Thursday night, and is otherwise about the weather. The week ends in an engagement just when the proposal is in the tall Miss Ward's house.
-- **The tally.** It counts just the letters that are with their owners, with strangers and in the van, and on Friday night those come to 21. A story counts just when its letter is in its stranger's house. The clerk's standing goes by the numbers given below.
-- **The notes.** The fact behind each sighting is true, and no sighting is in the notes early. Each delivery leaves a note, which says “Answers to” if its reader matches the whole address, and otherwise “Is not”.
-- **“Check against the address”** is never wrong when it says that a line fits or doesn't. It's in doubt only about family, or a mark such as being tall, that hasn't been noted, and until then neither one lets anybody fit or rules them out.
+- **Mr. Finch.** His last letter in October is the proposal if a stranger answered one of the others by Thursday night, and is otherwise about the weather. That week ends in an engagement just when the proposal is in the tall Miss Ward's house.
+- **Christmas follows its October.** Only a finished October leads to it, and no move at Christmas changes that October. None of October's letters has a place at Christmas, or the other way round. The licence comes just when the proposal reached Miss Ward, the dead letter just when it was left in the van, and her own just when he wrote about the weather. Each comes on Monday's first run, and concerns only its owner. Each of October's friendships has one sequel, which comes just when that friendship's letter is in its stranger's house. It's from the same sender, is for that stranger, and concerns nobody else.
+- **Christmas's ending** is the happy one just when Monday's letter is in its owner's house, and the sorry one just when it's in the van.
+- **The tally.** It counts just the letters that are with their owners, with strangers and in the van, and on Friday night those come to 21, or at Christmas to 13 and one for each of October's friendships. A story counts just when its letter is in its stranger's house, and that house can still be reached when the letter comes aboard. The clerk's standing goes by the numbers given below.
+- **The notes.** The fact behind each sighting is true, and no sighting is in the notes early. Each delivery leaves a note, which says “Answers to” if its reader matches the whole address, and otherwise “Is not”. That the notebook still has October's at Christmas is only tested.
+- **“Check against the address”** is never wrong when it says that a line fits or doesn't. It's in doubt only about family, or a mark such as being tall, that hasn't been noted, and until then neither one lets anybody fit or rules them out. At Christmas, all of October's sightings count as noted.
 - **Postcards.** A delivery's first card is from its reader, and is due in the next pouch, and all of its cards are due by the end of the week. The owner sends the letter's proper reply, and a stranger begins their own story. Apart from a reader's word to the clerk, nobody answers a letter but the person who kept it. A letter's thread has just the cards from its own deliveries that are due so far.
 - **Friday night's courtships.** A courtship has its other set of cards just when the last bag began it. It's marked as too late just when, besides, his last letter was about the weather, so never in a week in which he proposed. That those cards suit the week, and that the page prints the right closing line, are only tested.
 
 ## What's only tested
 - No claim reads English. The tests read each address word by word with a glossary of their own (words/glossary.tests), which stops at a word that it doesn't know. They look in each letter and sighting for a phrase that gives its subject or fact, and stop at a new sentence that has both such a phrase and a word like “not”. They would miss a denial that's put some other way.
 - That no courtship's card in the last pouch tells Mr. Finch to write, or gives away an ending. The tests try every reader on every leg, and look for words such as “post”, “write” and “wedding”.
+- That nothing at Christmas speaks of a story or an ending that didn't happen. After each October story and each ending, the tests gather all that Christmas could say, and look in it for telltale phrases such as “plesiosaur” and “licence”. They look in the same way for a card that takes Christmas Day to be still to come.
+- That October is as it was before there was a Christmas. The tests keep digests of what everybody does with each of its letters, and of the deliveries, cards, tally and ending of 200 careless weeks.
+- That the twelve letters come on every day, that at least six name no village and come aboard on a run to another, and that eight have one stranger each and three or four cards.
 - Each letter can be worked out when it arrives, but for the first one to the tall Miss Ward, for which you have only the portraits. Each story has been hinted at by then too.
 - The days and dates, which letters are Mr. Finch's, how an address is quoted, the order of the notes, and that each postcard comes in one pouch and is then in the album.
 - The directory's order, and its search, which is tried at each letter of every word in an entry or a title.
-- Turning a save back into moves, and keeping pencilled notes and stories from week to week.
-- All that the page draws and does. The tests read back every envelope and postmark, index card, door and landmark, and measure how high each portrait sits, to compare with its description. They play a whole week, and try dragging with a mouse and a finger, interrupted drags, scrolling during a drag, a long rack, a full pouch, reloads, two tabs, a damaged save, full storage, windows from 320 to 1421 pixels wide and random clicks. Most of them run in Chromium, since the rack is measured as it's scrolled. With `--scripts`, test/legibility.sh also measures the contrast of the words in screenshots, for which it needs Python.
+- Turning a save back into moves, starting again and the questions before it, and keeping pencilled notes and stories from week to week.
+- All that the page draws and does. The tests read back every envelope and postmark, index card, door and landmark, and measure how high each portrait sits, to compare with its description. They play both weeks through, and try dragging with a mouse and a finger, interrupted drags, scrolling during a drag, a long rack, a full pouch, reloads, two tabs, a damaged save, full storage, windows from 320 to 1421 pixels wide and random clicks. Most of them run in Chromium, since the rack is measured as it's scrolled. With `--scripts`, test/legibility.sh also measures the contrast of the words in screenshots, for which it needs Python.
 
 That the replies, the stories and the guard's advice make sense of their letters was checked only by reading.
 
 ## Where the brief was silent
-- The letters and people are written by hand, and are the same each week.
+- The letters and people are written by hand, and are the same each time that a week is worked.
 - A letter that's bagged for a station that has been passed goes the next day. Nothing can be bagged for a station after its call on Friday, or for someone who has already returned that letter.
 - Before a fling, the clerk is asked whenever the rack isn't empty. The question counts every letter in the rack and none in a bag, and never depends on whose they are. Before Friday's last bag, it says that they will never be delivered.
 - The directory opens in order of surname and then forename. Its search also knows Captain, Colonel, Doctor and Reverend in full, though it prints them short.
@@ -63,6 +68,10 @@ That the replies, the stories and the guard's advice make sense of their letters
 - A full pouch scrolls above the button that goes on, which stays in sight.
 - A returned letter is stamped with the first four people who sent it back, and a count of the rest.
 - A save that can't be read starts a fresh week with no stories found. Its text is kept in the browser, under “progress.unread”.
+- At Christmas, October's notes are in faded ink. An index card has Christmas's first, and scrolls. The album has Christmas's postcards, and then October's.
+- “Work the week again”, at October's ending, still asks nothing. Every other way to start again asks first.
+- A model clerk is told something else at Christmas, since by then something has happened in the valley.
+- A save that has gone on to Christmas, or has found one of its stories, can't be read by an earlier version of the page.
 - Whoever passes a letter on takes it to the nearest person that it might concern, who may be the wrong one too.
 - Postcards are properly addressed, so you read them and don't have to sort them.
 - Mr. Finch proposes only if a stranger has answered one of his letters by Thursday night.
@@ -72,10 +81,10 @@ That the replies, the stories and the guard's advice make sense of their letters
 ## The code
 | In site/src | What it has |
 |-|-|
-| rules/ | The valley, the letters and the week, with their claims. Begin at week.stet |
-| rules/proofs/ | The lemmas behind the tally |
+| rules/ | The valley, the letters and the week, with their claims. Begin at week.stet. legacy.stet has what October leaves to Christmas |
+| rules/proofs/ | The lemmas behind the week and its tally |
 | words/ | What everybody writes and says |
-| game.stet, attention.stet, duties.stet | The saved week, what's selected, and what the clerk can do |
+| game.stet, attention.stet, duties.stet | The saved game, what's selected, and what the clerk can do |
 | views/, pictures/ | The page and its drawings, each with its own styles |
 
 The page uses Stet's look, icons, dialogs, tabs, toasts and tooltips, extra/data_table for the directory, and extra/sortable/dragging to carry a letter. It leaves out these parts:
