@@ -23,6 +23,9 @@ claim before game.fling(seen) {
   replay(seen).letters_in(:rack).is_empty() or dialog.confirm returned true
 }
 
+// No week is given up unless the clerk has been asked and has agreed.
+claim before game.start_again(_, _) { dialog.confirm returned true }
+
 var is_asking_for_help = false
 
 fn close_instructions() {
@@ -61,14 +64,14 @@ view Masthead() {
       <Icon name={icons.circle_question_mark}/>
     </IconButton>
     if game.week.season() == :october {
-      <IconButton label="Start the week again" on.click={duties.ask_to_begin_again(:october)}>
+      <IconButton label="Start the week again" on.click={duties.ask_to_begin_again(:this_october)}>
         <Icon name={icons.rotate_ccw}/>
       </IconButton>
     } else {
       <IconButton label="Start Christmas again" on.click={duties.ask_to_begin_again(:christmas)}>
         <Icon name={icons.rotate_ccw}/>
       </IconButton>
-      <IconButton label="Go back to a fresh October" on.click={duties.ask_to_begin_again(:october)}>
+      <IconButton label="Go back to a fresh October" on.click={duties.ask_to_begin_again(:both_weeks)}>
         <Icon name={icons.leaf}/>
       </IconButton>
     }

@@ -4,7 +4,7 @@ import widgets/toasts
 import ./attention
 import ./game
 import ./rules/letters { Letter }
-import ./rules/moves { Move, replay }
+import ./rules/moves { replay }
 import ./rules/people { Person }
 import ./rules/timetable { Season, last_leg, next_call }
 import ./rules/week { Week }
@@ -75,10 +75,6 @@ pub fn close_pouch() {
 
 pub fn go_on_to_christmas() { turn_to_new_week(game.go_on_to_christmas(game.moves)) }
 
-pub fn begin_again(seen: [Move], season: Season) {
-  turn_to_new_week(game.start_again(seen, season))
-}
-
 fn turn_to_new_week(has_begun: Bool) {
   if not has_begun {
     toasts.show("Another tab has changed the week, so it has been kept.")
@@ -88,20 +84,28 @@ fn turn_to_new_week(has_begun: Bool) {
   Window.focus("work")
 }
 
-pub action ask_to_begin_again(season: Season) {
+pub action ask_to_begin_again(restart: Restart) {
   skip if running
 
   seen = game.moves
-  (question, loss) = warning(game.week.season(), season)
+  (question, loss) = warning(restart)
   if await dialog.confirm(question, detail: loss, accept: "Start again", is_destructive: true) {
-    begin_again(seen, season)
+    turn_to_new_week(game.start_again(seen, restart.season))
   }
 }
 
-// What the clerk is asked before going back from one week to the start of the same or an earlier
-// one.
-table warning(from: Season, to: Season) -> (Literal, Literal) {
-  :october   | _          => ("Go back to Monday morning?", "This week's sorting and postcards will be lost. Your pencilled notes are kept.")
-  :christmas | :christmas => ("Start Christmas again?", "Christmas's sorting and postcards will be lost. October stays as it was, and your pencilled notes and the stories that you've found are kept.")
-  :christmas | :october   => ("Go back to a fresh October?", "The sorting and postcards of both weeks will be lost, and so will all that October has led to. Your pencilled notes and the stories that you've found are kept.")
+// Each way to start again, and the week whose first morning it goes back to.
+pub table Restart  | season: Season {
+  this_october     | :october
+  finished_october | :october
+  christmas        | :christmas
+  both_weeks       | :october
+}
+
+// What the clerk is asked first.
+table warning(restart: Restart) -> (Literal, Literal) {
+  :this_october     => ("Go back to Monday morning?", "This week's sorting and postcards will be lost. Your pencilled notes are kept.")
+  :finished_october => ("Work the week again?", "This week's sorting and postcards will be lost, with the Christmas that they would have led to. Your pencilled notes and the stories that you've found are kept.")
+  :christmas        => ("Start Christmas again?", "Christmas's sorting and postcards will be lost. October stays as it was, and your pencilled notes and the stories that you've found are kept.")
+  :both_weeks       => ("Go back to a fresh October?", "The sorting and postcards of both weeks will be lost, and so will all that October has led to. Your pencilled notes and the stories that you've found are kept.")
 }

@@ -34,6 +34,7 @@ table moves_after(step: Step) -> List<Move> {
 fn take_step(tab: BrowserTab, step: Step, meanwhile: fn()) {
   if step is :fling | :fling_anyway { tab.click(css("#fling")) }
   if step == :start_again { tab.click("Start the week again") }
+  if step == :work_again { tab.click("Work the week again") }
   if step == :christmas_again { tab.click("Start Christmas again") }
   if step == :back_to_october { tab.click("Go back to a fresh October") }
   meanwhile()
@@ -41,8 +42,7 @@ fn take_step(tab: BrowserTab, step: Step, meanwhile: fn()) {
     :fling => {}
     :fling_anyway => tab.click("Fling anyway")
     :go_on => tab.click("On to Christmas")
-    :start_again | :christmas_again | :back_to_october => tab.click("Start again")
-    :work_again => tab.click("Work the week again")
+    :start_again | :work_again | :christmas_again | :back_to_october => tab.click("Start again")
   }
 
   wait(2s)
@@ -58,7 +58,7 @@ test "nothing that can't be undone is done to a week that another tab has change
   (step, is_heard) = (each(Step.all), each(true, false))
 
   // A tab that hears of the change takes this button away.
-  if step is :work_again | :go_on and is_heard { return }
+  if step == :go_on and is_heard { return }
 
   // The other tab has begun again, reached the same station another way, or gone on.
   theirs = each(

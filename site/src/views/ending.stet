@@ -25,12 +25,14 @@ pub view EndOfWeek() {
       <div class="choices">
         if @report.season == :october {
           <button class="primary" on.click={duties.go_on_to_christmas()}>"On to Christmas"</button>
-          <button on.click={duties.begin_again(game.moves, :october)}>"Work the week again"</button>
+          <button on.click={duties.ask_to_begin_again(:finished_october)}>
+            "Work the week again"
+          </button>
         } else {
           <button class="primary" on.click={duties.ask_to_begin_again(:christmas)}>
             "Work Christmas again"
           </button>
-          <button on.click={duties.ask_to_begin_again(:october)}>"Work a fresh October"</button>
+          <button on.click={duties.ask_to_begin_again(:both_weeks)}>"Work a fresh October"</button>
         }
       </div>
       <h3 class="caption">"{@found} of {@stories.size} stories found"</h3>

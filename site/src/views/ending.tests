@@ -1,4 +1,4 @@
-import test_tabs { css, role, wait }
+import test_tabs { css, open_tab, role, wait }
 import ../rules/moves { Move }
 import ../rules/people { Person }
 import ./player { bag_for, go_on, open_after, open_with }
@@ -51,6 +51,7 @@ test "stories stay found in the next week, but don't count toward its tally" {
   set_time_limit(120s)
   tab = open_after(15, [(:umbrella, :edith)])
   tab.click("Work the week again")
+  tab.click("Start again")
   expect tab.texts(css(".slotted"))
     == ["The widow near the mill, Nether Sallow", "Mr. Thrupp at the red door, Nether Sallow"]
   for _ in 0..15 {
@@ -71,6 +72,33 @@ test "a week that's under way is given up only after asking" {
   tab.click("Start the week again")
   tab.click("Start again")
   expect tab.texts(css(".date")) == ["Monday 12 October 1908"]
+}
+
+test "a finished October is given up only after asking, and a no leaves the way to Christmas" {
+  tab = open_after(15, [(:umbrella, :edith)])
+  (ending, save) = (tab.texts(css(".ending")), tab.stored(:local, "progress"))
+  tab.click("Work the week again")
+  expect tab.texts(css("dialog :is(h2, p)")) == [
+    "Work the week again?",
+    "This week's sorting and postcards will be lost, with the Christmas that they would have led "
+      + "to. Your pencilled notes and the stories that you've found are kept.",
+  ]
+  tab.click("Cancel")
+  expect (tab.texts(css(".ending")), tab.stored(:local, "progress")) == (ending, save)
+  tab.click("On to Christmas")
+  expect tab.texts(css(".date")) == ["Monday 21 December 1908"]
+}
+
+test "if another tab goes on to Christmas while that question is open, a yes keeps its Christmas" {
+  tab = open_after(15)
+  tab.click("Work the week again")
+  other = open_tab("/")
+  other.click("On to Christmas")
+  tab.click("Start again")
+  expect tab.is_visible("Another tab has changed the week, so it has been kept.")
+  expect tab.texts(css(".date")) == ["Monday 21 December 1908"]
+  other.reload()
+  expect other.texts(css(".date")) == ["Monday 21 December 1908"]
 }
 
 test "the Postmaster General's word suits the week's work" {
