@@ -7,7 +7,7 @@ import ./letters { Letter }
 import ./people { Person }
 import ./report { report_on }
 import ./stories { Story, story_begun_by }
-import ./timetable { last_leg, leg_count }
+import ./timetable { last_leg, leg_count, next_call_leg }
 import ./week { Week, courts_in_wendmouth }
 
 pub type Writer = resident(Person) | sender
@@ -199,4 +199,17 @@ pub fn pouch(week: Week) -> List<Thread> {
   threads(week)
     .map(thread => Thread { ..thread, cards: thread.cards.filter(card => card.leg == week.leg) })
     .filter(thread => not thread.cards.is_empty())
+}
+
+// A whole story, as if its letter had gone straight to the stranger in the first bag that it could.
+pub fn retelling(story: Story) -> Thread {
+  leg = next_call_leg(story.letter.leg, story.stranger.station)
+  delivery = Delivery { letter: story.letter, reader: story.stranger, leg }
+  Thread {
+    letter: story.letter,
+    latest: delivery,
+    cards: cards_from(delivery),
+    has_more_to_come: false,
+    is_too_late: false,
+  }
 }

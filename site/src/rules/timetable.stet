@@ -48,11 +48,22 @@ pub fn next_call(leg: Leg, station: Station) -> Call {
   claim (result == :next) == (leg < leg_count and station_on(leg) == station)
   claim (result == :later_today) == (leg < leg_count and Int(station) > Int(station_on(leg)))
 
-  today = leg - leg % legs_a_day + Int(station)
-  due = if today < leg { today + legs_a_day } else { today }
+  due = next_call_leg(leg, station)
   if due >= leg_count { return :no_more }
   prove leg <= due and station_on(due) == station
-  if due == leg { :next } else if due == today { :later_today } else { :tomorrow }
+  if due == leg {
+    :next
+  } else if due / legs_a_day == leg / legs_a_day {
+    :later_today
+  } else {
+    :tomorrow
+  }
+}
+
+// The first leg from this one on that runs to a station. That may be after the week is over.
+pub fn next_call_leg(leg: Leg, station: Station) -> Int {
+  today = leg - leg % legs_a_day + Int(station)
+  if today < leg { today + legs_a_day } else { today }
 }
 
 expect Station.all.map(station => next_call(10, station)) == [:tomorrow, :next, :later_today]
