@@ -2,7 +2,9 @@
 import test_tabs { BrowserTab, css, role, wait }
 import ./rules/clerk { christmas_moves, every_mistake, keeping, moves_for, october_for }
 import ./rules/moves { Move }
-import ./views/player { IdleScroller, bag_for, call_on, fling_bag, go_on, open_with, work_plainly }
+import ./views/player {
+  IdleScroller, bag_for, call_on, fling_bag, from_heading_on, go_on, open_with, work_plainly,
+}
 import ./views/rack { RackScroller }
 
 with test_tabs
@@ -165,12 +167,13 @@ test "a pouch has only its own week's sightings" {
   expect tab.texts(css(".sighting b")) == ["Mr. Obadiah Mudd.", "Mrs. Gwen Bunce."]
 }
 
-// Everything that's on the page, in the notes and in each thread of the album.
-fn whole_page(tab: BrowserTab) -> Text {
+// Everything that's on the page, in the notes and in each thread of the album, but for the stories
+// that it `keeps` from earlier weeks, which have to be its last.
+fn whole_page(tab: BrowserTab, keeps: List<Text> = []) -> Text {
   tab.click("Notes")
   var page = tab.texts(css("body")).join("")
-  tab.click("Postcards")
-  for at in 1..=tab.count(css(".books details")) {
+  expect from_heading_on(tab) == if keeps.is_empty() { [] } else { ["From earlier weeks"] + keeps }
+  for at in 1..=tab.count(css(".books details")) - keeps.size {
     tab.click(css(".books details:nth-of-type({at}) summary"))
     page.add(tab.texts(css("details[open]")).join(""))
   }
@@ -227,7 +230,7 @@ test "two friendships last through a reload and a fresh Christmas, but not a fre
   tab.click("On to Christmas")
   work_plainly(tab, 15)
   expect tally(tab) == "13, 0, 0, 0"
-  second = whole_page(tab)
+  second = whole_page(tab, keeps: ["A Room That Does Not Tick", "My Learned Colleague"])
   expect not second.contains("plesiosaur") and not second.contains("lodger")
 }
 

@@ -1,10 +1,14 @@
-// The clerk's copies of every postcard that has come through the van this year.
+// The clerk's copies of every postcard that has come through the van this year, and of the stories
+// that were found in earlier weeks.
 import ../game
-import ../rules/postcards { threads }
+import ../rules/kept { kept_threads }
+import ../rules/postcards { Thread, threads }
 import ../rules/week { Week }
 import ./thread { Cards, ThreadHeading }
 
 pub view Album() {
+  live kept = kept_threads(game.year, game.stories_found)
+
   if game.year.october is some(october) {
     <h2 class="caption">"Christmas"</h2>
     <Threads week={game.week}/>
@@ -12,6 +16,10 @@ pub view Album() {
     <Threads week={october}/>
   } else {
     <Threads week={game.week}/>
+  }
+  if not @kept.is_empty() {
+    <h2 class="caption">"From earlier weeks"</h2>
+    for thread in @kept { <Entry thread={thread}/> }
   }
 }
 
@@ -23,10 +31,12 @@ view Threads(week: Week) {
   } else if @all.is_empty() {
     <p>"None yet. Postcards have no envelopes, so you can hardly help reading the replies."</p>
   }
-  for thread in @all {
-    <details name="album">
-      <summary><ThreadHeading thread={thread}/></summary>
-      <Cards thread={thread} shows_letter={true}/>
-    </details>
-  }
+  for thread in @all { <Entry thread={thread}/> }
+}
+
+view Entry(thread: Thread) {
+  <details name="album">
+    <summary><ThreadHeading thread={thread}/></summary>
+    <Cards thread={thread} shows_letter={true}/>
+  </details>
 }

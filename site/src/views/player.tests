@@ -60,3 +60,15 @@ pub fn work_plainly(tab: BrowserTab, legs: Int) {
     go_on(tab)
   }
 }
+
+// The album's headings and titles, from top to bottom.
+pub fn contents_of(tab: BrowserTab) -> List<Text> {
+  tab.click("Postcards")
+  tab.texts(css(".books :is(h2, .thread-title)"))
+}
+
+pub fn from_heading_on(tab: BrowserTab) -> List<Text> {
+  contents = contents_of(tab)
+  at = contents.find_where(it => it == "From earlier weeks") else return []
+  contents[at..]
+}
