@@ -1,11 +1,10 @@
 // The stories that the album keeps from earlier weeks.
-import json
 import test_tabs { BrowserTab, css }
 import ../rules/clerk { christmas_moves, keeping, moves_for }
 import ../rules/moves { Move }
 import ../rules/stories { Story }
 import ./player {
-  IdleScroller, bag_for, contents_of, fling_bag, from_heading_on, go_on, open_after, open_with,
+  IdleScroller, bag_for, contents_of, fling_bag, from_heading_on, go_on, open_after, open_having_found, open_save, open_with,
   work_plainly,
 }
 import ./rack { RackScroller }
@@ -149,13 +148,6 @@ const old_save = `{"moves":[],"earlier_stories":["quiet_room","brothers","collea
   + `"fourpence","heaviest","second_opinion","gentleman_moved","millstone","forty_souls",`
   + `"gladstone","back_half","bertha","still_angel","tin_patient","fourteenth","nightshirt"]}`
 
-fn open_save(save: Str) -> BrowserTab {
-  tab = open_with([])
-  tab.store(:local, "progress", save)
-  tab.reload()
-  tab
-}
-
 test "an old save's stories are there at once, and none of their letters is in the rack or a house" {
   tab = open_save(old_save)
   contents = contents_of(tab)
@@ -170,10 +162,6 @@ test "an old save's stories are there at once, and none of their letters is in t
 }
 
 test "a new player's album has no heading" { expect contents_of(open_after(0)) == [] }
-
-fn open_having_found(stories: List<Story>, moves: List<Move>) -> BrowserTab {
-  open_save("\{\"moves\":{json.encode(moves)},\"earlier_stories\":{json.encode(stories)}}")
-}
 
 test "kept stories go as the endings list them, however the save has them" {
   found = Story.all.reversed() + [Story.cloth]

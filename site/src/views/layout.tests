@@ -6,7 +6,8 @@ import ../rules/legacy { Errand }
 import ../rules/letters { Letter }
 import ../rules/moves { Move, replay }
 import ../rules/people { Person, residents }
-import ./player { bag_for, call_on, fling_bag, go_on, open_after, open_with }
+import ../rules/stories { Story }
+import ./player { bag_for, call_on, fling_bag, go_on, open_after, open_having_found, open_with }
 
 with test_tabs
 
@@ -239,4 +240,17 @@ test "Christmas's three buttons fit beside the title, and its ending fits a phon
     expect are_apart(tab.bounding_boxes(css("h1, :is(header, .ending) button")))
     expect not tab.overflows_horizontally(css("html")) and not tab.overflows_horizontally(css("h1"))
   }
+}
+
+test "the fullest album fits a phone, and its last heading stands clear of the postcards above" {
+  set_time_limit(120s)
+  tab = open_having_found(Story.all, christmas_moves(moves_for(15), 15))
+  tab.resize(320, 740)
+  tab.click("Postcards")
+  expect tab.count(css(".books details")) == 13 + 21 + 24
+  tab.click(css(".thread-title", text: "The Late Mr. Pike"))
+  expect not tab.overflows_horizontally(css("html"))
+  expect not tab.overflows_horizontally(css(".books .page"))
+  above = tab.bounding_box(css(".books details:nth-of-type({13 + 21})"))
+  expect tab.bounding_box(css(".books h2:last-of-type")).y >= above.y + above.height + 10.0
 }

@@ -6,6 +6,7 @@ import ../rules/clerk { moves_for }
 import ../rules/letters { Letter }
 import ../rules/moves { Move }
 import ../rules/people { Person }
+import ../rules/stories { Story }
 import ./rack { RackScroller }
 
 // This lets a test stay in the simulated browser, which is much quicker but has no layout.
@@ -17,9 +18,15 @@ pub IdleScroller is RackScroller {
 
 pub fn save_of(moves: List<Move>) -> Text { "\{\"moves\":{json.encode(moves)}}" }
 
-pub fn open_with(moves: List<Move>) -> BrowserTab {
+pub fn open_with(moves: List<Move>) -> BrowserTab { open_save(save_of(moves)) }
+
+pub fn open_having_found(stories: List<Story>, moves: List<Move>) -> BrowserTab {
+  open_save("\{\"moves\":{json.encode(moves)},\"earlier_stories\":{json.encode(stories)}}")
+}
+
+pub fn open_save(save: Str) -> BrowserTab {
   tab = open_tab("/")
-  tab.store(:local, "progress", save_of(moves))
+  tab.store(:local, "progress", save)
   tab.store(:local, "instructed", "true")
   tab.reload()
   tab
