@@ -1,11 +1,11 @@
 // The stories that the album keeps from earlier weeks.
-import test_tabs { BrowserTab, css }
-import ../rules/clerk { christmas_moves, keeping, moves_for }
-import ../rules/moves { Move }
+import test_tabs { BrowserTab, css, wait }
+import ../rules/clerk { Whim, careless_moves, christmas_moves, keeping, moves_for }
+import ../rules/moves { Move, year_after }
 import ../rules/stories { Story }
 import ./player {
-  IdleScroller, bag_for, contents_of, fling_bag, from_heading_on, go_on, open_after, open_having_found, open_save, open_with,
-  work_plainly,
+  IdleScroller, bag_for, contents_of, fling_bag, from_heading_on, go_on, open_after,
+  open_having_found, open_save, open_with, work_plainly,
 }
 import ./rack { RackScroller }
 
@@ -169,4 +169,70 @@ test "kept stories go as the endings list them, however the save has them" {
     moves => open_having_found(found, moves).texts(css(".found"))
   )
   expect listed.size == 24 and contents_of(open_having_found(found, [])) == [heading] + listed
+}
+
+const whims: List<Whim> = [:confidant, :guess(:blount), :leave, :owner, :guess(:rudd)]
+
+// A careless year, stopped after this many of its thirty bags.
+fn careless_year(bags: Int) -> List<Move> {
+  october = careless_moves(min(bags, 15), whims)
+  if bags <= 15 { return october }
+  careless_moves(bags - 15, whims, after: october + [:on_to_christmas])
+}
+
+fn story_titles(tab: BrowserTab) -> List<Text> {
+  contents_of(tab).filter(line => Story.all.any(story => story.title == line)).sorted()
+}
+
+test "the album has each story that's been found just once, before and after any fresh start" {
+  set_time_limit(120s)
+  (bags, button) = each(
+    (1, "Start the week again"),
+    (8, "Start the week again"),
+    (15, "Work the week again"),
+    (20, "Start Christmas again"),
+    (20, "Go back to a fresh October"),
+    (30, "Work Christmas again"),
+    (30, "Work a fresh October"),
+  )
+  moves = careless_year(bags)
+  earlier = Story.all.filter(story => Int(story) % 3 == 0)
+  weeks = year_after(moves).weeks()
+  titles = Story.all
+    .filter(story => {
+      earlier.has(story)
+        or weeks.any(week => week.letters_in(:house(story.stranger)).has(story.letter))
+    })
+    .map(story => Text(story.title))
+    .sorted()
+
+  tab = open_having_found(earlier, moves)
+  expect story_titles(tab) == titles and titles.size < 24
+  start_again_by(tab, button)
+  expect story_titles(tab) == titles
+}
+
+// The van, each village and the notes, and then the next pouch and the tally if there is one.
+fn all_but_the_album(tab: BrowserTab) -> List<Text> {
+  tab.click("Notes")
+  var seen = List<Text>()
+  for village in ["Cold Ambry", "Wendmouth", "Nether Sallow"] {
+    tab.click(css("[role=tab]", text: village))
+    seen += tab.texts(css("body")) + ["{tab.count(css(".kept-letter"))} in its houses"]
+  }
+
+  tab.click(css("#fling"))
+  if tab.is_visible("Fling anyway") { tab.click("Fling anyway") }
+  wait(2s)
+  seen += tab.texts(css(".pouch"))
+  go_on(tab)
+  seen + tab.texts(css(".slotted, dd, .books"))
+}
+
+test "kept stories make no difference to the rack, bags, houses, pouches, notes or tally" {
+  set_time_limit(120s)
+  flung = careless_year(each(1, 8, 15, 16, 23, 30))
+  moves = List.filled_by(flung.size - 1, at => flung[at])
+  expect all_but_the_album(open_having_found(Story.all, moves))
+    == all_but_the_album(open_with(moves))
 }
