@@ -71,7 +71,10 @@ view Masthead() {
       <IconButton label="Start Christmas again" on.click={duties.ask_to_begin_again(:christmas)}>
         <Icon name={icons.rotate_ccw}/>
       </IconButton>
-      <IconButton label="Go back to a fresh October" on.click={duties.ask_to_begin_again(:both_weeks)}>
+      <IconButton
+        label="Go back to a fresh October"
+        on.click={duties.ask_to_begin_again(:both_weeks)}
+      >
         <Icon name={icons.leaf}/>
       </IconButton>
     }

@@ -1,11 +1,11 @@
 // The game that's being played, which the browser keeps between visits.
 import json { Json }
 import storage
+import ./rules/kept { stories_found_by }
 import ./rules/letters { Letter }
 import ./rules/moves { Move, rewind, year_after }
 import ./rules/notes { notes_so_far }
 import ./rules/people { Person }
-import ./rules/report { report_on }
 import ./rules/stories { Story }
 import ./rules/timetable { Season }
 
@@ -44,7 +44,7 @@ fn follow_with(seen: [Move], move: Move) -> Bool {
 pub fn start_again(seen: [Move], season: Season) -> Bool {
   @progress.change(saved => {
     if saved.moves != seen { return false }
-    saved = Progress { moves: rewind(seen, season), earlier_stories: saved.stories() }
+    saved.start_again(season)
     true
   })
 }
@@ -52,9 +52,13 @@ pub fn start_again(seen: [Move], season: Season) -> Bool {
 // The stories that have been begun, in this week or an earlier one.
 pub live stories_found = @progress.value.stories()
 
-fn Progress.stories(self) -> List<Story> {
-  this_year = year_after(@moves).weeks().flat_map(week => report_on(week).stories)
-  Story.all.filter(story => this_year.has(story) or @earlier_stories.has(story))
+fn Progress.stories(self) -> List<Story> { stories_found_by(year_after(@moves), @earlier_stories) }
+
+fn Progress.start_again(edit self, season: Season) {
+  // No story that has been found is lost.
+  claim every story in old @stories() { @stories().has(story) }
+
+  self = Progress { moves: rewind(@moves, season), earlier_stories: @stories() }
 }
 
 // What the player has written on people's cards. It's kept from one week to the next.

@@ -1,10 +1,76 @@
-// The stories that the album keeps from earlier weeks.
+// The stories that have been found, which the album keeps from one week to the next.
 import ./moves { Year }
 import ./postcards { Thread, retelling, threads }
+import ./report { report_on }
 import ./stories { Story }
+import ./week { Place, Week }
+
+part proofs/kept
+
+// The stories that have been begun, this year or earlier.
+pub fn stories_found_by(year: Year, earlier: [Story]) -> List<Story> {
+  claim every story: Story {
+    result.has(story) == (earlier.has(story) or is_begun_in(year, story))
+  }
+
+  this_year = year.weeks().flat_map(week => report_on(week).stories)
+  prove every story: Story { this_year.has(story) == is_begun_in(year, story) } by {
+    gathers_both_weeks(year, week => report_on(week).stories, story)
+  }
+
+  prove every story: Story {
+    Story.all.filter(it => this_year.has(it) or earlier.has(it)).has(story)
+      == (this_year.has(story) or earlier.has(story))
+  } by {
+    is_chosen_once(it => this_year.has(it) or earlier.has(it), story)
+  }
+
+  Story.all.filter(story => this_year.has(story) or earlier.has(story))
+}
+
+spec fn is_begun_in(year: Year, story: Story) -> Bool {
+  is_with_stranger(year.week, story)
+    or (year.october is some(october) and is_with_stranger(october, story))
+}
+
+spec fn is_with_stranger(week: Week, story: Story) -> Bool {
+  week.places.get(story.letter) == some(Place.house(story.stranger))
+}
 
 // The stories that have been found, but for those that have a thread of their own this year.
 pub fn kept_threads(year: Year, found: [Story]) -> List<Thread> {
+  claim every thread in result { thread.story() is some(story) and thread == retelling(story) }
+  claim every story: Story {
+    tellings(result, story)
+      == Int(found.has(story) and tellings(year.weeks().flat_map(threads), story) == 0)
+  }
+
   begun = year.weeks().flat_map(threads).filter_map(thread => thread.story())
-  Story.all.filter(story => found.has(story) and not begun.has(story)).map(retelling)
+  kept = Story.all.filter(story => found.has(story) and not begun.has(story))
+  prove every story: Story {
+    begun.has(story) == (tellings(year.weeks().flat_map(threads), story) > 0)
+  }
+
+  prove every story: Story {
+    tellings(kept.map(retelling), story) == Int(found.has(story) and not begun.has(story))
+  } by {
+    is_chosen_once(it => found.has(it) and not begun.has(it), story)
+    retells_each(kept, story)
+  }
+
+  kept.map(retelling)
+}
+
+spec fn tellings(told: [Thread], story: Story) -> Int {
+  told.count(thread => thread.story() == story)
+}
+
+// The album has each story that has been found just once, and has no other.
+pub proof fn is_in_album_once(year: Year, earlier: [Story], story: Story) {
+  spec above = year.weeks().flat_map(threads)
+  spec kept = kept_threads(year, stories_found_by(year, earlier))
+  claim tellings(above, story) + tellings(kept, story)
+    == Int(earlier.has(story) or is_begun_in(year, story))
+
+  is_told_in_one_week(year, story)
 }

@@ -7,8 +7,8 @@ import ./letters { Letter }
 import ./people { Person }
 import ./report { report_on }
 import ./stories { Story, story_begun_by }
-import ./timetable { last_leg, leg_count, next_call_leg }
-import ./week { Week, courts_in_wendmouth }
+import ./timetable { last_leg, leg_count, next_call_leg, station_on }
+import ./week { Place, Week, courts_in_wendmouth }
 
 pub type Writer = resident(Person) | sender
 
@@ -191,7 +191,37 @@ proof fn gathers_each_card(deliveries: [Delivery], cards_of: fn(Delivery) -> Lis
 
 // Every letter that has been through a door, with the latest first.
 pub fn threads(week: Week) -> List<Thread> {
-  Letter.all.filter_map(letter => thread_of(week, letter)).sorted_by(thread => -thread.latest.leg)
+  // No story has two threads, or any unless its letter is in its stranger's house.
+  claim every story: Story { result.count(thread => thread.story() == story) <= 1 }
+  claim every thread in result {
+    if thread.story() is some(story) {
+      week.places.get(story.letter) == some(Place.house(story.stranger))
+    }
+  }
+
+  unsorted = Letter.all.filter_map(letter => thread_of(week, letter))
+  prove every letter: Letter {
+    if thread_of(week, letter) is some(thread) {
+      week.deliveries.has(thread.latest) and thread.latest.letter == letter
+    }
+  }
+
+  prove every thread in unsorted { week.deliveries.has(thread.latest) }
+  prove every story: Story { unsorted.count(thread => thread.story() == story) <= 1 } by {
+    comes_of_own_letter(Letter.all, letter => thread_of(week, letter), story)
+    prove Letter.all.count(letter => letter == story.letter) == 1
+  }
+
+  unsorted.sorted_by(thread => -thread.latest.leg)
+}
+
+proof fn comes_of_own_letter(letters: [Letter], thread_for: fn(Letter) -> Thread?, story: Story) {
+  require every letter in letters {
+    if thread_for(letter) is some(thread) and thread.story() == story { letter == story.letter }
+  }
+
+  claim letters.filter_map(thread_for).count(thread => thread.story() == story)
+    <= letters.count(letter => letter == story.letter)
 }
 
 // The threads that have just had news, with only their new cards.
@@ -203,6 +233,24 @@ pub fn pouch(week: Week) -> List<Thread> {
 
 // A whole story, as if its letter had gone straight to the stranger in the first bag that it could.
 pub fn retelling(story: Story) -> Thread {
+  claim result.letter == story.letter and result.story() == story
+  claim not result.has_more_to_come and not result.is_too_late
+
+  // It's flung at the first call at the stranger's station, once the letter has come aboard.
+  claim result.latest.reader == story.stranger and story.letter.leg <= result.latest.leg < leg_count
+  claim every run in story.letter.leg..=result.latest.leg {
+    (station_on(run) == story.stranger.station) == (run == result.latest.leg)
+  }
+
+  // It has all of the story's usual cards, one to a pouch, and none from anybody else.
+  claim result.cards.size == exchange(story).size
+  claim every turn, card in result.cards {
+    card.words == exchange(story)[turn]
+      and card.writer
+        == (if turn % 2 == 0 { Writer.resident(story.stranger) } else { Writer.sender })
+      and card.leg == min(result.latest.leg + 1 + turn, leg_count)
+  }
+
   leg = next_call_leg(story.letter.leg, story.stranger.station)
   delivery = Delivery { letter: story.letter, reader: story.stranger, leg }
   Thread {

@@ -1,0 +1,44 @@
+// Why the album has no story twice.
+part of kept
+
+proof fn gathers_both_weeks(year: Year, stories_in: fn(Week) -> List<Story>, story: Story) {
+  claim year.weeks().flat_map(stories_in).has(story)
+    == (stories_in(year.week).has(story)
+      or (year.october is some(october) and stories_in(october).has(story)))
+}
+
+proof fn is_chosen_once(is_chosen: fn(Story) -> Bool, story: Story) {
+  claim Story.all.filter(is_chosen).count(it => it == story) == Int(is_chosen(story))
+  claim Story.all.filter(is_chosen).has(story) == is_chosen(story)
+
+  prove Story.all.count(it => it == story) == 1
+
+  filters_copies(Story.all, is_chosen, story)
+}
+
+proof fn filters_copies(stories: [Story], is_chosen: fn(Story) -> Bool, story: Story) {
+  claim stories.filter(is_chosen).count(it => it == story)
+    == if is_chosen(story) { stories.count(it => it == story) } else { 0 }
+}
+
+proof fn retells_each(stories: [Story], story: Story) {
+  claim tellings(stories.map(retelling), story) == stories.count(it => it == story)
+}
+
+// A story's letter has a place in only one of the two weeks.
+proof fn is_told_in_one_week(year: Year, story: Story) {
+  spec above = year.weeks().flat_map(threads)
+  claim tellings(above, story) <= Int(is_begun_in(year, story))
+
+  spec now = threads(year.week)
+  prove if tellings(now, story) > 0 { is_with_stranger(year.week, story) }
+  if year.october is some(october) {
+    spec then = threads(october)
+    prove above == then + now
+    prove if tellings(then, story) > 0 { is_with_stranger(october, story) }
+    prove not (october.places.has(story.letter) and year.week.places.has(story.letter))
+    count_join(then, now, thread => thread.story() == story)
+  } else {
+    prove above == now
+  }
+}
