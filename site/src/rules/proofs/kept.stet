@@ -12,13 +12,6 @@ proof fn is_chosen_once(is_chosen: fn(Story) -> Bool, story: Story) {
   claim Story.all.filter(is_chosen).has(story) == is_chosen(story)
 
   prove Story.all.count(it => it == story) == 1
-
-  filters_copies(Story.all, is_chosen, story)
-}
-
-proof fn filters_copies(stories: [Story], is_chosen: fn(Story) -> Bool, story: Story) {
-  claim stories.filter(is_chosen).count(it => it == story)
-    == if is_chosen(story) { stories.count(it => it == story) } else { 0 }
 }
 
 proof fn retells_each(stories: [Story], story: Story) {
