@@ -31,7 +31,7 @@ The Postcards book has a last heading, “From earlier weeks”, for the stories
 - **Kept stories make no difference** to the rack, bags, houses, pouches, notes or tally.
 
 ## The rules, and what's proved
-But for the one about flinging, the proofs are of the code in site/src/rules, and cover any moves in any order, in both weeks. A game is saved as its moves, so they cover an edited save too. No rule is left to a check at run time.
+But for those about flinging and starting again, the proofs are of the code in site/src/rules, and cover any moves in any order, in both weeks. A game is saved as its moves, so they cover an edited save too. No rule is left to a check at run time.
 
 - **Every letter has one intended recipient, who matches all of its address clues.** It's proved that they do, that nobody else does, and that the letter comes aboard in time to reach them, which in October is on a run to their station. The proof reads the clues that are recorded beside each line. That the line's English says the same, and who each kind of clue describes, are only tested.
 - **A wrong recipient answers only if the contents could concern them.** Each letter has a subject, and each person has some affairs of their own. It's proved that a reader answers just when the subject is one of those, passes the letter on when it's only of the same kind, and otherwise returns it. A letter is passed only to someone that it concerns, and never past such a person at a nearer station, or a nearer door in the reader's own village. No house ever keeps a letter that doesn't concern it, and every stranger who would answer has a story. That a letter's English is about its subject is only tested.
@@ -41,6 +41,7 @@ These are proved too:
 - **Deliveries.** A fling records one delivery for each letter in the bag, to the name on its label, and no move makes any other or undoes one. A letter is in a house just when one delivery of it was answered, and it's the house of whoever answered.
 - **Bagging.** A letter can be bagged just when it's in the van, the station has a call to come, and that person hasn't had it before, which for the proposal includes October. So none is left in a bag on Friday night.
 - **Flinging.** The page flings no bag with a letter in the rack, unless the clerk has said yes to a question. That claim is in app.stet, and rests on Stet's experimental model of a page. What the question says, and that a fling is called off if another tab has changed the week, are only tested.
+- **Starting again.** The page gives up no week unless the clerk has said yes to a question, which rests on the same model. Every story that was found before a fresh start is found after it, and that claim is in game.stet.
 - **Mr. Finch.** His last letter in October is the proposal if a stranger answered one of the others by Thursday night, and is otherwise about the weather. That week ends in an engagement just when the proposal is in the tall Miss Ward's house.
 - **Christmas follows its October.** Only a finished October leads to it, and no move at Christmas changes that October. None of October's letters has a place at Christmas, or the other way round. The licence comes just when the proposal reached Miss Ward, the dead letter just when it was left in the van, and her own just when he wrote about the weather. Each comes on Monday's first run, and concerns only its owner. Each of October's friendships has one sequel, which comes just when that friendship's letter is in its stranger's house. It's from the same sender, is for that stranger, and concerns nobody else.
 - **Christmas's ending** is the happy one just when Monday's letter is in its owner's house, and the sorry one just when it's in the van.
@@ -49,17 +50,19 @@ These are proved too:
 - **“Check against the address”** is never wrong when it says that a line fits or doesn't. It's in doubt only about family, or a mark such as being tall, that hasn't been noted, and until then neither one lets anybody fit or rules them out. At Christmas, all of October's sightings count as noted.
 - **Postcards.** A delivery's first card is from its reader, and is due in the next pouch, and all of its cards are due by the end of the week. The owner sends the letter's proper reply, and a stranger begins their own story. Apart from a reader's word to the clerk, nobody answers a letter but the person who kept it. A letter's thread has just the cards from its own deliveries that are due so far.
 - **Friday night's courtships.** A courtship has its other set of cards just when the last bag began it. It's marked as too late just when, besides, his last letter was about the weather, so never in a week in which he proposed. That those cards suit the week, and that the page prints the right closing line, are only tested.
+- **Kept stories.** A story has been found just when the save lists it, or its letter is in its stranger's house in either of this year's weeks. This year's threads and the kept ones have each such story once between them, and no other. A story is kept just when it has no thread this year. A kept one has all of its usual cards and no others, dated from the first bag that could reach its stranger, and is never unfinished or too late. Their order, that a story has a thread as soon as it's begun again, and that the page draws those lists are only tested.
 
 ## What's only tested
 - No claim reads English. The tests read each address word by word with a glossary of their own (words/glossary.tests), which stops at a word that it doesn't know. They look in each letter and sighting for a phrase that gives its subject or fact, and stop at a new sentence that has both such a phrase and a word like “not”. They would miss a denial that's put some other way.
 - That no courtship's card in the last pouch tells Mr. Finch to write, or gives away an ending. The tests try every reader on every leg, and look for words such as “post”, “write” and “wedding”.
-- That nothing at Christmas speaks of a story or an ending that didn't happen. After each October story and each ending, the tests gather all that Christmas could say, and look in it for telltale phrases such as “plesiosaur” and “licence”. They look in the same way for a card that takes Christmas Day to be still to come.
+- That kept stories make no difference to the rack, bags, houses, pouches, notes or tally. A week is made from its moves alone, and the tests compare six moments of a careless year with all 24 stories found and with none.
+- That nothing of Christmas's own speaks of a story or an ending that didn't happen. After each October story and each ending, the tests gather all that Christmas could say, and look in it for telltale phrases such as “plesiosaur” and “licence”. They look in the same way for a card that takes Christmas Day to be still to come.
 - That October is as it was before there was a Christmas. The tests keep digests of what everybody does with each of its letters, and of the deliveries, cards, tally and ending of 200 careless weeks.
 - That the twelve letters come on every day, that at least six name no village and come aboard on a run to another, and that eight have one stranger each and three or four cards.
 - Each letter can be worked out when it arrives, but for the first one to the tall Miss Ward, for which you have only the portraits. Each story has been hinted at by then too.
 - The days and dates, which letters are Mr. Finch's, how an address is quoted, the order of the notes, and that each postcard comes in one pouch and is then in the album.
 - The directory's order, and its search, which is tried at each letter of every word in an entry or a title.
-- Turning a save back into moves, starting again and the questions before it, and keeping pencilled notes and stories from week to week.
+- Turning a save back into moves, where starting again goes back to, that it adds no story, what its questions say, and that the browser keeps pencilled notes and stories from week to week.
 - All that the page draws and does. The tests read back every envelope and postmark, index card, door and landmark, and measure how high each portrait sits, to compare with its description. They play both weeks through, and try dragging with a mouse and a finger, interrupted drags, scrolling during a drag, a long rack, a full pouch, reloads, two tabs, a damaged save, full storage, windows from 320 to 1421 pixels wide and random clicks. Most of them run in Chromium, since the rack is measured as it's scrolled. With `--scripts`, test/legibility.sh also measures the contrast of the words in screenshots, for which it needs Python.
 
 That the replies, the stories and the guard's advice make sense of their letters was checked only by reading.
@@ -90,8 +93,8 @@ That the replies, the stories and the guard's advice make sense of their letters
 ## The code
 | In site/src | What it has |
 |-|-|
-| rules/ | The valley, the letters and the week, with their claims. Begin at week.stet. legacy.stet has what October leaves to Christmas |
-| rules/proofs/ | The lemmas behind the week and its tally |
+| rules/ | The valley, the letters and the week, with their claims. Begin at week.stet. legacy.stet has what October leaves to Christmas, and kept.stet the stories that outlast both |
+| rules/proofs/ | The lemmas behind the week, its tally and the kept stories |
 | words/ | What everybody writes and says |
 | game.stet, attention.stet, duties.stet | The saved game, what's selected, and what the clerk can do |
 | views/, pictures/ | The page and its drawings, each with its own styles |
