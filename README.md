@@ -31,36 +31,42 @@ The Postcards book has a last heading, “From earlier weeks”, for the stories
 - **Kept stories make no difference** to the rack, bags, houses, pouches, notes or tally.
 
 ## The rules, and what's proved
-But for those about flinging and starting again, the proofs are of the code in site/src/rules, and cover any moves in any order, in both weeks. A game is saved as its moves, so they cover an edited save too. No rule is left to a check at run time.
+The proofs cover any moves in any order, in both weeks, so no edited list of moves can break these rules. No rule is left to a check at run time. Two gaps apply to all of them:
+- **The proofs are of the rules, and not of the page around them.** It's only tested that each button makes the right move, that moves and found stories are saved and read back, and that the page draws what the rules say.
+- **No proof reads English.** Each line of an address has its clues recorded beside it, each letter its subject, and each sighting its fact. The proofs use those. That the words say the same is only tested.
 
-- **Every letter has one intended recipient, who matches all of its address clues.** It's proved that they do, that nobody else does, and that the letter comes aboard in time to reach them, which in October is on a run to their station. The proof reads the clues that are recorded beside each line. That the line's English says the same, and who each kind of clue describes, are only tested.
-- **A wrong recipient answers only if the contents could concern them.** Each letter has a subject, and each person has some affairs of their own. It's proved that a reader answers just when the subject is one of those, passes the letter on when it's only of the same kind, and otherwise returns it. A letter is passed only to someone that it concerns, and never past such a person at a nearer station, or a nearer door in the reader's own village. No house ever keeps a letter that doesn't concern it, and every stranger who would answer has a story. That a letter's English is about its subject is only tested.
-- **Each letter is in exactly one bag, house or sorting slot.** It's proved that a letter is listed nowhere until it's due aboard, that it then goes in the rack, and that from then on it's listed once by one bag, one house or the rack, and by no other. Bagging or taking back a letter moves no other, and a fling loses none and moves just those in that station's bag. The letter on the desk is a closer look at one that's still in its slot. That the page draws those lists is only tested.
+The three main rules:
+- **Every letter has one intended recipient, who matches all of its address clues.** It's proved that they do, that nobody else does, and that the letter comes aboard in time to reach them. In October, it comes on a run to their station. Who each kind of clue describes is only tested.
+- **A wrong recipient answers only if the contents could concern them.** Each letter has a subject, and each person has some affairs of their own. It's proved that a reader answers just when the subject is one of those, passes the letter on when it's only of the same kind, and otherwise returns it. A letter is passed only to someone that it concerns, and never past such a person at a nearer station, or a nearer door in the reader's own village. No house ever keeps a letter that doesn't concern it, and every stranger who would answer has a story.
+- **Each letter is in exactly one bag, house or sorting slot.** It's proved that a letter is nowhere until it's due aboard, that it then goes in the rack, and that from then on it's in just one place. Bagging or taking back a letter moves no other. A fling loses none, and moves just those in that station's bag. The letter on the desk is a closer look at one that's still in its slot.
 
 These are proved too:
-- **Deliveries.** A fling records one delivery for each letter in the bag, to the name on its label, and no move makes any other or undoes one. A letter is in a house just when one delivery of it was answered, and it's the house of whoever answered.
-- **Bagging.** A letter can be bagged just when it's in the van, the station has a call to come, and that person hasn't had it before, which for the proposal includes October. So none is left in a bag on Friday night.
-- **Flinging.** The page flings no bag with a letter in the rack, unless the clerk has said yes to a question. That claim is in app.stet, and rests on Stet's experimental model of a page. What the question says, and that a fling is called off if another tab has changed the week, are only tested.
-- **Starting again.** The page gives up no week unless the clerk has said yes to a question, which rests on the same model. Every story that was found before a fresh start is found after it, and that claim is in game.stet.
+- **Deliveries.** A fling delivers each letter in the bag once, to the name on its label. No move makes any other delivery, or undoes one. A letter is in a house just when someone has answered it, and it's that person's house.
+- **Bagging.** A letter can be bagged for someone just when it's in the van, their station has a call to come, and they haven't had it before. Whoever returned the proposal in October can't be sent it at Christmas. No letter is left in a bag on Friday night.
+- **Flinging.** No bag is flung with a letter in the rack, unless you've said yes to a question. What the question says, and that a fling is called off if another tab has changed the week, are only tested.
+- **Starting again.** No way of starting again goes ahead unless you've said yes to a question, and none loses a story that you've found. That doesn't cover a save that can't be read, which loses the week and every found story without asking.
 - **Mr. Finch.** His last letter in October is the proposal if a stranger answered one of the others by Thursday night, and is otherwise about the weather. That week ends in an engagement just when the proposal is in the tall Miss Ward's house.
-- **Christmas follows its October.** Only a finished October leads to it, and no move at Christmas changes that October. None of October's letters has a place at Christmas, or the other way round. The licence comes just when the proposal reached Miss Ward, the dead letter just when it was left in the van, and her own just when he wrote about the weather. Each comes on Monday's first run, and concerns only its owner. Each of October's friendships has one sequel, which comes just when that friendship's letter is in its stranger's house. It's from the same sender, is for that stranger, and concerns nobody else.
-- **Christmas's ending** is the happy one just when Monday's letter is in its owner's house, and the sorry one just when it's in the van.
-- **The tally.** It counts just the letters that are with their owners, with strangers and in the van, and on Friday night those come to 21, or at Christmas to 13 and one for each of October's friendships. A story counts just when its letter is in its stranger's house, and that house can still be reached when the letter comes aboard. The clerk's standing goes by the numbers given below.
-- **The notes.** The fact behind each sighting is true, and no sighting is in the notes early. Each delivery leaves a note, which says “Answers to” if its reader matches the whole address, and otherwise “Is not”. That the notebook still has October's at Christmas is only tested.
-- **“Check against the address”** is never wrong when it says that a line fits or doesn't. It's in doubt only about family, or a mark such as being tall, that hasn't been noted, and until then neither one lets anybody fit or rules them out. At Christmas, all of October's sightings count as noted.
-- **Postcards.** A delivery's first card is from its reader, and is due in the next pouch, and all of its cards are due by the end of the week. The owner sends the letter's proper reply, and a stranger begins their own story. Apart from a reader's word to the clerk, nobody answers a letter but the person who kept it. A letter's thread has just the cards from its own deliveries that are due so far.
-- **Friday night's courtships.** A courtship has its other set of cards just when the last bag began it. It's marked as too late just when, besides, his last letter was about the weather, so never in a week in which he proposed. That those cards suit the week, and that the page prints the right closing line, are only tested.
-- **Kept stories.** A story has been found just when the save lists it, or its letter is in its stranger's house in either of this year's weeks. This year's threads and the kept ones have each such story once between them, and no other. A story is kept just when it has no thread this year. A kept one has all of its usual cards and no others, dated from the first bag that could reach its stranger, and is never unfinished or too late. Their order, that a story has a thread as soon as it's begun again, and that the page draws those lists are only tested.
+- **Christmas follows its October.** Christmas comes only after a finished October, and no move at Christmas changes that October. Each week has only its own letters. That “On to Christmas” carries over the very October that you worked is only tested.
+- **Christmas's first letter** is the licence just when the proposal reached Miss Ward, the proposal again just when it was left in the van, and her own just when he wrote about the weather. It comes on Monday's first run, and concerns only its owner. The week ends happily just when it's in that person's house, and sadly just when it's in the van.
+- **Friendships.** A friendship brings one letter at Christmas just when you began it in that October. It's from the same sender, is for the stranger who answered, and concerns nobody else.
+- **The tally.** It counts just the letters that are with their owners, with strangers and in the van. On Friday night those come to 21, or at Christmas to 13 and one for each of October's friendships. A story counts just when its letter is in its stranger's house, and every story's letter comes aboard in time to get there. The clerk's standing goes by the numbers given below.
+- **The notes.** The fact behind each sighting is true, and no sighting is in the notes early. Each delivery leaves a note, which says “Answers to” if its reader matches the whole address, and otherwise “Is not”. That a sighting is filed under the right name, and that the notebook still has October's notes at Christmas, are only tested.
+- **“Check against the address”** is never wrong when it says that a line fits or doesn't. It's in doubt only about someone's family, or a mark such as being tall, that hasn't been sighted yet, and it never gives those away. At Christmas, all of October's sightings count.
+- **Postcards.** A delivery's first card is from its reader, and is due in the next pouch. All of its cards are due by the end of the week. The owner sends the letter's proper reply, a stranger who answers begins their own story, and a reader who doesn't keep the letter writes only to the clerk. A letter's entry in the Postcards book has just its own cards that are due so far. That every delivered letter has an entry, and that each card comes in one pouch, are only tested.
+- **Friday night's courtships.** A courtship has a different set of cards just when the week's last bag began it. It's marked as too late just when that's so and Mr. Finch's last letter was about the weather. That those cards suit the week is only tested.
+- **Kept stories.** You've found a story just when the save lists it, or its letter is in its stranger's house in this October or its Christmas. The Postcards book has each of those once, and no other. One goes under “From earlier weeks” just when the book doesn't have it above. There it has all of its usual cards and no others, dated from the first bag that could reach its stranger, and is never unfinished or too late. The order of that list, and that a story leaves it as soon as it's begun again, are only tested.
+
+The two rules about saying yes to a question are claimed in app.stet, and rest on Stet's experimental model of a page. That starting again loses no story is claimed in game.stet, and the rest are in site/src/rules.
 
 ## What's only tested
-- No claim reads English. The tests read each address word by word with a glossary of their own (words/glossary.tests), which stops at a word that it doesn't know. They look in each letter and sighting for a phrase that gives its subject or fact, and stop at a new sentence that has both such a phrase and a word like “not”. They would miss a denial that's put some other way.
+- That the words match the recorded clues, subjects and facts. The tests read each address word by word with a glossary of their own (words/glossary.tests), which stops at a word that it doesn't know. They look in each letter and sighting for a phrase that gives its subject or fact, and stop at a new sentence that has both such a phrase and a word like “not”. They would miss a denial that's put some other way.
 - That no courtship's card in the last pouch tells Mr. Finch to write, or gives away an ending. The tests try every reader on every leg, and look for words such as “post”, “write” and “wedding”.
 - That kept stories make no difference to the rack, bags, houses, pouches, notes or tally. A week is made from its moves alone, and the tests compare six moments of a careless year with all 24 stories found and with none.
 - That nothing of Christmas's own speaks of a story or an ending that didn't happen. After each October story and each ending, the tests gather all that Christmas could say, and look in it for telltale phrases such as “plesiosaur” and “licence”. They look in the same way for a card that takes Christmas Day to be still to come.
 - That October is as it was before there was a Christmas. The tests keep digests of what everybody does with each of its letters, and of the deliveries, cards, tally and ending of 200 careless weeks.
 - That the twelve letters come on every day, that at least six name no village and come aboard on a run to another, and that eight have one stranger each and three or four cards.
 - Each letter can be worked out when it arrives, but for the first one to the tall Miss Ward, for which you have only the portraits. Each story has been hinted at by then too.
-- The days and dates, which letters are Mr. Finch's, how an address is quoted, the order of the notes, and that each postcard comes in one pouch and is then in the album.
+- The days and dates, which letters are Mr. Finch's, how an address is quoted, and the order of the notes.
 - The directory's order, and its search, which is tried at each letter of every word in an entry or a title.
 - Turning a save back into moves, where starting again goes back to, that it adds no story, what its questions say, and that the browser keeps pencilled notes and stories from week to week.
 - All that the page draws and does. The tests read back every envelope and postmark, index card, door and landmark, and measure how high each portrait sits, to compare with its description. They play both weeks through, and try dragging with a mouse and a finger, interrupted drags, scrolling during a drag, a long rack, a full pouch, reloads, two tabs, a damaged save, full storage, windows from 320 to 1421 pixels wide and random clicks. Most of them run in Chromium, since the rack is measured as it's scrolled. With `--scripts`, test/legibility.sh also measures the contrast of the words in screenshots, for which it needs Python.
