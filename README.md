@@ -20,12 +20,13 @@ October's ending offers “On to Christmas”: Monday 21 to Friday 25 December, 
 - **Each friendship that began in your October brings one more,** for the stranger who answered.
 - **One comes on Monday's first run, by October's ending:** Mr. Finch's marriage licence, his proposal back from the Dead Letter Office, or the tall Miss Ward's own, since it's a leap year. The week ends happily just when that letter is in its owner's house.
 
-You can start Christmas again from the same October, or go back to a fresh October. Nothing in Christmas's letters, postcards, notes, advice or ending speaks of a story or an ending that your October didn't have.
+You can start Christmas again from the same October, or go back to a fresh October. At Christmas, nothing on the page but your own pencilled notes speaks of a story or an ending that your October didn't have.
 
 ## Kept stories
 The Postcards book has a last heading, “From earlier weeks”, for the stories that you've found and that it doesn't already have above. They go in the order in which the endings list them, October's first. The heading is left out when there are none.
 
 - **A kept story always reads the same,** however you began it and however little of it had come. It's told in full, as if its letter had gone straight to the stranger in the first bag that it could. So it has the postmarks of that telling, no card from anybody who passed it on, and a courtship's usual cards.
+- **At Christmas, an October story that this October didn't have is left out.** It still counts as found, and is back in the next October. Christmas's kept stories can be read in both weeks.
 - **When you begin it again,** it leaves that list, and comes pouch by pouch.
 - **A story that you haven't found can't be read,** no story is in the book twice, and starting again never loses one.
 - **Kept stories make no difference** to the rack, bags, houses, pouches, notes or tally.
@@ -86,7 +87,6 @@ That the replies, the stories and the guard's advice make sense of their letters
 - A returned letter is stamped with the first four people who sent it back, and a count of the rest.
 - A save that can't be read starts a fresh week with no stories found. Its text is kept in the browser, under “progress.unread”.
 - At Christmas, October's notes are in faded ink. An index card has Christmas's first, and scrolls. The album has Christmas's postcards, and then October's.
-- Kept stories of either week can be read in both. So at Christmas the book may keep a story that this October didn't have, but only under “From earlier weeks”.
 - The question before “Work the week again” speaks of the Christmas that would be lost. The one before “Start the week again”, beside the title, doesn't, even at October's ending.
 - A model clerk is told something else at Christmas, since by then something has happened in the valley.
 - A save that has gone on to Christmas, or has found one of its stories, can't be read by an earlier version of the page.
