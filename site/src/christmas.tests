@@ -1,11 +1,15 @@
 // Christmas week, as the player meets it.
 import test_tabs { BrowserTab, css, role, wait }
 import ./rules/clerk { christmas_moves, every_mistake, keeping, moves_for, october_for }
+import ./rules/legacy { Errand }
 import ./rules/moves { Move }
+import ./rules/stories { Story, stories_of }
 import ./views/player {
-  IdleScroller, bag_for, call_on, fling_bag, from_heading_on, go_on, open_with, work_plainly,
+  IdleScroller, bag_for, call_on, contents_of, fling_bag, from_heading_on, go_on, open_having_found,
+  open_with, work_plainly,
 }
 import ./views/rack { RackScroller }
+import ./words/exchanges { exchange }
 
 with test_tabs
 with RackScroller = IdleScroller {}
@@ -167,13 +171,12 @@ test "a pouch has only its own week's sightings" {
   expect tab.texts(css(".sighting b")) == ["Mr. Obadiah Mudd.", "Mrs. Gwen Bunce."]
 }
 
-// Everything that's on the page, in the notes and in each thread of the album, but for the stories
-// that it `keeps` from earlier weeks, which have to be its last.
-fn whole_page(tab: BrowserTab, keeps: List<Text> = []) -> Text {
+// Everything that's on the page, in the notes and in each thread of the album.
+fn whole_page(tab: BrowserTab) -> Text {
   tab.click("Notes")
   var page = tab.texts(css("body")).join("")
-  expect from_heading_on(tab) == if keeps.is_empty() { [] } else { ["From earlier weeks"] + keeps }
-  for at in 1..=tab.count(css(".books details")) - keeps.size {
+  page.add(contents_of(tab).join(""))
+  for at in 1..=tab.count(css(".books details")) {
     tab.click(css(".books details:nth-of-type({at}) summary"))
     page.add(tab.texts(css("details[open]")).join(""))
   }
@@ -211,9 +214,11 @@ test "two friendships last through a reload and a fresh Christmas, but not a fre
   wednesday = whole_page(tab)
   tab.reload()
   expect whole_page(tab) == wednesday and wednesday.contains("Wednesday 23 December 1908")
+  expect from_heading_on(tab) == []
   work_plainly(tab, 8)
   expect tally(tab) == "15, 0, 0, 0"
   first = whole_page(tab)
+  expect from_heading_on(tab) == []
   expect first.contains("Prof. Ingleby wrote: Our plesiosaur") and first.contains("in a lodger")
 
   tab.click("Work Christmas again")
@@ -230,8 +235,24 @@ test "two friendships last through a reload and a fresh Christmas, but not a fre
   tab.click("On to Christmas")
   work_plainly(tab, 15)
   expect tally(tab) == "13, 0, 0, 0"
-  second = whole_page(tab, keeps: ["A Room That Does Not Tick", "My Learned Colleague"])
+  second = whole_page(tab)
+  expect from_heading_on(tab) == []
   expect not second.contains("plesiosaur") and not second.contains("lodger")
+}
+
+test "with every story found, Christmas's whole book has no card of another October's" {
+  set_time_limit(120s)
+  (errand, legs) = each((Errand.licence, 15), (Errand.dead_letter, 7), (Errand.leap_year, 0))
+  moves = christmas_moves(october_for(errand), legs)
+  page = whole_page(open_having_found(Story.all, moves))
+  told = Story.all.filter(
+    story => page.contains(story.title) or exchange(story).any(card => page.contains(card))
+  )
+  this_october: List<Story> = if errand == :leap_year { [] } else { [:wrong_umbrella] }
+  expect told == this_october + stories_of(:christmas)
+
+  // Nor does anything else on the page show that they were ever found.
+  expect page == whole_page(open_having_found(stories_of(:christmas), moves))
 }
 
 test "each way to start again says what would be lost, and a no loses nothing" {

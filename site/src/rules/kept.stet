@@ -37,24 +37,45 @@ spec fn is_with_stranger(week: Week, story: Story) -> Bool {
   week.places.get(story.letter) == some(Place.house(story.stranger))
 }
 
-// The stories that have been found, but for those that have a thread of their own this year.
+spec fn is_of_another_october(year: Year, story: Story) -> Bool {
+  year.october is some(october)
+    and story.letter.season == :october
+    and not is_with_stranger(october, story)
+}
+
+// Christmas follows from its own October, which the stories of any other would contradict.
+fn can_be_told_in(week: Week, story: Story) -> Bool {
+  legacy = week.legacy else return true
+  story.letter.season == :christmas or legacy.stories.has(story)
+}
+
+// The stories that have been found and can be told this week, but for those that have a thread of
+// their own this year.
 pub fn kept_threads(year: Year, found: [Story]) -> List<Thread> {
   claim every thread in result { thread.story() is some(story) and thread == retelling(story) }
   claim every story: Story {
-    tellings(result, story)
-      == Int(found.has(story) and tellings(year.weeks().flat_map(threads), story) == 0)
+    tellings(result, story) == Int(
+      found.has(story)
+        and not is_of_another_october(year, story)
+        and tellings(year.weeks().flat_map(threads), story) == 0
+    )
   }
 
   begun = year.weeks().flat_map(threads).filter_map(thread => thread.story())
-  kept = Story.all.filter(story => found.has(story) and not begun.has(story))
+  kept =
+    Story.all.filter(it => found.has(it) and can_be_told_in(year.week, it) and not begun.has(it))
   prove every story: Story {
     begun.has(story) == (tellings(year.weeks().flat_map(threads), story) > 0)
   }
 
   prove every story: Story {
-    tellings(kept.map(retelling), story) == Int(found.has(story) and not begun.has(story))
+    tellings(kept.map(retelling), story)
+      == Int(found.has(story) and can_be_told_in(year.week, story) and not begun.has(story))
   } by {
-    is_chosen_once(it => found.has(it) and not begun.has(it), story)
+    is_chosen_once(
+      it => found.has(it) and can_be_told_in(year.week, it) and not begun.has(it),
+      story,
+    )
     retells_each(kept, story)
   }
 
@@ -65,12 +86,23 @@ spec fn tellings(told: [Thread], story: Story) -> Int {
   told.count(thread => thread.story() == story)
 }
 
-// The album has each story that has been found just once, and has no other.
+// The album has each story that has been found just once, and has no other. At Christmas it leaves
+// out those of other Octobers.
 pub proof fn is_in_album_once(year: Year, earlier: [Story], story: Story) {
   spec above = year.weeks().flat_map(threads)
   spec kept = kept_threads(year, stories_found_by(year, earlier))
-  claim tellings(above, story) + tellings(kept, story)
-    == Int(earlier.has(story) or is_begun_in(year, story))
+  claim tellings(above, story) + tellings(kept, story) == Int(
+    is_begun_in(year, story) or (earlier.has(story) and not is_of_another_october(year, story))
+  )
+
+  // So whatever was found before, Christmas tells of nothing that its October didn't have.
+  claim if year.october is some(october) {
+    every thread in above + kept {
+      if thread.story() == story and story.letter.season == :october {
+        is_with_stranger(october, story)
+      }
+    }
+  }
 
   is_told_in_one_week(year, story)
 }

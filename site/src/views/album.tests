@@ -15,6 +15,7 @@ with RackScroller = IdleScroller {}
 const heading = "From earlier weeks"
 const room = "A Room That Does Not Tick"
 const colleague = "My Learned Colleague"
+const short_miss_ward = "The Short Miss Ward"
 
 fn start_again_by(tab: BrowserTab, button: Str) {
   tab.click(button)
@@ -141,6 +142,64 @@ test "at Christmas, a story that October's postcards have isn't kept as well" {
   expect contents_of(tab).count(it => it == room) == 1
 }
 
+// The words of every entry, each of which is opened in turn.
+fn whole_album(tab: BrowserTab) -> Text {
+  tab.click("Postcards")
+  var words = ""
+  for at in 1..=tab.count(css(".books details")) {
+    tab.click(css(".books details:nth-of-type({at}) summary"))
+    words.add(tab.texts(css("details[open]")).join(""))
+  }
+
+  words
+}
+
+fn expect_only_this_october(tab: BrowserTab) {
+  expect from_heading_on(tab) == [heading, "Forty Souls"]
+  contents = contents_of(tab)
+  expect contents[..2] == ["Christmas", "October"] and contents[2..2 + 21].has(room)
+  words = whole_album(tab)
+  expect words.contains("the garden hums") and words.contains("Church or Chapel")
+  expect not words.contains("plesiosaur") and not words.contains("Post it on Friday")
+}
+
+test "Christmas leaves out the stories of other Octobers, and the next October has them back" {
+  set_time_limit(120s)
+  tab = open_having_found([:colleague, :wrong_umbrella, :forty_souls], moves_for(15, [
+    (:room, :loam),
+  ]))
+  expect tab.is_visible("3 of 16 stories found")
+  expect from_heading_on(tab) == [heading, colleague, short_miss_ward, "Forty Souls"]
+  words = whole_album(tab)
+  expect words.contains("plesiosaur") and words.contains("Post it on Friday")
+
+  tab.click("On to Christmas")
+  tab.click("Notes")
+  expect_only_this_october(tab)
+  tab.reload()
+  expect_only_this_october(tab)
+  start_again_by(tab, "Start Christmas again")
+  tab.click("Notes")
+  expect_only_this_october(tab)
+
+  start_again_by(tab, "Go back to a fresh October")
+  expect contents_of(tab) == [heading, room, colleague, short_miss_ward, "Forty Souls"]
+}
+
+test "Christmas has no heading if all that's kept is from other Octobers" {
+  set_time_limit(120s)
+  tab = open_having_found([:wrong_umbrella], moves_for(15))
+  tab.click("On to Christmas")
+  expect from_heading_on(tab) == []
+  work_plainly(tab, 15)
+  expect from_heading_on(tab) == []
+
+  start_again_by(tab, "Work a fresh October")
+  expect contents_of(tab) == [heading, short_miss_ward]
+  open_story(tab, short_miss_ward)
+  expect in_open_story(tab, "cite") == ["Miss Edith Ward", "Mr. Albert Finch", "Miss Edith Ward"]
+}
+
 // The first morning of October with every story found, just as the page saved it before any could
 // be read again.
 const old_save = `{"moves":[],"earlier_stories":["quiet_room","brothers","colleague",`
@@ -184,7 +243,9 @@ fn story_titles(tab: BrowserTab) -> List<Text> {
   contents_of(tab).filter(line => Story.all.any(story => story.title == line)).sorted()
 }
 
-test "the album has each story that's been found just once, before and after any fresh start" {
+fn titles_of(stories: [Story]) -> List<Text> { stories.map(story => Text(story.title)).sorted() }
+
+test "the album has each found story once, but another October's at Christmas, and loses none" {
   set_time_limit(120s)
   (bags, button) = each(
     (1, "Start the week again"),
@@ -198,18 +259,26 @@ test "the album has each story that's been found just once, before and after any
   moves = careless_year(bags)
   earlier = Story.all.filter(story => Int(story) % 3 == 0)
   weeks = year_after(moves).weeks()
-  titles = Story.all
-    .filter(story => {
-      earlier.has(story)
-        or weeks.any(week => week.letters_in(:house(story.stranger)).has(story.letter))
-    })
-    .map(story => Text(story.title))
-    .sorted()
+  begun = Story.all.filter(
+    story => weeks.any(week => week.letters_in(:house(story.stranger)).has(story.letter))
+  )
+  in_october = titles_of(Story.all.filter(story => begun.has(story) or earlier.has(story)))
+  at_christmas = titles_of(
+    Story.all.filter(
+      story => begun.has(story) or (earlier.has(story) and story.letter.season == :christmas)
+    )
+  )
+  expect at_christmas.size < in_october.size < 24
 
   tab = open_having_found(earlier, moves)
-  expect story_titles(tab) == titles and titles.size < 24
+  expect story_titles(tab) == if bags > 15 { at_christmas } else { in_october }
   start_again_by(tab, button)
-  expect story_titles(tab) == titles
+  if button.contains("Christmas") {
+    expect story_titles(tab) == at_christmas
+    start_again_by(tab, "Go back to a fresh October")
+  }
+
+  expect story_titles(tab) == in_october
 }
 
 // The van, each village and the notes, and then the next pouch and the tally if there is one.

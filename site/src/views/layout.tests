@@ -244,13 +244,13 @@ test "Christmas's three buttons fit beside the title, and its ending fits a phon
 
 test "the fullest album fits a phone, and its last heading stands clear of the postcards above" {
   set_time_limit(120s)
-  tab = open_having_found(Story.all, christmas_moves(moves_for(15), 15))
+  tab = open_having_found(Story.all, christmas_moves(moves_for(15, every_mistake(:october)), 15))
   tab.resize(320, 740)
   tab.click("Postcards")
-  expect tab.count(css(".books details")) == 13 + 21 + 24
+  expect tab.count(css(".books details")) == 20 + 21 + 8
   tab.click(css(".thread-title", text: "The Late Mr. Pike"))
   expect not tab.overflows_horizontally(css("html"))
   expect not tab.overflows_horizontally(css(".books .page"))
-  above = tab.bounding_box(css(".books details:nth-of-type({13 + 21})"))
+  above = tab.bounding_box(css(".books details:nth-of-type({20 + 21})"))
   expect tab.bounding_box(css(".books h2:last-of-type")).y >= above.y + above.height + 10.0
 }
