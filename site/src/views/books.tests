@@ -1,4 +1,4 @@
-import test_tabs { BrowserTab, css, wait }
+import test_tabs { BrowserTab, css, role, wait }
 import ../rules/people { Person }
 import ./player { IdleScroller, open_after }
 import ./rack { RackScroller }
@@ -63,6 +63,28 @@ test "the notes begin with the coming village, and the newest are marked" {
   ]
   expect tab.count(css("#notes-on-loam li")) == 1 and tab.count(css("#notes-on-loam mark")) == 0
   expect tab.count(css("#notes-on-constance")) == 0
+}
+
+fn cards_after(tab: BrowserTab, title: Str) -> List<Text> {
+  tab.click("Postcards")
+  tab.click(css(".thread-title", text: title))
+  tab.texts(css("details[open] .words"))
+}
+
+test "Percy writes to his godmother, so the notes are right that her sister isn't meant" {
+  tab = open_after(5)
+  expect tab.texts(css(".slotted"))[0] == "My Godmother Miss Ward"
+  expect tab.is_visible(role(:img, "Postmarked Leeds, 13 October 1908"))
+  tab.click("Notes")
+  expect tab.texts(css("#notes-on-edith li")).has("Posts scales to a godson in Leeds.")
+
+  returned = open_after(9, [(:runaway, :constance)])
+  returned.click("Notes")
+  expect returned.texts(css("#notes-on-constance li")).has("Is not “My Godmother Miss Ward”.")
+  expect cards_after(open_after(6), "“My Godmother Miss Ward”")
+    == ["No, Percy. I have told your mother. Practise your scales."]
+  expect cards_after(open_after(9, [(:runaway, :rudd)]), "Navigation for Beginners")[2]
+    .ends_with("Bring your godmother.")
 }
 
 test "the guard knows whether Mr. Finch still needs a push" {
