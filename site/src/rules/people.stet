@@ -100,6 +100,20 @@ pub table has_family_in(person: Person, town: Postmark) -> Bool {
   _                  | _           => false
 }
 
+// Those in the valley who are of one family. Miss Dora is no relation of the other Miss Wards.
+spec fn are_related(a: Person, b: Person) -> Bool {
+  a.surname == b.surname and (a == :dora) == (b == :dora)
+}
+
+// A player may reason that one sister's nephew is the other's too, so relations share their family.
+claim every a: Person {
+  every b: Person {
+    every town: Postmark {
+      if are_related(a, b) and has_family_in(a, town) { has_family_in(b, town) }
+    }
+  }
+}
+
 pub fn Person.is_woman(self) -> Bool { @title is :mrs | :miss or self == :crake }
 
 pub fn Person.is_widow(self) -> Bool { self is :pike | :loam | :sprat }
