@@ -39,7 +39,7 @@ pub table address(letter: Letter) -> List<Line> {
   :socks         => [line("Mother", [:woman, :family_in(:portsmouth)]), at_sallow]
   :gate          => [mr_thrupp, line("who does NOT whistle", [:lacks(:whistles)])]
   :insomnia      => [line("The lady", [:woman]), line("with the motor-car", [:mark(:motor_car)]), at_ambry]
-  :runaway       => [line("My Aunt", [:woman, :family_in(:leeds)]), miss_ward]
+  :runaway       => [line("My Godmother", [:woman, :godchild_in(:leeds)]), miss_ward]
   :likeness      => [line("The gentleman", [:man]), line("who took our likeness", [:trade(:photographer)]), line("at the seaside", [:village(:wendmouth)])]
   :queen         => [line("The widow", [:widow]), line("with the green door", [:door(:green)])]
   :rejection     => [line("The old soldier", [:trade(:soldier)]), line("under the big tree", [:near(:oak)])]

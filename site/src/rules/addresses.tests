@@ -10,10 +10,10 @@ test "each line of an address leaves several people to choose from" {
   expect described_by(ward) == [:dora, :edith, :constance]
 }
 
-test "a letter to a relation is postmarked where that relation has family" {
+test "a letter to a relation or a godparent is postmarked where they have family or a godchild" {
   letter = each(Letter.all)
   for clue in address(letter).flat_map(part => part.clues) {
-    if clue is :family_in(town) { expect town == letter.postmark }
+    if clue is :family_in(town) | :godchild_in(town) { expect town == letter.postmark }
   }
 }
 

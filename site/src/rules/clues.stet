@@ -1,5 +1,5 @@
 // What an address can say about a person, and whether it's true of them.
-import ./people { Door, Mark, Person, Title, Trade, has_family_in, has_mark }
+import ./people { Door, Mark, Person, Title, Trade, has_family_in, has_godchild_in, has_mark }
 import ./valley { Landmark, Postmark, Station }
 
 pub type Clue =
@@ -16,6 +16,7 @@ pub type Clue =
   | lacks(Mark)
   // An address such as "Mother" says that its recipient has family where it was postmarked.
   | family_in(Postmark)
+  | godchild_in(Postmark)
 
 pub fn Clue.is_true_of(self, person: Person) -> Bool {
   match self {
@@ -31,6 +32,7 @@ pub fn Clue.is_true_of(self, person: Person) -> Bool {
     :mark(mark) => has_mark(person, mark)
     :lacks(mark) => not has_mark(person, mark)
     :family_in(town) => has_family_in(person, town)
+    :godchild_in(town) => has_godchild_in(person, town)
   }
 }
 

@@ -17,8 +17,8 @@ pub fn verdict(line: Line, person: Person, season: Season, leg: Leg) -> Verdict 
   claim if result == :fits { line.describes(person) }
   claim if result == :ruled_out { not line.describes(person) }
 
-  // Only marks and family can be in doubt, and only until they've been noted. Before then, they
-  // neither let anyone fit nor rule anyone out.
+  // Only marks, family and godchildren can be in doubt, and only until they've been noted. Before
+  // then, they neither let anyone fit nor rule anyone out.
   claim if result == :unknown {
     any clue in line.clues { is_unnoted(clue, person, season, leg) }
   }
@@ -42,7 +42,7 @@ pub fn verdict(line: Line, person: Person, season: Season, leg: Leg) -> Verdict 
 
 spec fn is_unnoted(clue: Clue, person: Person, season: Season, leg: Leg) -> Bool {
   sought = if clue is :lacks(mark) { Clue.mark(mark) } else { clue }
-  sought is :mark(_) | :family_in(_) and every seen in sightings {
+  sought is :mark(_) | :family_in(_) | :godchild_in(_) and every seen in sightings {
     is_to_come = (season == :october and seen.season == :christmas)
       or (seen.season == season and seen.leg > leg)
     is_to_come or seen.person != person or seen.fact != :clue(sought)
@@ -55,6 +55,6 @@ fn is_known(clue: Clue, person: Person, season: Season, leg: Leg) -> Bool {
     :surname(_) | :title(_) | :man | :woman | :widow | :trade(_) => true
     :village(_) | :near(_) | :door(_) => true
     :mark(mark) | :lacks(mark) => is_noted(season, leg, person, :clue(:mark(mark)))
-    :family_in(_) => is_noted(season, leg, person, :clue(clue))
+    :family_in(_) | :godchild_in(_) => is_noted(season, leg, person, :clue(clue))
   }
 }

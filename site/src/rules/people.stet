@@ -92,7 +92,6 @@ pub table has_mark(person: Person, mark: Mark) -> Bool {
 
 pub table has_family_in(person: Person, town: Postmark) -> Bool {
   :pike              | :portsmouth => true
-  :edith             | :leeds      => true
   :dora              | :bath       => true
   :josiah or :samuel | :york       => true
   :bunce or :loam    | :cardiff    => true
@@ -112,6 +111,12 @@ claim every a: Person {
       if are_related(a, b) and has_family_in(a, town) { has_family_in(b, town) }
     }
   }
+}
+
+// A godchild is no relation, so a brother or sister doesn't share one.
+pub table has_godchild_in(person: Person, town: Postmark) -> Bool {
+  :edith | :leeds => true
+  _      | _      => false
 }
 
 pub fn Person.is_woman(self) -> Bool { @title is :mrs | :miss or self == :crake }

@@ -41,7 +41,7 @@ pub table exchange(story: Story) -> List<Literal> {
   :navigation      => [
     "I need a boy, and am glad you have given up sums. We use navigation. If the ferry makes 5 knots and the tide 2 against her, how far has she gone in 4 hours?",
     "Dear Captain, 12 miles. That was easy. Please send harder navigation. I did some under the desk in arithmetic and was not caught.",
-    "Twenty more follow, with long navigation and vulgar navigation. Report aboard in August. Bring your aunt.",
+    "Twenty more follow, with long navigation and vulgar navigation. Report aboard in August. Bring your godmother.",
     "Dear Captain, something awful has happened. I have come top in sums. I do not know how. Please say I can still come.",
   ]
   :head            => [

@@ -17,6 +17,8 @@ pub fn clues_in_address(line: Str, postmark: Postmark) -> List<Clue> {
       is_denied = true
     } else if word is "mother" | "aunt" | "sister" | "granddaughter" {
       clues += [:woman, :family_in(postmark)]
+    } else if word == "godmother" {
+      clues += [:woman, :godchild_in(postmark)]
     } else if word == "nephew" {
       clues += [:man, :family_in(postmark)]
     } else if word == "cousin" {
@@ -36,10 +38,15 @@ fn denial_of(clue: Clue) -> Clue {
   :lacks(mark)
 }
 
-// The marks and family towns that a sighting speaks of.
+// The marks that a sighting speaks of, and the towns where someone has family or a godchild.
 pub fn clues_in_sighting(sentence: Str) -> List<Clue> {
   words_of(sentence).filter_map(word => {
-    if Postmark.from_name(word) is some(town) { return some(Clue.family_in(town)) }
+    if Postmark.from_name(word) is some(town) {
+      return some(
+        if sentence.contains("godson") { Clue.godchild_in(town) } else { Clue.family_in(town) }
+      )
+    }
+
     clue = try meaning_of(word)
     if clue is :mark(_) { some(clue) } else { none }
   })

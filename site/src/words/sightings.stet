@@ -40,7 +40,7 @@ const in_october: List<Sighting> = [
     "Has hung a sack over the top of the stone knight, and looks guilty.",
   ),
   seen(3, :constance, :clue(:mark(:tall)), "Has to duck under the station lamp."),
-  seen(3, :edith, :clue(:family_in(:leeds)), "Posts scales to a nephew in Leeds."),
+  seen(3, :edith, :clue(:godchild_in(:leeds)), "Posts scales to a godson in Leeds."),
   seen(3, :rudd, :affair(:going_to_sea), "Has a card in his window: BOY WANTED."),
   seen(4, :dora, :affair(:queen), "Has invited the Palace to the school prize day."),
   seen(4, :samuel, :clue(:mark(:marrow)), "Wheels a marrow about with a rosette on it."),
