@@ -1,0 +1,55 @@
+// What the player is reading stays in sight, whatever the page does around it.
+import test_tabs { BoundingBox, BrowserTab, css, wait }
+import ../rules/stories { Story }
+import ./player { open_having_found }
+
+with test_tabs
+
+table Screen | width: Int | height: Int {
+  laptop     | 1280       | 800
+  phone      | 390        | 844
+}
+
+fn show_on(tab: BrowserTab, screen: Screen) { tab.resize(screen.width, screen.height) }
+
+// The top and bottom of the part of the open book that's in the window.
+fn book_view(tab: BrowserTab, screen: Screen) -> (F64, F64) {
+  page = tab.bounding_box(css(".books .page"))
+  (max(page.y, 0.0), min(page.y + page.height, F64(screen.height)))
+}
+
+fn is_between(box: BoundingBox, top: F64, bottom: F64) -> Bool {
+  top <= box.y and box.y + box.height <= bottom
+}
+
+// Turns the wheel until something in the book is this far down its view, from 0 to 1, or as near
+// to that as the book can scroll.
+fn scroll_to_height(tab: BrowserTab, screen: Screen, target: Str, fraction: F64) {
+  tab.hover(target)
+  (top, bottom) = book_view(tab, screen)
+  box = tab.bounding_box(target)
+  tab.scroll_by(target, 0.0, box.y - top - fraction * (bottom - top - box.height))
+  wait(200ms)
+}
+
+fn is_start_of_entry_in_sight(tab: BrowserTab, screen: Screen) -> Bool {
+  wait(100ms)
+  (top, bottom) = book_view(tab, screen)
+  ["summary", ".letter"].all(
+    part => is_between(tab.bounding_box(css(".books details[open] {part}")), top, bottom)
+  )
+}
+
+test "a story opens at its beginning, after the one above it has been read down" {
+  screen = each(Screen.laptop, Screen.phone)
+  tab = open_having_found(Story.all, [])
+  show_on(tab, screen)
+  tab.click("Postcards")
+  tab.click(css(".thread-title", text: "My Learned Colleague"))
+  next = css(".thread-title", text: "The Short Miss Ward")
+  scroll_to_height(tab, screen, next, 0.5)
+  tab.click(next)
+  expect is_start_of_entry_in_sight(tab, screen)
+  expect tab.texts(css("details[open] :is(.thread-title, .letter b)"))
+    == ["The Short Miss Ward", "Mr. Albert Finch wrote:"]
+}
