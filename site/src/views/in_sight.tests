@@ -1,5 +1,6 @@
 // What the player is reading stays in sight, whatever the page does around it.
 import test_tabs { BoundingBox, BrowserTab, css, wait }
+import ../rules/clerk { every_mistake, moves_for }
 import ../rules/stories { Story }
 import ./player { open_having_found }
 
@@ -52,4 +53,43 @@ test "a story opens at its beginning, after the one above it has been read down"
   expect is_start_of_entry_in_sight(tab, screen)
   expect tab.texts(css("details[open] :is(.thread-title, .letter b)"))
     == ["The Short Miss Ward", "Mr. Albert Finch wrote:"]
+}
+
+type Means = mouse | finger | keyboard
+
+fn choose(tab: BrowserTab, target: Str, means: Means) {
+  match means {
+    :mouse => tab.click(target)
+    :finger => tab.tap(target)
+    :keyboard => tab.press_in(target, "enter")
+  }
+}
+
+test "each entry opens with its title and its letter in sight, wherever the title was" {
+  set_time_limit(240s)
+  (screen, means, legs) = each(
+    (Screen.laptop, Means.mouse, 0),
+    (Screen.laptop, Means.keyboard, 15),
+    (Screen.laptop, Means.finger, 15),
+    (Screen.phone, Means.finger, 0),
+    (Screen.phone, Means.keyboard, 0),
+    (Screen.phone, Means.mouse, 15),
+  )
+  tab = open_having_found(Story.all, moves_for(legs, every_mistake(:october)[..8]))
+  show_on(tab, screen)
+  tab.click("Postcards")
+  entries = tab.count(css(".books details"))
+  expect entries == if legs == 0 { 24 } else { 21 + 16 }
+
+  // Down the book, and then a few on the way back.
+  var out_of_sight = List<Int>()
+  for turn, at in List.filled_by(entries, at => at + 1) + [20, 10, 1] {
+    title = css(".books details:nth-of-type({at}) summary")
+    scroll_to_height(tab, screen, title, [0.0, 0.5, 1.0][turn % 3])
+    choose(tab, title, means)
+    expect tab.count(css(".books details[open]:nth-of-type({at})")) == 1
+    if not is_start_of_entry_in_sight(tab, screen) { out_of_sight.push(at) }
+  }
+
+  expect out_of_sight == []
 }
