@@ -1,5 +1,6 @@
 // The clerk's copies of every postcard that has come through the van this year, and of the stories
 // that were found in earlier weeks.
+import browser
 import ../game
 import ../rules/kept { kept_threads }
 import ../rules/postcards { Thread, threads }
@@ -36,7 +37,21 @@ view Threads(week: Week) {
 
 view Entry(thread: Thread) {
   <details name="album">
-    <summary><ThreadHeading thread={thread}/></summary>
+    <summary on.click={show_start_of_open_entry()}><ThreadHeading thread={thread}/></summary>
     <Cards thread={thread} shows_letter={true}/>
   </details>
+}
+
+// An entry that opens closes the last one, which moves everything below that.
+action show_start_of_open_entry() {
+  restart if running
+
+  // By then the browser has opened it, and hasn't yet painted it.
+  _ = await Window.next_frame()
+
+  // The title goes last, so that it wins if there isn't room for both.
+  for part in [".letter", "summary"] {
+    element = document.query_selector("details[name=album][open] {part}") else return
+    element.scroll_into_view(block: :nearest)
+  }
 }
