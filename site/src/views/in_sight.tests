@@ -2,12 +2,13 @@
 import test_tabs { BoundingBox, BrowserTab, css, wait }
 import ../rules/clerk { every_mistake, moves_for }
 import ../rules/stories { Story }
-import ./player { open_having_found }
+import ./player { bag_for, fling_bag, go_on, open_after, open_having_found }
 
 with test_tabs
 
 table Screen | width: Int | height: Int {
   laptop     | 1280       | 800
+  small      | 1024       | 700
   phone      | 390        | 844
 }
 
@@ -92,4 +93,23 @@ test "each entry opens with its title and its letter in sight, wherever the titl
   }
 
   expect out_of_sight == []
+}
+
+// All of it is in the window, and it lies over nothing else.
+fn is_advice_in_sight(tab: BrowserTab, screen: Screen) -> Bool {
+  wait(100ms)
+  guard = tab.bounding_box(css(".guard"))
+  others = tab.bounding_boxes(css(".van > header, main, .books, [data-kind]"))
+  is_between(guard, 0.0, F64(screen.height)) and not others.any(box => box.overlaps(guard))
+}
+
+test "in a small window, the guard is seen to warn that Mr. Finch needs a push" {
+  screen = each(Screen.phone, Screen.small)
+  tab = open_after(10)
+  show_on(tab, screen)
+  bag_for(tab, :bunce)
+  fling_bag(tab)
+  go_on(tab)
+  expect tab.has_text(css(".guard"), "One more from Finch. If nobody gives him a push today")
+  expect is_advice_in_sight(tab, screen)
 }
