@@ -1,8 +1,8 @@
 // What the player is reading stays in sight, whatever the page does around it.
-import test_tabs { BoundingBox, BrowserTab, css, wait }
-import ../rules/clerk { every_mistake, moves_for }
+import test_tabs { BoundingBox, BrowserTab, css, open_tab, wait }
+import ../rules/clerk { christmas_moves, every_mistake, moves_for }
 import ../rules/stories { Story }
-import ./player { bag_for, fling_bag, go_on, open_after, open_having_found }
+import ./player { bag_for, fling_bag, go_on, open_after, open_having_found, open_with }
 
 with test_tabs
 
@@ -10,6 +10,7 @@ table Screen | width: Int | height: Int {
   laptop     | 1280       | 800
   small      | 1024       | 700
   phone      | 390        | 844
+  sideways   | 740        | 360
 }
 
 fn show_on(tab: BrowserTab, screen: Screen) { tab.resize(screen.width, screen.height) }
@@ -111,5 +112,64 @@ test "in a small window, the guard is seen to warn that Mr. Finch needs a push" 
   fling_bag(tab)
   go_on(tab)
   expect tab.has_text(css(".guard"), "One more from Finch. If nobody gives him a push today")
+  expect is_advice_in_sight(tab, screen)
+}
+
+test "the guard's advice is in sight after each pouch that leads to a station, however it's closed" {
+  set_time_limit(240s)
+  (screen, is_christmas) =
+    each((Screen.phone, false), (Screen.small, false), (Screen.sideways, true))
+  tab = open_with(if is_christmas { christmas_moves(moves_for(15), 0) } else { [] })
+  show_on(tab, screen)
+  tab.set_reduced_motion(true)
+  tab.set_frame_rate(10)
+  var unseen = List<Int>()
+  for leg in 1..=14 {
+    tab.click(css("#fling"))
+    tab.click("Fling anyway")
+    wait(1200ms)
+    if leg % 4 == 3 { tab.press("escape") } else { choose(tab, css(".onward"), Means.all[leg % 4]) }
+    expect tab.is_focused(css("#work"))
+    if not is_advice_in_sight(tab, screen) { unseen.push(leg) }
+  }
+
+  expect unseen == []
+}
+
+test "and when a week begins, whichever way it does" {
+  set_time_limit(240s)
+  screen = each(Screen.phone, Screen.small)
+  christmas = christmas_moves(moves_for(15), 15)
+  var unseen = List<Text>()
+  for (moves, button) in [
+    (moves_for(15), "On to Christmas"),
+    (moves_for(15), "Work the week again"),
+    (moves_for(4), "Start the week again"),
+    (christmas, "Work Christmas again"),
+    (christmas, "Work a fresh October"),
+    (christmas_moves(moves_for(15), 4), "Start Christmas again"),
+    (christmas_moves(moves_for(15), 4), "Go back to a fresh October"),
+  ] {
+    tab = open_with(moves)
+    show_on(tab, screen)
+    tab.click(button)
+    if button != "On to Christmas" { tab.click("Start again") }
+    if not is_advice_in_sight(tab, screen) { unseen.push(button) }
+    tab.close()
+  }
+
+  expect unseen == []
+}
+
+test "and after the instructions, even if the wheel was turned past their end" {
+  screen = each(Screen.phone, Screen.small, Screen.sideways)
+  tab = open_tab("/")
+  show_on(tab, screen)
+  for _ in 0..3 {
+    tab.scroll_by("To the sorting desk", 0.0, 600.0)
+    wait(1s)
+  }
+
+  tab.click("To the sorting desk")
   expect is_advice_in_sight(tab, screen)
 }
