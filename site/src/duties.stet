@@ -70,7 +70,13 @@ fn is_ready_to_fling(week: Week) -> Bool {
 
 pub fn close_pouch() {
   @pouch_leg = none
+  return_to_work()
+}
+
+// In a small window the guard is above the work, so the focus alone would leave him out of sight.
+fn return_to_work() {
   Window.focus("work")
+  if not game.week.is_over() { Window.scroll_into_view("guard") }
 }
 
 pub fn go_on_to_christmas() { turn_to_new_week(game.go_on_to_christmas(game.moves)) }
@@ -81,7 +87,7 @@ fn turn_to_new_week(has_begun: Bool) {
   }
 
   attention.clear()
-  Window.focus("work")
+  return_to_work()
 }
 
 pub action ask_to_begin_again(restart: Restart) {

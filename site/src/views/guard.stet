@@ -3,7 +3,7 @@ import ../pictures/portraits { GuardPortrait }
 import ../words/guard { advice }
 
 pub view Guard() {
-  <aside class="guard" aria-label="The guard">
+  <aside id="guard" class="guard" aria-label="The guard">
     <GuardPortrait/>
     <div>
       <h2 class="caption">"Mr. Noakes, the guard"</h2>
