@@ -1,6 +1,7 @@
 // What the player is reading stays in sight, whatever the page does around it.
 import test_tabs { BoundingBox, BrowserTab, css, open_tab, wait }
 import ../rules/clerk { christmas_moves, every_mistake, moves_for }
+import ../rules/people { Person }
 import ../rules/stories { Story }
 import ./player { bag_for, fling_bag, go_on, open_after, open_having_found, open_with }
 
@@ -172,4 +173,32 @@ test "and after the instructions, even if the wheel was turned past their end" {
 
   tab.click("To the sorting desk")
   expect is_advice_in_sight(tab, screen)
+}
+
+// How far something is below the top of the book.
+fn place_in_book(tab: BrowserTab, target: Str) -> F64 {
+  tab.bounding_box(target).y - tab.bounding_box(css(".books .page")).y
+}
+
+fn has_come_up(tab: BrowserTab, person: Person) -> Bool {
+  tab.texts(css(".person-card h2")) == [person.full_name()]
+    and tab.texts(css(".line [aria-selected=true]")) == [Text(person.station.label)]
+    and tab.is_focused(css(".person-card"))
+}
+
+test "a name in the notes stays where it is, while the card and the village come up" {
+  tab = open_after(6)
+  show_on(tab, :laptop)
+  tab.click("Notes")
+  tab.scroll_by(css(".books .page"), 0.0, 5000.0)
+  wait(200ms)
+  for person in [Person.constance, Person.gale] {
+    name = css("#notes-on-{person.name} .link")
+    tab.hover(name)
+    before = place_in_book(tab, name)
+    tab.click(name)
+    wait(300ms)
+    expect has_come_up(tab, person)
+    expect place_in_book(tab, name) == before
+  }
 }
