@@ -9,6 +9,7 @@ with test_tabs
 
 table Screen | width: Int | height: Int {
   laptop     | 1280       | 800
+  narrow     | 1100       | 700
   small      | 1024       | 700
   phone      | 390        | 844
   sideways   | 740        | 360
@@ -201,4 +202,43 @@ test "a name in the notes stays where it is, while the card and the village come
     expect has_come_up(tab, person)
     expect place_in_book(tab, name) == before
   }
+}
+
+// By Friday some cards are much longer than others. In a narrow window they make the desk taller.
+test "no name in either book moves or leaves the book's view when it's chosen" {
+  set_time_limit(240s)
+  (screen, book, moves) = each(
+    (Screen.laptop, "Notes", moves_for(14)),
+    (Screen.narrow, "Notes", moves_for(14)),
+    (Screen.narrow, "Directory", moves_for(14)),
+    (Screen.laptop, "Notes", christmas_moves(moves_for(15), 8)),
+    (Screen.phone, "Notes", moves_for(14)),
+  )
+  tab = open_with(moves)
+  show_on(tab, screen)
+  tab.set_reduced_motion(true)
+  tab.click(book)
+  names = tab.texts(css(".books .link"))
+  expect names.size == Person.all.size
+
+  var moved = List<Text>()
+  for turn, words in names {
+    name = css(".books .link", text: words)
+    scroll_to_height(tab, screen, name, [0.99, 0.01][turn % 2])
+    before = place_in_book(tab, name)
+    choose(tab, name, Means.all[turn % 3])
+    wait(100ms)
+    page = tab.bounding_box(css(".books .page"))
+    is_in_view = is_between(tab.bounding_box(name), page.y, page.y + page.height)
+    is_among_neighbours = tab.texts(css(".books .link")) == names
+    if place_in_book(tab, name) != before or not is_in_view or not is_among_neighbours {
+      moved.push(words)
+    }
+
+    person = Person.all.first_where(it => words.contains(it.forename)) else panic("no such name")
+    expect has_come_up(tab, person)
+    expect is_between(tab.bounding_box(css(".person-card h2")), 0.0, F64(screen.height))
+  }
+
+  expect moved == []
 }
