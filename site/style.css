@@ -26,7 +26,10 @@
   --shadow: 0 1px 2px #0006, 0 6px 16px #0004;
 }
 
-body {
+/* The van's boards go on the root, so that they're still behind work that runs past its foot. */
+body { background: none; }
+
+html {
   min-height: 100dvh;
   background:
     radial-gradient(ellipse at 35% 55%, #f0c06a22, transparent 60%),

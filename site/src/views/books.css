@@ -1,4 +1,4 @@
-/* The open book is as tall as the work beside it, and scrolls within that. */
+/* The open book reaches the foot of the van, and scrolls within that. */
 .books { grid-area: book; display: flex; flex-direction: column; contain: size; }
 
 .books :global([role="tablist"]) { flex: none; gap: 3px; margin: 0; padding: 0 10px; overflow: visible; border: 0; box-shadow: none; }

@@ -65,6 +65,24 @@ test "the notes begin with the coming village, and the newest are marked" {
   expect tab.count(css("#notes-on-constance")) == 0
 }
 
+test "the notes follow the window, but not while a name of theirs has turned it" {
+  tab = open_after(1)
+  tab.click("Notes")
+  tab.click(css("#notes-on-edith .link"))
+  expect tab.texts(css(".books h2")) == ["Cold Ambry", "Nether Sallow", "Wendmouth"]
+  tab.click(css("#house-fell"))
+  expect tab.texts(css(".books h2")) == ["Cold Ambry", "Nether Sallow", "Wendmouth"]
+  tab.click(css("[role=tab]", text: "Nether Sallow"))
+  expect tab.texts(css(".books h2")) == ["Nether Sallow", "Cold Ambry", "Wendmouth"]
+
+  tab.click("Directory")
+  tab.click("Sprat, Mrs. Olive")
+  tab.click("Notes")
+  expect tab.texts(css(".books h2")) == ["Wendmouth", "Nether Sallow", "Cold Ambry"]
+  tab.click("Bag it for Mrs. Sprat")
+  expect tab.texts(css(".books h2")) == ["Cold Ambry", "Nether Sallow", "Wendmouth"]
+}
+
 fn cards_after(tab: BrowserTab, title: Str) -> List<Text> {
   tab.click("Postcards")
   tab.click(css(".thread-title", text: title))

@@ -64,6 +64,15 @@ test "every word in the van can be read, on a light or a dark device" {
   expect faint_words(tab, "body", "van-{book}") == []
 }
 
+test "the bags can be read when a long card has pushed them past the foot of the van" {
+  browser_only()
+  tab = open_after(14)
+  tab.resize(1366, 657)
+  call_on(tab, :constance)
+  tab.scroll_by(css(".desk"), 0.0, 1000.0)
+  expect faint_words(tab, ".bags", "long-card") == []
+}
+
 test "every word in a dialog can be read" {
   browser_only()
   set_time_limit(120s)

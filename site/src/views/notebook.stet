@@ -6,7 +6,17 @@ import ../rules/valley { Station }
 import ./name_link { NameLink }
 
 pub view Notebook() {
-  for station in Station.all.sorted_by(it => it != attention.village) {
+  var first = attention.village
+
+  // Choosing a name turns the window too, and that name has to stay where it is.
+  task follow_window {
+    run while attention.person is none
+    restart on attention.village
+
+    @first = attention.village
+  }
+
+  for station in Station.all.sorted_by(it => it != @first) {
     <h2 class="caption">{station.label}</h2>
     for person in residents(station) { <NotesOn person={person}/> }
   }
