@@ -9,10 +9,8 @@ import sys
 import zlib
 
 
-def read_png(path):
+def read_png(data):
     """Gives the rows of an 8-bit RGB picture, which is what Chromium saves."""
-    with open(path, "rb") as file:
-        data = file.read()
     width, height, depth, color_type = struct.unpack(">IIBB", data[16:26])
     assert (depth, color_type) == (8, 2), "the picture isn't 8-bit RGB"
 
@@ -57,10 +55,12 @@ def contrast(rows, box):
     return (max(levels) + 0.05) / (min(levels) + 0.05)
 
 
-for request in map(json.loads, sys.stdin):
-    answer = None
-    if request.get("op") == "Screenshots.contrasts":
-        name, boxes = request["args"]
-        rows = read_png(f"tmp/screenshots/{name}.png")
-        answer = [contrast(rows, box) for box in boxes]
-    print(json.dumps({"ok": answer}), flush=True)
+if __name__ == "__main__":
+    for request in map(json.loads, sys.stdin):
+        answer = None
+        if request.get("op") == "Screenshots.contrasts":
+            name, boxes = request["args"]
+            with open(f"tmp/screenshots/{name}.png", "rb") as file:
+                rows = read_png(file.read())
+            answer = [contrast(rows, box) for box in boxes]
+        print(json.dumps({"ok": answer}), flush=True)

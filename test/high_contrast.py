@@ -1,0 +1,152 @@
+#!/usr/bin/env python3
+"""Measures the postmarks of the built page in dark and light high contrast.
+
+A page test can't force colours, so this drives Chromium itself.
+"""
+import base64
+import functools
+import http.server
+import json
+import os
+import shutil
+import signal
+import subprocess
+import sys
+import tempfile
+import threading
+import time
+
+sys.dont_write_bytecode = True
+sys.path.append("site/src/views")
+from screenshots import contrast, read_png
+
+LEAST_CONTRAST = 4.5
+
+# A postcard's postmark is so small that at its own size no pixel is all ink.
+MAGNIFICATION = 4
+
+
+class Tab:
+    """Speaks Chromium's DevTools protocol, which it reads from file 3 and writes to file 4."""
+
+    def __init__(self, profile):
+        program = os.environ.get("CHROME_PATH") or os.environ.get("CHROME") or shutil.which("chromium")
+        flags = ["--headless", "--no-sandbox", "--remote-debugging-pipe", f"--user-data-dir={profile}"]
+        self.chromium = subprocess.Popen(
+            ["sh", "-c", 'exec "$@" 3<&0 4>&1 >/dev/null 2>&1', "sh", program, *flags],
+            stdin=subprocess.PIPE,
+            stdout=subprocess.PIPE,
+        )
+        self.session, self.unread = {}, b""
+        target = self.call("Target.createTarget", url="about:blank")
+        self.session = self.call("Target.attachToTarget", flatten=True, **target)
+        self.call("Page.enable")
+        self.call("Emulation.setDeviceMetricsOverride", width=1280, height=800, deviceScaleFactor=1, mobile=False)
+
+    def call(self, method, **params):
+        request = {"id": 1, "method": method, "params": params, **self.session}
+        self.chromium.stdin.write(json.dumps(request).encode() + b"\0")
+        self.chromium.stdin.flush()
+        while True:
+            while b"\0" not in self.unread:
+                more = self.chromium.stdout.read1()
+                assert more, "Chromium has gone"
+                self.unread += more
+            message, self.unread = self.unread.split(b"\0", 1)
+            reply = json.loads(message)
+            if "id" in reply:
+                assert "result" in reply, reply
+                return reply["result"]
+
+    def run(self, script):
+        reply = self.call("Runtime.evaluate", expression=script, returnByValue=True)
+        assert "exceptionDetails" not in reply, reply
+        return reply["result"].get("value")
+
+    def wait_for(self, selector):
+        while not self.run(f"document.querySelector({selector!r}) != null"):
+            time.sleep(0.05)
+
+    def click(self, selector):
+        self.wait_for(selector)
+        self.run(f"document.querySelector({selector!r}).click()")
+
+    def open(self, save):
+        source = f"localStorage.progress = {json.dumps(save)!r}; localStorage.instructed = true"
+        script = self.call("Page.addScriptToEvaluateOnNewDocument", source=source)
+        self.call("Page.navigate", url=os.environ["URL"])
+        self.wait_for(".van")
+        self.call("Page.removeScriptToEvaluateOnNewDocument", **script)
+
+    def force_colours(self, scheme):
+        features = {"forced-colors": "active", "prefers-color-scheme": scheme, "prefers-reduced-motion": "reduce"}
+        self.call("Emulation.setEmulatedMedia", features=[{"name": k, "value": v} for k, v in features.items()])
+
+    def close(self):
+        self.session = {}
+        self.call("Browser.close")
+        self.chromium.wait()
+
+
+# Leaves just the words of a picture showing, so that no ring or stamp can lend them its contrast.
+FIND_WORDS = """(picture => {
+  picture.scrollIntoView({ block: "center" })
+  for (const shape of picture.querySelectorAll(":not(g, text)")) shape.style.visibility = "hidden"
+  const { x, y, width, height } = picture.getBoundingClientRect()
+  const words = [...picture.querySelectorAll("text")].filter(it => it.textContent.trim()).map(it => {
+    const box = it.getBoundingClientRect()
+    return [it.textContent, { x: box.x - x, y: box.y - y, width: box.width, height: box.height }]
+  })
+  return [{ x: x + scrollX, y: y + scrollY, width, height }, words]
+})"""
+
+
+def read_postmarks(tab, part):
+    """Gives each postmark in a part of the page, with a "?" for whatever is too faint to read."""
+    selector = f"{part} svg:has(text)"
+    tab.wait_for(selector)
+    pictures, postmarks = f"document.querySelectorAll({selector!r})", []
+    for at in range(tab.run(f"{pictures}.length")):
+        clip, words = tab.run(f"{FIND_WORDS}({pictures}[{at}])")
+        shot = tab.call("Page.captureScreenshot", clip={**clip, "scale": MAGNIFICATION})
+        rows = read_png(base64.b64decode(shot["data"]))
+        date, year, *town = [
+            text if contrast(rows, {k: max(0, v * MAGNIFICATION) for k, v in box.items()}) >= LEAST_CONTRAST else "?"
+            for text, box in words
+        ]
+        postmarks.append(f"{''.join(town)} {date} {year}")
+    return postmarks
+
+
+def postmarks_to_check(tab):
+    """Gives where each one is, how it reads and how it should."""
+    monday = [{"bag": ["room", "pike"]}, {"bag": ["apology", "josiah"]}, "fling", "fling", "fling"]
+    tab.open({"moves": monday})
+    yield "the letter to Mother", read_postmarks(tab, ".in-hand"), ["PORTSMOUTH OC 13 1908"]
+
+
+class QuietHandler(http.server.SimpleHTTPRequestHandler):
+    def log_message(self, *_):
+        pass
+
+
+def main():
+    signal.alarm(180)
+    handler = functools.partial(QuietHandler, directory=os.environ["SITE"])
+    server = http.server.ThreadingHTTPServer(("127.0.0.1", int(os.environ["PORT"])), handler)
+    threading.Thread(target=server.serve_forever, daemon=True).start()
+
+    faults = []
+    with tempfile.TemporaryDirectory(ignore_cleanup_errors=True) as profile:
+        tab = Tab(profile)
+        for scheme in ["dark", "light"]:
+            tab.force_colours(scheme)
+            assert tab.run("matchMedia('(forced-colors: active)').matches")
+            for place, read, expected in postmarks_to_check(tab):
+                if read != expected:
+                    faults.append(f"In {scheme} high contrast, {place} reads {read}, and not {expected}.")
+        tab.close()
+    sys.exit("\n".join(faults) or None)
+
+
+main()
