@@ -120,9 +120,31 @@ def read_postmarks(tab, part):
 
 def postmarks_to_check(tab):
     """Gives where each one is, how it reads and how it should."""
-    monday = [{"bag": ["room", "pike"]}, {"bag": ["apology", "josiah"]}, "fling", "fling", "fling"]
-    tab.open({"moves": monday})
+    monday = [{"bag": ["room", "loam"]}, "fling", "fling", "fling"]
+    tuesday = [{"bag": ["socks", "pike"]}, {"bag": ["gate", "samuel"]}]
+    tab.open({"moves": monday, "earlier_stories": ["forty_souls"]})
     yield "the letter to Mother", read_postmarks(tab, ".in-hand"), ["PORTSMOUTH OC 13 1908"]
+
+    # These three are on the other colours of paper.
+    for slot, town in [(2, "OXFORD OC 12"), (3, "NETHERSALLOW OC 12"), (6, "LEEDS OC 13")]:
+        tab.click(f".rack li:nth-child({slot}) button")
+        yield f"the letter in slot {slot}", read_postmarks(tab, ".in-hand"), [f"{town} 1908"]
+
+    tab.click(".books [role=tab]:last-child")
+    for entry, towns in [
+        ("first", ["NETHERSALLOW OC 12", "BATH OC 12", "NETHERSALLOW OC 12"]),
+        ("last", ["COLDAMBRY DE 21", "HULL DE 21", "COLDAMBRY DE 22"]),
+    ]:
+        tab.click(f".books details:{entry}-of-type summary")
+        yield f"the album's {entry} entry", read_postmarks(tab, "details[open]"), [f"{it} 1908" for it in towns]
+
+    tab.click("[aria-label='How to play']")
+    yield "the instructions' envelope", read_postmarks(tab, "dialog"), ["NETHERSALLOW OC 12 1908"]
+
+    tab.open({"moves": monday + tuesday})
+    tab.click("#fling")
+    tab.click("dialog button:last-of-type")
+    yield "the pouch", read_postmarks(tab, ".pouch"), ["NETHERSALLOW OC 13 1908"] * 2
 
 
 class QuietHandler(http.server.SimpleHTTPRequestHandler):
