@@ -7,3 +7,9 @@ svg { display: block; width: 100%; }
 .cancel { fill: none; stroke: #2b2530; stroke-width: 1.6; opacity: 0.8; }
 .cancel text { fill: #2b2530; stroke: none; font: 700 13px Arial, sans-serif; text-anchor: middle; }
 .cancel .town { font-size: 15px; }
+
+/* High contrast changes the paper under the postmark, but leaves a picture's own colours alone. */
+@media (forced-colors: active) {
+  .cancel { stroke: CanvasText; opacity: 1; }
+  .cancel text { fill: CanvasText; }
+}
