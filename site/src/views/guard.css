@@ -4,7 +4,6 @@
   gap: 12px;
   margin-bottom: 8px;
   padding: 10px 12px;
-  scroll-margin-block: 6px;
   border: 1px solid #dcb56755;
   border-radius: 6px;
   color: var(--paper);
