@@ -105,4 +105,8 @@ pub proof fn is_in_album_once(year: Year, earlier: [Story], story: Story) {
   }
 
   is_told_in_one_week(year, story)
+  is_of_this_year(year, story)
+  prove if is_of_another_october(year, story) {
+    tellings(above, story) == 0 and tellings(kept, story) == 0
+  }
 }

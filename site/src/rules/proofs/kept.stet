@@ -35,3 +35,8 @@ proof fn is_told_in_one_week(year: Year, story: Story) {
     prove above == now
   }
 }
+
+// Christmas has none of October's letters.
+proof fn is_of_this_year(year: Year, story: Story) {
+  claim not (is_begun_in(year, story) and is_of_another_october(year, story))
+}
