@@ -29,7 +29,7 @@ MAGNIFICATION = 4
 class Tab:
     """Speaks Chromium's DevTools protocol, which it reads from file 3 and writes to file 4."""
 
-    def __init__(self, profile):
+    def __init__(self, url, profile):
         program = os.environ.get("CHROME_PATH") or os.environ.get("CHROME") or shutil.which("chromium")
         flags = ["--headless", "--no-sandbox", "--remote-debugging-pipe", f"--user-data-dir={profile}"]
         self.chromium = subprocess.Popen(
@@ -37,7 +37,7 @@ class Tab:
             stdin=subprocess.PIPE,
             stdout=subprocess.PIPE,
         )
-        self.session, self.unread = {}, b""
+        self.url, self.session, self.unread = url, {}, b""
         target = self.call("Target.createTarget", url="about:blank")
         self.session = self.call("Target.attachToTarget", flatten=True, **target)
         self.call("Page.enable")
@@ -74,7 +74,7 @@ class Tab:
     def open(self, save):
         source = f"localStorage.progress = {json.dumps(save)!r}; localStorage.instructed = true"
         script = self.call("Page.addScriptToEvaluateOnNewDocument", source=source)
-        self.call("Page.navigate", url=os.environ["URL"])
+        self.call("Page.navigate", url=self.url)
         self.wait_for(".van")
         self.call("Page.removeScriptToEvaluateOnNewDocument", **script)
 
@@ -155,12 +155,12 @@ class QuietHandler(http.server.SimpleHTTPRequestHandler):
 def main():
     signal.alarm(180)
     handler = functools.partial(QuietHandler, directory=os.environ["SITE"])
-    server = http.server.ThreadingHTTPServer(("127.0.0.1", int(os.environ["PORT"])), handler)
+    server = http.server.ThreadingHTTPServer(("127.0.0.1", 0), handler)
     threading.Thread(target=server.serve_forever, daemon=True).start()
 
     faults = []
     with tempfile.TemporaryDirectory(ignore_cleanup_errors=True) as profile:
-        tab = Tab(profile)
+        tab = Tab(f"http://127.0.0.1:{server.server_port}/", profile)
         for scheme in ["dark", "light"]:
             tab.force_colours(scheme)
             assert tab.run("matchMedia('(forced-colors: active)').matches")
