@@ -2,11 +2,10 @@
 import test_tabs { BrowserTab, css, role, wait }
 import ./rules/clerk { christmas_moves, every_mistake, keeping, moves_for, october_for }
 import ./rules/legacy { Errand }
-import ./rules/moves { Move }
 import ./rules/stories { Story, stories_of }
 import ./views/player {
-  IdleScroller, bag_for, call_on, contents_of, fling_bag, from_heading_on, go_on, open_having_found,
-  open_with, work_plainly,
+  IdleScroller, bag_for, call_on, fling_bag, from_heading_on, go_on, in_open_entry, open_entry,
+  open_having_found, open_with, postmarks_in_open_entry, whole_album, work_plainly,
 }
 import ./views/rack { RackScroller }
 import ./words/exchanges { exchange }
@@ -120,9 +119,11 @@ test "the proposal comes back as it was, and reaches her on Monday night" {
   work_plainly(tab, 3)
   tab.click("Postcards")
   expect tab.texts(css(".books .thread-title"))[0] == "“To the Tall Miss Ward, Wendmouth”"
+
+  // October has entries with the same title.
   tab.click(css(".books details:first-of-type .thread-title"))
   expect tab.has_text(css("details[open]"), "It will do for snow.")
-  expect tab.name_of(css("details[open] .postage svg")) == "Postmarked Wendmouth, 21 December 1908"
+  expect postmarks_in_open_entry(tab) == ["Postmarked Wendmouth, 21 December 1908"]
   work_plainly(tab, 12)
   expect (tally(tab), headline(tab)) == ("13, 0, 0, 0", "She heard at last, and said yes")
 }
@@ -171,17 +172,10 @@ test "a pouch has only its own week's sightings" {
   expect tab.texts(css(".sighting b")) == ["Mr. Obadiah Mudd.", "Mrs. Gwen Bunce."]
 }
 
-// Everything that's on the page, in the notes and in each thread of the album.
+// Everything that's on the page, in the notes and in each entry of the album.
 fn whole_page(tab: BrowserTab) -> Text {
   tab.click("Notes")
-  var page = tab.texts(css("body")).join("")
-  page.add(contents_of(tab).join(""))
-  for at in 1..=tab.count(css(".books details")) {
-    tab.click(css(".books details:nth-of-type({at}) summary"))
-    page.add(tab.texts(css("details[open]")).join(""))
-  }
-
-  page
+  tab.texts(css("body")).join("") + whole_album(tab)
 }
 
 // Flings every bag that's left with nothing in it, and returns the slots before the last.
@@ -203,11 +197,9 @@ test "two friendships last through a reload and a fresh Christmas, but not a fre
   tab = open_with(moves_for(15, [(:bone, :winnie), (:room, :blount)]))
   expect tally(tab) == "19, 0, 2, 0"
   tab.click("On to Christmas")
-  tab.click("Postcards")
-  tab.click(css(".thread-title", text: "My Learned Colleague"))
-  expect tab.texts(css("details[open] .words")).size == 4
-  expect tab.name_of(css("details[open] .postcard:nth-child(2) .postage svg"))
-    == "Postmarked Cold Ambry, 12 October 1908"
+  open_entry(tab, "My Learned Colleague")
+  expect in_open_entry(tab, ".words").size == 4
+  expect postmarks_in_open_entry(tab)[0] == "Postmarked Cold Ambry, 12 October 1908"
 
   work_plainly(tab, 7)
   wait(1m)

@@ -4,8 +4,9 @@ import ../rules/clerk { Whim, careless_moves, christmas_moves, keeping, moves_fo
 import ../rules/moves { Move, year_after }
 import ../rules/stories { Story }
 import ./player {
-  IdleScroller, bag_for, contents_of, fling_bag, from_heading_on, go_on, open_after,
-  open_having_found, open_save, open_with, work_plainly,
+  IdleScroller, bag_for, contents_of, fling_bag, from_heading_on, go_on, in_open_entry, open_after,
+  open_entry, open_having_found, open_save, open_with, postmarks_in_open_entry, whole_album,
+  work_plainly,
 }
 import ./rack { RackScroller }
 
@@ -22,51 +23,34 @@ fn start_again_by(tab: BrowserTab, button: Str) {
   tab.click("Start again")
 }
 
-fn open_story(tab: BrowserTab, title: Str) {
-  tab.click("Postcards")
-  tab.click(css(".books .thread-title", text: title))
-}
-
-fn in_open_story(tab: BrowserTab, selector: Str) -> List<Text> {
-  tab.texts(css("details[open] {selector}"))
-}
-
-// The letter comes before the first card.
-fn postmarks(tab: BrowserTab) -> List<Text> {
-  List.filled_by(
-    tab.count(css("details[open] .postcard")),
-    at => tab.name_of(css("details[open] .postcard:nth-child({at + 2}) .postage svg")),
-  )
-}
-
 // Col. Blount passes the widow's letter on to Mrs. Loam.
 fn open_with_two_stories() -> BrowserTab { open_after(15, [(:bone, :winnie), (:room, :blount)]) }
 
 test "two stories are kept when October is worked again, and one is told without its go-between" {
   tab = open_with_two_stories()
   expect from_heading_on(tab) == []
-  open_story(tab, room)
-  expect in_open_story(tab, "cite")[0] == "Col. Hector Blount"
+  open_entry(tab, room)
+  expect in_open_entry(tab, "cite")[0] == "Col. Hector Blount"
 
   start_again_by(tab, "Work the week again")
   expect contents_of(tab) == [heading, room, colleague]
-  open_story(tab, room)
-  expect in_open_story(tab, ".letter b") == ["Mr. Edwin Moss wrote:"]
-  expect in_open_story(tab, "cite") == ["Mrs. Ada Loam", "Mr. Edwin Moss", "Mrs. Ada Loam"]
-  expect postmarks(tab) == [
+  open_entry(tab, room)
+  expect in_open_entry(tab, ".letter b") == ["Mr. Edwin Moss wrote:"]
+  expect in_open_entry(tab, "cite") == ["Mrs. Ada Loam", "Mr. Edwin Moss", "Mrs. Ada Loam"]
+  expect postmarks_in_open_entry(tab) == [
     "Postmarked Nether Sallow, 12 October 1908",
     "Postmarked Bath, 12 October 1908",
     "Postmarked Nether Sallow, 12 October 1908",
   ]
 
-  open_story(tab, colleague)
-  expect postmarks(tab) == [
+  open_entry(tab, colleague)
+  expect postmarks_in_open_entry(tab) == [
     "Postmarked Cold Ambry, 12 October 1908",
     "Postmarked Oxford, 12 October 1908",
     "Postmarked Cold Ambry, 13 October 1908",
     "Postmarked Oxford, 13 October 1908",
   ]
-  expect in_open_story(tab, ".sequel") == ["A friendship, and all your fault."]
+  expect in_open_entry(tab, ".sequel") == ["A friendship, and all your fault."]
   tab.reload()
   expect contents_of(tab) == [heading, room, colleague]
 }
@@ -88,11 +72,11 @@ test "a story that's begun again leaves the list, but one whose letter goes to i
     room,
   ]
 
-  open_story(tab, colleague)
-  expect in_open_story(tab, "cite") == ["Miss Winnie Tapp"]
-  expect in_open_story(tab, ".sequel") == ["To be continued in the next pouch…"]
-  open_story(tab, "“The widow near the mill, Nether Sallow”")
-  expect in_open_story(tab, "cite") == ["Mrs. Hannah Pike"]
+  open_entry(tab, colleague)
+  expect in_open_entry(tab, "cite") == ["Miss Winnie Tapp"]
+  expect in_open_entry(tab, ".sequel") == ["To be continued in the next pouch…"]
+  open_entry(tab, "“The widow near the mill, Nether Sallow”")
+  expect in_open_entry(tab, "cite") == ["Mrs. Hannah Pike"]
 
   work_plainly(tab, 13)
   expect tab.texts(css("dd")) == ["20", "0", "1", "0"] and tab.is_visible("2 of 16 stories found")
@@ -101,31 +85,31 @@ test "a story that's begun again leaves the list, but one whose letter goes to i
 test "a courtship that came too late is kept with its usual cards" {
   kept = keeping([:umbrella], moves_for(14))
   tab = open_with(kept + [:bag(:umbrella, :edith), :bag(:weather, :constance), :fling])
-  open_story(tab, "The Short Miss Ward")
-  expect in_open_story(tab, ".sequel") == ["A courtship, but it came too late."]
+  open_entry(tab, "The Short Miss Ward")
+  expect in_open_entry(tab, ".sequel") == ["A courtship, but it came too late."]
 
   start_again_by(tab, "Work the week again")
-  open_story(tab, "The Short Miss Ward")
-  expect postmarks(tab) == [
+  open_entry(tab, "The Short Miss Ward")
+  expect postmarks_in_open_entry(tab) == [
     "Postmarked Wendmouth, 12 October 1908",
     "Postmarked Nether Sallow, 13 October 1908",
     "Postmarked Wendmouth, 13 October 1908",
   ]
-  expect in_open_story(tab, ".words")[2].ends_with("Post it on Friday, or I shall ask her myself.")
-  expect in_open_story(tab, ".sequel") == ["A courtship, and all your fault."]
+  expect in_open_entry(tab, ".words")[2].ends_with("Post it on Friday, or I shall ask her myself.")
+  expect in_open_entry(tab, ".sequel") == ["A courtship, and all your fault."]
 }
 
 test "a Christmas story that had only just begun is kept whole, after October's postcards" {
   tab = open_with(christmas_moves(moves_for(15), 2, [(:soles, :gale)]))
-  open_story(tab, "Forty Souls")
-  expect in_open_story(tab, "cite") == ["Rev. Septimus Gale"]
+  open_entry(tab, "Forty Souls")
+  expect in_open_entry(tab, "cite") == ["Rev. Septimus Gale"]
 
   start_again_by(tab, "Start Christmas again")
   contents = contents_of(tab)
   expect contents[..2] == ["Christmas", "October"]
     and contents[2 + 21..] == [heading, "Forty Souls"]
-  open_story(tab, "Forty Souls")
-  expect postmarks(tab) == [
+  open_entry(tab, "Forty Souls")
+  expect postmarks_in_open_entry(tab) == [
     "Postmarked Cold Ambry, 21 December 1908",
     "Postmarked Hull, 21 December 1908",
     "Postmarked Cold Ambry, 22 December 1908",
@@ -140,18 +124,6 @@ test "at Christmas, a story that October's postcards have isn't kept as well" {
   start_again_by(tab, "Start Christmas again")
   expect from_heading_on(tab) == [heading, "Forty Souls"]
   expect contents_of(tab).count(it => it == room) == 1
-}
-
-// The words of every entry, each of which is opened in turn.
-fn whole_album(tab: BrowserTab) -> Text {
-  tab.click("Postcards")
-  var words = ""
-  for at in 1..=tab.count(css(".books details")) {
-    tab.click(css(".books details:nth-of-type({at}) summary"))
-    words.add(tab.texts(css("details[open]")).join(""))
-  }
-
-  words
 }
 
 fn expect_only_this_october(tab: BrowserTab) {
@@ -196,8 +168,8 @@ test "Christmas has no heading if all that's kept is from other Octobers" {
 
   start_again_by(tab, "Work a fresh October")
   expect contents_of(tab) == [heading, short_miss_ward]
-  open_story(tab, short_miss_ward)
-  expect in_open_story(tab, "cite") == ["Miss Edith Ward", "Mr. Albert Finch", "Miss Edith Ward"]
+  open_entry(tab, short_miss_ward)
+  expect in_open_entry(tab, "cite") == ["Miss Edith Ward", "Mr. Albert Finch", "Miss Edith Ward"]
 }
 
 // The first morning of October with every story found, just as the page saved it before any could

@@ -1,6 +1,6 @@
 import test_tabs { BrowserTab, css, role, wait }
 import ../rules/people { Person }
-import ./player { IdleScroller, open_after }
+import ./player { IdleScroller, in_open_entry, open_after, open_entry }
 import ./rack { RackScroller }
 
 with test_tabs
@@ -83,12 +83,6 @@ test "the notes follow the window, but not while a name of theirs has turned it"
   expect tab.texts(css(".books h2")) == ["Cold Ambry", "Nether Sallow", "Wendmouth"]
 }
 
-fn cards_after(tab: BrowserTab, title: Str) -> List<Text> {
-  tab.click("Postcards")
-  tab.click(css(".thread-title", text: title))
-  tab.texts(css("details[open] .words"))
-}
-
 test "Percy writes to his godmother, so the notes are right that her sister isn't meant" {
   tab = open_after(5)
   expect tab.texts(css(".slotted"))[0] == "My Godmother Miss Ward"
@@ -99,10 +93,15 @@ test "Percy writes to his godmother, so the notes are right that her sister isn'
   returned = open_after(9, [(:runaway, :constance)])
   returned.click("Notes")
   expect returned.texts(css("#notes-on-constance li")).has("Is not “My Godmother Miss Ward”.")
-  expect cards_after(open_after(6), "“My Godmother Miss Ward”")
+
+  delivered = open_after(6)
+  open_entry(delivered, "“My Godmother Miss Ward”")
+  expect in_open_entry(delivered, ".words")
     == ["No, Percy. I have told your mother. Practise your scales."]
-  expect cards_after(open_after(9, [(:runaway, :rudd)]), "Navigation for Beginners")[2]
-    .ends_with("Bring your godmother.")
+
+  answered = open_after(9, [(:runaway, :rudd)])
+  open_entry(answered, "Navigation for Beginners")
+  expect in_open_entry(answered, ".words")[2].ends_with("Bring your godmother.")
 }
 
 test "the guard knows whether Mr. Finch still needs a push" {

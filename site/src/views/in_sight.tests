@@ -3,7 +3,9 @@ import test_tabs { BoundingBox, BrowserTab, css, open_tab, wait }
 import ../rules/clerk { christmas_moves, every_mistake, moves_for }
 import ../rules/people { Person }
 import ../rules/stories { Story }
-import ./player { bag_for, fling_bag, go_on, open_after, open_having_found, open_with }
+import ./player {
+  bag_for, fling_bag, go_on, in_open_entry, open_after, open_entry, open_having_found, open_with,
+}
 
 with test_tabs
 
@@ -49,13 +51,12 @@ test "a story opens at its beginning, after the one above it has been read down"
   screen = each(Screen.laptop, Screen.phone)
   tab = open_having_found(Story.all, [])
   show_on(tab, screen)
-  tab.click("Postcards")
-  tab.click(css(".thread-title", text: "My Learned Colleague"))
+  open_entry(tab, "My Learned Colleague")
   next = css(".thread-title", text: "The Short Miss Ward")
   scroll_to_height(tab, screen, next, 0.5)
   tab.click(next)
   expect is_start_of_entry_in_sight(tab, screen)
-  expect tab.texts(css("details[open] :is(.thread-title, .letter b)"))
+  expect in_open_entry(tab, ":is(.thread-title, .letter b)")
     == ["The Short Miss Ward", "Mr. Albert Finch wrote:"]
 }
 

@@ -7,7 +7,9 @@ import ../rules/letters { Letter }
 import ../rules/moves { Move, replay }
 import ../rules/people { Person, residents }
 import ../rules/stories { Story }
-import ./player { bag_for, call_on, fling_bag, go_on, open_after, open_having_found, open_with }
+import ./player {
+  bag_for, call_on, fling_bag, go_on, open_after, open_entry, open_having_found, open_with,
+}
 
 with test_tabs
 
@@ -246,9 +248,8 @@ test "the fullest album fits a phone, and its last heading stands clear of the p
   set_time_limit(120s)
   tab = open_having_found(Story.all, christmas_moves(moves_for(15, every_mistake(:october)), 15))
   tab.resize(320, 740)
-  tab.click("Postcards")
+  open_entry(tab, "The Late Mr. Pike")
   expect tab.count(css(".books details")) == 20 + 21 + 8
-  tab.click(css(".thread-title", text: "The Late Mr. Pike"))
   expect not tab.overflows_horizontally(css("html"))
   expect not tab.overflows_horizontally(css(".books .page"))
   above = tab.bounding_box(css(".books details:nth-of-type({20 + 21})"))

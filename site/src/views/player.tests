@@ -79,3 +79,32 @@ pub fn from_heading_on(tab: BrowserTab) -> List<Text> {
   at = contents.find_where(it => it == "From earlier weeks") else return []
   contents[at..]
 }
+
+// Turns to the album, and opens the entry that has this title.
+pub fn open_entry(tab: BrowserTab, title: Str) {
+  tab.click("Postcards")
+  tab.click(css(".books .thread-title", text: title))
+}
+
+pub fn in_open_entry(tab: BrowserTab, selector: Str) -> List<Text> {
+  tab.texts(css("details[open] {selector}"))
+}
+
+// The letter comes before the first card.
+pub fn postmarks_in_open_entry(tab: BrowserTab) -> List<Text> {
+  List.filled_by(
+    tab.count(css("details[open] .postcard")),
+    at => tab.name_of(css("details[open] .postcard:nth-child({at + 2}) .postage svg")),
+  )
+}
+
+// The album's headings, and the words of every entry, each of which is opened in turn.
+pub fn whole_album(tab: BrowserTab) -> Text {
+  var words = contents_of(tab).join("")
+  for at in 1..=tab.count(css(".books details")) {
+    tab.click(css(".books details:nth-of-type({at}) summary"))
+    words.add(tab.texts(css("details[open]")).join(""))
+  }
+
+  words
+}

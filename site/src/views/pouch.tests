@@ -1,4 +1,4 @@
-import test_tabs { BrowserTab, css }
+import test_tabs { css }
 import ../rules/clerk { keeping, moves_for }
 import ../rules/moves { Move }
 import ../rules/people { Person }
@@ -6,7 +6,10 @@ import ../rules/report { Ending }
 import ../rules/stories { Story }
 import ../words/endings { headline }
 import ../words/glossary { foretells_ending, urges_writing }
-import ./player { bag_for, fling_bag, go_on, open_after, open_with }
+import ./player {
+  bag_for, fling_bag, go_on, in_open_entry, open_after, open_entry, open_with,
+  postmarks_in_open_entry,
+}
 
 with test_tabs
 
@@ -50,10 +53,9 @@ test "the pouch says when a letter was passed on or returned" {
 
 test "the album has every card so far, and none that's still to come" {
   tab = open_after(4, [(:umbrella, :edith)])
-  tab.click("Postcards")
+  open_entry(tab, "The Short Miss Ward")
   expect tab.count(css(".books details")) == 7
-  tab.click(css(".thread-title", text: "The Short Miss Ward"))
-  expect tab.texts(css("details[open] cite")) == ["Miss Edith Ward", "Mr. Albert Finch"]
+  expect in_open_entry(tab, "cite") == ["Miss Edith Ward", "Mr. Albert Finch"]
 }
 
 test "an empty album says what it's for" {
@@ -64,11 +66,8 @@ test "an empty album says what it's for" {
 
 test "a sender's postcard is postmarked in their own town, on the day that it was posted" {
   tab = open_after(4, [(:bone, :winnie)])
-  tab.click("Postcards")
-  tab.click(css(".thread-title", text: "My Learned Colleague"))
-  postmarks =
-    [2, 3, 4].map(at => tab.name_of(css("details[open] .postcard:nth-child({at}) .postage svg")))
-  expect postmarks == [
+  open_entry(tab, "My Learned Colleague")
+  expect postmarks_in_open_entry(tab) == [
     "Postmarked Cold Ambry, 12 October 1908",
     "Postmarked Oxford, 12 October 1908",
     "Postmarked Cold Ambry, 13 October 1908",
@@ -77,11 +76,10 @@ test "a sender's postcard is postmarked in their own town, on the day that it wa
 
 test "a finished story shows its own letter, Mr. Finch's portrait and its last word" {
   tab = open_after(5, [(:umbrella, :edith)])
-  tab.click("Postcards")
-  tab.click(css(".thread-title", text: "The Short Miss Ward"))
+  open_entry(tab, "The Short Miss Ward")
   expect tab.has_text(css("details[open] .letter"), "I believe I have your umbrella.")
   expect tab.count(css("details[open] .from-sender .skin")) == 1
-  expect tab.texts(css("details[open] .sequel")) == ["A courtship, and all your fault."]
+  expect in_open_entry(tab, ".sequel") == ["A courtship, and all your fault."]
 }
 
 test "the pouch puts each new sighting under the right name" {
@@ -94,13 +92,6 @@ test "the pouch puts each new sighting under the right name" {
     "Mr. Josiah Thrupp. Whistles so loudly that our driver answered.",
     "Miss Dora Ward. Raced us to the crossing on her bicycle, and won.",
   ]
-}
-
-// The cards of a story in the album, and then its closing line.
-fn told_in_album(tab: BrowserTab, title: Str) -> (List<Text>, Text) {
-  tab.click("Postcards")
-  tab.click(css(".books .thread-title", text: title))
-  (tab.texts(css("details[open] .words")), tab.texts(css("details[open] .sequel")).join(" "))
 }
 
 test "a courtship that begins after the letter about the weather comes too late" {
@@ -126,27 +117,31 @@ test "a courtship that begins in the same bag as the proposal isn't too late" {
   tab = open_with(kept + [:bag(:regatta, :bellini), :bag(:proposal, :constance), :fling])
   expect tab.is_visible("She said yes") and tab.texts(css("dd")) == ["19", "0", "2", "0"]
 
-  (early, _) = told_in_album(tab, "The Short Miss Ward")
+  open_entry(tab, "The Short Miss Ward")
+  early = in_open_entry(tab, ".words")
   expect early.size == 3 and early[2].ends_with("Post it on Friday, or I shall ask her myself.")
-  (late, last_word) = told_in_album(tab, "The Gentleman Moved")
+  open_entry(tab, "The Gentleman Moved")
+  late = in_open_entry(tab, ".words")
   expect late.size == 3 and late.filter(words => urges_writing(words)) == []
-  expect last_word == "A courtship, and all your fault."
+  expect in_open_entry(tab, ".sequel") == ["A courtship, and all your fault."]
 }
 
 test "if the proposal is left in the van, no card says that she has had it" {
   kept = keeping([:regatta], moves_for(14, [(:umbrella, :edith)]))
   tab = open_with(kept + [:bag(:regatta, :bellini), :fling])
   expect tab.is_visible("He asked, and she never heard")
-  (cards, _) = told_in_album(tab, "The Gentleman Moved")
+  open_entry(tab, "The Gentleman Moved")
+  cards = in_open_entry(tab, ".words")
   expect cards.size == 3 and cards.filter(words => foretells_ending(words)) == []
 }
 
 test "a courtship that begins on Thursday night is in time for Friday's post" {
   kept = keeping([:overdue], moves_for(11))
   tab = open_with(kept + [:bag(:overdue, :rudd), :fling, :fling, :fling])
-  (cards, last_word) = told_in_album(tab, "Fourpence Owing")
+  open_entry(tab, "Fourpence Owing")
+  cards = in_open_entry(tab, ".words")
   expect cards.size == 3 and cards[2].contains("Write on Friday, man")
-  expect last_word == "A courtship, and all your fault."
+  expect in_open_entry(tab, ".sequel") == ["A courtship, and all your fault."]
   tab.click("Hold it to the lamp")
   expect tab.has_text(css(".message"), "Will you marry me?")
 }
@@ -163,7 +158,8 @@ test "a story that the last bag begins is too late just if it's a courtship, and
 
   tab = open_with(moves + [Move.fling])
   expect tab.is_visible(headline(ending))
-  expect told_in_album(tab, story.title).1 == match (story, ending) {
+  open_entry(tab, story.title)
+  expect in_open_entry(tab, ".sequel").join(" ") == match (story, ending) {
     (:navigation, _) => "A friendship, and all your fault."
     (_, :still_meaning_to) => "A courtship, but it came too late."
     else => "A courtship, and all your fault."
