@@ -1,6 +1,8 @@
 import test_tabs { BrowserTab, css, open_tab }
 import ./rules/addresses { written }
-import ./rules/clerk { Whim, careless_moves, christmas_moves, every_mistake, moves_for }
+import ./rules/clerk {
+  Whim, before_last_fling, careless_moves, christmas_moves, every_mistake, moves_for,
+}
 import ./rules/moves { Move, replay }
 import ./rules/people { Person, residents }
 import ./rules/valley { Station }
@@ -50,10 +52,9 @@ test "at Christmas, that's just Christmas's letters" {
   expect_letters_in_place(careless_moves(each(2, 9, 15), whims, after: monday))
 }
 
-fn expect_letters_in_place(take flung: List<Move>) {
+fn expect_letters_in_place(flung: [Move]) {
   // The last bag is still aboard, so that any of the three may have letters in it.
-  var moves = flung
-  _ = moves.pop()
+  moves = before_last_fling(flung)
   var slots = List<Text>(), tags = List<(Text, Text)>(), keepers = List<Person>()
   for letter, place in replay(moves).places {
     match place {

@@ -4,8 +4,9 @@ import ./rules/clerk { christmas_moves, every_mistake, keeping, moves_for, octob
 import ./rules/legacy { Errand }
 import ./rules/stories { Story, stories_of }
 import ./views/player {
-  IdleScroller, bag_for, call_on, fling_bag, from_heading_on, go_on, in_open_entry, open_entry,
-  open_having_found, open_with, postmarks_in_open_entry, whole_album, work_plainly,
+  IdleScroller, bag_for, call_on, fling_bag, from_heading_on, go_on, in_open_entry,
+  let_the_post_pile_up, open_entry, open_having_found, open_with, postmarks_in_open_entry,
+  start_again_by, whole_album, work_plainly,
 }
 import ./views/rack { RackScroller }
 import ./words/exchanges { exchange }
@@ -178,20 +179,6 @@ fn whole_page(tab: BrowserTab) -> Text {
   tab.texts(css("body")).join("") + whole_album(tab)
 }
 
-// Flings every bag that's left with nothing in it, and returns the slots before the last.
-fn let_the_post_pile_up(tab: BrowserTab) -> List<Text> {
-  var slots = List<Text>()
-  while tab.count(css("#fling")) == 1 {
-    slots = tab.texts(css(".slotted"))
-    tab.click(css("#fling"))
-    tab.click("Fling anyway")
-    wait(2s)
-    go_on(tab)
-  }
-
-  slots
-}
-
 test "two friendships last through a reload and a fresh Christmas, but not a fresh October" {
   set_time_limit(120s)
   tab = open_with(moves_for(15, [(:bone, :winnie), (:room, :blount)]))
@@ -213,14 +200,12 @@ test "two friendships last through a reload and a fresh Christmas, but not a fre
   expect from_heading_on(tab) == []
   expect first.contains("Prof. Ingleby wrote: Our plesiosaur") and first.contains("in a lodger")
 
-  tab.click("Work Christmas again")
-  tab.click("Start again")
+  start_again_by(tab, "Work Christmas again")
   slots = let_the_post_pile_up(tab)
   expect slots.size == 15 and slots.has("The eminent scholar under the big tree")
   expect slots.has("My landlady among the bees")
 
-  tab.click("Work a fresh October")
-  tab.click("Start again")
+  start_again_by(tab, "Work a fresh October")
   expect tab.texts(css(".date")) == ["Monday 12 October 1908"]
   work_plainly(tab, 15)
   expect tab.texts(css(".found")) == ["A Room That Does Not Tick", "My Learned Colleague"]
@@ -265,8 +250,7 @@ test "each way to start again says what would be lost, and a no loses nothing" {
 test "the stories of both weeks are kept for good, and each ending lists only its own" {
   set_time_limit(120s)
   tab = open_with(christmas_moves(moves_for(15, [(:hat, :josiah)]), 2, [(:soles, :gale)]))
-  tab.click("Go back to a fresh October")
-  tab.click("Start again")
+  start_again_by(tab, "Go back to a fresh October")
   _ = let_the_post_pile_up(tab)
   expect tab.is_visible("1 of 16 stories found")
   expect tab.texts(css(".found")) == ["The Hat in Mill Lane"]

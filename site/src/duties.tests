@@ -1,5 +1,5 @@
 import test_tabs { BrowserTab, css, wait }
-import ./rules/clerk { Whim, careless_moves, christmas_moves, moves_for }
+import ./rules/clerk { Whim, before_last_fling, careless_moves, christmas_moves, moves_for }
 import ./rules/moves { Move, replay }
 import ./views/player { IdleScroller, open_with, save_of }
 import ./views/rack { RackScroller }
@@ -91,7 +91,7 @@ test "however the week has gone, the question goes just by how many letters are 
 ) {
   set_time_limit(120s)
   moves = careless_moves(run + 1, whims)
-  unflung = List.filled_by(moves.size - 1, at => moves[at])
+  unflung = before_last_fling(moves)
   unsorted = replay(unflung).places.count((_, place) => place == :slot)
   tab = open_with(unflung)
   tab.click(css("#fling"))

@@ -62,6 +62,12 @@ pub fn keeping(letters: [Letter], moves: [Move]) -> List<Move> {
   moves.filter(move => not (move is :bag(letter, _) and letters.has(letter)))
 }
 
+// The same moves, stopped while the last bag is still aboard.
+pub fn before_last_fling(moves: [Move]) -> List<Move> {
+  expect moves.last() == :fling
+  moves[..moves.size - 1]
+}
+
 // What a careless clerk does with one letter. A confidant is a stranger who'd answer it, whom a
 // guess would seldom find.
 pub type Whim = owner | confidant | guess(Person) | leave | take_back

@@ -1,12 +1,14 @@
 // The stories that the album keeps from earlier weeks.
-import test_tabs { BrowserTab, css, wait }
-import ../rules/clerk { Whim, careless_moves, christmas_moves, keeping, moves_for }
+import test_tabs { BrowserTab, css }
+import ../rules/clerk {
+  Whim, before_last_fling, careless_moves, christmas_moves, keeping, moves_for,
+}
 import ../rules/moves { Move, year_after }
 import ../rules/stories { Story }
 import ./player {
-  IdleScroller, bag_for, contents_of, fling_bag, from_heading_on, go_on, in_open_entry, open_after,
-  open_entry, open_having_found, open_save, open_with, postmarks_in_open_entry, whole_album,
-  work_plainly,
+  IdleScroller, bag_for, contents_of, fling_asked_or_not, fling_bag, from_heading_on, go_on,
+  in_open_entry, open_after, open_entry, open_having_found, open_save, open_with,
+  postmarks_in_open_entry, start_again_by, whole_album, work_plainly,
 }
 import ./rack { RackScroller }
 
@@ -17,11 +19,6 @@ const heading = "From earlier weeks"
 const room = "A Room That Does Not Tick"
 const colleague = "My Learned Colleague"
 const short_miss_ward = "The Short Miss Ward"
-
-fn start_again_by(tab: BrowserTab, button: Str) {
-  tab.click(button)
-  tab.click("Start again")
-}
 
 // Col. Blount passes the widow's letter on to Mrs. Loam.
 fn open_with_two_stories() -> BrowserTab { open_after(15, [(:bone, :winnie), (:room, :blount)]) }
@@ -262,9 +259,7 @@ fn all_but_the_album(tab: BrowserTab) -> List<Text> {
     seen += tab.texts(css("body")) + ["{tab.count(css(".kept-letter"))} in its houses"]
   }
 
-  tab.click(css("#fling"))
-  if tab.is_visible("Fling anyway") { tab.click("Fling anyway") }
-  wait(2s)
+  fling_asked_or_not(tab)
   seen += tab.texts(css(".pouch"))
   go_on(tab)
   seen + tab.texts(css(".slotted, dd, .books"))
@@ -272,8 +267,7 @@ fn all_but_the_album(tab: BrowserTab) -> List<Text> {
 
 test "kept stories make no difference to the rack, bags, houses, pouches, notes or tally" {
   set_time_limit(120s)
-  flung = careless_year(each(1, 8, 15, 16, 23, 30))
-  moves = List.filled_by(flung.size - 1, at => flung[at])
+  moves = before_last_fling(careless_year(each(1, 8, 15, 16, 23, 30)))
   expect all_but_the_album(open_having_found(Story.all, moves))
     == all_but_the_album(open_with(moves))
 }

@@ -1,6 +1,9 @@
 import test_tabs { css, open_tab, wait }
 import ../rules/clerk { keeping, moves_for }
-import ./player { bag_for, call_on, fling_bag, go_on, open_after, open_with, save_of }
+import ./player {
+  bag_for, call_on, fling_anyway, fling_bag, go_on, open_after, open_with, save_of, start_again_by,
+  wait_for_bag_to_land,
+}
 
 with test_tabs
 
@@ -52,9 +55,7 @@ test "the clerk is asked before leaving letters behind" {
   tab.click("Keep sorting")
   wait(2s)
   expect tab.texts(css(".date")) == ["Monday 12 October 1908"]
-  tab.click(css("#fling"))
-  tab.click("Fling anyway")
-  wait(2s)
+  fling_anyway(tab)
   expect tab.texts(css(".date")) == ["Tuesday 13 October 1908"] and tab.is_visible("To sort: 4")
 }
 
@@ -63,7 +64,7 @@ test "a letter that's held back is asked about at each station, and its village 
   tab.click(css("#fling"))
   expect tab.texts(css("dialog h2")) == ["Leave 1 letter unsorted?"]
   tab.click("Fling anyway")
-  wait(2s)
+  wait_for_bag_to_land()
   go_on(tab)
 
   bag_for(tab, :blount)
@@ -87,9 +88,7 @@ test "before Friday's last bag, the clerk is told that what's left will never be
   wait(2s)
   expect (tab.screen(), tab.stored(:local, "progress")) == before
 
-  tab.click(css("#fling"))
-  tab.click("Fling anyway")
-  wait(2s)
+  fling_anyway(tab)
   go_on(tab)
   expect tab.texts(css("dd")) == ["20", "0", "0", "1"]
 }
@@ -139,8 +138,7 @@ test "a bag that's in the air isn't flung into a week that another tab has begun
   bag_for(tab, :mudd)
   other = open_tab("/")
   tab.click(css("#fling"))
-  other.click("Start the week again")
-  other.click("Start again")
+  start_again_by(other, "Start the week again")
   wait(2s)
   expect tab.has_text(css("#fling"), "at Nether Sallow") and tab.is_visible("To sort: 2")
 }
@@ -160,8 +158,7 @@ test "a question that was asked in one week flings nothing in the next" {
   tab = open_after(0)
   other = open_tab("/")
   tab.click(css("#fling"))
-  other.click("Start the week again")
-  other.click("Start again")
+  start_again_by(other, "Start the week again")
   bag_for(other, :finch)
   tab.click("Fling anyway")
   wait(2s)

@@ -1,7 +1,10 @@
-import test_tabs { css, open_tab, role, wait }
+import test_tabs { css, open_tab, role }
 import ../rules/moves { Move }
 import ../rules/people { Person }
-import ./player { bag_for, go_on, open_after, open_with }
+import ./player {
+  bag_for, fling_anyway, fling_bag, go_on, let_the_post_pile_up, open_after, open_with,
+  start_again_by,
+}
 
 with test_tabs
 
@@ -17,11 +20,9 @@ test "a whole week, with a few well-chosen mistakes, ends in an engagement" {
   tab = open_after(0)
   for leg, recipients in rounds {
     for person in recipients { bag_for(tab, person) }
-    tab.click(css("#fling"))
 
     // Only the last bag leaves a letter in the rack.
-    if leg == 14 { tab.click("Fling anyway") }
-    wait(2s)
+    if leg == 14 { fling_anyway(tab) } else { fling_bag(tab) }
     go_on(tab)
   }
 
@@ -50,17 +51,10 @@ test "a proposal that's returned on Friday night never arrives" {
 test "stories stay found in the next week, but don't count toward its tally" {
   set_time_limit(120s)
   tab = open_after(15, [(:umbrella, :edith)])
-  tab.click("Work the week again")
-  tab.click("Start again")
+  start_again_by(tab, "Work the week again")
   expect tab.texts(css(".slotted"))
     == ["The widow near the mill, Nether Sallow", "Mr. Thrupp at the red door, Nether Sallow"]
-  for _ in 0..15 {
-    tab.click(css("#fling"))
-    tab.click("Fling anyway")
-    wait(2s)
-    go_on(tab)
-  }
-
+  _ = let_the_post_pile_up(tab)
   expect tab.is_visible("1 of 16 stories found") and tab.texts(css("dd")) == ["0", "0", "0", "21"]
 }
 
@@ -69,8 +63,7 @@ test "a week that's under way is given up only after asking" {
   tab.click("Start the week again")
   tab.click("Cancel")
   expect tab.texts(css(".date")) == ["Tuesday 13 October 1908"]
-  tab.click("Start the week again")
-  tab.click("Start again")
+  start_again_by(tab, "Start the week again")
   expect tab.texts(css(".date")) == ["Monday 12 October 1908"]
 }
 
@@ -131,11 +124,7 @@ test "a proposal that goes to Miss Edith is passed to her sister, who says yes" 
 
 test "a story stays found through any number of fresh starts" {
   tab = open_after(1, [(:room, :loam)])
-  for _ in 0..2 {
-    tab.click("Start the week again")
-    tab.click("Start again")
-  }
-
+  for _ in 0..2 { start_again_by(tab, "Start the week again") }
   expect tab.stored(:local, "progress") == `{"moves":[],"earlier_stories":["quiet_room"]}`
 }
 

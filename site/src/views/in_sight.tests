@@ -4,7 +4,8 @@ import ../rules/clerk { christmas_moves, every_mistake, moves_for }
 import ../rules/people { Person }
 import ../rules/stories { Story }
 import ./player {
-  bag_for, fling_bag, go_on, in_open_entry, open_after, open_entry, open_having_found, open_with,
+  bag_for, fling_anyway, fling_bag, go_on, in_open_entry, open_after, open_entry, open_having_found,
+  open_with, start_again_by,
 }
 
 with test_tabs
@@ -128,9 +129,7 @@ test "the guard's advice is in sight after each pouch that leads to a station, h
   tab.set_frame_rate(10)
   var unseen = List<Int>()
   for leg in 1..=14 {
-    tab.click(css("#fling"))
-    tab.click("Fling anyway")
-    wait(1200ms)
+    fling_anyway(tab)
     if leg % 4 == 3 { tab.press("escape") } else { choose(tab, css(".onward"), Means.all[leg % 4]) }
     expect tab.is_focused(css("#work"))
     if not is_advice_in_sight(tab, screen) { unseen.push(leg) }
@@ -155,8 +154,7 @@ test "and when a week begins, whichever way it does" {
   ] {
     tab = open_with(moves)
     show_on(tab, screen)
-    tab.click(button)
-    if button != "On to Christmas" { tab.click("Start again") }
+    if button == "On to Christmas" { tab.click(button) } else { start_again_by(tab, button) }
     if not is_advice_in_sight(tab, screen) { unseen.push(button) }
     tab.close()
   }

@@ -1,6 +1,7 @@
 import test_tabs { BoundingBox, BrowserTab, css, wait }
 import ../rules/clerk {
-  christmas_moves, every_mistake, keeping, moves_for, october_for, unsorted_christmas,
+  before_last_fling, christmas_moves, every_mistake, keeping, moves_for, october_for,
+  unsorted_christmas,
 }
 import ../rules/legacy { Errand }
 import ../rules/letters { Letter }
@@ -8,7 +9,8 @@ import ../rules/moves { Move, replay }
 import ../rules/people { Person, residents }
 import ../rules/stories { Story }
 import ./player {
-  bag_for, call_on, fling_bag, go_on, open_after, open_entry, open_having_found, open_with,
+  bag_for, call_on, fling_asked_or_not, fling_bag, go_on, open_after, open_entry, open_having_found,
+  open_with,
 }
 
 with test_tabs
@@ -177,11 +179,9 @@ test "at any width, no button or sack lies over another, and the page doesn't sc
 // Whether the ending's buttons are wholly within a window of 1280 by 800, once the last bag has
 // gone.
 fn are_last_buttons_in_sight(moves: List<Move>) -> Bool {
-  tab = open_with(List.filled_by(moves.size - 1, at => moves[at]))
+  tab = open_with(before_last_fling(moves))
   tab.resize(1280, 800)
-  tab.click(css("#fling"))
-  if tab.is_visible("Fling anyway") { tab.click("Fling anyway") }
-  wait(2s)
+  fling_asked_or_not(tab)
   go_on(tab)
   buttons = tab.bounding_boxes(css(".ending button"))
   not buttons.is_empty() and buttons.all(box => box.y >= 0.0 and box.y + box.height <= 800.0)

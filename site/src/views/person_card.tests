@@ -1,6 +1,6 @@
 import test_tabs { css, role }
 import ../rules/moves { Move }
-import ./player { call_on, open_after, open_with }
+import ./player { call_on, open_after, open_with, start_again_by }
 
 with test_tabs
 
@@ -102,8 +102,7 @@ test "a pencilled note lasts into the next week, and is copied into the notebook
   tab = open_after(1)
   call_on(tab, :sprat)
   tab.type("Your own note", "Up to something")
-  tab.click("Start the week again")
-  tab.click("Start again")
+  start_again_by(tab, "Start the week again")
   tab.click("Notes")
   expect tab.texts(css("#notes-on-sprat li")) == ["Up to something"]
 }

@@ -47,12 +47,31 @@ pub fn bag_for(tab: BrowserTab, person: Person) {
   tab.click("Bag it for {person.short_name()}")
 }
 
+pub fn wait_for_bag_to_land() { wait(1200ms) }
+
+// This is for an empty rack, about which nothing is asked.
 pub fn fling_bag(tab: BrowserTab) {
   tab.click(css("#fling"))
-  wait(1200ms)
+  wait_for_bag_to_land()
+}
+
+// This fails unless the clerk is asked about letters in the rack.
+pub fn fling_anyway(tab: BrowserTab) {
+  tab.click(css("#fling"))
+  tab.click("Fling anyway")
+  wait_for_bag_to_land()
+}
+
+pub fn fling_asked_or_not(tab: BrowserTab) {
+  if tab.count(css(".slotted")) == 0 { fling_bag(tab) } else { fling_anyway(tab) }
 }
 
 pub fn go_on(tab: BrowserTab) { tab.click(css(".onward")) }
+
+pub fn start_again_by(tab: BrowserTab, button: Str) {
+  tab.click(button)
+  tab.click("Start again")
+}
 
 // Works some legs, going by what the envelopes say, and sends every letter to its owner.
 pub fn work_plainly(tab: BrowserTab, legs: Int) {
@@ -66,6 +85,18 @@ pub fn work_plainly(tab: BrowserTab, legs: Int) {
     fling_bag(tab)
     go_on(tab)
   }
+}
+
+// Flings every bag that's left with nothing in it, and returns the slots before the last.
+pub fn let_the_post_pile_up(tab: BrowserTab) -> List<Text> {
+  var slots = List<Text>()
+  while tab.count(css("#fling")) == 1 {
+    slots = tab.texts(css(".slotted"))
+    fling_anyway(tab)
+    go_on(tab)
+  }
+
+  slots
 }
 
 // The album's headings and titles, from top to bottom.

@@ -1,7 +1,7 @@
 import test_tabs { BrowserTab, css, wait }
 import ../rules/clerk { unsorted_christmas }
 import ../rules/moves { Move }
-import ./player { bag_for, go_on, open_with, save_of }
+import ./player { bag_for, fling_anyway, go_on, open_with, save_of }
 
 with test_tabs
 
@@ -37,9 +37,7 @@ test "the slot is brought into view, whatever puts another letter on the desk" {
   expect is_slot_in_view(tab)
 
   // The last letter arrives, and then gives way to the first, and is taken back.
-  tab.click(css("#fling"))
-  tab.click("Fling anyway")
-  wait(2s)
+  fling_anyway(tab)
   go_on(tab)
   expect is_slot_in_view(tab)
   bag_for(tab, :constance)
