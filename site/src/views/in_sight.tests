@@ -3,6 +3,7 @@ import test_tabs { BoundingBox, BrowserTab, css, open_tab, wait }
 import ../rules/clerk { christmas_moves, every_mistake, moves_for }
 import ../rules/people { Person }
 import ../rules/stories { Story }
+import ./boxes { Screen, is_inside, show_on, window_of }
 import ./player {
   bag_for, fling_anyway, fling_bag, go_on, in_open_entry, open_after, open_entry, open_having_found,
   open_with, start_again_by,
@@ -10,41 +11,28 @@ import ./player {
 
 with test_tabs
 
-table Screen | width: Int | height: Int {
-  laptop     | 1280       | 800
-  narrow     | 1100       | 700
-  small      | 1024       | 700
-  phone      | 390        | 844
-  sideways   | 740        | 360
-}
-
-fn show_on(tab: BrowserTab, screen: Screen) { tab.resize(screen.width, screen.height) }
-
-// The top and bottom of the part of the open book that's in the window.
-fn book_view(tab: BrowserTab, screen: Screen) -> (F64, F64) {
+// The part of the open book that's in the window.
+fn book_view(tab: BrowserTab, screen: Screen) -> BoundingBox {
   page = tab.bounding_box(css(".books .page"))
-  (max(page.y, 0.0), min(page.y + page.height, F64(screen.height)))
-}
-
-fn is_between(box: BoundingBox, top: F64, bottom: F64) -> Bool {
-  top <= box.y and box.y + box.height <= bottom
+  (top, bottom) = (max(page.y, 0.0), min(page.y + page.height, F64(screen.height)))
+  BoundingBox { ..page, y: top, height: bottom - top }
 }
 
 // Turns the wheel until something in the book is this far down its view, from 0 to 1, or as near
 // to that as the book can scroll.
 fn scroll_to_height(tab: BrowserTab, screen: Screen, target: Str, fraction: F64) {
   tab.hover(target)
-  (top, bottom) = book_view(tab, screen)
+  shown = book_view(tab, screen)
   box = tab.bounding_box(target)
-  tab.scroll_by(target, 0.0, box.y - top - fraction * (bottom - top - box.height))
+  tab.scroll_by(target, 0.0, box.y - shown.y - fraction * (shown.height - box.height))
   wait(200ms)
 }
 
 fn is_start_of_entry_in_sight(tab: BrowserTab, screen: Screen) -> Bool {
   wait(100ms)
-  (top, bottom) = book_view(tab, screen)
+  shown = book_view(tab, screen)
   ["summary", ".letter"].all(
-    part => is_between(tab.bounding_box(css(".books details[open] {part}")), top, bottom)
+    part => is_inside(tab.bounding_box(css(".books details[open] {part}")), shown)
   )
 }
 
@@ -105,7 +93,7 @@ fn is_advice_in_sight(tab: BrowserTab, screen: Screen) -> Bool {
   wait(100ms)
   guard = tab.bounding_box(css(".guard"))
   others = tab.bounding_boxes(css(".van > header, main, .books, [data-kind]"))
-  is_between(guard, 0.0, F64(screen.height)) and not others.any(box => box.overlaps(guard))
+  is_inside(guard, window_of(screen)) and not others.any(box => box.overlaps(guard))
 }
 
 test "in a small window, the guard is seen to warn that Mr. Finch needs a push" {
@@ -227,8 +215,7 @@ test "no name in either book moves or leaves the book's view when it's chosen" {
     before = place_in_book(tab, name)
     choose(tab, name, Means.all[turn % 3])
     wait(100ms)
-    page = tab.bounding_box(css(".books .page"))
-    is_in_view = is_between(tab.bounding_box(name), page.y, page.y + page.height)
+    is_in_view = is_inside(tab.bounding_box(name), tab.bounding_box(css(".books .page")))
     is_among_neighbours = tab.texts(css(".books .link")) == names
     if place_in_book(tab, name) != before or not is_in_view or not is_among_neighbours {
       moved.push(words)
@@ -236,7 +223,7 @@ test "no name in either book moves or leaves the book's view when it's chosen" {
 
     person = Person.all.first_where(it => words.contains(it.forename)) else panic("no such name")
     expect has_come_up(tab, person)
-    expect is_between(tab.bounding_box(css(".person-card h2")), 0.0, F64(screen.height))
+    expect is_inside(tab.bounding_box(css(".person-card h2")), window_of(screen))
   }
 
   expect moved == []

@@ -1,4 +1,4 @@
-import test_tabs { BoundingBox, BrowserTab, css, wait }
+import test_tabs { BrowserTab, css, wait }
 import ../rules/clerk {
   before_last_fling, christmas_moves, every_mistake, keeping, moves_for, october_for,
   unsorted_christmas,
@@ -8,6 +8,7 @@ import ../rules/letters { Letter }
 import ../rules/moves { Move, replay }
 import ../rules/people { Person, residents }
 import ../rules/stories { Story }
+import ./boxes { Screen, are_apart, is_inside, show_on, window_of }
 import ./player {
   bag_for, call_on, fling_asked_or_not, fling_bag, go_on, open_after, open_entry, open_having_found,
   open_with,
@@ -16,9 +17,7 @@ import ./player {
 with test_tabs
 
 fn fits_on_envelope(tab: BrowserTab, selector: Str) -> Bool {
-  paper = tab.bounding_box(css(".envelope"))
-  text = tab.bounding_box(css(selector))
-  text.y >= paper.y and text.y + text.height <= paper.y + paper.height
+  is_inside(tab.bounding_box(css(selector)), tab.bounding_box(css(".envelope")))
 }
 
 test "every address and every message fits on its envelope" {
@@ -28,7 +27,7 @@ test "every address and every message fits on its envelope" {
   // proposal.
   flings = List.filled(12, Move.fling)
   tab = open_with(flings[..2] + [Move.bag(:umbrella, :edith)] + flings)
-  tab.resize(1280, 800)
+  show_on(tab, :laptop)
   for slot in 1..=20 {
     tab.click(css(".rack li:nth-child({slot}) button"))
     expect not tab.overflows_horizontally(css(".address"))
@@ -82,7 +81,7 @@ test "however often a letter has come back, its endorsement covers neither addre
 
 test "the desk, the pouch and the ending all fit a phone" {
   tab = open_after(14, [(:umbrella, :edith), (:hat, :josiah)])
-  tab.resize(360, 740)
+  show_on(tab, :small_phone)
   call_on(tab, :constance)
   expect not tab.overflows_horizontally(css("html"))
   bag_for(tab, :constance)
@@ -104,7 +103,7 @@ fn is_onward_over_words(tab: BrowserTab) -> Bool {
 
 test "in a full pouch, the button that goes on lies over no words" {
   tab = open_after(2)
-  tab.resize(1280, 800)
+  show_on(tab, :laptop)
   bag_for(tab, :edith)
   bag_for(tab, :fell)
   fling_bag(tab)
@@ -114,28 +113,26 @@ test "in a full pouch, the button that goes on lies over no words" {
 
 test "however a full pouch is scrolled, its button is in sight and clear, and all of it can be read" {
   set_time_limit(120s)
-  (width, height) = each((1280, 800), (360, 740), (740, 360))
+  screen = each(Screen.laptop, Screen.small_phone, Screen.sideways)
   tab = open_with(moves_for(2) + [:bag(:umbrella, :edith), :bag(:complaint, :fell)])
-  tab.resize(width, height)
+  show_on(tab, screen)
   tab.set_reduced_motion(true)
   fling_bag(tab)
   pane = tab.bounding_box(css(news))
 
   for _ in 0..20 {
-    button = tab.bounding_box(css(".onward"))
-    expect button.y >= 0.0 and button.y + button.height <= F64(height)
+    expect is_inside(tab.bounding_box(css(".onward")), window_of(screen))
     expect not is_onward_over_words(tab)
     tab.scroll_by(css(news), 0.0, 40.0)
     wait(200ms)
   }
 
-  last = tab.bounding_box(css(".sighting:last-child"))
-  expect pane.y <= last.y and last.y + last.height <= pane.y + pane.height
+  expect is_inside(tab.bounding_box(css(".sighting:last-child")), pane)
 }
 
 test "a full pouch can be scrolled from the keyboard" {
   tab = open_with(moves_for(2) + [:bag(:umbrella, :edith), :bag(:complaint, :fell)])
-  tab.resize(360, 740)
+  show_on(tab, :small_phone)
   fling_bag(tab)
   tab.press("end")
   wait(1s)
@@ -152,10 +149,6 @@ test "the arrow that takes a letter back isn't under the button that flings it" 
   tab.resize(1100, 800)
   tag = tab.bounding_box(css("#bag-wendmouth .tag"))
   expect not tag.overlaps(tab.bounding_box(css("#fling")))
-}
-
-fn are_apart(boxes: [BoundingBox]) -> Bool {
-  boxes.all(box => boxes.count(other => other.overlaps(box)) == 1)
 }
 
 test "at any width, no button or sack lies over another, and the page doesn't scroll sideways" {
@@ -180,11 +173,11 @@ test "at any width, no button or sack lies over another, and the page doesn't sc
 // gone.
 fn are_last_buttons_in_sight(moves: List<Move>) -> Bool {
   tab = open_with(before_last_fling(moves))
-  tab.resize(1280, 800)
+  show_on(tab, :laptop)
   fling_asked_or_not(tab)
   go_on(tab)
   buttons = tab.bounding_boxes(css(".ending button"))
-  not buttons.is_empty() and buttons.all(box => box.y >= 0.0 and box.y + box.height <= 800.0)
+  not buttons.is_empty() and buttons.all(box => is_inside(box, window_of(:laptop)))
 }
 
 test "at 1280 by 800, each of October's endings shows its buttons without scrolling" {
@@ -214,7 +207,7 @@ test "every address and every message of Christmas fits on its envelope" {
   set_time_limit(120s)
   (moves, slots) = each((unsorted_christmas(), 20), (christmas_moves(moves_for(15), 0), 1))
   tab = open_with(moves)
-  tab.resize(1280, 800)
+  show_on(tab, :laptop)
   tab.set_reduced_motion(true)
   for slot in 1..=slots {
     tab.click(css(".rack li:nth-child({slot}) button"))
@@ -226,13 +219,12 @@ test "every address and every message of Christmas fits on its envelope" {
 
 test "two weeks' notes on a card don't push the button that flings out of sight" {
   tab = open_with(christmas_moves(moves_for(15, every_mistake(:october)), 14))
-  tab.resize(1280, 800)
+  show_on(tab, :laptop)
   call_on(tab, :rudd)
   wait(1s)
   notes = tab.texts(css(".notes li"))
   expect notes.size == 8 and notes[0].starts_with("Goes round as Father Christmas")
-  button = tab.bounding_box(css("#fling"))
-  expect button.y + button.height <= 800.0
+  expect is_inside(tab.bounding_box(css("#fling")), window_of(:laptop))
 }
 
 test "Christmas's three buttons fit beside the title, and its ending fits a phone" {

@@ -1,19 +1,18 @@
 import test_tabs { BrowserTab, css, wait }
 import ../rules/clerk { unsorted_christmas }
 import ../rules/moves { Move }
+import ./boxes { is_inside, pixels_outside }
 import ./player { bag_for, fling_anyway, go_on, open_with, save_of }
 
 with test_tabs
 
-// Whether all of the slot of the letter on the desk is within the rack, to the nearest pixel.
+// Whether all of the slot of the letter on the desk is within the rack. The rack scrolls by whole
+// pixels, so a fraction of one may still stick out.
 fn is_slot_in_view(tab: BrowserTab) -> Bool {
   wait(200ms)
   rack = tab.bounding_box(css(".rack ul"))
   slot = tab.bounding_box(css(".rack li:has([aria-pressed=true])"))
-  slot.x > rack.x - 1.0
-    and slot.y > rack.y - 1.0
-    and slot.x + slot.width < rack.x + rack.width + 1.0
-    and slot.y + slot.height < rack.y + rack.height + 1.0
+  pixels_outside(slot, rack) < 1.0
 }
 
 fn open_unsorted(legs: Int, width: Int, height: Int) -> BrowserTab {
@@ -91,11 +90,7 @@ fn spilling_slots(tab: BrowserTab) -> List<Text> {
   (texts, slots) = (tab.texts(css(".slotted")), tab.bounding_boxes(css(".rack li")))
   var spilling = List<Text>()
   for at, words in tab.bounding_boxes(css(".slotted span")) {
-    slot = slots[at]
-    is_inside = words.y >= slot.y
-      and words.y + words.height <= slot.y + slot.height
-      and words.x + words.width <= slot.x + slot.width
-    if not is_inside { spilling.push(texts[at]) }
+    if not is_inside(words, slots[at]) { spilling.push(texts[at]) }
   }
 
   spilling
