@@ -6,7 +6,7 @@ import ./rules/clerk {
 import ./rules/moves { Move, replay }
 import ./rules/people { Person, residents }
 import ./rules/valley { Station }
-import ./views/player { open_after, open_with }
+import ./views/player { look_at, open_after, open_with }
 
 with test_tabs
 
@@ -74,7 +74,7 @@ fn expect_letters_in_place(flung: [Move]) {
   for station in Station.all {
     expect names_in(tab, "#bag-{station.name}")
       == tags.filter(tag => tag.0 == station.name).map(tag => tag.1)
-    tab.click(css("[role=tab]", text: station.label))
+    look_at(tab, station)
     for person in residents(station) {
       expect tab.count(css("#house-{person.name} .kept-letter"))
         == keepers.count(it => it == person)

@@ -4,9 +4,9 @@ import ./rules/clerk { christmas_moves, every_mistake, keeping, moves_for, octob
 import ./rules/legacy { Errand }
 import ./rules/stories { Story, stories_of }
 import ./views/player {
-  IdleScroller, bag_for, call_on, fling_bag, from_heading_on, go_on, in_open_entry,
-  let_the_post_pile_up, open_entry, open_having_found, open_with, postmarks_in_open_entry,
-  start_again_by, whole_album, work_plainly,
+  IdleScroller, bag_for, call_on, check_against, fling_bag, from_heading_on, go_on, in_open_entry,
+  let_the_post_pile_up, letters_in_houses, open_entry, open_having_found, open_with,
+  postmarks_in_open_entry, start_again_by, tally, whole_album, work_plainly,
 }
 import ./views/rack { RackScroller }
 import ./words/exchanges { exchange }
@@ -15,8 +15,6 @@ with test_tabs
 with RackScroller = IdleScroller {}
 
 const model_clerk = "Every letter reached its owner."
-
-fn tally(tab: BrowserTab) -> Text { tab.texts(css("dd")).join(", ") }
 
 fn headline(tab: BrowserTab) -> Text { tab.texts(css(".ending h2")).join("") }
 
@@ -51,10 +49,7 @@ test "a plain October that was saved long ago goes on to a happy Christmas" {
     == ["To the Signalman who whistles", "The widow at the red door"]
   tab.click("Hold it to the lamp")
   expect tab.texts(css(".message footer")) == ["Miss Constance Ward"]
-  for village in ["Cold Ambry", "Wendmouth", "Nether Sallow"] {
-    tab.click(css("[role=tab]", text: village))
-    expect tab.count(css(".kept-letter")) == 0
-  }
+  expect letters_in_houses(tab) == 0
 
   work_plainly(tab, 15)
   expect (tally(tab), headline(tab)) == ("13, 0, 0, 0", "She asked, and he said yes")
@@ -77,11 +72,6 @@ test "the widow's letter waits in its bag until Wendmouth, and nothing is asked 
   fling_bag(tab)
   expect tab.texts(css("dialog cite")) == ["Mrs. Olive Sprat"]
   expect tab.name_of(css("dialog .postage svg")) == "Postmarked Wendmouth, 21 December 1908"
-}
-
-fn check_against(tab: BrowserTab) -> List<Text> {
-  tab.click("Check against the address")
-  tab.texts(css(".comparison li"))
 }
 
 test "the whistler is told from Mr. Finch by October's sightings, and his bag goes tomorrow" {

@@ -5,10 +5,11 @@ import ../rules/clerk {
 }
 import ../rules/moves { Move, year_after }
 import ../rules/stories { Story }
+import ../rules/valley { Station }
 import ./player {
   IdleScroller, bag_for, contents_of, fling_asked_or_not, fling_bag, from_heading_on, go_on,
-  in_open_entry, open_after, open_entry, open_having_found, open_save, open_with,
-  postmarks_in_open_entry, start_again_by, whole_album, work_plainly,
+  in_open_entry, letters_in_houses, look_at, open_after, open_entry, open_having_found, open_save,
+  open_with, postmarks_in_open_entry, start_again_by, tally, whole_album, work_plainly,
 }
 import ./rack { RackScroller }
 
@@ -76,7 +77,7 @@ test "a story that's begun again leaves the list, but one whose letter goes to i
   expect in_open_entry(tab, "cite") == ["Mrs. Hannah Pike"]
 
   work_plainly(tab, 13)
-  expect tab.texts(css("dd")) == ["20", "0", "1", "0"] and tab.is_visible("2 of 16 stories found")
+  expect tally(tab) == "20, 0, 1, 0" and tab.is_visible("2 of 16 stories found")
 }
 
 test "a courtship that came too late is kept with its usual cards" {
@@ -183,10 +184,7 @@ test "an old save's stories are there at once, and none of their letters is in t
   expect contents[24] == "The Late Mr. Pike"
   expect tab.texts(css(".slotted"))
     == ["The widow near the mill, Nether Sallow", "Mr. Thrupp at the red door, Nether Sallow"]
-  for village in ["Cold Ambry", "Wendmouth", "Nether Sallow"] {
-    tab.click(css("[role=tab]", text: village))
-    expect tab.count(css(".kept-letter")) == 0
-  }
+  expect letters_in_houses(tab) == 0
 }
 
 test "a new player's album has no heading" { expect contents_of(open_after(0)) == [] }
@@ -254,8 +252,8 @@ test "the album has each found story once, but another October's at Christmas, a
 fn all_but_the_album(tab: BrowserTab) -> List<Text> {
   tab.click("Notes")
   var seen = List<Text>()
-  for village in ["Cold Ambry", "Wendmouth", "Nether Sallow"] {
-    tab.click(css("[role=tab]", text: village))
+  for station in [Station.ambry, Station.wendmouth, Station.sallow] {
+    look_at(tab, station)
     seen += tab.texts(css("body")) + ["{tab.count(css(".kept-letter"))} in its houses"]
   }
 

@@ -2,7 +2,7 @@ import test_tabs { css, open_tab, wait }
 import ../rules/clerk { keeping, moves_for }
 import ./player {
   bag_for, call_on, fling_anyway, fling_bag, go_on, open_after, open_with, save_of, start_again_by,
-  wait_for_bag_to_land,
+  tally, wait_for_bag_to_land,
 }
 
 with test_tabs
@@ -90,7 +90,7 @@ test "before Friday's last bag, the clerk is told that what's left will never be
 
   fling_anyway(tab)
   go_on(tab)
-  expect tab.texts(css("dd")) == ["20", "0", "0", "1"]
+  expect tally(tab) == "20, 0, 0, 1"
 }
 
 test "two tabs that fling at once move the train only one station" {

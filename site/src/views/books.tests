@@ -1,6 +1,6 @@
 import test_tabs { BrowserTab, css, role, wait }
 import ../rules/people { Person }
-import ./player { IdleScroller, in_open_entry, open_after, open_entry }
+import ./player { IdleScroller, in_open_entry, look_at, open_after, open_entry }
 import ./rack { RackScroller }
 
 with test_tabs
@@ -72,7 +72,7 @@ test "the notes follow the window, but not while a name of theirs has turned it"
   expect tab.texts(css(".books h2")) == ["Cold Ambry", "Nether Sallow", "Wendmouth"]
   tab.click(css("#house-fell"))
   expect tab.texts(css(".books h2")) == ["Cold Ambry", "Nether Sallow", "Wendmouth"]
-  tab.click(css("[role=tab]", text: "Nether Sallow"))
+  look_at(tab, :sallow)
   expect tab.texts(css(".books h2")) == ["Nether Sallow", "Cold Ambry", "Wendmouth"]
 
   tab.click("Directory")

@@ -3,7 +3,7 @@ import ../rules/moves { Move }
 import ../rules/people { Person }
 import ./player {
   bag_for, fling_anyway, fling_bag, go_on, let_the_post_pile_up, open_after, open_with,
-  start_again_by,
+  start_again_by, tally,
 }
 
 with test_tabs
@@ -30,7 +30,7 @@ test "a whole week, with a few well-chosen mistakes, ends in an engagement" {
   expect tab.is_visible(role(:img, "Miss Ward and Mr. Finch under one umbrella"))
 
   // Mrs. Loam passed on the letter about socks, and the Colonel sent back Winnie's shilling.
-  expect tab.texts(css("dd")) == ["16", "1", "3", "1"]
+  expect tally(tab) == "16, 1, 3, 1"
   expect tab.texts(css(".found"))
     == ["The Brothers Thrupp", "My Learned Colleague", "The Short Miss Ward"]
 }
@@ -38,14 +38,14 @@ test "a whole week, with a few well-chosen mistakes, ends in an engagement" {
 test "a faultless week leaves Mr. Finch where he was" {
   tab = open_after(15)
   expect tab.is_visible("Mr. Finch is still meaning to")
-  expect tab.texts(css("dd")) == ["21", "0", "0", "0"] and tab.count(css(".unfound")) == 16
+  expect tally(tab) == "21, 0, 0, 0" and tab.count(css(".unfound")) == 16
 }
 
 test "a proposal that's returned on Friday night never arrives" {
   tab = open_after(15, [(:overdue, :rudd), (:proposal, :fell)])
   expect tab.is_visible("He asked, and she never heard")
   expect tab.is_visible(role(:img, "Miss Ward alone in the rain"))
-  expect tab.texts(css("dd")) == ["19", "0", "1", "1"]
+  expect tally(tab) == "19, 0, 1, 1"
 }
 
 test "stories stay found in the next week, but don't count toward its tally" {
@@ -55,7 +55,7 @@ test "stories stay found in the next week, but don't count toward its tally" {
   expect tab.texts(css(".slotted"))
     == ["The widow near the mill, Nether Sallow", "Mr. Thrupp at the red door, Nether Sallow"]
   _ = let_the_post_pile_up(tab)
-  expect tab.is_visible("1 of 16 stories found") and tab.texts(css("dd")) == ["0", "0", "0", "21"]
+  expect tab.is_visible("1 of 16 stories found") and tally(tab) == "0, 0, 0, 21"
 }
 
 test "a week that's under way is given up only after asking" {
@@ -119,7 +119,7 @@ test "a clerk who keeps every letter is told so, under the right heading" {
 test "a proposal that goes to Miss Edith is passed to her sister, who says yes" {
   tab = open_after(15, [(:regatta, :bellini), (:proposal, :edith)])
   expect tab.is_visible("She said yes") and tab.has_text(css(".sheet"), "A slice of cake has come")
-  expect tab.texts(css("dd")) == ["19", "1", "1", "0"]
+  expect tally(tab) == "19, 1, 1, 0"
 }
 
 test "a story stays found through any number of fresh starts" {

@@ -1,6 +1,6 @@
 import test_tabs { css, role }
 import ../rules/moves { Move }
-import ./player { call_on, open_after, open_with, start_again_by }
+import ./player { call_on, check_against, look_at, open_after, open_with, start_again_by }
 
 with test_tabs
 
@@ -11,7 +11,7 @@ test "a house's card says who lives there and what's known of them" {
   expect tab.texts(css(".person-card header p"))
     == ["widow, beekeeper", "green door, near the pond"]
   expect tab.texts(css(".notes li")) == ["Airs her spare room every day, for nobody."]
-  tab.click(css("[role=tab]", text: "Wendmouth"))
+  look_at(tab, :wendmouth)
   expect tab.count(css(".person-card")) == 0
 }
 
@@ -19,8 +19,7 @@ test "a card is checked against the address only on request" {
   tab = open_after(0)
   tab.click(css("#house-loam"))
   expect not tab.is_visible(css(".comparison"))
-  tab.click("Check against the address")
-  expect tab.texts(css(".comparison li"))
+  expect check_against(tab)
     == ["“The widow” fits", "“near the mill” doesn't fit", "“Nether Sallow” fits"]
 }
 
@@ -38,9 +37,7 @@ test "a pencilled note stays on its own card, even after a reload" {
 test "a card doesn't give away which Miss Ward is tall before the clerk has seen her" {
   tab = open_after(2)
   tab.click(css("#house-constance"))
-  tab.click("Check against the address")
-  expect tab.texts(css(".comparison li"))
-    == ["“To the Tall” not known", "“Miss Ward” fits", "“Wendmouth” fits"]
+  expect check_against(tab) == ["“To the Tall” not known", "“Miss Ward” fits", "“Wendmouth” fits"]
 }
 
 test "a screen reader is told how each Miss Ward sits in her frame, and the check is still in doubt" {
@@ -48,13 +45,11 @@ test "a screen reader is told how each Miss Ward sits in her frame, and the chec
   call_on(tab, :constance)
   expect tab.is_visible(role(:img, "Miss C. Ward sits high in the frame"))
   expect tab.count(css(".notes li")) == 0
-  tab.click("Check against the address")
-  expect tab.texts(css(".comparison li"))[0] == "“To the Tall” not known"
+  expect check_against(tab)[0] == "“To the Tall” not known"
 
   call_on(tab, :edith)
   expect tab.is_visible(role(:img, "Miss E. Ward sits low in the frame"))
-  tab.click("Check against the address")
-  expect tab.texts(css(".comparison li"))[0] == "“To the Tall” not known"
+  expect check_against(tab)[0] == "“To the Tall” not known"
 
   call_on(tab, :sprat)
   expect tab.is_visible(role(:img, "Mrs. Sprat sits in the middle of the frame"))
@@ -94,8 +89,7 @@ test "a card's check uses what has been noted since the letter came aboard" {
   tab = open_with(List.filled(3, Move.fling))
   tab.click("To the Tall Miss Ward, Wendmouth")
   call_on(tab, :constance)
-  tab.click("Check against the address")
-  expect tab.texts(css(".comparison li"))[0] == "“To the Tall” fits"
+  expect check_against(tab)[0] == "“To the Tall” fits"
 }
 
 test "a pencilled note lasts into the next week, and is copied into the notebook" {

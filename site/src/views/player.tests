@@ -7,6 +7,7 @@ import ../rules/letters { Letter }
 import ../rules/moves { Move }
 import ../rules/people { Person }
 import ../rules/stories { Story }
+import ../rules/valley { Station }
 import ./rack { RackScroller }
 
 // This lets a test stay in the simulated browser, which is much quicker but has no layout.
@@ -37,14 +38,24 @@ pub fn open_after(legs: Int, mistakes: [(Letter, Person)] = []) -> BrowserTab {
   open_with(moves_for(legs, mistakes))
 }
 
+// This goes by the words that show, since a screen reader is also told where the train is.
+pub fn look_at(tab: BrowserTab, station: Station) {
+  tab.click(css("[role=tab]", text: station.label))
+}
+
 pub fn call_on(tab: BrowserTab, person: Person) {
-  tab.click(css("[role=tab]", text: person.station.label))
+  look_at(tab, person.station)
   tab.click(css("#house-{person.name}"))
 }
 
 pub fn bag_for(tab: BrowserTab, person: Person) {
   call_on(tab, person)
   tab.click("Bag it for {person.short_name()}")
+}
+
+pub fn check_against(tab: BrowserTab) -> List<Text> {
+  tab.click("Check against the address")
+  tab.texts(css(".comparison li"))
 }
 
 pub fn wait_for_bag_to_land() { wait(1200ms) }
@@ -97,6 +108,20 @@ pub fn let_the_post_pile_up(tab: BrowserTab) -> List<Text> {
   }
 
   slots
+}
+
+// The ending's counts: as addressed, passed on, answered by a stranger and left in the van.
+pub fn tally(tab: BrowserTab) -> Text { tab.texts(css("dd")).join(", ") }
+
+// How many letters are drawn at the houses of all three villages.
+pub fn letters_in_houses(tab: BrowserTab) -> Int {
+  var count = 0
+  for station in [Station.ambry, Station.wendmouth, Station.sallow] {
+    look_at(tab, station)
+    count += tab.count(css(".kept-letter"))
+  }
+
+  count
 }
 
 // The album's headings and titles, from top to bottom.

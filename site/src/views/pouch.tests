@@ -8,7 +8,7 @@ import ../words/endings { headline }
 import ../words/glossary { foretells_ending, urges_writing }
 import ./player {
   bag_for, fling_bag, go_on, in_open_entry, open_after, open_entry, open_with,
-  postmarks_in_open_entry,
+  postmarks_in_open_entry, tally,
 }
 
 with test_tabs
@@ -108,14 +108,14 @@ test "a courtship that begins after the letter about the weather comes too late"
 
   go_on(tab)
   expect tab.is_visible("Mr. Finch is still meaning to")
-  expect tab.texts(css("dd")) == ["20", "0", "1", "0"]
+  expect tally(tab) == "20, 0, 1, 0"
   expect tab.texts(css(".found")) == ["The Short Miss Ward"]
 }
 
 test "a courtship that begins in the same bag as the proposal isn't too late" {
   kept = keeping([:regatta], moves_for(14, [(:umbrella, :edith)]))
   tab = open_with(kept + [:bag(:regatta, :bellini), :bag(:proposal, :constance), :fling])
-  expect tab.is_visible("She said yes") and tab.texts(css("dd")) == ["19", "0", "2", "0"]
+  expect tab.is_visible("She said yes") and tally(tab) == "19, 0, 2, 0"
 
   open_entry(tab, "The Short Miss Ward")
   early = in_open_entry(tab, ".words")

@@ -1,6 +1,6 @@
 import test_tabs { BrowserTab, css, role, wait }
 import ../rules/clerk { christmas_moves, moves_for }
-import ./player { open_after, open_with }
+import ./player { look_at, open_after, open_with }
 
 with test_tabs
 
@@ -31,7 +31,7 @@ test "every door is the color that an address would call it" {
 test "a house is drawn beside a landmark just when an address would call it near" {
   tab = open_after(0)
   for station in Station.all {
-    tab.click(css("[role=tab]", text: station.label))
+    look_at(tab, station)
     wait(1s)
     for landmark in [station.west_end, station.east_end] {
       drawn = tab.bounding_box(role(:img, "The {landmark.name}"))
@@ -66,7 +66,7 @@ test "at Christmas snow lies on every roof and landmark, and the doors are the s
   station = each(Station.all)
   views = [moves_for(0), christmas_moves(moves_for(15), 0)].map(moves => {
     tab = open_with(moves)
-    tab.click(css("[role=tab]", text: station.label))
+    look_at(tab, station)
     snow = [css(".house .snow"), css(".landmark .snow"), role(:img, "Falling snow")]
     (snow.map(target => Int(tab.count(target))), paints_in(tab, station))
   })
