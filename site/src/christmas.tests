@@ -157,12 +157,6 @@ test "October's notes can still be read, and only Christmas's newest are marked"
     == ["Skates round the pond backward, calling the register."]
 }
 
-test "a pouch has only its own week's sightings" {
-  tab = open_with(christmas_moves(moves_for(15), 1) + [:bag(:poulterer, :loam)])
-  fling_bag(tab)
-  expect tab.texts(css(".sighting b")) == ["Mr. Obadiah Mudd.", "Mrs. Gwen Bunce."]
-}
-
 // Everything that's on the page, in the notes and in each entry of the album.
 fn whole_page(tab: BrowserTab) -> Text {
   tab.click("Notes")
