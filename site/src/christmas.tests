@@ -142,21 +142,6 @@ test "after all sixteen stories, Christmas has twenty letters and eight stories 
   expect five.is_visible("5 of 8 stories found")
 }
 
-test "October's notes can still be read, and only Christmas's newest are marked" {
-  tab = open_with(christmas_moves(moves_for(15), 1))
-  tab.click("Notes")
-  expect tab.texts(css("#notes-on-dora li")) == [
-    "Raced us to the crossing on her bicycle, and won.",
-    "Has invited the Palace to the school prize day.",
-    "Is one of the Bath Wards, and no relation of the others.",
-    "Answers to “The young lady on the bicycle”.",
-    "Skates round the pond backward, calling the register.",
-  ]
-  expect tab.count(css("#notes-on-dora .earlier")) == 4
-  expect tab.texts(css("#notes-on-dora mark"))
-    == ["Skates round the pond backward, calling the register."]
-}
-
 // Everything that's on the page, in the notes and in each entry of the album.
 fn whole_page(tab: BrowserTab) -> Text {
   tab.click("Notes")

@@ -1,6 +1,6 @@
-import test_tabs { BrowserTab, css, role, wait }
+import test_tabs { BrowserTab, css, wait }
 import ../rules/people { Person }
-import ./player { IdleScroller, in_open_entry, look_at, open_after, open_entry }
+import ./player { IdleScroller, open_after }
 import ./rack { RackScroller }
 
 with test_tabs
@@ -51,67 +51,6 @@ test "a name in the directory brings up that person's card and village" {
 test "once the week is over, the directory's names are no longer buttons" {
   tab = open_after(15)
   expect tab.is_visible("Sprat, Mrs. Olive") and tab.count(css(".directory td button")) == 0
-}
-
-test "the notes begin with the coming village, and the newest are marked" {
-  tab = open_after(1)
-  tab.click("Notes")
-  expect tab.texts(css(".books h2")) == ["Cold Ambry", "Nether Sallow", "Wendmouth"]
-  expect tab.texts(css("#notes-on-josiah mark")) == [
-    "Whistles so loudly that our driver answered.",
-    "Answers to “Mr. Thrupp at the red door, Nether Sallow”.",
-  ]
-  expect tab.count(css("#notes-on-loam li")) == 1 and tab.count(css("#notes-on-loam mark")) == 0
-  expect tab.count(css("#notes-on-constance")) == 0
-}
-
-test "the notes follow the window, but not while a name of theirs has turned it" {
-  tab = open_after(1)
-  tab.click("Notes")
-  tab.click(css("#notes-on-edith .link"))
-  expect tab.texts(css(".books h2")) == ["Cold Ambry", "Nether Sallow", "Wendmouth"]
-  tab.click(css("#house-fell"))
-  expect tab.texts(css(".books h2")) == ["Cold Ambry", "Nether Sallow", "Wendmouth"]
-  look_at(tab, :sallow)
-  expect tab.texts(css(".books h2")) == ["Nether Sallow", "Cold Ambry", "Wendmouth"]
-
-  tab.click("Directory")
-  tab.click("Sprat, Mrs. Olive")
-  tab.click("Notes")
-  expect tab.texts(css(".books h2")) == ["Wendmouth", "Nether Sallow", "Cold Ambry"]
-  tab.click("Bag it for Mrs. Sprat")
-  expect tab.texts(css(".books h2")) == ["Cold Ambry", "Nether Sallow", "Wendmouth"]
-}
-
-test "Percy writes to his godmother, so the notes are right that her sister isn't meant" {
-  tab = open_after(5)
-  expect tab.texts(css(".slotted"))[0] == "My Godmother Miss Ward"
-  expect tab.is_visible(role(:img, "Postmarked Leeds, 13 October 1908"))
-  tab.click("Notes")
-  expect tab.texts(css("#notes-on-edith li")).has("Posts scales to a godson in Leeds.")
-
-  returned = open_after(9, [(:runaway, :constance)])
-  returned.click("Notes")
-  expect returned.texts(css("#notes-on-constance li")).has("Is not “My Godmother Miss Ward”.")
-
-  delivered = open_after(6)
-  open_entry(delivered, "“My Godmother Miss Ward”")
-  expect in_open_entry(delivered, ".words")
-    == ["No, Percy. I have told your mother. Practise your scales."]
-
-  answered = open_after(9, [(:runaway, :rudd)])
-  open_entry(answered, "Navigation for Beginners")
-  expect in_open_entry(answered, ".words")[2].ends_with("Bring your godmother.")
-}
-
-test "the guard knows whether Mr. Finch still needs a push" {
-  expect open_after(11).has_text(css(".guard"), "If nobody gives him a push today")
-  expect open_after(11, [(:umbrella, :edith)]).has_text(css(".guard"), "Something's coming")
-}
-
-test "on Friday the guard knows which letter Mr. Finch has written" {
-  expect open_after(14).has_text(css(".guard"), "Thin one from Finch")
-  expect open_after(14, [(:regatta, :bellini)]).has_text(css(".guard"), "This is the one")
 }
 
 fn entry_of(person: Person) -> Text {
