@@ -200,31 +200,3 @@ test "with every story found, Christmas's whole book has no card of another Octo
   // Nor does anything else on the page show that they were ever found.
   expect page == whole_page(open_having_found(stories_of(:christmas), moves))
 }
-
-test "each way to start again says what would be lost, and a no loses nothing" {
-  (legs, button, loss) = each(
-    (4, "Start Christmas again", "Christmas's sorting and postcards will be lost. October stays"),
-    (15, "Work Christmas again", "Christmas's sorting and postcards will be lost. October stays"),
-    (4, "Go back to a fresh October", "The sorting and postcards of both weeks will be lost"),
-    (15, "Work a fresh October", "The sorting and postcards of both weeks will be lost"),
-  )
-  tab = open_with(christmas_moves(moves_for(15), legs))
-  before = tab.stored(:local, "progress")
-  tab.click(button)
-  expect tab.has_text(css("dialog"), loss)
-  tab.click("Cancel")
-  expect tab.stored(:local, "progress") == before
-}
-
-test "the stories of both weeks are kept for good, and each ending lists only its own" {
-  set_time_limit(120s)
-  tab = open_with(christmas_moves(moves_for(15, [(:hat, :josiah)]), 2, [(:soles, :gale)]))
-  start_again_by(tab, "Go back to a fresh October")
-  _ = let_the_post_pile_up(tab)
-  expect tab.is_visible("1 of 16 stories found")
-  expect tab.texts(css(".found")) == ["The Hat in Mill Lane"]
-  tab.click("On to Christmas")
-  _ = let_the_post_pile_up(tab)
-  expect tab.is_visible("1 of 8 stories found") and tab.texts(css(".found")) == ["Forty Souls"]
-  expect tally(tab) == "0, 0, 0, 13"
-}

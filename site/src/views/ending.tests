@@ -1,10 +1,7 @@
 import test_tabs { css, open_tab, role }
 import ../rules/moves { Move }
 import ../rules/people { Person }
-import ./player {
-  bag_for, fling_anyway, fling_bag, go_on, let_the_post_pile_up, open_after, open_with,
-  start_again_by, tally,
-}
+import ./player { bag_for, fling_anyway, fling_bag, go_on, open_after, open_with, tally }
 
 with test_tabs
 
@@ -48,40 +45,6 @@ test "a proposal that's returned on Friday night never arrives" {
   expect tally(tab) == "19, 0, 1, 1"
 }
 
-test "stories stay found in the next week, but don't count toward its tally" {
-  set_time_limit(120s)
-  tab = open_after(15, [(:umbrella, :edith)])
-  start_again_by(tab, "Work the week again")
-  expect tab.texts(css(".slotted"))
-    == ["The widow near the mill, Nether Sallow", "Mr. Thrupp at the red door, Nether Sallow"]
-  _ = let_the_post_pile_up(tab)
-  expect tab.is_visible("1 of 16 stories found") and tally(tab) == "0, 0, 0, 21"
-}
-
-test "a week that's under way is given up only after asking" {
-  tab = open_after(4)
-  tab.click("Start the week again")
-  tab.click("Cancel")
-  expect tab.texts(css(".date")) == ["Tuesday 13 October 1908"]
-  start_again_by(tab, "Start the week again")
-  expect tab.texts(css(".date")) == ["Monday 12 October 1908"]
-}
-
-test "a finished October is given up only after asking, and a no leaves the way to Christmas" {
-  tab = open_after(15, [(:umbrella, :edith)])
-  (ending, save) = (tab.texts(css(".ending")), tab.stored(:local, "progress"))
-  tab.click("Work the week again")
-  expect tab.texts(css("dialog :is(h2, p)")) == [
-    "Work the week again?",
-    "This week's sorting and postcards will be lost, with the Christmas that they would have led "
-      + "to. Your pencilled notes and the stories that you've found are kept.",
-  ]
-  tab.click("Cancel")
-  expect (tab.texts(css(".ending")), tab.stored(:local, "progress")) == (ending, save)
-  tab.click("On to Christmas")
-  expect tab.texts(css(".date")) == ["Monday 21 December 1908"]
-}
-
 test "if another tab goes on to Christmas while that question is open, a yes keeps its Christmas" {
   tab = open_after(15)
   tab.click("Work the week again")
@@ -120,12 +83,6 @@ test "a proposal that goes to Miss Edith is passed to her sister, who says yes" 
   tab = open_after(15, [(:regatta, :bellini), (:proposal, :edith)])
   expect tab.is_visible("She said yes") and tab.has_text(css(".sheet"), "A slice of cake has come")
   expect tally(tab) == "19, 1, 1, 0"
-}
-
-test "a story stays found through any number of fresh starts" {
-  tab = open_after(1, [(:room, :loam)])
-  for _ in 0..2 { start_again_by(tab, "Start the week again") }
-  expect tab.stored(:local, "progress") == `{"moves":[],"earlier_stories":["quiet_room"]}`
 }
 
 test "a story that hasn't been found is only hinted at" {

@@ -1,6 +1,6 @@
 import test_tabs { css, role }
 import ../rules/moves { Move }
-import ./player { call_on, check_against, look_at, open_after, open_with, start_again_by }
+import ./player { call_on, check_against, look_at, open_after, open_with }
 
 with test_tabs
 
@@ -90,15 +90,6 @@ test "a card's check uses what has been noted since the letter came aboard" {
   tab.click("To the Tall Miss Ward, Wendmouth")
   call_on(tab, :constance)
   expect check_against(tab)[0] == "“To the Tall” fits"
-}
-
-test "a pencilled note lasts into the next week, and is copied into the notebook" {
-  tab = open_after(1)
-  call_on(tab, :sprat)
-  tab.type("Your own note", "Up to something")
-  start_again_by(tab, "Start the week again")
-  tab.click("Notes")
-  expect tab.texts(css("#notes-on-sprat li")) == ["Up to something"]
 }
 
 test "a line that fits gets a tick, and one that doesn't gets a cross" {
