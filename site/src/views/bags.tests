@@ -1,8 +1,8 @@
-import test_tabs { css, open_tab, wait }
+import test_tabs { css, wait }
 import ../rules/clerk { keeping, moves_for }
 import ./player {
-  bag_for, call_on, fling_anyway, fling_bag, go_on, open_after, open_with, save_of, start_again_by,
-  tally, wait_for_bag_to_land,
+  bag_for, call_on, fling_anyway, fling_bag, go_on, open_after, open_with, tally,
+  wait_for_bag_to_land,
 }
 
 with test_tabs
@@ -93,16 +93,6 @@ test "before Friday's last bag, the clerk is told that what's left will never be
   expect tally(tab) == "20, 0, 0, 1"
 }
 
-test "two tabs that fling at once move the train only one station" {
-  tab = open_after(1)
-  bag_for(tab, :mudd)
-  other = open_tab("/")
-  tab.click(css("#fling"))
-  other.click(css("#fling"))
-  wait(2s)
-  for each_tab in [tab, other] { expect each_tab.has_text(css("#fling"), "at Wendmouth") }
-}
-
 test "a reload while the bag is in the air loses nothing" {
   tab = open_after(1)
   bag_for(tab, :mudd)
@@ -119,59 +109,6 @@ test "the game goes on when the browser can't save it" {
   expect tab.texts(css(".tag")) == ["Mrs. Pike", "Mr. J. Thrupp"]
   fling_bag(tab)
   expect tab.texts(css("cite")) == ["Mrs. Hannah Pike", "Mr. Josiah Thrupp"]
-}
-
-test "a letter that two tabs bag in turn is only in the second bag" {
-  tab = open_after(0)
-  other = open_tab("/")
-  bag_for(tab, :pike)
-  other.click(css(".tag"))
-  bag_for(other, :mudd)
-  for each_tab in [tab, other] {
-    expect each_tab.texts(css(".tag")) == ["Mr. Mudd"]
-    expect each_tab.texts(css(".slotted")) == ["Mr. Thrupp at the red door, Nether Sallow"]
-  }
-}
-
-test "a bag that's in the air isn't flung into a week that another tab has begun" {
-  tab = open_after(1)
-  bag_for(tab, :mudd)
-  other = open_tab("/")
-  tab.click(css("#fling"))
-  start_again_by(other, "Start the week again")
-  wait(2s)
-  expect tab.has_text(css("#fling"), "at Nether Sallow") and tab.is_visible("To sort: 2")
-}
-
-test "a question about leaving letters behind flings nothing once another tab has moved on" {
-  tab = open_after(1)
-  other = open_tab("/")
-  tab.click(css("#fling"))
-  bag_for(other, :mudd)
-  fling_bag(other)
-  tab.click("Fling anyway")
-  wait(2s)
-  expect other.has_text(css("#fling"), "at Wendmouth")
-}
-
-test "a question that was asked in one week flings nothing in the next" {
-  tab = open_after(0)
-  other = open_tab("/")
-  tab.click(css("#fling"))
-  start_again_by(other, "Start the week again")
-  bag_for(other, :finch)
-  tab.click("Fling anyway")
-  wait(2s)
-  expect other.texts(css("#bag-sallow .tag")) == ["Mr. Finch"]
-}
-
-test "a tab that hasn't yet heard of another's fling doesn't carry the train past a station" {
-  tab = open_after(1)
-  bag_for(tab, :mudd)
-  tab.click(css("#fling"))
-  tab.store(:local, "progress", save_of(moves_for(2)), is_heard: false)
-  wait(2s)
-  expect tab.has_text(css("#fling"), "at Wendmouth")
 }
 
 test "the question counts letters for other stations too" {

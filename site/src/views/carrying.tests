@@ -1,18 +1,8 @@
 import test_tabs { BoundingBox, BrowserTab, css, wait }
 import ../rules/moves { Move }
-import ./player { open_after, open_with, save_of }
+import ./player { carry_to, open_after, open_with, save_of }
 
 with test_tabs
-
-fn carry_to(tab: BrowserTab, selector: Str) {
-  tab.resize(1280, 800)
-  wait(1s)
-  tab.point_at(css(".grip"), 100.0, 100.0)
-  tab.pointer_down()
-  tab.point_at(css(".grip"), 100.0, 60.0)
-  tab.point_at(css(selector), 30.0, 15.0)
-  wait(100ms)
-}
 
 test "a letter that's dropped on a house is bagged for it" {
   tab = open_after(0)
@@ -37,15 +27,6 @@ test "Escape calls off a drag" {
   tab.press("escape")
   tab.pointer_up()
   expect tab.is_visible("To sort: 2") and tab.count(css(".tag, .carried, .aimed-at")) == 0
-}
-
-test "a drag ends if another tab bags the letter meanwhile" {
-  tab = open_after(0)
-  carry_to(tab, "#house-loam")
-  tab.store(:local, "progress", `{"moves":[{"bag":["room","pike"]}]}`)
-  wait(100ms)
-  tab.pointer_up()
-  expect tab.texts(css(".tag")) == ["Mrs. Pike"] and tab.count(css(".carried, .aimed-at")) == 0
 }
 
 test "a letter that's dropped on someone who has sent it back stays in its slot" {

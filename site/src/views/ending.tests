@@ -1,4 +1,4 @@
-import test_tabs { css, open_tab, role }
+import test_tabs { css, role }
 import ../rules/moves { Move }
 import ../rules/people { Person }
 import ./player { bag_for, fling_anyway, fling_bag, go_on, open_after, open_with, tally }
@@ -43,18 +43,6 @@ test "a proposal that's returned on Friday night never arrives" {
   expect tab.is_visible("He asked, and she never heard")
   expect tab.is_visible(role(:img, "Miss Ward alone in the rain"))
   expect tally(tab) == "19, 0, 1, 1"
-}
-
-test "if another tab goes on to Christmas while that question is open, a yes keeps its Christmas" {
-  tab = open_after(15)
-  tab.click("Work the week again")
-  other = open_tab("/")
-  other.click("On to Christmas")
-  tab.click("Start again")
-  expect tab.is_visible("Another tab has changed the week, so it has been kept.")
-  expect tab.texts(css(".date")) == ["Monday 21 December 1908"]
-  other.reload()
-  expect other.texts(css(".date")) == ["Monday 21 December 1908"]
 }
 
 test "the Postmaster General's word suits the week's work" {

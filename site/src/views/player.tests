@@ -19,6 +19,11 @@ pub IdleScroller is RackScroller {
 
 pub fn save_of(moves: List<Move>) -> Text { "\{\"moves\":{json.encode(moves)}}" }
 
+pub fn saved_moves_are(tab: BrowserTab, moves: List<Move>) -> Bool {
+  saved = tab.stored(:local, "progress") else ""
+  saved.replace(`,"earlier_stories":[]`, "") == save_of(moves)
+}
+
 pub fn open_with(moves: List<Move>) -> BrowserTab { open_save(save_of(moves)) }
 
 pub fn open_having_found(stories: List<Story>, moves: List<Move>) -> BrowserTab {
@@ -56,6 +61,17 @@ pub fn bag_for(tab: BrowserTab, person: Person) {
 pub fn check_against(tab: BrowserTab) -> List<Text> {
   tab.click("Check against the address")
   tab.texts(css(".comparison li"))
+}
+
+// Picks up the letter in hand with the mouse, and holds it over something.
+pub fn carry_to(tab: BrowserTab, selector: Str) {
+  tab.resize(1280, 800)
+  wait(1s)
+  tab.point_at(css(".grip"), 100.0, 100.0)
+  tab.pointer_down()
+  tab.point_at(css(".grip"), 100.0, 60.0)
+  tab.point_at(css(selector), 30.0, 15.0)
+  wait(100ms)
 }
 
 pub fn wait_for_bag_to_land() { wait(1200ms) }
