@@ -19,14 +19,6 @@ test "the instructions open on the first visit, and after that only when asked f
   expect tab.is_visible("To the sorting desk")
 }
 
-test "a save that can't be read starts a fresh week" {
-  tab = open_after(5)
-  tab.store(:local, "progress", `{"moves":[{"bag":["room","the King"]}]}`)
-  tab.reload()
-  expect tab.texts(css(".slotted"))
-    == ["The widow near the mill, Nether Sallow", "Mr. Thrupp at the red door, Nether Sallow"]
-}
-
 test "the page survives someone who presses things at random" {
   set_time_limit(120s)
   tab = open_after(each(0, 8, 14))

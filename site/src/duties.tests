@@ -1,10 +1,65 @@
+// The question that's asked before a bag is flung with letters still in the rack.
 import test_tabs { css, wait }
-import ./rules/clerk { Whim, before_last_fling, careless_moves }
+import ./rules/clerk { Whim, before_last_fling, careless_moves, keeping, moves_for }
 import ./rules/moves { replay }
-import ./views/player { IdleScroller, open_with, saved_moves_are }
+import ./views/player {
+  IdleScroller, bag_for, fling_anyway, fling_bag, go_on, open_after, open_with, saved_moves_are,
+  tally, wait_for_bag_to_land,
+}
 import ./views/rack { RackScroller }
 
 with test_tabs
+
+test "the clerk is asked before leaving letters behind" {
+  tab = open_after(2)
+  tab.click(css("#fling"))
+  expect tab.is_visible("Leave 2 letters unsorted?")
+  tab.click("Keep sorting")
+  wait(2s)
+  expect tab.texts(css(".date")) == ["Monday 12 October 1908"]
+  fling_anyway(tab)
+  expect tab.texts(css(".date")) == ["Tuesday 13 October 1908"] and tab.is_visible("To sort: 4")
+}
+
+test "the question counts letters for other stations too" {
+  tab = open_with([:fling])
+  tab.click(css("#fling"))
+  expect tab.is_visible("Leave 3 letters unsorted?")
+}
+
+test "a letter that's held back is asked about at each station, and its village isn't named" {
+  tab = open_after(6)
+  tab.click(css("#fling"))
+  expect tab.texts(css("dialog h2")) == ["Leave 1 letter unsorted?"]
+  tab.click("Fling anyway")
+  wait_for_bag_to_land()
+  go_on(tab)
+
+  bag_for(tab, :blount)
+  bag_for(tab, :gale)
+  tab.click(css("#fling"))
+  expect tab.texts(css("dialog h2")) == ["Leave 1 letter unsorted?"]
+  tab.click("Keep sorting")
+
+  bag_for(tab, :loam)
+  fling_bag(tab)
+  expect tab.is_visible("Wednesday, past Cold Ambry")
+}
+
+test "before Friday's last bag, the clerk is told that what's left will never be delivered" {
+  tab = open_with(keeping([:hat], moves_for(14)) + [:bag(:weather, :constance)])
+  before = (tab.screen(), tab.stored(:local, "progress"))
+  tab.click(css("#fling"))
+  expect tab.texts(css("dialog h2")) == ["Leave 1 letter unsorted?"]
+  expect tab.has_text(css("dialog"), "will never be delivered")
+  tab.click("Keep sorting")
+  wait(2s)
+  expect (tab.screen(), tab.stored(:local, "progress")) == before
+
+  fling_anyway(tab)
+  go_on(tab)
+  expect tally(tab) == "20, 0, 0, 1"
+}
 
 type Run = Int where 0 <= it <= 14
 
