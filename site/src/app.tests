@@ -25,7 +25,7 @@ test "the page survives someone who presses things at random" {
   tab.run_random_steps(60)
 }
 
-test "and so does Christmas" {
+test "at Christmas, the page survives someone who presses things at random" {
   set_time_limit(120s)
   tab = open_with(christmas_moves(moves_for(15, every_mistake(:october)), each(3, 15)))
   tab.run_random_steps(40)
@@ -39,7 +39,7 @@ test "each letter that has come aboard is drawn once, in the place where it is" 
   expect_letters_in_place(careless_moves(each(1, 3, 5, 8, 10, 12, 13, 15), whims))
 }
 
-test "at Christmas, that's just Christmas's letters" {
+test "at Christmas, each of its own letters is drawn once in its place, and none of October's is" {
   monday = careless_moves(15, whims) + [:on_to_christmas]
   expect_letters_in_place(careless_moves(each(2, 9, 15), whims, after: monday))
 }

@@ -21,7 +21,7 @@ test "the clerk is asked before leaving letters behind" {
   expect tab.texts(css(".date")) == ["Tuesday 13 October 1908"] and tab.is_visible("To sort: 4")
 }
 
-test "the question counts letters for other stations too" {
+test "the question before a fling counts letters for other stations too" {
   tab = open_with([:fling])
   tab.click(css("#fling"))
   expect tab.is_visible("Leave 3 letters unsorted?")
@@ -63,7 +63,7 @@ test "before Friday's last bag, the clerk is told that what's left will never be
 
 type Run = Int where 0 <= it <= 14
 
-test "however the week has gone, the question goes just by how many letters are in the rack" (
+test "in any week, the question before a fling goes just by how many letters are in the rack" (
   run: Run,
   whims: [Whim; 5],
 ) with RackScroller = IdleScroller {} {

@@ -33,7 +33,7 @@ test "a finished October is given up only after asking, and a no leaves the way 
   expect tab.texts(css(".date")) == ["Monday 21 December 1908"]
 }
 
-test "each way to start again says what would be lost, and a no loses nothing" {
+test "at Christmas, each way to start again says what would be lost, and a no loses nothing" {
   (legs, button, loss) = each(
     (4, "Start Christmas again", "Christmas's sorting and postcards will be lost. October stays"),
     (15, "Work Christmas again", "Christmas's sorting and postcards will be lost. October stays"),

@@ -82,7 +82,7 @@ test "a question that was asked in one week flings nothing in the next" {
   expect other.texts(css("#bag-sallow .tag")) == ["Mr. Finch"]
 }
 
-test "if another tab goes on to Christmas while that question is open, a yes keeps its Christmas" {
+test "a yes to working October again keeps a Christmas that another tab has begun meanwhile" {
   tab = open_after(15)
   tab.click("Work the week again")
   other = open_tab("/")
@@ -158,7 +158,7 @@ test "nothing that can't be undone is done to a week that another tab has change
   expect tab.has_text(css("[data-kind]"), "Another tab has changed the week")
 }
 
-test "it's done if the other tab has changed only a pencilled note"
+test "what can't be undone still goes ahead if another tab has changed only a pencilled note"
     with RackScroller = IdleScroller {} {
   set_time_limit(120s)
   step = each(Step.all)

@@ -58,7 +58,7 @@ test "twelve letters come every Christmas, and at least one each day" {
   for day in days { expect letters.any(letter => day_on(letter.leg) == day) }
 }
 
-test "at least six of them name no village, and come aboard on a run to another" {
+test "at least six of Christmas's twelve letters name no village, and come on a run to another" {
   expect 6 <= regulars().count(letter => {
     clues = address(letter).flat_map(line => line.clues)
     station_on(letter.leg) != letter.intended.station and not clues.any(clue => clue is :village(_))
@@ -82,7 +82,7 @@ test "a friendship brings one more letter, from its sender to its stranger, and 
     }
 }
 
-test "it does so too if it began by being passed on, or with October's last bag" {
+test "a friendship brings its letter even if it began by passing on, or with October's last bag" {
   expect sequels_after(moves_for(15, [(:room, :blount)])) == [("Mr. Edwin Moss", :loam)]
   late = keeping([:runaway], moves_for(14)) + [:bag(:runaway, :rudd), :fling]
   expect sequels_after(late) == [("Percy", :rudd)]

@@ -69,7 +69,9 @@ test "however the week goes, the album has just the cards that the pouches have 
   expect_album_of_pouches(whims, [])
 }
 
-test "and so it does at Christmas, however October went" (whims: [Whim; 31]) {
+test "after any October, Christmas's album has just the cards that its pouches have brought" (
+  whims: [Whim; 31],
+) {
   expect_album_of_pouches(whims, careless_moves(leg_count, whims) + [:on_to_christmas])
 }
 

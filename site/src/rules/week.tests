@@ -44,7 +44,7 @@ test "Mr. Finch proposes once a stranger has answered any of his letters" {
   expect week_after(14, [mistake]).letters_in(:rack) == [:proposal]
 }
 
-test "other mistakes don't encourage him" {
+test "only a stranger's answer to one of his own letters encourages Mr. Finch" {
   week = week_after(14, [(:room, :loam), (:umbrella, :fell), (:overdue, :bellini)])
   expect week.letters_in(:rack) == [:weather]
 }

@@ -76,14 +76,16 @@ test "every envelope keeps its own postmark, and reads as a description of its o
   }
 }
 
-test "so does the proposal's" { inspect(open_after(14, [(:umbrella, :edith)]), :proposal) }
+test "the proposal's envelope has its own postmark, and describes its owner alone" {
+  inspect(open_after(14, [(:umbrella, :edith)]), :proposal)
+}
 
-test "so does Christmas's first letter, whichever it is" {
+test "Christmas's first letter, whichever it is, has its own postmark and describes its owner alone" {
   errand = each(Errand.all)
   inspect(open_with(christmas_moves(october_for(errand), 0)), errand.letter)
 }
 
-test "and so does each of the other letters that can come at Christmas" {
+test "each letter of the fullest Christmas has its own postmark, and describes its owner alone" {
   set_time_limit(120s)
   tab = open_with(unsorted_christmas())
   rack = Letter.all.filter(it => it.season == :christmas and it is not :dead_letter | :leap_year)

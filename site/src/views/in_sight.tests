@@ -126,7 +126,7 @@ test "the guard's advice is in sight after each pouch that leads to a station, h
   expect unseen == []
 }
 
-test "and when a week begins, whichever way it does" {
+test "the guard's advice is in sight when a week begins, whichever way it does" {
   set_time_limit(240s)
   screen = each(Screen.phone, Screen.small)
   christmas = christmas_moves(moves_for(15), 15)
@@ -150,7 +150,7 @@ test "and when a week begins, whichever way it does" {
   expect unseen == []
 }
 
-test "and after the instructions, even if the wheel was turned past their end" {
+test "the guard's advice is in sight after the instructions, even if they were scrolled too far" {
   screen = each(Screen.phone, Screen.small, Screen.sideways)
   tab = open_tab("/")
   show_on(tab, screen)

@@ -156,7 +156,7 @@ test "Christmas leaves out the stories of other Octobers, and the next October h
   expect contents_of(tab) == [heading, room, colleague, short_miss_ward, "Forty Souls"]
 }
 
-test "Christmas has no heading if all that's kept is from other Octobers" {
+test "Christmas has no heading for earlier weeks if all that's kept is from other Octobers" {
   set_time_limit(120s)
   tab = open_having_found([:wrong_umbrella], moves_for(15))
   tab.click("On to Christmas")
@@ -187,7 +187,9 @@ test "an old save's stories are there at once, and none of their letters is in t
   expect letters_in_houses(tab) == 0
 }
 
-test "a new player's album has no heading" { expect contents_of(open_after(0)) == [] }
+test "a new player's album has no heading for earlier weeks" {
+  expect contents_of(open_after(0)) == []
+}
 
 test "kept stories go as the endings list them, however the save has them" {
   found = Story.all.reversed() + [Story.cloth]

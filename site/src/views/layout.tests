@@ -20,7 +20,7 @@ fn fits_on_envelope(tab: BrowserTab, selector: Str) -> Bool {
   is_inside(tab.bounding_box(css(selector)), tab.bounding_box(css(".envelope")))
 }
 
-test "every address and every message fits on its envelope" {
+test "every address and every message of October fits on its envelope" {
   set_time_limit(120s)
 
   // Only the umbrella letter is sorted, so that the other twenty pile up and the last is the
@@ -188,7 +188,7 @@ test "at 1280 by 800, each of October's endings shows its buttons without scroll
   expect are_last_buttons_in_sight(moves_for(15, mistakes))
 }
 
-test "and so does each of Christmas's" {
+test "at 1280 by 800, each of Christmas's endings shows its buttons without scrolling" {
   set_time_limit(120s)
   (errand, is_delivered) = (each(Errand.all), each(true, false))
   october = if errand == :licence {

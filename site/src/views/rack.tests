@@ -101,7 +101,7 @@ test "every slot has room for its whole address" {
   expect spilling_slots(open_unsorted(14, width, height)) == []
 }
 
-test "at Christmas too, each slot reads differently and has room for its address" {
+test "at Christmas, each slot reads differently and has room for its address" {
   (width, height) = each((1280, 800), (320, 640))
   tab = open_with(unsorted_christmas())
   tab.resize(width, height)

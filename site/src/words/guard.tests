@@ -19,7 +19,7 @@ test "the guard has something new to say on every run at Christmas" {
   expect said.size == in_october + 15
 }
 
-test "he knows whether Monday's letter has been delivered, and when it's too late" {
+test "the guard knows whether Christmas's first letter has been delivered, and when it's too late" {
   errand = each(Errand.all)
   expect advice_after(9, errand, true).contains("aboard since Monday")
   expect advice_after(9, errand, false).contains("mistletoe")
