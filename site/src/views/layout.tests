@@ -54,25 +54,21 @@ fn returned_at_every_call() -> List<Move> {
   moves
 }
 
-test "the address can still be read on a letter that has come back again and again" {
-  tab = open_with(returned_at_every_call())
-  tab.click("The widow near the mill, Nether Sallow")
-  wait(1s)
-  endorsement = tab.bounding_box(css(".endorsement"))
-  expect not endorsement.overlaps(tab.bounding_box(css(".address p", text: "The widow")))
-}
-
 test "however often a letter has come back, its endorsement covers neither address nor postmark" {
   set_time_limit(120s)
+  is_animated = each(false, true)
   tab = open_with(returned_at_every_call())
-  tab.set_reduced_motion(true)
+  tab.set_reduced_motion(not is_animated)
+  expect tab.texts(css(".slotted"))[0] == "The widow near the mill, Nether Sallow"
   var spoiled = List<Int>()
 
   // The letter in the last slot has only just come aboard.
   for slot in 1..=20 {
     tab.click(css(".rack li:nth-child({slot}) button"))
+    if is_animated { wait(1s) }
     endorsement = tab.bounding_box(css(".endorsement"))
     writing = tab.bounding_boxes(css(".address p, .in-hand .postage"))
+    expect writing.size >= 3
     if writing.any(box => box.overlaps(endorsement)) { spoiled.push(slot) }
   }
 
@@ -101,23 +97,21 @@ fn is_onward_over_words(tab: BrowserTab) -> Bool {
   tab.bounding_box(css(news)).overlaps(button) and words.any(box => box.overlaps(button))
 }
 
-test "in a full pouch, the button that goes on lies over no words" {
+test "however a full pouch is scrolled, its button is in sight and clear, and all of it can be read" {
+  set_time_limit(120s)
+  (screen, is_animated) = each(
+    (Screen.laptop, true),
+    (Screen.laptop, false),
+    (Screen.small_phone, false),
+    (Screen.sideways, false),
+  )
   tab = open_after(2)
-  show_on(tab, :laptop)
+  show_on(tab, screen)
+  tab.set_reduced_motion(not is_animated)
   bag_for(tab, :edith)
   bag_for(tab, :fell)
   fling_bag(tab)
-  wait(1s)
-  expect not is_onward_over_words(tab)
-}
-
-test "however a full pouch is scrolled, its button is in sight and clear, and all of it can be read" {
-  set_time_limit(120s)
-  screen = each(Screen.laptop, Screen.small_phone, Screen.sideways)
-  tab = open_with(moves_for(2) + [:bag(:umbrella, :edith), :bag(:complaint, :fell)])
-  show_on(tab, screen)
-  tab.set_reduced_motion(true)
-  fling_bag(tab)
+  if is_animated { wait(1s) }
   pane = tab.bounding_box(css(news))
 
   for _ in 0..20 {
@@ -144,23 +138,19 @@ const full_bags: List<Move> = [
   :fling, :fling, :bag(:room, :samuel), :bag(:bone, :blount), :bag(:umbrella, :constance),
 ]
 
-test "the arrow that takes a letter back isn't under the button that flings it" {
-  tab = open_with(full_bags)
-  tab.resize(1100, 800)
-  tag = tab.bounding_box(css("#bag-wendmouth .tag"))
-  expect not tag.overlaps(tab.bounding_box(css("#fling")))
-}
-
 test "at any width, no button or sack lies over another, and the page doesn't scroll sideways" {
   set_time_limit(120s)
   tab = open_with(full_bags)
-  call_on(tab, :constance)
+  has_card_on_desk = each(true, false)
+  if has_card_on_desk { call_on(tab, :constance) }
   wait(1s)
 
   // Each layout is tightest at its first pixel, which is one more than a multiple of 20.
+  windows = [(320, 900), (1100, 800)] + List.filled_by(56, step => (321 + 20 * step, 900))
   var overlapping = List<Int>(), too_wide = List<Int>()
-  for width in [320] + List.filled_by(56, step => 321 + 20 * step) {
-    tab.resize(width, 900)
+  for (width, height) in windows {
+    tab.resize(width, height)
+    expect tab.is_visible(css("#bag-wendmouth .tag")) and tab.is_visible(css("#fling"))
     boxes = tab.bounding_boxes(css(":is(header, main) button, .sack"))
     if not are_apart(boxes) { overlapping.push(width) }
     if tab.overflows_horizontally(css("html")) { too_wide.push(width) }
