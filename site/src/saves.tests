@@ -1,6 +1,6 @@
 // What the browser keeps, and what happens when it can't.
 import test_tabs { css }
-import ./views/player { bag_for, fling_bag, open_after }
+import ./views/player { bag_for, contents_of, fling_bag, open_after, open_save }
 
 with test_tabs
 
@@ -28,4 +28,13 @@ test "a save that can't be read starts a fresh week" {
   tab.reload()
   expect tab.texts(css(".slotted"))
     == ["The widow near the mill, Nether Sallow", "Mr. Thrupp at the red door, Nether Sallow"]
+}
+
+test "a save with one unknown story loses its week and its stories, and its text is put aside" {
+  save = `{"moves":["fling"],"earlier_stories":["cloth","nope"]}`
+  tab = open_save(save)
+  expect tab.texts(css(".date")) == ["Monday 12 October 1908"]
+  expect tab.has_text(css("#fling"), "at Nether Sallow") and contents_of(tab) == []
+  bag_for(tab, :pike)
+  expect tab.stored(:local, "progress.unread") == save
 }

@@ -1,6 +1,8 @@
 // This year's entries in the album. Those from earlier weeks are in kept_stories.tests.
 import test_tabs { css }
-import ./player { in_open_entry, open_after, open_entry, postmarks_in_open_entry }
+import ./player {
+  in_open_entry, let_the_post_pile_up, open_after, open_entry, postmarks_in_open_entry,
+}
 
 with test_tabs
 
@@ -8,6 +10,14 @@ test "an empty album says what it's for" {
   tab = open_after(0)
   tab.click("Postcards")
   expect tab.has_text(css(".books"), "None yet.")
+}
+
+test "after a week of empty bags, the album says just that none came" {
+  set_time_limit(120s)
+  tab = open_after(0)
+  _ = let_the_post_pile_up(tab)
+  tab.click("Postcards")
+  expect tab.texts(css(".books .page")) == ["None came."]
 }
 
 test "the album has every card so far, and none that's still to come" {

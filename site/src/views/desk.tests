@@ -1,5 +1,5 @@
 import test_tabs { css, role }
-import ./player { open_after }
+import ./player { bag_for, open_after }
 
 with test_tabs
 
@@ -22,4 +22,11 @@ test "the lamp shows what a letter says, and the next letter starts face up" {
   expect tab.texts(css(".message footer")) == ["Mr. Edwin Moss"]
   tab.click("Mr. Thrupp at the red door, Nether Sallow")
   expect tab.count(css(".message")) == 0
+}
+
+test "once every letter is bagged, the desk says that it's time to fling" {
+  tab = open_after(0)
+  bag_for(tab, :pike)
+  bag_for(tab, :josiah)
+  expect tab.texts(css(".vacant"))[0] == "Everything is sorted. Fling the bag when you're ready."
 }

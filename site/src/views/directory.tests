@@ -41,6 +41,16 @@ test "the directory opens with Bellini, and ends with the Miss Wards" {
   expect names[15..] == ["Ward, Miss Constance", "Ward, Miss Dora", "Ward, Miss Edith"]
 }
 
+test "the directory can be sorted by occupation, and a second click turns it round" {
+  tab = open_after(0)
+  tab.click("Occupation")
+  names = tab.texts(css(".directory td button"))
+  expect names[..2] == ["Blount, Col. Hector", "Bunce, Mrs. Gwen"]
+  expect names.last() == "Pike, Mrs. Hannah"
+  tab.click("Occupation")
+  expect tab.texts(css(".directory td button"))[0] == "Pike, Mrs. Hannah"
+}
+
 test "a name in the directory brings up that person's card and village" {
   tab = open_after(0)
   tab.click("Sprat, Mrs. Olive")

@@ -1,6 +1,6 @@
 import test_tabs { css, role }
 import ../rules/clerk { christmas_moves, moves_for }
-import ./player { IdleScroller, in_open_entry, look_at, open_after, open_entry, open_with }
+import ./player { IdleScroller, call_on, in_open_entry, look_at, open_after, open_entry, open_with }
 import ./rack { RackScroller }
 
 with test_tabs
@@ -70,4 +70,24 @@ test "Percy writes to his godmother, so the notes are right that her sister isn'
   answered = open_after(9, [(:runaway, :rudd)])
   open_entry(answered, "Navigation for Beginners")
   expect in_open_entry(answered, ".words")[2].ends_with("Bring your godmother.")
+}
+
+test "a pencilled note of nothing but spaces gives nobody an entry in the notes" {
+  tab = open_after(0)
+  tab.click("Notes")
+  call_on(tab, :pike)
+  tab.type("Your own note", "   ")
+  expect tab.count(css("#notes-on-pike")) == 0
+  tab.type("Your own note", "Starch")
+  expect tab.texts(css("#notes-on-pike li")) == ["Starch"]
+}
+
+test "a card and the notes have just the first 200 letters of a longer pencilled note" {
+  tab = open_after(0)
+  tab.click("Notes")
+  call_on(tab, :finch)
+  first = "signalling".repeat(20)
+  tab.paste("Your own note", first + "x".repeat(50))
+  expect tab.value("Your own note") == first
+  expect tab.texts(css("#notes-on-finch li")) == [first]
 }

@@ -1,6 +1,6 @@
 import test_tabs { css }
 import ../rules/clerk { christmas_moves, moves_for }
-import ./player { bag_for, fling_bag, go_on, open_after, open_with }
+import ./player { bag_for, fling_anyway, fling_bag, go_on, open_after, open_with }
 
 with test_tabs
 
@@ -58,4 +58,11 @@ test "a pouch has only its own week's sightings" {
   tab = open_with(christmas_moves(moves_for(15), 1) + [:bag(:poulterer, :loam)])
   fling_bag(tab)
   expect tab.texts(css(".sighting b")) == ["Mr. Obadiah Mudd.", "Mrs. Gwen Bunce."]
+}
+
+test "an empty bag brings no postcards, but its pouch still has the sightings" {
+  tab = open_after(0)
+  fling_anyway(tab)
+  expect tab.texts(css(".pouch h2")) == ["No postcards this time"]
+  expect tab.count(css(".postcard")) == 0 and tab.count(css(".sighting")) == 3
 }

@@ -73,3 +73,12 @@ test "at Christmas snow lies on every roof and landmark, and the doors are the s
 
   expect views[0].0 == [0, 0, 0] and views[1].0 == [6, 2, 1] and views[0].1 == views[1].1
 }
+
+test "a screen reader is told how many letters each house has kept" {
+  tab = open_after(4)
+  look_at(tab, :sallow)
+  told = [Person.pike, Person.josiah, Person.loam].map(
+    person => tab.attribute(css("#house-{person.name}"), "aria-description") else ""
+  )
+  expect told == ["Has kept 2 letters", "Has kept 1 letter", "Has kept 0 letters"]
+}
