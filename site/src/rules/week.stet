@@ -2,6 +2,7 @@
 import ./deliveries { Delivery }
 import ./legacy { Legacy }
 import ./letters { Letter }
+import ./mail { Mail, encourages_finch, is_written, mail_after }
 import ./people { Person }
 import ./reactions { reaction }
 import ./timetable { Leg, Season, leg_count, legs_a_day, next_call, station_on }
@@ -98,7 +99,7 @@ pub fn Week.new(take legacy: Legacy?) -> Week {
   claim every _, place in result.places { place == :slot }
 
   var places = Map<Letter, Place>()
-  take_on_mail(edit places, 0, false, legacy)
+  take_on_mail(edit places, 0, mail_after([], legacy))
   Week { legacy, leg: 0, places, deliveries: [] }
 }
 
@@ -274,17 +275,16 @@ fn Week.run_on(edit self) {
   claim every letter, place in old @places { @places.get(letter) == place }
   claim every letter, place in @places { old @places.has(letter) or place == :slot }
 
-  is_encouraged = @is_finch_encouraged()
+  mail = mail_after(@deliveries, @legacy)
   prove every letter: Letter {
     is_due(letter, @leg + 1, @deliveries, @legacy)
-      == (@places.has(letter)
-        or (letter.leg == @leg + 1 and is_written(letter, is_encouraged, @legacy)))
+      == (@places.has(letter) or (letter.leg == @leg + 1 and is_written(letter, mail)))
   } by {
     falls_due(self, letter)
   }
 
   @leg += 1
-  take_on_mail(edit @places, @leg, is_encouraged, @legacy)
+  take_on_mail(edit @places, @leg, mail)
 }
 
 spec fn Week.is_bag_empty(self) -> Bool {
@@ -337,14 +337,9 @@ fn Week.deliver_if_due(edit self, letter: Letter) {
 }
 
 // This takes only the places, since a week's claims don't hold until the new leg's mail is aboard.
-fn take_on_mail(
-  edit places: Map<Letter, Place>,
-  leg: Leg,
-  is_finch_encouraged: Bool,
-  legacy: Legacy?,
-) {
+fn take_on_mail(edit places: Map<Letter, Place>, leg: Leg, mail: Mail) {
   claim every letter: Letter {
-    is_new = letter.leg == leg and is_written(letter, is_finch_encouraged, legacy)
+    is_new = letter.leg == leg and is_written(letter, mail)
     places.get(letter)
       == if is_new and not old places.has(letter) {
         some(Place.slot)
@@ -355,8 +350,7 @@ fn take_on_mail(
 
   for at, letter in Letter.all {
     invariant every other: Letter {
-      is_new =
-        Int(other) < at and other.leg == leg and is_written(other, is_finch_encouraged, legacy)
+      is_new = Int(other) < at and other.leg == leg and is_written(other, mail)
       places.get(other)
         == if is_new and not old places.has(other) {
           some(Place.slot)
@@ -365,29 +359,13 @@ fn take_on_mail(
         }
     }
 
-    if letter.leg == leg
-        and is_written(letter, is_finch_encouraged, legacy)
-        and not places.has(letter) {
+    if letter.leg == leg and is_written(letter, mail) and not places.has(letter) {
       places[letter] = :slot
     }
   }
 }
 
-fn is_written(letter: Letter, is_finch_encouraged: Bool, legacy: Legacy?) -> Bool {
-  if legacy is some(left) { return left.brings(letter) }
-  match letter {
-    :proposal => is_finch_encouraged
-    :weather => not is_finch_encouraged
-    else => letter.season == :october
-  }
-}
-
-// Left to himself, Mr. Finch will never propose. It takes an answer from the wrong person.
-pub fn Week.is_finch_encouraged(self) -> Bool {
-  @deliveries.any(delivery => {
-    delivery.letter.is_from_finch() and delivery.outcome() == :stranger_answered
-  })
-}
+pub fn Week.is_finch_encouraged(self) -> Bool { @deliveries.any(encourages_finch) }
 
 // Whether it's Christmas, and the letter that October's ending left is in its owner's house.
 pub fn Week.is_errand_done(self) -> Bool {

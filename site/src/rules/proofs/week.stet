@@ -16,7 +16,7 @@ proof fn falls_due(week: Week, letter: Letter) {
   claim is_due(letter, week.leg + 1, week.deliveries, week.legacy)
     == (week.places.has(letter)
       or (letter.leg == week.leg + 1
-        and is_written(letter, week.is_finch_encouraged(), week.legacy)))
+        and is_written(letter, mail_after(week.deliveries, week.legacy))))
 
   if week.leg < 14 {
     prove every delivery in week.deliveries {
