@@ -51,8 +51,7 @@ claim every letter: Letter {
   }
 }
 
-// `returners` are those who sent the proposal back.
-pub data Legacy { errand: Errand, stories: List<Story>, returners: List<Person> }
+pub data Legacy { errand: Errand, stories: List<Story>, proposal_returners: List<Person> }
 
 pub fn legacy_of(october: Week) -> Legacy {
   claim every story: Story {
@@ -63,7 +62,7 @@ pub fn legacy_of(october: Week) -> Legacy {
   claim (result.errand == :licence)
     == (october.places.get(:proposal) == some(Place.house(:constance)))
   claim (result.errand == :dead_letter) == october.is_in_van(:proposal)
-  claim result.returners == october.returners(:proposal)
+  claim result.proposal_returners == october.returners(:proposal)
 
   report = report_on(october)
   errand: Errand = match report.ending {
@@ -72,12 +71,18 @@ pub fn legacy_of(october: Week) -> Legacy {
     else => :leap_year
   }
 
-  Legacy { errand, stories: report.stories, returners: october.returners(:proposal) }
+  Legacy { errand, stories: report.stories, proposal_returners: october.returners(:proposal) }
 }
 
 // Whether this letter is in the post at Christmas.
 pub fn Legacy.brings(self, letter: Letter) -> Bool {
-  if letter is :licence | :dead_letter | :leap_year { return letter == @errand.letter }
+  if Errand.all.any(errand => errand.letter == letter) { return letter == @errand.letter }
   if sequel_to(letter) is some(story) { return @stories.has(story) }
   letter.season == :christmas
+}
+
+// Who had sent this letter back before Christmas. Only the dead letter was in the post then, as the
+// proposal.
+pub fn Legacy.returners_in_october(self, letter: Letter) -> List<Person> {
+  if letter == :dead_letter { @proposal_returners } else { [] }
 }

@@ -71,7 +71,7 @@ pub proof fn follows_october(year: Year, october: Week, letter: Letter) {
     }
   }
 
-  claim year.week.legacy is some(left) and not left.returners.has(:constance)
+  claim year.week.legacy is some(left) and not left.proposal_returners.has(:constance)
 
   spec legacy = legacy_of(october)
   prove october.legacy is none and october.is_over()

@@ -90,7 +90,7 @@ spec fn is_due(letter: Letter, leg: Leg, deliveries: [Delivery], legacy: Legacy?
 }
 
 spec fn has_seen(person: Person, letter: Letter, deliveries: [Delivery], legacy: Legacy?) -> Bool {
-  (letter == :dead_letter and legacy is some(left) and left.returners.has(person))
+  (letter == :dead_letter and legacy is some(left) and left.proposal_returners.has(person))
     or any delivery in deliveries { delivery.letter == letter and delivery.reader == person }
 }
 
@@ -140,7 +140,7 @@ spec fn holds(holder: Holder, place: Place) -> Bool {
 pub fn Week.returners(self, letter: Letter) -> List<Person> {
   claim every person: Person {
     result.has(person)
-      == ((letter == :dead_letter and @legacy is some(left) and left.returners.has(person))
+      == ((letter == :dead_letter and @legacy is some(left) and left.proposal_returners.has(person))
         or any delivery in @deliveries {
           delivery.letter == letter
             and delivery.reader == person
@@ -148,8 +148,7 @@ pub fn Week.returners(self, letter: Letter) -> List<Person> {
         })
   }
 
-  var earlier = List<Person>()
-  if letter == :dead_letter and @legacy is some(left) { earlier = left.returners }
+  earlier = @legacy?.returners_in_october(letter) else []
   earlier
     + @deliveries
       .filter(delivery => delivery.letter == letter and delivery.outcome() == :returned)
