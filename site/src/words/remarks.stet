@@ -3,33 +3,32 @@ import ../rules/letters { Letter }
 import ../rules/people { Person }
 
 pub fn on_returning(letter: Letter, person: Person) -> Literal {
-  if letter.season == :christmas { return christmas_refusal(letter, person) }
-  if person == :finch and letter.is_from_finch() {
-    return "This is from me. I have read it, and I must say that I do not see what the fellow is driving at."
+  match letter.season {
+    :october => october_refusal(letter.is_from_finch(), person)
+    :christmas => christmas_refusal(letter, person)
   }
-
-  usual_refusal(person)
 }
 
-table usual_refusal(person: Person) -> Literal {
-  :pike      => "Not mine. It went through the wash before I saw that, so I have ironed it."
-  :josiah    => "Not mine. The white is only flour."
-  :dora      => "This is not for me. I have corrected the spelling. Four out of ten, and see me about your sorting."
-  :samuel    => "No."
-  :loam      => "I read it to the bees, and none of us could make anything of it. Sorry it is sticky."
-  :finch     => "This has come down the wrong line. I hardly like to mention it. I hardly like to mention anything."
-  :gale      => "We have all erred and strayed like lost sheep, but seldom so far as this letter."
-  :mudd      => "Not for me, nor for anybody I have put away."
-  :bunce     => "Not ours, dear. The baby has had a corner of it."
-  :crake     => "I have examined this thoroughly, and there is nothing the matter with it but the recipient."
-  :blount    => "Wrong target. Correct your range and fire again."
-  :winnie    => "This is not for me and is very dull. May I have the stamp when you have finished?"
-  :edith     => "Wrong note. Go back to the beginning and take it more slowly."
-  :rudd      => "Not mine. The parrot has said what he thinks, but it can't go on a postcard."
-  :sprat     => "Not mine. It has only been round the one haddock."
-  :bellini   => "I have looked at it in every light, and it is not a likeness of me."
-  :constance => "This has been put on the wrong shelf. There is no fine on this occasion."
-  :fell      => "You are well off your course. Go about, and try again on the next tide."
+table october_refusal(is_from_finch: Bool, person: Person) -> Literal {
+  true | :finch     => "This is from me. I have read it, and I must say that I do not see what the fellow is driving at."
+  _    | :pike      => "Not mine. It went through the wash before I saw that, so I have ironed it."
+  _    | :josiah    => "Not mine. The white is only flour."
+  _    | :dora      => "This is not for me. I have corrected the spelling. Four out of ten, and see me about your sorting."
+  _    | :samuel    => "No."
+  _    | :loam      => "I read it to the bees, and none of us could make anything of it. Sorry it is sticky."
+  _    | :finch     => "This has come down the wrong line. I hardly like to mention it. I hardly like to mention anything."
+  _    | :gale      => "We have all erred and strayed like lost sheep, but seldom so far as this letter."
+  _    | :mudd      => "Not for me, nor for anybody I have put away."
+  _    | :bunce     => "Not ours, dear. The baby has had a corner of it."
+  _    | :crake     => "I have examined this thoroughly, and there is nothing the matter with it but the recipient."
+  _    | :blount    => "Wrong target. Correct your range and fire again."
+  _    | :winnie    => "This is not for me and is very dull. May I have the stamp when you have finished?"
+  _    | :edith     => "Wrong note. Go back to the beginning and take it more slowly."
+  _    | :rudd      => "Not mine. The parrot has said what he thinks, but it can't go on a postcard."
+  _    | :sprat     => "Not mine. It has only been round the one haddock."
+  _    | :bellini   => "I have looked at it in every light, and it is not a likeness of me."
+  _    | :constance => "This has been put on the wrong shelf. There is no fine on this occasion."
+  _    | :fell      => "You are well off your course. Go about, and try again on the next tide."
 }
 
 table christmas_refusal(letter: Letter, person: Person) -> Literal {

@@ -1,16 +1,23 @@
 // What the clerk notices while passing each station. Those for leg 0 were left by the last clerk.
 import ../rules/notes { Fact, Sighting }
 import ../rules/people { Person }
-import ../rules/timetable { Leg }
+import ../rules/timetable { Leg, Season }
 
-fn seen(leg: Leg, person: Person, fact: Fact, words: Literal) -> Sighting {
-  Sighting { season: :october, leg, person, fact, words }
+// A sighting, but for the week that it's made in.
+data Seen { leg: Leg, person: Person, fact: Fact, words: Literal }
+
+fn seen(leg: Leg, person: Person, fact: Fact, words: Literal) -> Seen {
+  Seen { leg, person, fact, words }
+}
+
+fn Seen.during(self, season: Season) -> Sighting {
+  Sighting { season, leg: @leg, person: @person, fact: @fact, words: @words }
 }
 
 pub const sightings: List<Sighting> =
-  in_october + at_christmas.map(sighting => Sighting { ..sighting, season: :christmas })
+  in_october.map(it => it.during(:october)) + at_christmas.map(it => it.during(:christmas))
 
-const in_october: List<Sighting> = [
+const in_october: List<Seen> = [
   seen(0, :loam, :affair(:spare_room), "Airs her spare room every day, for nobody."),
   seen(0, :samuel, :affair(:quarrel), "Has not spoken to his brother since 1897."),
   seen(0, :winnie, :affair(:bones), "Came out of the quarry with something long on a barrow."),
@@ -81,7 +88,7 @@ const in_october: List<Sighting> = [
   seen(12, :constance, :affair(:mr_finch), "Stands at her gate at dusk, looking up the line."),
 ]
 
-const at_christmas: List<Sighting> = [
+const at_christmas: List<Seen> = [
   seen(0, :sprat, :affair(:souls), "Has run out of soles, and is calling the dabs young ones."),
   seen(
     0,
