@@ -3,18 +3,18 @@ import ./moves { Year }
 import ./postcards { Thread, retelling, threads }
 import ./report { report_on }
 import ./stories { Story }
-import ./week { Place, Week }
+import ./week { Week }
 
 part proofs/kept
 
 // The stories that have been begun, this year or earlier.
 pub fn stories_found_by(year: Year, earlier: [Story]) -> List<Story> {
   claim every story: Story {
-    result.has(story) == (earlier.has(story) or is_begun_in(year, story))
+    result.has(story) == (earlier.has(story) or year.has_begun(story))
   }
 
   this_year = year.weeks().flat_map(week => report_on(week).stories)
-  prove every story: Story { this_year.has(story) == is_begun_in(year, story) } by {
+  prove every story: Story { this_year.has(story) == year.has_begun(story) } by {
     gathers_both_weeks(year, week => report_on(week).stories, story)
   }
 
@@ -28,19 +28,8 @@ pub fn stories_found_by(year: Year, earlier: [Story]) -> List<Story> {
   Story.all.filter(story => this_year.has(story) or earlier.has(story))
 }
 
-spec fn is_begun_in(year: Year, story: Story) -> Bool {
-  is_with_stranger(year.week, story)
-    or (year.october is some(october) and is_with_stranger(october, story))
-}
-
-spec fn is_with_stranger(week: Week, story: Story) -> Bool {
-  week.places.get(story.letter) == some(Place.house(story.stranger))
-}
-
 spec fn is_of_another_october(year: Year, story: Story) -> Bool {
-  year.october is some(october)
-    and story.letter.season == :october
-    and not is_with_stranger(october, story)
+  year.october is some(october) and story.letter.season == :october and not october.has_begun(story)
 }
 
 // Christmas follows from its own October, which the stories of any other would contradict.
@@ -57,16 +46,14 @@ pub fn kept_threads(year: Year, found: [Story]) -> List<Thread> {
     tellings(result, story) == Int(
       found.has(story)
         and not is_of_another_october(year, story)
-        and tellings(year.weeks().flat_map(threads), story) == 0
+        and tellings(own_threads(year), story) == 0
     )
   }
 
   begun = year.weeks().flat_map(threads).filter_map(thread => thread.story())
   kept =
     Story.all.filter(it => found.has(it) and can_be_told_in(year.week, it) and not begun.has(it))
-  prove every story: Story {
-    begun.has(story) == (tellings(year.weeks().flat_map(threads), story) > 0)
-  }
+  prove every story: Story { begun.has(story) == (tellings(own_threads(year), story) > 0) }
 
   prove every story: Story {
     tellings(kept.map(retelling), story)
@@ -82,6 +69,9 @@ pub fn kept_threads(year: Year, found: [Story]) -> List<Thread> {
   kept.map(retelling)
 }
 
+// The threads of this year's own deliveries, which the album has above the kept stories.
+spec fn own_threads(year: Year) -> [Thread] { year.weeks().flat_map(threads) }
+
 spec fn tellings(told: [Thread], story: Story) -> Int {
   told.count(thread => thread.story() == story)
 }
@@ -89,23 +79,20 @@ spec fn tellings(told: [Thread], story: Story) -> Int {
 // The album has each story that has been found just once, and has no other. At Christmas it leaves
 // out those of other Octobers.
 pub proof fn is_in_album_once(year: Year, earlier: [Story], story: Story) {
-  spec above = year.weeks().flat_map(threads)
+  spec above = own_threads(year)
   spec kept = kept_threads(year, stories_found_by(year, earlier))
-  claim tellings(above, story) + tellings(kept, story) == Int(
-    is_begun_in(year, story) or (earlier.has(story) and not is_of_another_october(year, story))
-  )
+  claim tellings(above, story) + tellings(kept, story)
+    == Int(year.has_begun(story) or (earlier.has(story) and not is_of_another_october(year, story)))
 
   // So whatever was found before, Christmas tells of nothing that its October didn't have.
   claim if year.october is some(october) {
     every thread in above + kept {
-      if thread.story() == story and story.letter.season == :october {
-        is_with_stranger(october, story)
-      }
+      if thread.story() == story and story.letter.season == :october { october.has_begun(story) }
     }
   }
 
   is_told_in_one_week(year, story)
-  is_of_this_year(year, story)
+  no_begun_story_is_of_another_october(year, story)
   prove if is_of_another_october(year, story) {
     tellings(above, story) == 0 and tellings(kept, story) == 0
   }

@@ -54,10 +54,7 @@ claim every letter: Letter {
 pub data Legacy { errand: Errand, stories: List<Story>, proposal_returners: List<Person> }
 
 pub fn legacy_of(october: Week) -> Legacy {
-  claim every story: Story {
-    result.stories.has(story)
-      == (october.places.get(story.letter) == some(Place.house(story.stranger)))
-  }
+  claim every story: Story { result.stories.has(story) == october.has_begun(story) }
 
   claim (result.errand == :licence)
     == (october.places.get(:proposal) == some(Place.house(:constance)))

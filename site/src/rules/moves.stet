@@ -3,6 +3,7 @@ import json { Json }
 import ./legacy { legacy_of, sequel_to }
 import ./letters { Letter }
 import ./people { Person }
+import ./stories { Story }
 import ./timetable { Season }
 import ./week { Place, Week }
 
@@ -36,6 +37,10 @@ fn Year.make(edit self, move: Move) {
 // The weeks so far, in order.
 pub fn Year.weeks(self) -> List<Week> {
   if @october is some(october) { [october, @week] } else { [@week] }
+}
+
+pub spec fn Year.has_begun(self, story: Story) -> Bool {
+  @week.has_begun(story) or (@october is some(october) and october.has_begun(story))
 }
 
 pub fn year_after(moves: [Move]) -> Year {
@@ -78,13 +83,12 @@ pub proof fn follows_october(year: Year, october: Week, letter: Letter) {
   prove october.places.has(:weather) != october.places.has(:proposal)
   prove if october.places.get(:proposal) is some(:house(person)) { person == :constance }
   prove (legacy.errand == :leap_year) == october.places.has(:weather)
+  prove year.week.places.has(letter) == (letter.leg <= year.week.leg and legacy.brings(letter))
   prove legacy.brings(letter) == is_called_for(letter, october)
 }
 
 spec fn is_called_for(letter: Letter, october: Week) -> Bool {
-  if sequel_to(letter) is some(story) {
-    return october.places.get(story.letter) == some(Place.house(story.stranger))
-  }
+  if sequel_to(letter) is some(story) { return october.has_begun(story) }
 
   match letter {
     :licence => october.places.get(:proposal) == some(Place.house(:constance))

@@ -8,7 +8,7 @@ import ./people { Person }
 import ./report { report_on }
 import ./stories { Story, story_begun_by }
 import ./timetable { last_leg, leg_count, next_call_leg, station_on }
-import ./week { Place, Week, courts_in_wendmouth }
+import ./week { Week, courts_in_wendmouth }
 
 pub type Writer = resident(Person) | sender
 
@@ -194,9 +194,7 @@ pub fn threads(week: Week) -> List<Thread> {
   // No story has two threads, or any unless its letter is in its stranger's house.
   claim every story: Story { result.count(thread => thread.story() == story) <= 1 }
   claim every thread in result {
-    if thread.story() is some(story) {
-      week.places.get(story.letter) == some(Place.house(story.stranger))
-    }
+    if thread.story() is some(story) { week.has_begun(story) }
   }
 
   unsorted = Letter.all.filter_map(letter => thread_of(week, letter))

@@ -37,10 +37,7 @@ pub fn report_on(week: Week) -> Report {
   claim result.stories.size == Letter.all.count(letter => is_with_stranger(week, letter))
   claim result.undelivered
     == Letter.all.count(letter => week.places.get(letter) is some(:slot | :bagged_for(_)))
-  claim every story: Story {
-    result.stories.has(story)
-      == (week.places.get(story.letter) == some(Place.house(story.stranger)))
-  }
+  claim every story: Story { result.stories.has(story) == week.has_begun(story) }
 
   // No letter is left out of the final tally, or counted twice.
   claim if week.is_over() {

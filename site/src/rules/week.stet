@@ -5,6 +5,7 @@ import ./letters { Letter }
 import ./mail { Mail, encourages_finch, is_written, mail_after }
 import ./people { Person }
 import ./reactions { reaction }
+import ./stories { Story }
 import ./timetable { Leg, Season, leg_count, legs_a_day, next_call, station_on }
 import ./valley { Station }
 
@@ -362,6 +363,11 @@ fn take_on_mail(edit places: Map<Letter, Place>, leg: Leg, mail: Mail) {
       places[letter] = :slot
     }
   }
+}
+
+// A story has begun when its letter is in its stranger's house.
+pub spec fn Week.has_begun(self, story: Story) -> Bool {
+  @places.get(story.letter) == some(Place.house(story.stranger))
 }
 
 pub fn Week.is_finch_encouraged(self) -> Bool { @deliveries.any(encourages_finch) }

@@ -20,15 +20,15 @@ proof fn retells_each(stories: [Story], story: Story) {
 
 // A story's letter has a place in only one of the two weeks.
 proof fn is_told_in_one_week(year: Year, story: Story) {
-  spec above = year.weeks().flat_map(threads)
-  claim tellings(above, story) <= Int(is_begun_in(year, story))
+  spec above = own_threads(year)
+  claim tellings(above, story) <= Int(year.has_begun(story))
 
   spec now = threads(year.week)
-  prove if tellings(now, story) > 0 { is_with_stranger(year.week, story) }
+  prove if tellings(now, story) > 0 { year.week.has_begun(story) }
   if year.october is some(october) {
     spec then = threads(october)
     prove above == then + now
-    prove if tellings(then, story) > 0 { is_with_stranger(october, story) }
+    prove if tellings(then, story) > 0 { october.has_begun(story) }
     prove not (october.places.has(story.letter) and year.week.places.has(story.letter))
     count_join(then, now, thread => thread.story() == story)
   } else {
@@ -37,6 +37,6 @@ proof fn is_told_in_one_week(year: Year, story: Story) {
 }
 
 // Christmas has none of October's letters.
-proof fn is_of_this_year(year: Year, story: Story) {
-  claim not (is_begun_in(year, story) and is_of_another_october(year, story))
+proof fn no_begun_story_is_of_another_october(year: Year, story: Story) {
+  claim not (year.has_begun(story) and is_of_another_october(year, story))
 }

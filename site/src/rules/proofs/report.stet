@@ -33,8 +33,7 @@ proof fn one_story_each(deliveries: [Delivery]) {
 
 proof fn stories_match_houses(week: Week) {
   claim every story: Story {
-    week.deliveries.filter_map(story_begun_by).has(story)
-      == (week.places.get(story.letter) == some(Place.house(story.stranger)))
+    week.deliveries.filter_map(story_begun_by).has(story) == week.has_begun(story)
   }
 }
 
