@@ -1,8 +1,9 @@
 // The stories that have been found, which the album keeps from one week to the next.
 import ./moves { Year }
-import ./postcards { Thread, retelling, threads }
 import ./report { report_on }
+import ./retellings { retelling }
 import ./stories { Story }
+import ./threads { Thread, threads }
 import ./week { Week }
 
 part proofs/kept

@@ -7,9 +7,9 @@ import ./clerk { Whim, careless_moves }
 import ./letters { Letter }
 import ./moves { replay }
 import ./people { Person }
-import ./postcards { threads }
 import ./reactions { reaction }
 import ./report { report_on }
+import ./threads { threads }
 import ./week { Week }
 
 fn digest(text: Str) -> Text { codec.hex(sha256.sha256(text)).first_bytes(16) }

@@ -3,7 +3,7 @@
 import browser
 import ../game
 import ../rules/kept { kept_threads }
-import ../rules/postcards { Thread, threads }
+import ../rules/threads { Thread, threads }
 import ../rules/week { Week }
 import ./thread { Cards, ThreadHeading }
 

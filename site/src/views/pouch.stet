@@ -3,7 +3,8 @@ import widgets/dialog
 import ../duties
 import ../game
 import ../pictures/portraits { Portrait }
-import ../rules/postcards { Thread, pouch }
+import ../rules/pouch { pouch }
+import ../rules/threads { Thread }
 import ../rules/timetable { day_on, station_on }
 import ../words/sightings { sightings }
 import ./thread { Cards, ThreadHeading }

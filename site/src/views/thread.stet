@@ -4,7 +4,8 @@ import ../pictures/postage { Postage }
 import ../rules/addresses { written }
 import ../rules/deliveries { Outcome }
 import ../rules/letters { Letter }
-import ../rules/postcards { Postcard, Thread }
+import ../rules/postcards { Postcard }
+import ../rules/threads { Thread }
 import ../words/contents { message, sender }
 
 table stamp_for(outcome: Outcome) -> Str {

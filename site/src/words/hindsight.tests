@@ -6,9 +6,9 @@ import ../rules/letters { Letter }
 import ../rules/moves { Move, replay }
 import ../rules/notes { notes_so_far }
 import ../rules/people { Person }
-import ../rules/postcards { threads }
 import ../rules/report { Standing, report_on }
 import ../rules/stories { Story, stories_of }
+import ../rules/threads { threads }
 import ../rules/timetable { leg_count }
 import ./contents { message, sender }
 import ./endings { epilogue, headline, memorandum }
