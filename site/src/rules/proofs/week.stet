@@ -8,7 +8,9 @@ proof fn lists_once(week: Week, letter: Letter, holder: Holder) {
   is_in_table_once(letter)
 }
 
-proof fn is_in_table_once(letter: Letter) { claim Letter.all.count(other => other == letter) == 1 }
+pub proof fn is_in_table_once(letter: Letter) {
+  claim Letter.all.count(other => other == letter) == 1
+}
 
 // Whatever is due aboard on the next leg is aboard already, or has been written for that leg.
 proof fn falls_due(week: Week, letter: Letter) {
