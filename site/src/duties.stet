@@ -79,13 +79,17 @@ fn return_to_work() {
   if not game.week.is_over() { Window.scroll_into_view("guard") }
 }
 
-pub fn go_on_to_christmas() { turn_to_new_week(game.go_on_to_christmas(game.moves)) }
+pub fn go_on_to_christmas() {
+  if not game.go_on_to_christmas(game.moves) { say_week_was_kept() }
+  turn_to_current_week()
+}
 
-fn turn_to_new_week(has_begun: Bool) {
-  if not has_begun {
-    toasts.show("Another tab has changed the week, so it has been kept.")
-  }
+fn say_week_was_kept() {
+  toasts.show("Another tab has changed the week, so it has been kept.")
+}
 
+// That's the week that has just begun, or else the one that another tab has changed.
+fn turn_to_current_week() {
   attention.clear()
   return_to_work()
 }
@@ -96,7 +100,8 @@ pub action ask_to_begin_again(restart: Restart) {
   seen = game.moves
   (question, loss) = warning(restart)
   if await dialog.confirm(question, detail: loss, accept: "Start again", is_destructive: true) {
-    turn_to_new_week(game.start_again(seen, restart.season))
+    if not game.start_again(seen, restart.season) { say_week_was_kept() }
+    turn_to_current_week()
   }
 }
 

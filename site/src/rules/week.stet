@@ -6,7 +6,7 @@ import ./mail { Mail, encourages_finch, is_written, mail_after }
 import ./people { Person }
 import ./reactions { reaction }
 import ./stories { Story }
-import ./timetable { Leg, Season, leg_count, legs_a_day, next_call, station_on }
+import ./timetable { Leg, Season, last_leg, leg_count, legs_a_day, next_call, station_on }
 import ./valley { Station }
 
 part proofs/week

@@ -11,18 +11,18 @@ import ./thread { Cards, ThreadHeading }
 
 pub view Pouch() {
   live threads = pouch(game.week)
-  live last_leg = game.week.leg - 1
+  live leg_just_run = game.week.leg - 1
 
   <dialog.Dialog class="paper pouch" aria-label="The pouch" on.close={duties.close_pouch()}>
     <div class="news" role="region" aria-label="Postcards and notes" tabindex="0">
       <header tabindex="-1" autofocus>
-        <p class="caption">"{day_on(@last_leg)}, past {station_on(@last_leg).label}"</p>
+        <p class="caption">"{day_on(@leg_just_run)}, past {station_on(@leg_just_run).label}"</p>
         <h2>
           if @threads.is_empty() { "No postcards this time" } else { "Postcards in the pouch" }
         </h2>
       </header>
       for thread in @threads {
-        <News thread={thread} is_new={thread.latest.leg == @last_leg}/>
+        <News thread={thread} is_new={thread.latest.leg == @leg_just_run}/>
       }
       <NewNotes/>
     </div>

@@ -20,10 +20,11 @@ proof fn falls_due(week: Week, letter: Letter) {
       or (letter.leg == week.leg + 1
         and is_written(letter, mail_after(week.deliveries, week.legacy))))
 
-  if week.leg < 14 {
+  spec first_leg_on_friday = leg_count - legs_a_day
+  if week.leg < last_leg {
     prove every delivery in week.deliveries {
       if delivery.letter.is_from_finch() and delivery.outcome() == :stranger_answered {
-        delivery.leg < 12
+        delivery.leg < first_leg_on_friday
       }
     } by {
       courts_in_wendmouth(delivery)
