@@ -17,7 +17,6 @@ import threading
 import time
 
 sys.dont_write_bytecode = True
-sys.path.append("site/src/views")
 from screenshots import contrast, read_png
 
 LEAST_CONTRAST = 4.5

@@ -10,7 +10,7 @@ port Screenshots {
 }
 
 with test_tabs
-with Screenshots = process("./screenshots.py")
+with Screenshots = process("./screenshots.sh")
 
 const least_contrast = 4.5
 

@@ -1,7 +1,7 @@
-#!/usr/bin/env python3
-"""Answers the Screenshots port of legibility.tests.
+"""Measures contrast in a screenshot, for high_contrast.py and for views/legibility.tests.
 
-A page test can save a picture of the page, but can't look at its colors.
+A page test can save a picture of the page, but can't look at its colors. So when it's run, this
+answers the Screenshots port. It has no #! line, or `stet test --scripts` would run it as a test.
 """
 import json
 import struct
