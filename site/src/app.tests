@@ -6,7 +6,7 @@ import ./rules/clerk {
 import ./rules/moves { Move, replay }
 import ./rules/people { Person, residents }
 import ./rules/valley { Station }
-import ./views/player { look_at, open_after, open_with }
+import ./views/player { fling_bag, look_at, open_after, open_with }
 
 with test_tabs
 
@@ -17,6 +17,25 @@ test "the instructions open on the first visit, and after that only when asked f
   expect not tab.is_visible("To the sorting desk")
   tab.click("How to play")
   expect tab.is_visible("To the sorting desk")
+}
+
+test "README.md's example goes as it's shown, from a first visit to the first postcard" {
+  tab = open_tab("/")
+  tab.click("To the sorting desk")
+  expect tab.texts(css(".address p")) == ["The widow", "near the mill", "Nether Sallow"]
+  tab.click("Hold it to the lamp")
+  expect tab.has_text(css(".message"), "somewhere that does not tick")
+  for name in ["Mrs. Loam", "Mr. J. Thrupp"] {
+    tab.click(css(".house", text: name))
+    tab.click("Bag it for {name}")
+  }
+
+  fling_bag(tab)
+  expect tab.texts(css(".pouch .thread-title"))[0] == "A Room That Does Not Tick"
+  expect tab.texts(css(".pouch cite"))[0] == "Mrs. Ada Loam"
+  expect tab.texts(css(".pouch .words"))[0]
+    == "I cannot think who told you, for I had only just thought of it myself. It was my husband's "
+      + "room. Nothing in it ticks. I should warn you that the garden hums."
 }
 
 test "the page survives someone who presses things at random" {

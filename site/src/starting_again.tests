@@ -33,6 +33,15 @@ test "a finished October is given up only after asking, and a no leaves the way 
   expect tab.texts(css(".date")) == ["Monday 21 December 1908"]
 }
 
+test "the button beside the title doesn't speak of Christmas, even at October's ending" {
+  tab = open_after(each(4, 15))
+  tab.click("Start the week again")
+  expect tab.texts(css("dialog :is(h2, p)")) == [
+    "Go back to Monday morning?",
+    "This week's sorting and postcards will be lost. Your pencilled notes are kept.",
+  ]
+}
+
 test "at Christmas, each way to start again says what would be lost, and a no loses nothing" {
   (legs, button, loss) = each(
     (4, "Start Christmas again", "Christmas's sorting and postcards will be lost. October stays"),

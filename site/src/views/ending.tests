@@ -1,4 +1,5 @@
 import test_tabs { css, role }
+import ../rules/clerk { christmas_moves, moves_for }
 import ../rules/moves { Move }
 import ../rules/people { Person }
 import ./player { bag_for, fling_anyway, fling_bag, go_on, open_after, open_with, tally }
@@ -54,6 +55,12 @@ test "the Postmaster General's word suits the week's work" {
     3 => "Errors are up"
     else => "The worst sorting in the history of the service."
   })
+}
+
+test "a model clerk is told that nothing has happened in the valley, but not at Christmas" {
+  expect open_after(15).has_text(css(".sheet"), "Nothing whatever has happened in the valley.")
+  christmas = open_with(christmas_moves(moves_for(15), 15))
+  expect christmas.has_text(css(".sheet"), "At Christmas this is without precedent")
 }
 
 test "a clerk who keeps every letter is told so, under the right heading" {
