@@ -152,6 +152,9 @@ These are all only tested:
 - In high contrast, dark or light, a postmark's town and date have a contrast of at least 4.5 to 1.
 
 ## Known limits
+- The directory finds nobody for a name with an initial, such as “Miss E. Ward”.
+- The ending “She has still not heard” says that Mr. Finch takes her silence for an answer, even if he was sent the dead letter and knows better.
+- At 1280 by 800, a default font of 20 pixels or more can push the buttons beside the title off the window.
 - A save that has gone on to Christmas, or has found one of its stories, can't be read by a version of the page that has no Christmas.
 
 ## How the tests work
