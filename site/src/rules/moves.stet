@@ -83,6 +83,8 @@ pub proof fn follows_october(year: Year, october: Week, letter: Letter) {
   prove october.places.has(:weather) != october.places.has(:proposal)
   prove if october.places.get(:proposal) is some(:house(person)) { person == :constance }
   prove (legacy.errand == :leap_year) == october.places.has(:weather)
+
+  // The week has what the legacy brings, and that's what October calls for.
   prove year.week.places.has(letter) == (letter.leg <= year.week.leg and legacy.brings(letter))
   prove legacy.brings(letter) == is_called_for(letter, october)
 }

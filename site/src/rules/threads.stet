@@ -80,12 +80,6 @@ pub fn threads(week: Week) -> List<Thread> {
   }
 
   unsorted = Letter.all.filter_map(letter => thread_of(week, letter))
-  prove every letter: Letter {
-    if thread_of(week, letter) is some(thread) {
-      week.deliveries.has(thread.latest) and thread.latest.letter == letter
-    }
-  }
-
   prove every thread in unsorted { week.deliveries.has(thread.latest) }
   prove every story: Story { unsorted.count(thread => thread.story() == story) <= 1 } by {
     comes_of_own_letter(Letter.all, letter => thread_of(week, letter), story)

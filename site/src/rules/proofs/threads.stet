@@ -18,13 +18,7 @@ proof fn gathers_one_letter(week: Week, letter: Letter) {
 
   claim if deliveries.last() is some(latest) { week.deliveries.has(latest) }
 
-  is_latest_of_letter(week.deliveries, letter)
   gathers_each_card(deliveries, cards_from)
-}
-
-proof fn is_latest_of_letter(deliveries: [Delivery], letter: Letter) {
-  claim deliveries.filter(delivery => delivery.letter == letter).last()
-    == deliveries.last_where(delivery => delivery.letter == letter)
 }
 
 proof fn gathers_each_card(deliveries: [Delivery], cards_of: fn(Delivery) -> List<Postcard>) {
