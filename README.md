@@ -9,15 +9,15 @@ You need Stet, and Node 22.15 or later. Run this in the project's folder:
 
     stet run --watch
 
-1. Open http://127.0.0.1:8080. On a first visit you get the instructions, so click **To the sorting desk**.
-2. The letter on the desk is for “The widow near the mill, Nether Sallow”. That's Mrs. Pike. But click **Hold it to the lamp**, and you'll see that its sender wants a room, which Mrs. Loam has.
+1. Open http://127.0.0.1:8080, and click **To the sorting desk**.
+2. The letter on the desk is for “The widow near the mill, Nether Sallow”. That's Mrs. Pike, but **Hold it to the lamp** shows that its sender wants a room, which Mrs. Loam has.
 3. Click the house marked **Mrs. Loam**, and then **Bag it for Mrs. Loam**.
 4. The next letter is for “Mr. Thrupp at the red door”. Click **Mr. J. Thrupp**, and then **Bag it for Mr. J. Thrupp**.
-5. Click **Fling the bag**. A pouch of postcards comes aboard, and the first is from Mrs. Ada Loam. It begins the story “A Room That Does Not Tick”:
+5. Click **Fling the bag**. A pouch comes aboard, and its first postcard, from Mrs. Loam, begins the story “A Room That Does Not Tick”:
 
 > I cannot think who told you, for I had only just thought of it myself. It was my husband's room. Nothing in it ticks. I should warn you that the garden hums.
 
-The rest of the week goes the same way, and there's no timer. The train makes one run to each station every day, and the letters that you haven't bagged wait in the rack. The window, the directory, the postmark and your notes say who is meant. You can choose a name in place of a house, drag a letter to a house, or take it back out of a bag. The letters and people are written by hand, and are the same each time that a week is worked.
+There's no timer. The train makes one run to each station every day, and unbagged letters wait in the rack. The window, the directory, the postmark and your notes say who is meant. You can choose a name in place of a house, drag a letter to a house, or take it back out of a bag. The letters and people are written by hand, and are the same each time that a week is worked.
 
 ## What's proved, and what's only tested
 Each rule below is marked as proved or as only tested. The proofs cover any moves in any order, in both weeks, so no edited list of moves can break a proved rule. No rule is left to a check at run time. Two gaps apply to every proof:
@@ -33,7 +33,7 @@ These commands check everything in about five minutes. The second needs Chromium
 
 ### Addresses
 These are proved:
-- **Every letter has one intended recipient, its owner, who matches all of its address clues.** Nobody else does.
+- **Every letter has one intended recipient, its owner, who matches all of its address clues.** Everyone else is a stranger, and doesn't match.
 - A letter comes aboard in time to reach its owner. In October, it comes on a run to their station.
 - Relations have family in the same towns, so working out who is related gives no second match. The proof takes relations to be the two Thrupps and the two Miss Wards of Wendmouth. That the words name no others was checked only by reading.
 
@@ -59,11 +59,11 @@ Each letter has a subject, and each person has some affairs of their own. These 
 - A letter is passed only to someone that it concerns, who may be the wrong person too. It never goes past such a person at a nearer station, or at a nearer door in the reader's own village.
 - A letter that's passed on arrives at once, even in a village that has had its last call.
 - A letter is in a house just when someone has answered it, and it's that person's house. No house keeps a letter that doesn't concern it.
-- Every stranger who would answer a letter has a story, and that letter comes aboard in time to reach them. The story has begun just when the letter is in the stranger's house.
+- Every stranger who would answer a letter has a story, which is a friendship, a muddle or a courtship. Its letter comes aboard in time to reach them, and it has begun just when the letter is in the stranger's house.
 
 These are only tested:
-- When two people are the same number of stations away, a letter is passed to the one who is fewer doors away, as if the three streets were laid end to end along the line. So Mr. Mudd, who lives toward Nether Sallow's end of Cold Ambry, passes the cornet player's letter to Mr. S. Thrupp there, and not to its owner in Wendmouth.
-- When the owner and a stranger are the same number of doors away too, the owner gets it. So Mr. Bellini, who lives two doors from each captain, passes the letter about the parrot to Capt. Rudd.
+- When two people are the same number of stations away, a letter is passed to the one who is fewer doors away, as if the three streets were laid end to end along the line. So Mr. Mudd, at Nether Sallow's end of Cold Ambry, passes the cornet player's letter to Mr. S. Thrupp, and not to its owner in Wendmouth.
+- If they're the same number of doors away too, the owner gets it. So Mr. Bellini, who lives two doors from each captain, passes the letter about the parrot to Capt. Rudd.
 - Each story has been hinted at by the time that its letter arrives.
 
 ### Postcards
@@ -119,11 +119,11 @@ These are only tested:
 - Nothing on the page but your own pencilled notes speaks of a story or an ending that your October didn't have. No card takes Christmas Day to be still to come.
 
 ### Kept stories
-The stories that you've found last from one week to the next. These are proved:
+These are proved:
 - You've found a story just when the save lists it, or it has begun in this October or its Christmas.
 - The Postcards book has each found story once, and no other, except that at Christmas it leaves out an October story that this October didn't have. That story still counts as found, and is back in the next October. Christmas's stories can be read in both weeks.
-- A story that the book doesn't have among this year's entries goes under its last heading, “From earlier weeks”.
-- There it always reads the same, however you began it and however little of it had come. It's told as if its letter had gone straight to the stranger in the first bag that it could, and is dated from that bag. So it has all of its usual cards, has none from anybody who passed it on, and is never unfinished or too late.
+- A found story that has no entry this year is kept under the book's last heading, “From earlier weeks”.
+- A kept story always reads the same, however you began it and however little of it had come. It's told as if its letter had gone straight to the stranger in the first bag that it could, and is dated from that bag. So it has all of its usual cards and no others, and is never unfinished or too late.
 
 These are only tested:
 - Kept stories go in the order in which the endings list them, October's first. The heading is left out when there are none.
@@ -158,26 +158,22 @@ These are all only tested:
 - A save that has gone on to Christmas, or has found one of its stories, can't be read by a version of the page that has no Christmas.
 
 ## How the tests work
-- **The tests of the words** read each address word by word with a glossary of their own, which stops at a word that it doesn't know. They look in each letter and sighting for a phrase that gives its subject or fact, and stop at a new sentence that also has a word like “not”. They would miss a denial that's put some other way. In the same way, they find a card that gives too much away only by telltale phrases, such as “wedding” and “plesiosaur”.
-- **The tests of the rules** keep digests of what everybody does with each of October's letters, and of 200 careless Octobers. A save is a list of moves, so a change to a rule would rewrite weeks that have been played.
-- **The tests of the page** read back every envelope, index card, door and landmark, and play both weeks through. They try a mouse, a finger and the keyboard, interrupted drags, reloads, two tabs, full storage, windows from 320 to 1421 pixels wide and random clicks. Most of them run in Chromium, since the rack is measured as it's scrolled.
-- **The scripts in test/** measure contrast in screenshots. legibility.sh does so for the page's words, and high_contrast.py for the postmarks in Chromium's emulation of high contrast.
+- **The tests of the words** read addresses, letters and sightings with a glossary of their own. They look for a denial by words like “not”, and for a card that gives too much away by words like “wedding”, so they would miss one that's put some other way.
+- **The tests of the rules** keep digests of October's outcomes, since a save is a list of moves, and a changed rule would rewrite weeks that have been played.
+- **The tests of the page** read back every envelope, index card, door and landmark, and play both weeks through. They try a mouse, a finger and the keyboard, interrupted drags, reloads, two tabs, full storage, windows from 320 to 1421 pixels wide and random clicks.
+- **The scripts in test/** measure the contrast of the page's words, and of its postmarks in Chromium's emulation of high contrast.
 
 ## The code
 | In site/src | What it has |
 |-|-|
-| rules/ | These are the valley, the letters and the week, with their claims. Begin at week.stet. legacy.stet has what October leaves to Christmas, threads.stet gathers each letter's postcards, and kept.stet has the kept stories. |
-| rules/proofs/ | These are the lemmas behind those claims. |
-| words/ | This is what everybody writes and says. |
-| game.stet, attention.stet, duties.stet | These are the saved game, what's selected, and what the clerk can do. |
-| app.stet, views/, pictures/ | These are the page and its drawings, each with its own styles. views/album.stet draws the Postcards book. |
+| rules/ | The valley, the letters and the week, with their claims. Begin at week.stet. legacy.stet has what October leaves to Christmas |
+| rules/proofs/ | The lemmas behind those claims |
+| words/ | What everybody writes and says |
+| game.stet, attention.stet, duties.stet | The saved game, what's selected, and what the clerk can do |
+| app.stet, views/, pictures/ | The page and its drawings, each with its own styles. views/album.stet draws the Postcards book |
 
 Three claims are outside rules/. The two about saying yes to a question are in app.stet, and rest on Stet's experimental model of a page. The one that starting again loses no story is in game.stet.
 
 A test is in the .tests file beside the code that it tries, or in one that's named for its subject, such as two_tabs.tests. Shared steps are in rules/clerk.tests for making moves, views/player.tests for working the page, and views/boxes.tests for measuring it. Some spec functions and tests' tables look like copies of the code that they check, as `is_due` does of `is_written`. Keep them apart, or one slip would change both.
 
-The page uses Stet's look, icons, dialogs, tabs, toasts and tooltips, extra/data_table for the directory, and extra/sortable/dragging to carry a letter. It leaves out these parts:
-- It doesn't use extra/sortable's lists, since a letter is dropped on a house in a picture, and nothing is put in order.
-- It doesn't use extra/zoomable, since a village is a row of buttons that only has to scroll sideways on a phone.
-- It doesn't use extra/panes, since the window's picture sets the proportions of the van.
-- It doesn't use the combobox or shortcuts, since the directory has its own search, and there are only a few buttons to press.
+The page uses Stet's look, icons, dialogs, tabs, toasts and tooltips, extra/data_table for the directory, and extra/sortable/dragging to carry a letter. It leaves out extra/sortable's lists, since nothing is put in order, and extra/zoomable, since a village only has to scroll sideways. It leaves out extra/panes, since the window's picture sets the van's proportions, and the combobox and shortcuts, since the directory has its own search and there are few buttons.
